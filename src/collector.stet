@@ -1,0 +1,65 @@
+// Takes the helpers' datagrams. A batch gets a receipt only once it's on disk, and a helper sends
+// it again until then, so anything that goes wrong here can be met with silence.
+import json
+import net
+import tasks
+import server/rules
+import ./reports { ScreenName }
+import ./state { database, State }
+import ./wire { Batch, Receipt }
+
+// A report from further ahead than this comes from a wrong clock, and would spoil a day to come.
+const max_clock_lead = 1m
+const max_datagrams_at_once = 64
+
+data Datagram { sender: net.Peer, bytes: List<u8> }
+
+// Runs until it's canceled or the socket fails.
+pub fn serve(socket: net.Socket) {
+  tasks.workers<Datagram>(
+    max_tasks: max_datagrams_at_once,
+    limits: tasks.request_limits,
+    () => next_datagram(socket),
+    datagram => answer(socket, datagram) catch e { Log.line("can't save a batch: {e}") },
+  )
+}
+
+fn next_datagram(socket: net.Socket) -> tasks.Next<Datagram> {
+  var bytes = List<u8>()
+  match Udp.receive(socket, edit bytes, wire.max_datagram_size) {
+    :ok(_, sender) => :ok(Datagram { sender, bytes })
+    :refused | :timed_out => :not_yet
+    :closed | :canceled | :malformed => :done
+  }
+}
+
+// A stranger gets no reply, and no line in the log.
+fn answer(socket: net.Socket, datagram: Datagram) {
+  // Nothing is saved unless the screen's key opened the datagram.
+  claim before save(_, _) { wire.Channel.unseal returned some(_) }
+
+  // Nothing is confirmed until it's saved.
+  claim before Udp.reply(_, _, _) { save returned _ }
+
+  (screen, sealed) = wire.split(datagram.bytes) else return
+  channel = wire.channel_of(screen) else return
+  contents = channel.unseal(:batch, sealed) else return
+
+  // The reason isn't logged, because it might quote a label.
+  batch = json.try_decode<Batch>(contents) else return Log.line("{screen} sent a malformed batch")
+  receipt = save(screen, batch)
+  _ = Udp.reply(socket, datagram.sender, channel.seal(:receipt, json.encode(receipt)))
+}
+
+fn save(screen: ScreenName, batch: Batch) -> Receipt {
+  database.change(rules.no_caller(), (state, tx) => record_batch(edit state, screen, batch, tx.now))
+}
+
+fn record_batch(edit state: State, screen: ScreenName, batch: Batch, now: Moment) -> Receipt {
+  var early: Size = 0
+  for report in batch.reports {
+    if report.at > now + max_clock_lead { early += 1 } else { state.record(screen, report) }
+  }
+
+  Receipt { id: batch.id, early }
+}

@@ -1,0 +1,71 @@
+// These tests run the real main on a simulated network, disk and clock.
+import json
+import keys
+import server/scenarios { checkpoint, power_loss, send_sigterm, set_disk_fault, start }
+import server/scenarios_disk { disk_store_rows }
+import ./reports { Report }
+import ./scene { at, channel, send_batch, send_datagram, with_server }
+import ./wire { Batch, Receipt }
+
+with scenarios
+with Keys, keys.KeyChecks = scene.fake_keys()
+
+fn typing(clock: Str) -> Report { Report { at: at(clock), window: "notes", pulse: true } }
+
+test "a confirmed batch survives a power failure, and a repeat adds nothing" {
+  with_server(() => {
+    for _ in 0..2 {
+      expect send_batch("laptop", [typing("09:00:00"), typing("09:00:10")])
+        == Receipt { id: 7, early: 0 }
+    }
+
+    power_loss()
+    start([])
+    expect disk_store_rows("samples").size == 2
+  })
+}
+
+test "a batch that can't be saved gets no receipt" {
+  with_server(() => {
+    set_disk_fault(:full)
+    expect send_batch("laptop", [typing("09:00:00")]) is none
+  })
+}
+
+test "a report from the future is left out, and the rest of its batch is kept" {
+  with_server(() => {
+    early = Report { at: Clock.now() + 2m, window: "notes" }
+    expect send_batch("laptop", [early, typing("09:00:00")])?.early == 1
+    expect disk_store_rows("samples").size == 1
+  })
+}
+
+test "a datagram that isn't a batch under its screen's key is ignored" {
+  with_server(() => {
+    batch = json.encode(Batch { id: 1, reports: [typing("09:00:00")] })
+    sealed = channel("cloud").seal(:batch, batch)
+    for datagram in [
+      "hello",
+      "OD1 laptop {batch}",
+      sealed.replace("OD1 cloud", "OD1 laptop"),
+      sealed.replace("OD1 cloud", "OD1 tablet"),
+      sealed.replace("OD1 cloud", "OD1 weak"),
+      sealed.first_bytes(sealed.size - 4),
+      channel("cloud").seal(:receipt, batch),
+      channel("cloud").seal(:batch, "not JSON"),
+    ] {
+      expect send_datagram("stranger", datagram).is_empty()
+    }
+
+    expect disk_store_rows("samples").is_empty()
+    expect not send_datagram("cloud", sealed).is_empty()
+  })
+}
+
+test "SIGTERM ends the server cleanly" {
+  with_server(() => {
+    since = checkpoint()
+    send_sigterm()
+    expect since.exit_codes() == [0]
+  })
+}

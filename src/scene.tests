@@ -1,0 +1,48 @@
+// Helpers for the tests that run the real main on a simulated network, disk and clock.
+import json
+import keys { FakeKeys }
+import time
+import server/scenarios { udp_connect_to, write_bytes }
+import ./main
+import ./reports { Report, ScreenName }
+import ./wire { Batch, Channel, Receipt }
+
+// The server starts on 2027-03-01 at 09:00 UTC, so the tests report on the day before.
+pub fn with_server(scene: fn()) {
+  scenarios.run(
+    main.main,
+    settings: [
+      "serve",
+      "--listen",
+      "127.0.0.1:8090",
+    ],
+    scene,
+  )
+}
+
+pub fn fake_keys() -> FakeKeys {
+  FakeKeys.with_keys([
+    ("STET_KEY_LAPTOP", "laptop-key-0123456789abcdef".bytes),
+    ("STET_KEY_DESKTOP", "desktop-key-0123456789abcdef".bytes),
+    ("STET_KEY_CLOUD", "cloud-key-0123456789abcdef".bytes),
+    ("STET_KEY_WEAK", "short".bytes),
+  ])
+}
+
+pub fn at(clock: Str) -> Moment { time.parse("2027-02-28T{clock}Z") else panic("not a time") }
+
+pub fn channel(screen: ScreenName) -> Channel {
+  wire.channel_of(screen) else panic("the screen has no key")
+}
+
+// Returns the reply, which is empty if there wasn't one.
+pub fn send_datagram(sender: Str, datagram: [u8]) -> List<u8> {
+  udp_connect_to(sender, 8090)
+  write_bytes(sender, datagram, 2s).bytes()
+}
+
+pub fn send_batch(screen: ScreenName, reports: List<Report>) -> Receipt? {
+  datagram = channel(screen).seal(:batch, json.encode(Batch { id: 7, reports }))
+  (_, sealed) = try wire.split(send_datagram(screen, datagram))
+  json.decode<Receipt>(try channel(screen).unseal(:receipt, sealed))
+}
