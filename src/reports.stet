@@ -1,5 +1,6 @@
 // What a helper says about its screen, and what's kept of it.
 import json { Json }
+import ./labels { LabelId }
 
 pub const max_label_size = 1_000
 
@@ -21,7 +22,7 @@ pub data Report is Json {
 // All that's kept of one second on one screen.
 pub data Sample {
   at_ms: Int,  // The time of the second's last report.
-  is_locked: Bool,
+  window: LabelId?,
   has_pulse: Bool,
 }
 

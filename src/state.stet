@@ -1,6 +1,7 @@
 // The stored data, and the rules that every change to it has to follow.
 import server/saved_state
 import server/store
+import ./labels { Labels }
 import ./reports { Report, Sample, ScreenName }
 
 // Samples sort by their second, counted from 1970, and then by screen.
@@ -8,6 +9,7 @@ pub type SampleKey = (Int, ScreenName)
 
 pub type State {
   pub readonly samples: store.Table<SampleKey, Sample, store.OnDisk> = store.Table(),
+  pub readonly labels: Labels = Labels(),
 }
 
 pub State is store.Tables
@@ -26,7 +28,8 @@ pub State is saved_state.Stored {
 
 pub fn State.record(edit self, screen: ScreenName, report: Report) {
   at_ms = report.at.ms()
-  arrived = Sample { at_ms, is_locked: report.window is none, has_pulse: report.pulse }
+  window = if report.window is some(label) { @labels.admit(label) } else { none }
+  arrived = Sample { at_ms, window, has_pulse: report.pulse }
   key: SampleKey = (at_ms.floor_div(1_000), screen)
   stored = @samples.get(key) else return @samples.insert(key, arrived)
   merged = reports.merge(stored, arrived)

@@ -1,0 +1,18 @@
+test "a label is stored once" {
+  var labels = Labels()
+  first = labels.admit("plan.md - Editor")
+  expect labels.admit("Inbox") != first
+  expect labels.admit(" plan.md  - Editor") == first
+  expect labels.text(first) == "plan.md - Editor"
+}
+
+test "a label is compared as she would type it" {
+  expect key_of("Microsoft\u{200B} Edge") == key_of("microsoft edge")
+  expect key_of("Dr\u{A0}MÜLLER\n") == key_of("dr mu\u{308}ller")
+  expect tidy("a\u{1B}[2J\r\nb") == "a [2J b"
+}
+
+test "tidying makes a label no longer, and twice is the same as once" (label: Text) {
+  expect tidy(label).size <= label.size
+  expect tidy(tidy(label)) == tidy(label)
+}
