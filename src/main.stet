@@ -1,33 +1,55 @@
 // Merges reports from several screens into one account of a day. README.md says how to use it.
 import cli
 import net
-import serving
 import system
 import tasks
+import zone
+import server/config
+import server/listener
 import server/saved_state
 import server/saved_state_disk
 import ./collector
+import ./console
 import ./state { database }
 
 // Merges window and activity reports from several computers into one account of your day.
 type Program is cli.Cli =
-  | serve(ServeOptions)  // collect reports
+  | serve(ServeOptions)  // collect reports, and answer your commands
 
 data ServeOptions {
   listen: net.Address,  // where helpers send their datagrams
+  console: net.Port,    // the TCP port for your commands, on this machine only
   data: cli.File?,      // the folder that holds the reports (data by default)
 }
 
 fn serve(options: ServeOptions) {
   system.private_file_modes()  // so that this machine's other users can't read what it saves
+  tokens = config.token_from_env("CONSOLE_TOKEN", "owner")
+  her_zone = zone.local(system.time_zone())
   data: Path = options.data?.path() else "data"
   with saved_state.Store = saved_state_disk.open_in(database, data) {
-    _serving = serving.begin()
     socket = net.listen_udp(options.listen.host, options.listen.port)
-    Console.line("ready")
     database.upkeep().run(() => {
-      tasks.cancel_when(() => collector.serve(socket), () => { _ = Signal.wait_for_term() })
+      has_listened = listener.serve(
+        "127.0.0.1",
+        options.console,
+        console.options,
+        _ => Console.line("ready"),
+        connection => console.handle_connection(edit connection, tokens, her_zone),
+        console.send_goodbye,
+        background: () => collect(socket),
+      )
+      if not has_listened { tasks.quit(1) }
     })
+  }
+}
+
+// A server that can't hear its helpers mustn't look healthy.
+fn collect(socket: net.Socket) {
+  collector.serve(socket)
+  if not tasks.is_canceled() {
+    Log.line("the socket for reports failed")
+    tasks.quit(1)
   }
 }
 

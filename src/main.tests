@@ -1,10 +1,10 @@
 // These tests run the real main on a simulated network, disk and clock.
 import json
 import keys
-import server/scenarios { checkpoint, power_loss, send_sigterm, set_disk_fault, start }
+import server/scenarios { checkpoint, power_loss, send_sigterm, set_disk_fault, start, write_bytes }
 import server/scenarios_disk { disk_store_rows }
 import ./reports { Report }
-import ./scene { at, channel, send_batch, send_datagram, with_server }
+import ./scene { ask, at, channel, send_batch, send_datagram, with_server }
 import ./wire { Batch, Receipt }
 
 with scenarios
@@ -67,5 +67,22 @@ test "SIGTERM ends the server cleanly" {
     since = checkpoint()
     send_sigterm()
     expect since.exit_codes() == [0]
+  })
+}
+
+test "two screens that both claim the morning share it" {
+  with_server(() => {
+    _ = send_batch("desktop", [typing("09:00:20")])
+    _ = send_batch("laptop", [typing("09:00:00"), Report { at: at("09:00:30"), window: "notes" }])
+    expect ask("SCREENS yesterday") == "OK 2\n0:01:00  desktop\n0:00:20  laptop"
+    expect ask("screens") == "OK 0"
+  })
+}
+
+test "the console hangs up on anyone who doesn't begin with her token" {
+  with_server(() => {
+    reply = write_bytes("stranger", "{each("AUTH wrong", "AUTH", "HELP", "")}\nHELP\n", 1s)
+    expect reply.bytes() == "ERR auth begin with AUTH and your token\n"
+    expect reply.is_closed()
   })
 }

@@ -2,20 +2,18 @@
 import json
 import keys { FakeKeys }
 import time
-import server/scenarios { udp_connect_to, write_bytes }
+import server/scenarios { close, udp_connect_to, write_bytes, write_bytes_until }
 import ./main
 import ./reports { Report, ScreenName }
 import ./wire { Batch, Channel, Receipt }
+
+pub const token = "her-token-0123456789abcdef"
 
 // The server starts on 2027-03-01 at 09:00 UTC, so the tests report on the day before.
 pub fn with_server(scene: fn()) {
   scenarios.run(
     main.main,
-    settings: [
-      "serve",
-      "--listen",
-      "127.0.0.1:8090",
-    ],
+    settings: ["serve", "--listen", "127.0.0.1:8091", "--console", "8090", "CONSOLE_TOKEN={token}"],
     scene,
   )
 }
@@ -37,7 +35,7 @@ pub fn channel(screen: ScreenName) -> Channel {
 
 // Returns the reply, which is empty if there wasn't one.
 pub fn send_datagram(sender: Str, datagram: [u8]) -> List<u8> {
-  udp_connect_to(sender, 8090)
+  udp_connect_to(sender, 8091)
   write_bytes(sender, datagram, 2s).bytes()
 }
 
@@ -45,4 +43,11 @@ pub fn send_batch(screen: ScreenName, reports: List<Report>) -> Receipt? {
   datagram = channel(screen).seal(:batch, json.encode(Batch { id: 7, reports }))
   (_, sealed) = try wire.split(send_datagram(screen, datagram))
   json.decode<Receipt>(try channel(screen).unseal(:receipt, sealed))
+}
+
+// Sends a line on a new connection, after her token, and returns the reply.
+pub fn ask(line: Str, connection: Str = "console") -> Text {
+  reply = write_bytes_until(connection, "AUTH {token}\n{line}\nQUIT\n", 1m, it => it.is_closed())
+  close(connection)
+  reply.bytes().utf8_lossy().trim_prefix("OK\n").trim_suffix("\nOK\n")
 }

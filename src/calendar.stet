@@ -1,0 +1,48 @@
+// Her local days and clock times, as seconds from 1970.
+import time
+import zone { Zone }
+
+// It includes `from`, and not `to`.
+pub data Period { from: Int, to: Int } where from <= to
+
+pub fn Period.seconds(self) -> Int { @to - @from }
+
+// Both days are included.
+pub data Days { first: time.Date, last: time.Date }
+
+pub fn Days.count(self) -> Int { time.days_between(@first, @last) + 1 }
+
+pub data Calendar { zone: Zone, now: Moment }
+
+pub fn second_of(moment: Moment) -> Int { moment.ms().floor_div(1_000) }
+
+pub fn Calendar.parse_day(self, word: Str) -> time.Date? {
+  today = @zone.to_local(@now).date
+  date = try match word.lower_ascii() {
+    "today" => today
+    "yesterday" => today.plus_days(-1)
+    else => time.Date.parse(word)
+  }
+
+  // A day ends where the next begins, so the calendar's last has no end.
+  if date.plus_days(1) is none { none } else { date }
+}
+
+// When the clocks change, this isn't 24 hours.
+pub fn Calendar.whole_day(self, date: time.Date) -> Period {
+  next = date.plus_days(1) else panic("parse_day refuses the last day")
+  Period { from: second_of(@zone.start_of_day(date)), to: second_of(@zone.start_of_day(next)) }
+}
+
+// Returns the part of each day that has already passed.
+pub fn Calendar.elapsed(self, days: Days) -> List<Period> {
+  now = second_of(@now)
+  days.first.through(days.last)
+    .map(date => @whole_day(date))
+    .filter(day => day.from < now)
+    .map(day => Period { from: day.from, to: min(day.to, now) })
+}
+
+pub fn duration_text(seconds: Int) -> Text {
+  "{seconds / 3_600}:{(seconds / 60 % 60).zero_pad(2)}:{(seconds % 60).zero_pad(2)}"
+}

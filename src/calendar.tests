@@ -1,0 +1,21 @@
+// It's half past midnight on 2027-11-02 in Berlin, and still the day before in UTC.
+fn berlin() -> Calendar {
+  Calendar {
+    zone: zone.parse_posix("CET-1CEST,M3.5.0,M10.5.0/3") else panic("not a zone"),
+    now: time.parse("2027-11-01T23:30:00Z") else panic("not a time"),
+  }
+}
+
+fn day(word: Str) -> time.Date { berlin().parse_day(word) else panic("not a day") }
+
+fn lengths(first: Str, last: Str) -> List<Text> {
+  periods = berlin().elapsed(Days { first: day(first), last: day(last) })
+  periods.map(period => duration_text(period.seconds()))
+}
+
+expect day("Today") == day("2027-11-02") and day("yesterday") == day("2027-11-01")
+expect berlin().parse_day(each("2027-02-30", "9999-12-31", "monday")) is none
+
+expect lengths("2027-03-27", "2027-03-28") == ["24:00:00", "23:00:00"]
+expect lengths("2027-10-31", "2027-11-05") == ["25:00:00", "24:00:00", "0:30:00"]
+expect lengths("0000-01-01", "0000-01-01") == ["24:00:00"]

@@ -1,0 +1,74 @@
+// Handles one connection from her: a token, and then a line for each request.
+import error
+import net
+import zone { Zone }
+import server/auth_throttle
+import server/config
+import server/listener
+import server/store
+import ./calendar { Calendar }
+import ./protocol
+import ./queries
+import ./rejection { Rejection }
+import ./state { database }
+
+const max_line_size = 2_048
+
+pub const options: listener.Options = listener.Options {
+  max_connections: 32,
+  idle_timeout: 30m,
+  request_read_timeout: 30s,
+  shutdown_timeout: 4s,
+}
+
+pub fn handle_connection(edit connection: listener.Connection, tokens: config.Tokens, zone: Zone) {
+  // Nothing is read or changed for a caller who hasn't shown her token.
+  claim before respond(_, _) { signs_in returned true }
+
+  if not signs_in(edit connection, tokens) {
+    return connection.send("ERR auth begin with AUTH and your token\n")
+  }
+
+  connection.send("OK\n")
+  loop {
+    connection.mark_idle()  // A shutdown doesn't wait for a connection that is between requests.
+    line = connection.read_line(max_line_size)
+    reply = respond(line, Calendar { zone: copy zone, now: Clock.now() }) catch e {
+      match e {
+        Rejection(reason) => "ERR {reason.name} {reason.advice}"
+        error.Error(failure) => {
+          Log.line("a request failed: {failure}")
+          "ERR down the store failed, and a change may or may not have been saved"
+        }
+      }
+    }
+
+    text = reply else return connection.send("OK\n")
+    connection.send("{text}\n")
+  }
+}
+
+fn signs_in(edit connection: listener.Connection, tokens: config.Tokens) -> Bool {
+  claim if succeeds and result { auth_throttle.verify_token_text returned :valid(_) }
+
+  line = connection.read_line(max_line_size).utf8_lossy()
+  [verb, token] = line.words().list()[..] else return false
+  verb.equals_no_case_ascii("AUTH")
+    and auth_throttle.verify_token_text(connection.socket, token, tokens) is :valid(_)
+}
+
+// Returns none if she asked to hang up.
+fn respond(line: [u8], calendar: Calendar) -> Text? {
+  match protocol.parse(line, calendar) {
+    :query(query) =>
+      store.read_state(database.state(), state => queries.run(state, query, calendar))
+    :quit => none
+  }
+}
+
+pub fn send_goodbye(socket: net.Conn, reason: listener.EndReason) {
+  match reason {
+    :too_long => _ = Net.write(socket, "ERR line that line is too long\n")
+    :full | :draining | :idle | :stopped(_) | :closed | :aborted => {}
+  }
+}
