@@ -5,8 +5,10 @@ import zone { Zone }
 import server/auth_throttle
 import server/config
 import server/listener
+import server/rules
 import server/store
 import ./calendar { Calendar }
+import ./commands
 import ./protocol
 import ./queries
 import ./rejection { Rejection }
@@ -62,8 +64,14 @@ fn respond(line: [u8], calendar: Calendar) -> Text? {
   match protocol.parse(line, calendar) {
     :query(query) =>
       store.read_state(database.state(), state => queries.run(state, query, calendar))
+    :command(command) => change(command)
     :quit => none
   }
+}
+
+// Returns the reply once the change is on disk.
+fn change(command: protocol.Command) -> Text {
+  database.change(rules.no_caller(), (state, _) => commands.run(edit state, command))
 }
 
 pub fn send_goodbye(socket: net.Conn, reason: listener.EndReason) {

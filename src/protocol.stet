@@ -2,16 +2,24 @@
 import time
 import ./calendar { Calendar, Days }
 import ./labels
+import ./projects { ProjectName }
 import ./rejection { Rejection }
 
 const max_days_summed = 366
 
-pub type Request = query(Query) | quit
+pub type Request = query(Query) | command(Command) | quit
 
-pub type Query = help | screens(Days)
+pub type Query = help | totals(Days) | screens(Days) | unsorted(Days) | rules
+
+pub type Command = rule(project: ProjectName, text: Text) | undo(id: Int)
 
 pub table Verb | arguments: Str | purpose: Str {
+  totals       | "[DAY [DAY]]"  | "time per project, away and unknown"
   screens      | "[DAY [DAY]]"  | "how long each screen had your attention"
+  unsorted     | "[DAY [DAY]]"  | "the windows whose time is unknown"
+  rule         | "PROJECT TEXT" | "a label that contains TEXT is for PROJECT"
+  rules        | ""             | "your rules, with their numbers"
+  undo         | "NUMBER"       | "remove a rule"
   help         | ""             | "this list"
   quit         | ""             | "hang up"
 }
@@ -22,12 +30,23 @@ pub fn parse(line: [u8], calendar: Calendar) -> Request {
   verb = Verb.from_name(words[0].lower_ascii()) else fail Rejection.unknown
   arguments = words[1..]
   match (verb, arguments) {
+    (:totals, _) => :query(:totals(parse_days(arguments, calendar, max_days_summed)))
     (:screens, _) => :query(:screens(parse_days(arguments, calendar, max_days_summed)))
+    (:unsorted, _) => :query(:unsorted(parse_days(arguments, calendar, max_days_summed)))
+    (:rule, [name, _, ..]) => :command(:rule(parse_project(name), parse_text(arguments[1..])))
+    (:rules, []) => :query(:rules)
+    (:undo, [id]) => :command(:undo(id.trim_prefix("#").parse_digits(10) else fail Rejection.args))
     (:help, []) => :query(:help)
     (:quit, []) => :quit
     else => fail Rejection.args
   }
 }
+
+fn parse_project(word: Str) -> ProjectName {
+  ProjectName.of(labels.key_of(word)) else fail Rejection.name
+}
+
+fn parse_text(words: [Str]) -> Text { labels.key_of(words.join(" ")) }
 
 fn parse_day(word: Str, calendar: Calendar) -> time.Date {
   calendar.parse_day(word) else fail Rejection.date

@@ -1,7 +1,8 @@
 // The commands that only read. Each returns a table.
 import unicode
-import ./calendar { Calendar, Days, duration_text }
+import ./calendar { Calendar, Period, duration_text }
 import ./day
+import ./labels { LabelId }
 import ./protocol { Query, Verb }
 import ./state { State }
 
@@ -11,7 +12,10 @@ type Row = List<Text>
 pub fn run(state: State, query: Query, calendar: Calendar) -> Text {
   rows = match query {
     :help => help()
-    :screens(days) => screens(state, days, calendar)
+    :totals(days) => totals(state, calendar.elapsed(days))
+    :screens(days) => screens(state, calendar.elapsed(days))
+    :unsorted(days) => unsorted(state, calendar.elapsed(days))
+    :rules => rules(state)
   }
 
   "OK {rows.size}\n{unicode.format_table(rows, [])}".trim_end()
@@ -22,19 +26,44 @@ fn help() -> List<Row> {
 }
 
 // The longest comes first.
-fn ranked(seconds: Map<Text, Int>) -> List<Row> {
-  entries = seconds.entry_list().sorted_by(entry => (-entry.value, entry.key[..]))
-  entries.map(entry => [duration_text(entry.value), entry.key])
+fn ranked(times: List<(Text, Int)>) -> List<Row> {
+  times
+    .sorted_by(((name, seconds)) => (-seconds, name[..]))
+    .map(((name, seconds)) => [duration_text(seconds), name])
 }
 
-fn screens(state: State, days: Days, calendar: Calendar) -> List<Row> {
-  var seconds = Map<Text, Int>()
-  for period in calendar.elapsed(days) {
+fn totals(state: State, periods: [Period]) -> List<Row> {
+  ranked(
+    day.totals(state, periods).map((owner, seconds) => (state.projects.name_of(owner), seconds))
+  )
+}
+
+fn screens(state: State, periods: [Period]) -> List<Row> {
+  var times = Map<Text, Int>()
+  for period in periods {
     worked = day.work_out(state, period)
-    for focus in worked.focuses {
-      if focus is :window(sight) { seconds.increment(worked.screens[sight.screen]) }
+    for entry in worked.entries {
+      if entry.focus is :window(sight) { times.increment(worked.screens[sight.screen]) }
     }
   }
 
-  ranked(seconds)
+  ranked(times.map((screen, seconds) => (screen, seconds)))
+}
+
+fn unsorted(state: State, periods: [Period]) -> List<Row> {
+  var times = Map<LabelId, Int>()
+  for period in periods {
+    for entry in day.work_out(state, period).entries {
+      if entry.owner is :unknown and entry.focus is :window(sight) { times.increment(sight.label) }
+    }
+  }
+
+  ranked(times.map((label, seconds) => (state.labels.text(label), seconds)))
+}
+
+// Each is shown as the command that would make it.
+fn rules(state: State) -> List<Row> {
+  state.window_rules.all().to_list().map(((id, rule)) => match rule.effect {
+    :project(project) => ["#{id}", "RULE", state.projects.name_of(:project(project)), rule.text]
+  })
 }

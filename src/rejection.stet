@@ -5,4 +5,7 @@ pub table Rejection | advice: Str {
   date              | "a day is YYYY-MM-DD, today or yesterday"
   order             | "it ends before it starts"
   long              | "that's too many days for this command"
+  name              | "a project is one word of at most 64 bytes, other than away and unknown"
+  missing           | "nothing has that number"
+  full              | "there's no room for another; UNDO one first"
 }

@@ -2,7 +2,15 @@
 import server/saved_state
 import server/store
 import ./labels { Labels }
+import ./projects { Projects }
+import ./rejection { Rejection }
 import ./reports { Report, Sample, ScreenName }
+import ./sorting { Rule }
+
+const max_rules = 1_000
+
+// Everything that she can undo has a number, and no number is used twice.
+pub type ItemId = Int
 
 // Samples sort by their second, counted from 1970, and then by screen.
 pub type SampleKey = (Int, ScreenName)
@@ -10,6 +18,9 @@ pub type SampleKey = (Int, ScreenName)
 pub type State {
   pub readonly samples: store.Table<SampleKey, Sample, store.OnDisk> = store.Table(),
   pub readonly labels: Labels = Labels(),
+  pub projects: Projects = Projects(),
+  pub readonly window_rules: store.Table<ItemId, Rule> = store.Table(max_rows: max_rules),
+  last_id: ItemId = 0,
 }
 
 pub State is store.Tables
@@ -34,4 +45,21 @@ pub fn State.record(edit self, screen: ScreenName, report: Report) {
   stored = @samples.get(key) else return @samples.insert(key, arrived)
   merged = reports.merge(stored, arrived)
   if merged != stored { @samples.put(key, merged) }
+}
+
+fn State.new_id(edit self) -> ItemId {
+  @last_id += 1
+  @last_id
+}
+
+pub fn State.add_rule(edit self, rule: Rule) -> ItemId {
+  if @window_rules.size() >= max_rules { fail Rejection.full }
+  id = @new_id()
+  @window_rules.insert(id, rule)
+  id
+}
+
+pub fn State.undo(edit self, id: ItemId) {
+  if not @window_rules.has(id) { fail Rejection.missing }
+  @window_rules.remove(id)
 }

@@ -1,0 +1,18 @@
+// The commands that write. Each edits a draft of the State, which is discarded if it's rejected.
+import ./protocol { Command }
+import ./sorting { Rule }
+import ./state { State }
+
+// Returns the reply.
+pub fn run(edit state: State, command: Command) -> Text {
+  match command {
+    :rule(name, text) => {
+      project = state.projects.id_of(name)
+      "OK #{state.add_rule(Rule { effect: :project(project), text })}"
+    }
+    :undo(id) => {
+      state.undo(id)
+      "OK"
+    }
+  }
+}

@@ -1,0 +1,48 @@
+import ./desk { desk_with }
+
+test "a request that's rejected is told why" {
+  var desk = desk_with([])
+  for (line, rejection) in [
+    ("", "unknown"),
+    ("NOPE", "unknown"),
+    ("HELP me", "args"),
+    ("TOTALS 2027-02-30", "date"),
+    ("TOTALS today yesterday", "order"),
+    ("TOTALS 2026-01-01 2027-01-02", "long"),
+    ("TOTALS today today today", "args"),
+    ("RULE acme", "args"),
+    ("RULE acme \u{200B}", "args"),
+    ("RULE Away lunch", "name"),
+    ("RULE {"a".repeat(65)} lunch", "name"),
+    ("UNDO x", "args"),
+    ("UNDO 1", "missing"),
+  ] {
+    expect desk.ask(line) == "ERR {rejection}"
+  }
+}
+
+test "two screens that each claim the whole morning add up to one" {
+  var desk = desk_with(["RULE acme acme", "RULE Book chapter"])
+  desk.work("laptop", "09:00", "10:00", "ACME/main.c - Editor")
+  desk.idle("laptop", "10:00", "11:00", "ACME/main.c - Editor")
+  desk.idle("desktop", "09:00", "10:00", "Chapter 3")
+  desk.work("desktop", "10:00", "10:40", "Chapter 3")
+  desk.lock("desktop", "10:40", "11:00")
+  expect desk.rows("TOTALS") == ["9:59:30 unknown", "1:00:00 acme", "0:40:00 book", "0:20:30 away"]
+  expect desk.rows("SCREENS") == ["1:00:00 laptop", "0:40:00 desktop"]
+}
+
+test "a rule applies to earlier days too, until it's undone" {
+  var desk = desk_with([])
+  desk.work("laptop", "11:00", "12:00", "Chapter 3")
+  expect desk.rows("UNSORTED") == ["1:00:00 Chapter 3"]
+
+  expect desk.ask("RULE book  CHAPTER 3") == "OK #1"
+  expect desk.rows("RULES") == ["#1 RULE book chapter 3"]
+  expect desk.rows("TOTALS yesterday today") == ["35:00:00 unknown", "1:00:00 book"]
+  expect desk.rows("UNSORTED") == []
+
+  expect desk.ask("UNDO #1") == "OK"
+  expect desk.rows("TOTALS") == ["12:00:00 unknown"]
+  expect desk.ask("RULE book chapter") == "OK #2"
+}

@@ -1,0 +1,70 @@
+// Helpers for the tests that work on a plain State, with no network or disk.
+import time
+import zone { Zone }
+import ./calendar { Calendar }
+import ./commands
+import ./protocol
+import ./queries
+import ./reports { Label, Report, ScreenName }
+import ./state { State }
+
+pub type Desk { pub state: State = State(), pub zone: Zone = Zone.new_utc() }
+
+pub fn at(clock: Str) -> Moment {
+  time.parse("2027-02-28T{clock}:00Z") else panic("not a time")
+}
+
+// Runs her commands, each of which has to succeed.
+pub fn desk_with(lines: [Str]) -> Desk {
+  var desk = Desk {}
+  for line in lines { expect desk.ask(line).starts_with("OK") }
+
+  desk
+}
+
+// It's noon on 2027-02-28 in UTC. The reply's columns are one space apart.
+pub fn Desk.ask(edit self, line: Str) -> Text {
+  var draft = copy @state
+  reply = respond(edit draft, line, Calendar { zone: @zone, now: at("12:00") }) catch e {
+    return "ERR {e.name}"
+  }
+
+  @state = draft
+  reply.lines().map(row => row.words().list().join(" ")).join("\n")
+}
+
+// Returns the lines of a listing.
+pub fn Desk.rows(edit self, line: Str) -> List<Text> {
+  lines = @ask(line).lines().map(row => "{row}")
+  expect lines[0] == "OK {lines.size - 1}"
+  copy lines[1..]
+}
+
+fn respond(edit state: State, line: Str, calendar: Calendar) -> Text {
+  match protocol.parse(line, calendar) {
+    :query(query) => queries.run(state, query, calendar)
+    :command(command) => commands.run(edit state, command)
+    :quit => "OK"
+  }
+}
+
+// Sends a copy of the report every 30 seconds, from its own time until `to`.
+pub fn Desk.repeat(edit self, screen: ScreenName, report: Report, to: Str) {
+  var next = copy report
+  while next.at < at(to) {
+    @state.record(screen, next)
+    next.at += 30s
+  }
+}
+
+pub fn Desk.work(edit self, screen: ScreenName, from: Str, to: Str, window: Label) {
+  @repeat(screen, Report { at: at(from), window, pulse: true }, to)
+}
+
+pub fn Desk.idle(edit self, screen: ScreenName, from: Str, to: Str, window: Label) {
+  @repeat(screen, Report { at: at(from), window }, to)
+}
+
+pub fn Desk.lock(edit self, screen: ScreenName, from: Str, to: Str) {
+  @repeat(screen, Report { at: at(from) }, to)
+}
