@@ -19,8 +19,11 @@ pub type Focus = window(Sight) | away | unknown
 
 data Pulse { second: Int, at_ms: Int }
 
+// The labels of the windows that show a remote session, each with the screen that it shows.
+pub type Viewers = Map<LabelId, Size>
+
 // The latest that's known of one screen.
-data Screen { latest: Event? = none, pulse: Pulse? = none }
+data Screen { is_remote: Bool, latest: Event? = none, pulse: Pulse? = none }
 
 fn Screen.hear(edit self, event: Event) {
   @latest = event
@@ -35,8 +38,13 @@ fn Screen.sample_at(self, now: Int) -> Sample? {
   if now < event.second + report_lifetime { event.sample } else { none }
 }
 
-// Returns the time of her last touch, unless that was too long ago.
+// A remote session may go on reporting with nobody there, so it says nothing about where she is.
+fn Screen.is_witness(self, now: Int) -> Bool { not @is_remote and @sample_at(now) is not none }
+
+// Returns the time of her last touch, unless that was too long ago. A remote session's pulses are
+// only echoes of those on the screen that shows it.
 fn Screen.touched_ms(self, now: Int) -> Int? {
+  if @is_remote { return none }
   pulse = try @pulse
   if now < pulse.second + pulse_lifetime { pulse.at_ms } else { none }
 }
@@ -69,35 +77,77 @@ fn attended(screens: [Screen], now: Int) -> Size? {
   chosen
 }
 
-fn focus_at(screens: [Screen], now: Int) -> Focus {
+fn session_behind(label: LabelId, screens: [Screen], viewers: Viewers) -> Size? {
+  screen = try viewers.get(label)
+  if not screens[screen].is_remote { panic("only a remote session has a viewer") }
+  screen
+}
+
+// If a label is a viewer's, returns the window that she sees through it.
+fn window_behind(label: LabelId, screens: [Screen], viewers: Viewers, now: Int) -> Sight? {
+  screen = try session_behind(label, screens, viewers)
+  Sight { screen, label: try screens[screen].sample_at(now)?.window }
+}
+
+spec fn window_on(screen: Screen, now: Int) -> LabelId? {
+  if screen.latest is some(event) and now - event.second < 60 { event.sample.window } else { none }
+}
+
+spec fn is_at(screen: Screen, now: Int) -> Bool {
+  not screen.is_remote and screen.pulse is some(pulse) and now - pulse.second < 180
+}
+
+fn focus_at(screens: [Screen], viewers: Viewers, now: Int) -> Focus {
   // A window that's merely open earns no time.
-  claim if result is :window(_) { screens.any(screen => screen.touched_ms(now) is not none) }
+  claim if result is :window(_) { screens.any(screen => is_at(screen, now)) }
+
+  // A remote session's window counts only while she's at a screen that shows it.
+  claim if result is :window(sight) and screens[sight.screen].is_remote {
+    any screen in screens {
+      is_at(screen, now)
+        and window_on(screen, now) is some(label)
+        and viewers.get(label) == sight.screen
+    }
+  }
+
+  // A viewer counts only if the session behind it has no window to count.
+  claim if result is :window(sight)
+      and not screens[sight.screen].is_remote
+      and viewers.get(sight.label) is some(shown) {
+    window_on(screens[shown], now) is none
+  }
 
   index = attended(screens, now) else {
-    return if screens.any(screen => screen.sample_at(now) is not none) { :away } else { :unknown }
+    return if screens.any(screen => screen.is_witness(now)) { :away } else { :unknown }
   }
 
   sample = screens[index].sample_at(now) else return :unknown
 
   // If she locked the screen that she was at, she left, however lately she had touched another.
   label = sample.window else return :away
-  :window(Sight { screen: index, label })
+  :window(window_behind(label, screens, viewers, now) else Sight { screen: index, label })
 }
 
 // Returns her focus in each second of from..to. The events are in order of time, and begin
-// `lookback` seconds earlier.
-pub fn follow(events: [Event], screen_count: Size, from: Int, to: Int) -> List<Focus> {
+// `lookback` seconds earlier. `is_remote` has an item for each screen.
+pub fn follow(
+  events: [Event],
+  is_remote: [Bool],
+  viewers: Viewers,
+  from: Int,
+  to: Int,
+) -> List<Focus> {
   require from <= to
   claim result.size == to - from
 
-  var screens = List.filled(screen_count, Screen {}), focuses = List<Focus>(), next = 0
+  var screens = is_remote.map(it => Screen { is_remote: it }), focuses = List<Focus>(), next = 0
   for now in from..to {
     while events.get(next) is some(event) and event.second <= now {
       screens[event.screen].hear(event)
       next += 1
     }
 
-    focuses.push(focus_at(screens, now))
+    focuses.push(focus_at(screens, viewers, now))
   }
 
   focuses

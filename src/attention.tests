@@ -1,5 +1,6 @@
 const laptop = 0
 const desktop = 1
+const cloud = 2
 
 // Each screen has one window, whose label's id is the screen's number.
 fn idle(screen: Size, second: Int) -> Event {
@@ -22,11 +23,24 @@ fn lock(screen: Size, second: Int) -> Event {
 
 fn window_of(screen: Size) -> Focus { :window(Sight { screen, label: LabelId(screen) }) }
 
-fn focus(events: [Event], second: Int) -> Focus { follow(events, 2, second, second + 1)[0] }
+// The cloud is a remote session, and the window with this label shows it.
+const viewer = LabelId(9)
+
+fn view(screen: Size, second: Int) -> Event {
+  var event = touch(screen, second)
+  event.sample.window = viewer
+  event
+}
+
+fn focuses(events: [Event], from: Int, to: Int) -> List<Focus> {
+  follow(events, [false, false, true], Map.of_pairs([(viewer, Size(cloud))]), from, to)
+}
+
+fn focus(events: [Event], second: Int) -> Focus { focuses(events, second, second + 1)[0] }
 
 test "the screen that she touched last has her attention" {
   events = [touch(laptop, 0), idle(desktop, 5), touch(desktop, 10), idle(laptop, 15)]
-  expect follow(events, 2, 9, 11) == [window_of(laptop), window_of(desktop)]
+  expect focuses(events, 9, 11) == [window_of(laptop), window_of(desktop)]
   expect focus(events, 20) == window_of(desktop)
 }
 
@@ -38,7 +52,7 @@ test "within a second the later touch wins, and the first screen wins a tie" {
 
 test "she's away three minutes after her last touch" {
   events = [touch(laptop, 0), idle(laptop, 170)]
-  expect follow(events, 2, 179, 181) == [window_of(laptop), :away]
+  expect focuses(events, 179, 181) == [window_of(laptop), :away]
 }
 
 test "locking her screen means that she left, though another is open" {
@@ -47,6 +61,24 @@ test "locking her screen means that she left, though another is open" {
 
 test "silence is unknown" {
   expect focus([], 0) == :unknown
-  expect follow([touch(laptop, 0), idle(desktop, 50)], 2, 59, 61) == [window_of(laptop), :unknown]
-  expect follow([idle(laptop, 0)], 2, 59, 61) == [:away, :unknown]
+  expect focuses([touch(laptop, 0), idle(desktop, 50)], 59, 61) == [window_of(laptop), :unknown]
+  expect focuses([idle(laptop, 0)], 59, 61) == [:away, :unknown]
+}
+
+test "a viewer gives its time to the session's window, whichever screen it's on" {
+  expect focus([view(each(laptop, desktop), 0), each(idle(cloud, 0), touch(cloud, 1))], 1)
+    == window_of(cloud)
+}
+
+test "a busy session earns nothing while she isn't looking at it" {
+  expect focus([touch(laptop, 0), touch(cloud, 5)], 5) == window_of(laptop)
+  expect focus([view(laptop, 0), touch(desktop, 2), touch(cloud, 5)], 5) == window_of(desktop)
+  expect focus([idle(laptop, 0), touch(cloud, 5)], 5) == :away
+  expect focus([touch(cloud, 5)], 5) == :unknown
+}
+
+test "the viewer of a session that's silent or locked is a window like any other" {
+  itself = Focus.window(Sight { screen: laptop, label: viewer })
+  expect focus([touch(cloud, 0), view(laptop, 60)], 60) == itself
+  expect focus([lock(cloud, 0), view(laptop, 0)], 0) == itself
 }

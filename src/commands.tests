@@ -14,6 +14,7 @@ test "a request that's rejected is told why" {
     ("RULE acme \u{200B}", "args"),
     ("RULE Away lunch", "name"),
     ("RULE {"a".repeat(65)} lunch", "name"),
+    ("REMOTE my-box viewer", "screen"),
     ("UNDO x", "args"),
     ("UNDO 1", "missing"),
   ] {
@@ -45,4 +46,14 @@ test "a rule applies to earlier days too, until it's undone" {
   expect desk.ask("UNDO #1") == "OK"
   expect desk.rows("TOTALS") == ["12:00:00 unknown"]
   expect desk.ask("RULE book chapter") == "OK #2"
+}
+
+test "a remote session and its viewer count once, and only while she's looking" {
+  var desk = desk_with(["REMOTE cloud build-box", "RULE acme acme", "RULE book chapter"])
+  desk.work("cloud", "00:00", "12:00", "me@build-box: ~/acme")
+  desk.work("laptop", "10:00", "11:00", "build-box - Remote Desktop")
+  desk.work("laptop", "11:00", "12:00", "Chapter 3")
+  expect desk.rows("TOTALS") == ["10:00:00 unknown", "1:00:00 acme", "1:00:00 book"]
+  expect desk.rows("SCREENS") == ["1:00:00 cloud", "1:00:00 laptop"]
+  expect desk.rows("RULES")[0] == "#1 REMOTE cloud build-box"
 }

@@ -18,26 +18,31 @@ pub fn work_out(state: State, period: Period) -> Day {
   claim result.entries.size == period.to - period.from
 
   rows = state.samples.all().from(period.from - attention.lookback).before(period.to).to_list()
-  screens = Set.of(rows.map(((key, _)) => key.1)).keys().sorted()
-  events = rows.map((((second, name), sample)) => {
-    Event { second, screen: screens.find(name) else panic("every screen was listed"), sample }
+  rules = state.window_rules.all().values()
+  remotes = rules.filter_map(rule => rule.remote_screen())
+  screens = Set.of(rows.map(((key, _)) => key.1) + remotes).keys().sorted()
+  events = rows.map((((second, name), sample)) => Event {
+    second,
+    screen: position(screens, name),
+    sample,
   })
 
-  focuses = attention.follow(events, screens.size, period.from, period.to)
-  Day { screens, entries: account.assign(focuses, meanings_in(state, events)) }
-}
-
-fn meanings_in(state: State, events: [Event]) -> Map<LabelId, Meaning> {
-  rules = state.window_rules.all().values()
-  var meanings = Map<LabelId, Meaning>()
-  for event in events {
-    id = event.sample.window else continue
-    if not meanings.has(id) {
-      meanings[id] = sorting.meaning_of(state.labels.text(id), rules)
+  var meanings = Map<LabelId, Meaning>(), viewers = Map<LabelId, Size>()
+  for id in Set.of(events.filter_map(event => event.sample.window)) {
+    label = state.labels.text(id)
+    meanings[id] = sorting.meaning_of(label, rules)
+    if sorting.session_shown_by(label, rules) is some(name) {
+      viewers[id] = position(screens, name)
     }
   }
 
-  meanings
+  is_remote = screens.map(name => remotes.has(name))
+  focuses = attention.follow(events, is_remote, viewers, period.from, period.to)
+  Day { screens, entries: account.assign(focuses, meanings) }
+}
+
+fn position(screens: [ScreenName], name: ScreenName) -> Size {
+  screens.find(name) else panic("every screen was listed")
 }
 
 pub fn totals(state: State, periods: [Period]) -> Map<Owner, Int> {

@@ -4,6 +4,7 @@ import ./calendar { Calendar, Days }
 import ./labels
 import ./projects { ProjectName }
 import ./rejection { Rejection }
+import ./reports { ScreenName }
 
 const max_days_summed = 366
 
@@ -11,13 +12,17 @@ pub type Request = query(Query) | command(Command) | quit
 
 pub type Query = help | totals(Days) | screens(Days) | unsorted(Days) | rules
 
-pub type Command = rule(project: ProjectName, text: Text) | undo(id: Int)
+pub type Command =
+  | rule(project: ProjectName, text: Text)
+  | remote(screen: ScreenName, text: Text)
+  | undo(id: Int)
 
 pub table Verb | arguments: Str | purpose: Str {
   totals       | "[DAY [DAY]]"  | "time per project, away and unknown"
   screens      | "[DAY [DAY]]"  | "how long each screen had your attention"
   unsorted     | "[DAY [DAY]]"  | "the windows whose time is unknown"
   rule         | "PROJECT TEXT" | "a label that contains TEXT is for PROJECT"
+  remote       | "SCREEN TEXT"  | "SCREEN is a remote session, shown by windows with TEXT"
   rules        | ""             | "your rules, with their numbers"
   undo         | "NUMBER"       | "remove a rule"
   help         | ""             | "this list"
@@ -34,6 +39,7 @@ pub fn parse(line: [u8], calendar: Calendar) -> Request {
     (:screens, _) => :query(:screens(parse_days(arguments, calendar, max_days_summed)))
     (:unsorted, _) => :query(:unsorted(parse_days(arguments, calendar, max_days_summed)))
     (:rule, [name, _, ..]) => :command(:rule(parse_project(name), parse_text(arguments[1..])))
+    (:remote, [name, _, ..]) => :command(:remote(parse_screen(name), parse_text(arguments[1..])))
     (:rules, []) => :query(:rules)
     (:undo, [id]) => :command(:undo(id.trim_prefix("#").parse_digits(10) else fail Rejection.args))
     (:help, []) => :query(:help)
@@ -44,6 +50,10 @@ pub fn parse(line: [u8], calendar: Calendar) -> Request {
 
 fn parse_project(word: Str) -> ProjectName {
   ProjectName.of(labels.key_of(word)) else fail Rejection.name
+}
+
+fn parse_screen(word: Str) -> ScreenName {
+  ScreenName.of(word.lower_ascii()) else fail Rejection.screen
 }
 
 fn parse_text(words: [Str]) -> Text { labels.key_of(words.join(" ")) }

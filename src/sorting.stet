@@ -1,8 +1,11 @@
 // Her rules, and what they make of a label.
 import ./labels
 import ./projects { ProjectId }
+import ./reports { ScreenName }
 
-pub type Effect = project(ProjectId)
+pub type Effect =
+  | project(ProjectId)
+  | remote(ScreenName)  // That screen is a remote session, and this window shows it.
 
 // It applies to each label that contains its text, which is in the form that `labels.key_of` gives.
 pub data Rule { effect: Effect, text: Text }
@@ -20,6 +23,7 @@ pub fn meaning_of(label: Str, rules: [Rule]) -> Meaning {
     if not key.contains(rule.text) { continue }
     match rule.effect {
       :project(id) => candidates.push_unique(id)
+      :remote(_) => {}
     }
   }
 
@@ -28,4 +32,15 @@ pub fn meaning_of(label: Str, rules: [Rule]) -> Meaning {
     [only] => :clear(only)
     [first, ..] => :several(first, copy candidates[1..])
   }
+}
+
+pub fn Rule.remote_screen(self) -> ScreenName? {
+  if @effect is :remote(screen) { screen } else { none }
+}
+
+// Returns the remote session that a window shows. Her oldest rule wins.
+pub fn session_shown_by(label: Str, rules: [Rule]) -> ScreenName? {
+  key = labels.key_of(label)
+  rule = try rules.first_where(it => it.effect is :remote(_) and key.contains(it.text))
+  rule.remote_screen()
 }
