@@ -1,7 +1,7 @@
 // Gives each second its one owner, and adds them up.
-import ./attention { Focus }
+import ./attention { Focus, Sight }
 import ./labels { LabelId }
-import ./projects { Owner }
+import ./projects { Owner, ProjectId }
 import ./sorting { Meaning }
 
 // One second of the account.
@@ -18,10 +18,15 @@ fn owner_of(focus: Focus, meanings: Map<LabelId, Meaning>) -> Owner {
   match focus {
     :away => :away
     :unknown => :unknown
-    :window(sight) => match meanings.get(sight.label) else panic("every label has a meaning") {
-      :clear(project) | :several(project, _) => :project(project)
-      :unlisted => :unknown
-    }
+    :call(sight) => :project(ruled_project(sight, meanings) else projects.calls)
+    :window(sight) => :project(ruled_project(sight, meanings) else return :unknown)
+  }
+}
+
+fn ruled_project(sight: Sight, meanings: Map<LabelId, Meaning>) -> ProjectId? {
+  match meanings.get(sight.label) else panic("every label has a meaning") {
+    :clear(project) | :several(project, _) => project
+    :unlisted => none
   }
 }
 

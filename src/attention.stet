@@ -15,7 +15,7 @@ pub const lookback = max(report_lifetime, pulse_lifetime)
 pub data Event { second: Int, screen: Size, sample: Sample }
 
 pub data Sight { screen: Size, label: LabelId }
-pub type Focus = window(Sight) | away | unknown
+pub type Focus = window(Sight) | call(Sight) | away | unknown
 
 data Pulse { second: Int, at_ms: Int }
 
@@ -89,6 +89,24 @@ fn window_behind(label: LabelId, screens: [Screen], viewers: Viewers, now: Int) 
   Sight { screen, label: try screens[screen].sample_at(now)?.window }
 }
 
+fn call_on(screen: Size, screens: [Screen], now: Int) -> Sight? {
+  Sight { screen, label: try screens[screen].sample_at(now)?.call }
+}
+
+// Of several calls she's in just one, which is the one on the screen that she's at, or else the
+// first. A viewer that carries a session's sound is that session's call.
+fn current_call(screens: [Screen], viewers: Viewers, now: Int) -> Sight? {
+  first = try screens.find_where(screen => screen.sample_at(now)?.call is not none)
+  nearest = call_on(attended(screens, now) else first, screens, now)
+  call = nearest else call_on(first, screens, now) else panic("the first has a call")
+  session = session_behind(call.label, screens, viewers) else return call
+  call_on(session, screens, now) else call
+}
+
+spec fn is_in_call(screen: Screen, now: Int) -> Bool {
+  screen.latest is some(event) and now - event.second < 60 and event.sample.call is not none
+}
+
 spec fn window_on(screen: Screen, now: Int) -> LabelId? {
   if screen.latest is some(event) and now - event.second < 60 { event.sample.window } else { none }
 }
@@ -98,6 +116,9 @@ spec fn is_at(screen: Screen, now: Int) -> Bool {
 }
 
 fn focus_at(screens: [Screen], viewers: Viewers, now: Int) -> Focus {
+  // She's never away during a call, however still she sits.
+  claim (result is :call(_)) == screens.any(screen => is_in_call(screen, now))
+
   // A window that's merely open earns no time.
   claim if result is :window(_) { screens.any(screen => is_at(screen, now)) }
 
@@ -116,6 +137,8 @@ fn focus_at(screens: [Screen], viewers: Viewers, now: Int) -> Focus {
       and viewers.get(sight.label) is some(shown) {
     window_on(screens[shown], now) is none
   }
+
+  if current_call(screens, viewers, now) is some(call) { return :call(call) }
 
   index = attended(screens, now) else {
     return if screens.any(screen => screen.is_witness(now)) { :away } else { :unknown }
@@ -151,4 +174,11 @@ pub fn follow(
   }
 
   focuses
+}
+
+pub fn Focus.sight(self) -> Sight? {
+  match self {
+    :window(sight) | :call(sight) => sight
+    :away | :unknown => none
+  }
 }

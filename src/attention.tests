@@ -4,7 +4,7 @@ const cloud = 2
 
 // Each screen has one window, whose label's id is the screen's number.
 fn idle(screen: Size, second: Int) -> Event {
-  sample = Sample { at_ms: second * 1_000, window: LabelId(screen), has_pulse: false }
+  sample = Sample { at_ms: second * 1_000, window: LabelId(screen), call: none, has_pulse: false }
   Event { second, screen, sample }
 }
 
@@ -81,4 +81,25 @@ test "the viewer of a session that's silent or locked is a window like any other
   itself = Focus.window(Sight { screen: laptop, label: viewer })
   expect focus([touch(cloud, 0), view(laptop, 60)], 60) == itself
   expect focus([lock(cloud, 0), view(laptop, 0)], 0) == itself
+}
+
+fn calling(take event: Event, label: LabelId = LabelId(7)) -> Event {
+  event.sample.call = label
+  event
+}
+
+fn call_of(screen: Size) -> Focus { :call(Sight { screen, label: LabelId(7) }) }
+
+test "a call has her attention, whatever her hands are doing, until it ends or goes silent" {
+  call = calling(each(idle(laptop, 0), lock(laptop, 0)))
+  expect focus([call], 59) == call_of(laptop)
+  expect focus([call, touch(desktop, 5)], 5) == call_of(laptop)
+  expect focus([call, touch(desktop, 5), idle(laptop, 6)], 6) == window_of(desktop)
+  expect focus([call, touch(desktop, 5)], 60) == window_of(desktop)
+}
+
+test "a call on two screens is one call" {
+  expect focus([calling(idle(laptop, 0)), calling(idle(desktop, 0))], 0) == call_of(laptop)
+  expect focus([calling(idle(laptop, 0)), calling(touch(desktop, 0))], 0) == call_of(desktop)
+  expect focus([calling(view(laptop, 0), viewer), calling(idle(cloud, 0))], 0) == call_of(cloud)
 }

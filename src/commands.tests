@@ -57,3 +57,15 @@ test "a remote session and its viewer count once, and only while she's looking" 
   expect desk.rows("SCREENS") == ["1:00:00 cloud", "1:00:00 laptop"]
   expect desk.rows("RULES")[0] == "#1 REMOTE cloud build-box"
 }
+
+test "a call goes to its own project, or else to calls, and not to what she types meanwhile" {
+  var desk = desk_with(["RULE acme acme", "RULE book chapter"])
+  desk.work("desktop", "10:00", "12:00", "Chapter 3")
+  desk.call("laptop", "10:30", "11:00", "Acme standup")
+  desk.call("laptop", "11:00", "11:10", "Call with Sam")
+  desk.idle("laptop", "11:10", "12:00", "Inbox")
+  expect desk.rows("TOTALS")
+    == ["10:00:00 unknown", "1:20:00 book", "0:30:00 acme", "0:10:00 calls"]
+  expect desk.rows("SCREENS") == ["1:20:00 desktop", "0:40:00 laptop"]
+  expect desk.rows("UNSORTED") == ["0:10:00 Call with Sam"]
+}

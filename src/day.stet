@@ -27,8 +27,10 @@ pub fn work_out(state: State, period: Period) -> Day {
     sample,
   })
 
+  windows = events.filter_map(event => event.sample.window)
+  calls = events.filter_map(event => event.sample.call)
   var meanings = Map<LabelId, Meaning>(), viewers = Map<LabelId, Size>()
-  for id in Set.of(events.filter_map(event => event.sample.window)) {
+  for id in Set.of(windows + calls) {
     label = state.labels.text(id)
     meanings[id] = sorting.meaning_of(label, rules)
     if sorting.session_shown_by(label, rules) is some(name) {

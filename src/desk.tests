@@ -68,3 +68,7 @@ pub fn Desk.idle(edit self, screen: ScreenName, from: Str, to: Str, window: Labe
 pub fn Desk.lock(edit self, screen: ScreenName, from: Str, to: Str) {
   @repeat(screen, Report { at: at(from) }, to)
 }
+
+pub fn Desk.call(edit self, screen: ScreenName, from: Str, to: Str, call: Label) {
+  @repeat(screen, Report { at: at(from), window: call, call }, to)
+}

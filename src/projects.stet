@@ -4,6 +4,9 @@ import server/store
 pub type ProjectId = distinct Int
 pub type Owner = project(ProjectId) | away | unknown
 
+// This project is built in, and has the calls that match no rule.
+pub const calls = ProjectId(0)
+
 pub type ProjectName = Text where is_project_name(it)
 
 fn is_project_name(text: Str) -> Bool {
@@ -26,6 +29,7 @@ pub Projects is store.Tables
 pub fn Projects.new() -> Projects { Projects {} }
 
 pub fn Projects.id_of(edit self, name: ProjectName) -> ProjectId {
+  if name == "calls" { return calls }
   if @names.find(it => it.name, name) is some((id, _)) { return id }
   new_id = ProjectId(@names.size() + 1)
   @names.insert(new_id, name)
@@ -34,6 +38,7 @@ pub fn Projects.id_of(edit self, name: ProjectName) -> ProjectId {
 
 pub fn Projects.name_of(self, owner: Owner) -> Text {
   match owner {
+    :project(id) if id == calls => "calls"
     :project(id) => @names.get(id) else panic("a project is never removed")
     :away => "away"
     :unknown => "unknown"

@@ -20,7 +20,7 @@ pub type Command =
 pub table Verb | arguments: Str | purpose: Str {
   totals       | "[DAY [DAY]]"  | "time per project, away and unknown"
   screens      | "[DAY [DAY]]"  | "how long each screen had your attention"
-  unsorted     | "[DAY [DAY]]"  | "the windows whose time is unknown"
+  unsorted     | "[DAY [DAY]]"  | "the windows and calls that no project has"
   rule         | "PROJECT TEXT" | "a label that contains TEXT is for PROJECT"
   remote       | "SCREEN TEXT"  | "SCREEN is a remote session, shown by windows with TEXT"
   rules        | ""             | "your rules, with their numbers"

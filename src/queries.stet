@@ -3,6 +3,7 @@ import unicode
 import ./calendar { Calendar, Period, duration_text }
 import ./day
 import ./labels { LabelId }
+import ./projects
 import ./protocol { Query, Verb }
 import ./state { State }
 
@@ -43,7 +44,7 @@ fn screens(state: State, periods: [Period]) -> List<Row> {
   for period in periods {
     worked = day.work_out(state, period)
     for entry in worked.entries {
-      if entry.focus is :window(sight) { times.increment(worked.screens[sight.screen]) }
+      if entry.focus.sight() is some(sight) { times.increment(worked.screens[sight.screen]) }
     }
   }
 
@@ -54,7 +55,8 @@ fn unsorted(state: State, periods: [Period]) -> List<Row> {
   var times = Map<LabelId, Int>()
   for period in periods {
     for entry in day.work_out(state, period).entries {
-      if entry.owner is :unknown and entry.focus is :window(sight) { times.increment(sight.label) }
+      is_unsorted = entry.owner is :unknown or entry.owner == :project(projects.calls)
+      if is_unsorted and entry.focus.sight() is some(sight) { times.increment(sight.label) }
     }
   }
 

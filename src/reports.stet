@@ -16,6 +16,7 @@ fn is_screen_name(text: Str) -> Bool {
 pub data Report is Json {
   at: Moment,
   window: Label? = none,  // The window in front, or none if the screen is locked.
+  call: Label? = none,    // The call that she's in, even if its window isn't in front.
   pulse: Bool = false,    // Whether she has used the keyboard or mouse since the last report.
 }
 
@@ -23,6 +24,7 @@ pub data Report is Json {
 pub data Sample {
   at_ms: Int,  // The time of the second's last report.
   window: LabelId?,
+  call: LabelId?,
   has_pulse: Bool,
 }
 
