@@ -4,30 +4,114 @@ import ./labels { LabelId }
 import ./projects { Owner, ProjectId }
 import ./sorting { Meaning }
 
-// One second of the account.
-pub data Entry { owner: Owner, focus: Focus }
+// Clear work says something about an ambiguous window for this many seconds on either side.
+pub const reach = 900
 
-// `meanings` has every label that's in a focus.
+// A window that no rule mentions joins the work around it only if she's back within this many.
+const max_detour = 300
+
+// Why a second has its owner.
+pub type Basis =
+  | rule      // One of her rules says so.
+  | context   // The surrounding work says so.
+  | unsorted  // Neither says anything about this window or call.
+  | absent    // She wasn't at a screen, or there's no telling.
+
+// One second of the account.
+pub data Entry { owner: Owner, basis: Basis, focus: Focus }
+
+// The nearest second, on one side, whose window clearly belongs to a project.
+data Neighbor { project: ProjectId, distance: Int }
+
+// `meanings` has every label that's in a focus. The entries within `reach` of either end lack
+// some of their surroundings.
 pub fn assign(focuses: [Focus], meanings: Map<LabelId, Meaning>) -> List<Entry> {
   claim result.size == focuses.size
 
-  focuses.map(focus => Entry { owner: owner_of(focus, meanings), focus })
+  var afters = List<Neighbor?>(), after: Neighbor? = none
+  for focus in reverse focuses {
+    afters.push(after)
+    after = step_past(focus, after, meanings)
+  }
+
+  afters.reverse()
+  var entries = List<Entry>(), before: Neighbor? = none
+  for index, focus in focuses {
+    (owner, basis) = match focus {
+      :away => (Owner.away, Basis.absent)
+      :unknown => (Owner.unknown, Basis.absent)
+      :call(sight) => owner_of_call(meaning_of(sight, meanings))
+      :window(sight) => owner_of_window(meaning_of(sight, meanings), before, afters[index])
+    }
+
+    entries.push(Entry { owner, basis, focus })
+    before = step_past(focus, before, meanings)
+  }
+
+  entries
 }
 
-fn owner_of(focus: Focus, meanings: Map<LabelId, Meaning>) -> Owner {
-  match focus {
-    :away => :away
-    :unknown => :unknown
-    :call(sight) => :project(ruled_project(sight, meanings) else projects.calls)
-    :window(sight) => :project(ruled_project(sight, meanings) else return :unknown)
+fn meaning_of(sight: Sight, meanings: Map<LabelId, Meaning>) -> read Meaning {
+  meanings.get(sight.label) else panic("every label has a meaning")
+}
+
+// Given one second's neighbor, returns that of the second beyond it. A call or an absence ends the
+// thread of her work.
+fn step_past(focus: Focus, neighbor: Neighbor?, meanings: Map<LabelId, Meaning>) -> Neighbor? {
+  :window(sight) = focus else return none
+  if meaning_of(sight, meanings) is :clear(project) { return Neighbor { project, distance: 1 } }
+  nearest = try neighbor
+  if nearest.distance < reach {
+    Neighbor { ..nearest, distance: nearest.distance + 1 }
+  } else {
+    none
   }
 }
 
-fn ruled_project(sight: Sight, meanings: Map<LabelId, Meaning>) -> ProjectId? {
-  match meanings.get(sight.label) else panic("every label has a meaning") {
-    :clear(project) | :several(project, _) => project
-    :unlisted => none
+// A call may be about anything, so the surrounding work says nothing about it.
+fn owner_of_call(meaning: Meaning) -> (Owner, Basis) {
+  match meaning {
+    :clear(project) | :several(project, _) => (:project(project), :rule)
+    :shared | :unlisted => (:project(projects.calls), :unsorted)
   }
+}
+
+fn owner_of_window(meaning: Meaning, before: Neighbor?, after: Neighbor?) -> (Owner, Basis) {
+  // The surrounding work never overrules her.
+  claim if meaning is :clear(project) { result.0 == :project(project) }
+  claim if meaning is :several(first, others) {
+    result.0 is :project(project) and (project == first or others.has(project))
+  }
+
+  // Without a rule, no project is charged unless she was working on it just before or after.
+  claim if meaning is :shared | :unlisted and result.0 is :project(project) {
+    before?.project == project or after?.project == project
+  }
+
+  match meaning {
+    :clear(project) => (:project(project), :rule)
+    :several(first, others) => {
+      for neighbor in [before, after] {
+        project = neighbor?.project else continue
+        if project == first or others.has(project) { return (:project(project), :context) }
+      }
+
+      (:project(first), :rule)
+    }
+    :shared => from_context(before?.project else after?.project)
+    :unlisted => from_context(detour_from(before, after))
+  }
+}
+
+fn from_context(project: ProjectId?) -> (Owner, Basis) {
+  if project is some(id) { (:project(id), :context) } else { (:unknown, :unsorted) }
+}
+
+// Returns the project that she left and soon came back to.
+fn detour_from(before: Neighbor?, after: Neighbor?) -> ProjectId? {
+  (left, resumed) = (try before, try after)
+  is_brief = left.distance + resumed.distance - 1 <= max_detour
+  if left.project == resumed.project and is_brief { left.project } else { none }
 }
 
 pub fn add_up(edit totals: Map<Owner, Int>, entries: [Entry]) {

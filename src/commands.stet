@@ -10,6 +10,7 @@ pub fn run(edit state: State, command: Command) -> Text {
       project = state.projects.id_of(name)
       "OK #{state.add_rule(Rule { effect: :project(project), text })}"
     }
+    :shared(text) => "OK #{state.add_rule(Rule { effect: :shared, text })}"
     :remote(screen, text) => "OK #{state.add_rule(Rule { effect: :remote(screen), text })}"
     :undo(id) => {
       state.undo(id)

@@ -17,7 +17,9 @@ pub data Day {
 pub fn work_out(state: State, period: Period) -> Day {
   claim result.entries.size == period.to - period.from
 
-  rows = state.samples.all().from(period.from - attention.lookback).before(period.to).to_list()
+  // The margins make a second's owner the same whichever period it's asked about in.
+  (from, to) = (period.from - account.reach, period.to + account.reach)
+  rows = state.samples.all().from(from - attention.lookback).before(to).to_list()
   rules = state.window_rules.all().values()
   remotes = rules.filter_map(rule => rule.remote_screen())
   screens = Set.of(rows.map(((key, _)) => key.1) + remotes).keys().sorted()
@@ -39,8 +41,9 @@ pub fn work_out(state: State, period: Period) -> Day {
   }
 
   is_remote = screens.map(name => remotes.has(name))
-  focuses = attention.follow(events, is_remote, viewers, period.from, period.to)
-  Day { screens, entries: account.assign(focuses, meanings) }
+  focuses = attention.follow(events, is_remote, viewers, from, to)
+  entries = account.assign(focuses, meanings)
+  Day { screens, entries: copy entries[account.reach..entries.size - account.reach] }
 }
 
 fn position(screens: [ScreenName], name: ScreenName) -> Size {

@@ -14,6 +14,7 @@ pub type Query = help | totals(Days) | screens(Days) | unsorted(Days) | rules
 
 pub type Command =
   | rule(project: ProjectName, text: Text)
+  | shared(text: Text)
   | remote(screen: ScreenName, text: Text)
   | undo(id: Int)
 
@@ -22,6 +23,7 @@ pub table Verb | arguments: Str | purpose: Str {
   screens      | "[DAY [DAY]]"  | "how long each screen had your attention"
   unsorted     | "[DAY [DAY]]"  | "the windows and calls that no project has"
   rule         | "PROJECT TEXT" | "a label that contains TEXT is for PROJECT"
+  shared       | "TEXT"         | "a label that contains TEXT follows the surrounding work"
   remote       | "SCREEN TEXT"  | "SCREEN is a remote session, shown by windows with TEXT"
   rules        | ""             | "your rules, with their numbers"
   undo         | "NUMBER"       | "remove a rule"
@@ -39,6 +41,7 @@ pub fn parse(line: [u8], calendar: Calendar) -> Request {
     (:screens, _) => :query(:screens(parse_days(arguments, calendar, max_days_summed)))
     (:unsorted, _) => :query(:unsorted(parse_days(arguments, calendar, max_days_summed)))
     (:rule, [name, _, ..]) => :command(:rule(parse_project(name), parse_text(arguments[1..])))
+    (:shared, [_, ..]) => :command(:shared(parse_text(arguments)))
     (:remote, [name, _, ..]) => :command(:remote(parse_screen(name), parse_text(arguments[1..])))
     (:rules, []) => :query(:rules)
     (:undo, [id]) => :command(:undo(id.trim_prefix("#").parse_digits(10) else fail Rejection.args))

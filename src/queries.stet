@@ -67,6 +67,7 @@ fn unsorted(state: State, periods: [Period]) -> List<Row> {
 fn rules(state: State) -> List<Row> {
   state.window_rules.all().to_list().map(((id, rule)) => match rule.effect {
     :project(project) => ["#{id}", "RULE", state.projects.name_of(:project(project)), rule.text]
+    :shared => ["#{id}", "SHARED", "", rule.text]
     :remote(screen) => ["#{id}", "REMOTE", screen, rule.text]
   })
 }

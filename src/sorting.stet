@@ -5,6 +5,7 @@ import ./reports { ScreenName }
 
 pub type Effect =
   | project(ProjectId)
+  | shared              // She uses this window for any project, as she does a terminal.
   | remote(ScreenName)  // That screen is a remote session, and this window shows it.
 
 // It applies to each label that contains its text, which is in the form that `labels.key_of` gives.
@@ -13,22 +14,24 @@ pub data Rule { effect: Effect, text: Text }
 pub type Meaning =
   | clear(ProjectId)
   | several(first: ProjectId, others: List<ProjectId>)  // The first is her oldest rule's.
+  | shared
   | unlisted
 
 // The rules are in the order that she made them.
 pub fn meaning_of(label: Str, rules: [Rule]) -> Meaning {
   key = labels.key_of(label)
-  var candidates = List<ProjectId>()
+  var candidates = List<ProjectId>(), is_shared = false
   for rule in rules {
     if not key.contains(rule.text) { continue }
     match rule.effect {
       :project(id) => candidates.push_unique(id)
+      :shared => is_shared = true
       :remote(_) => {}
     }
   }
 
   match candidates[..] {
-    [] => :unlisted
+    [] => if is_shared { :shared } else { :unlisted }
     [only] => :clear(only)
     [first, ..] => :several(first, copy candidates[1..])
   }
