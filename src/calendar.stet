@@ -43,6 +43,13 @@ pub fn Calendar.elapsed(self, days: Days) -> List<Period> {
     .map(day => Period { from: day.from, to: min(day.to, now) })
 }
 
+// A time that the clocks show twice, as they go back, ends with its offset from UTC.
+pub fn Calendar.time_text(self, second: Int) -> Text {
+  moment = Moment.from_seconds(second)
+  is_ambiguous = @zone.to_moment(@zone.to_local(moment)) is :ambiguous(_, _)
+  @zone.format(if is_ambiguous { "%F %T%:z" } else { "%F %T" }, moment)
+}
+
 pub fn duration_text(seconds: Int) -> Text {
   "{seconds / 3_600}:{(seconds / 60 % 60).zero_pad(2)}:{(seconds % 60).zero_pad(2)}"
 }

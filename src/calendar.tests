@@ -19,3 +19,13 @@ expect berlin().parse_day(each("2027-02-30", "9999-12-31", "monday")) is none
 expect lengths("2027-03-27", "2027-03-28") == ["24:00:00", "23:00:00"]
 expect lengths("2027-10-31", "2027-11-05") == ["25:00:00", "24:00:00", "0:30:00"]
 expect lengths("0000-01-01", "0000-01-01") == ["24:00:00"]
+
+test "the hour that comes twice is shown with its offset" {
+  midnight = berlin().whole_day(day("2027-10-31")).from
+  expect [1, 2, 3, 4].map(hours => berlin().time_text(midnight + hours * 3_600)) == [
+    "2027-10-31 01:00:00",
+    "2027-10-31 02:00:00+02:00",
+    "2027-10-31 02:00:00+01:00",
+    "2027-10-31 03:00:00",
+  ]
+}

@@ -69,3 +69,20 @@ test "a call goes to its own project, or else to calls, and not to what she type
   expect desk.rows("SCREENS") == ["1:20:00 desktop", "0:40:00 laptop"]
   expect desk.rows("UNSORTED") == ["0:10:00 Call with Sam"]
 }
+
+test "the timeline says why each part of the day has its owner" {
+  var desk = desk_with(["RULE acme acme", "SHARED terminal"])
+  desk.work("laptop", "11:00", "11:10", "acme.c")
+  desk.work("desktop", "11:10", "11:20", "Terminal")
+  desk.call("laptop", "11:20", "11:30", "Sam")
+  desk.lock("desktop", "11:20", "12:00")
+  desk.lock("laptop", "11:30", "12:00")
+  expect desk.rows("TIMELINE") == [
+    "2027-02-28 00:00:00 11:00:00 unknown",
+    "2027-02-28 11:00:00 0:10:00 acme rule laptop window acme.c",
+    "2027-02-28 11:10:00 0:10:00 acme context desktop window Terminal",
+    "2027-02-28 11:20:00 0:10:00 calls unsorted laptop call Sam",
+    "2027-02-28 11:30:00 0:30:00 away",
+  ]
+  expect desk.rows("TIMELINE 2027-03-01") == []
+}

@@ -10,7 +10,7 @@ const max_days_summed = 366
 
 pub type Request = query(Query) | command(Command) | quit
 
-pub type Query = help | totals(Days) | screens(Days) | unsorted(Days) | rules
+pub type Query = help | totals(Days) | screens(Days) | timeline(Days) | unsorted(Days) | rules
 
 pub type Command =
   | rule(project: ProjectName, text: Text)
@@ -21,6 +21,7 @@ pub type Command =
 pub table Verb | arguments: Str | purpose: Str {
   totals       | "[DAY [DAY]]"  | "time per project, away and unknown"
   screens      | "[DAY [DAY]]"  | "how long each screen had your attention"
+  timeline     | "[DAY]"        | "each window in turn, with its project and the reason"
   unsorted     | "[DAY [DAY]]"  | "the windows and calls that no project has"
   rule         | "PROJECT TEXT" | "a label that contains TEXT is for PROJECT"
   shared       | "TEXT"         | "a label that contains TEXT follows the surrounding work"
@@ -39,6 +40,7 @@ pub fn parse(line: [u8], calendar: Calendar) -> Request {
   match (verb, arguments) {
     (:totals, _) => :query(:totals(parse_days(arguments, calendar, max_days_summed)))
     (:screens, _) => :query(:screens(parse_days(arguments, calendar, max_days_summed)))
+    (:timeline, _) => :query(:timeline(parse_days(arguments, calendar, 1)))
     (:unsorted, _) => :query(:unsorted(parse_days(arguments, calendar, max_days_summed)))
     (:rule, [name, _, ..]) => :command(:rule(parse_project(name), parse_text(arguments[1..])))
     (:shared, [_, ..]) => :command(:shared(parse_text(arguments)))

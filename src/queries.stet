@@ -15,6 +15,7 @@ pub fn run(state: State, query: Query, calendar: Calendar) -> Text {
     :help => help()
     :totals(days) => totals(state, calendar.elapsed(days))
     :screens(days) => screens(state, calendar.elapsed(days))
+    :timeline(days) => calendar.elapsed(days).flat_map(period => timeline(state, period, calendar))
     :unsorted(days) => unsorted(state, calendar.elapsed(days))
     :rules => rules(state)
   }
@@ -49,6 +50,29 @@ fn screens(state: State, periods: [Period]) -> List<Row> {
   }
 
   ranked(times.map((screen, seconds) => (screen, seconds)))
+}
+
+fn timeline(state: State, period: Period, calendar: Calendar) -> List<Row> {
+  worked = day.work_out(state, period)
+  var rows = List<Row>(), start = period.from
+  for run in worked.entries.chunks_by(entry => entry) {
+    entry = run[0]
+    var row: Row = [
+      calendar.time_text(start),
+      duration_text(run.size),
+      state.projects.name_of(entry.owner),
+    ]
+    if entry.basis is not :absent { row.push(entry.basis.name) }
+    if entry.focus.sight() is some(sight) {
+      kind = if entry.focus is :call(_) { "call" } else { "window" }
+      row.extend([worked.screens[sight.screen], kind, state.labels.text(sight.label)])
+    }
+
+    rows.push(row)
+    start += run.size
+  }
+
+  rows
 }
 
 fn unsorted(state: State, periods: [Period]) -> List<Row> {
