@@ -12,10 +12,11 @@ const max_detour = 300
 
 // Why a second has its owner.
 pub type Basis =
-  | rule      // One of her rules says so.
-  | context   // The surrounding work says so.
-  | unsorted  // Neither says anything about this window or call.
-  | absent    // She wasn't at a screen, or there's no telling.
+  | corrected  // She said so herself.
+  | rule       // One of her rules says so.
+  | context    // The surrounding work says so.
+  | unsorted   // Neither says anything about this window or call.
+  | absent     // She wasn't at a screen, or there's no telling.
 
 // One second of the account.
 pub data Entry { owner: Owner, basis: Basis, focus: Focus }

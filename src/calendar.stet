@@ -2,6 +2,8 @@
 import time
 import zone { Zone }
 
+const offset_signs = ascii_set("+-")
+
 // It includes `from`, and not `to`.
 pub data Period { from: Int, to: Int } where from <= to
 
@@ -32,6 +34,27 @@ pub fn Calendar.parse_day(self, word: Str) -> time.Date? {
 pub fn Calendar.whole_day(self, date: time.Date) -> Period {
   next = date.plus_days(1) else panic("parse_day refuses the last day")
   Period { from: second_of(@zone.start_of_day(date)), to: second_of(@zone.start_of_day(next)) }
+}
+
+// Reads HH:MM or HH:MM:SS, where 24:00 is the day's end. It may end with an offset such as +01:00,
+// which it needs in the hour that comes twice. Returns none for a time that the clocks didn't show.
+pub fn Calendar.parse_time(self, date: time.Date, word: Str) -> Int? {
+  if word is "24:00" | "24:00:00" { return @whole_day(date).to }
+  split_at = word.bytes.find_in(offset_signs) else word.size
+  (clock, offset) = (word[..split_at], word[split_at..])
+  if clock.has('.') { return none }
+  moments: List<Moment> = match @zone.to_moment(zone.LocalTime {
+    date,
+    time: try time.TimeOfDay.parse(clock),
+  }) {
+    :unique(moment) => [moment]
+    :ambiguous(earlier, later) => [earlier, later]
+    :skipped(_, _) => []
+  }
+
+  [moment] = moments.filter(it => offset.is_empty() or @zone.format("%:z", it) == offset)[..]
+    else return none
+  second_of(moment)
 }
 
 // Returns the part of each day that has already passed.

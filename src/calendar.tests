@@ -29,3 +29,14 @@ test "the hour that comes twice is shown with its offset" {
     "2027-10-31 03:00:00",
   ]
 }
+
+test "a time has to name one moment" {
+  (spring, fall) = (day("2027-03-28"), day("2027-10-31"))
+  midnight = berlin().whole_day(fall).from
+  expect berlin().parse_time(fall, "00:01:02") == midnight + 62
+  expect berlin().parse_time(fall, "02:00+02:00") == midnight + 2 * 3_600
+  expect berlin().parse_time(fall, "02:00+01:00") == midnight + 3 * 3_600
+  expect berlin().parse_time(fall, "24:00") == midnight + 25 * 3_600
+  expect berlin().parse_time(fall, each("02:00", "09:00+02:00", "24:01", "09:00:00.5", "")) is none
+  expect berlin().parse_time(spring, "02:30") is none
+}

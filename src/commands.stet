@@ -1,4 +1,6 @@
 // The commands that write. Each edits a draft of the State, which is discarded if it's rejected.
+import ./corrections { Correction }
+import ./projects { Owner }
 import ./protocol { Command }
 import ./sorting { Rule }
 import ./state { State }
@@ -12,6 +14,15 @@ pub fn run(edit state: State, command: Command) -> Text {
     }
     :shared(text) => "OK #{state.add_rule(Rule { effect: :shared, text })}"
     :remote(screen, text) => "OK #{state.add_rule(Rule { effect: :remote(screen), text })}"
+    :fix(from, to, named) => {
+      owner: Owner = match named {
+        :project(name) => :project(state.projects.id_of(name))
+        :away => :away
+        :unknown => :unknown
+      }
+
+      "OK #{state.add_correction(Correction { from, to, owner })}"
+    }
     :undo(id) => {
       state.undo(id)
       "OK"

@@ -15,6 +15,9 @@ test "a request that's rejected is told why" {
     ("RULE Away lunch", "name"),
     ("RULE {"a".repeat(65)} lunch", "name"),
     ("REMOTE my-box viewer", "screen"),
+    ("FIX today 09:00 10:00", "args"),
+    ("FIX today 9 10 acme", "time"),
+    ("FIX today 10:00 10:00 acme", "order"),
     ("UNDO x", "args"),
     ("UNDO 1", "missing"),
   ] {
@@ -85,4 +88,24 @@ test "the timeline says why each part of the day has its owner" {
     "2027-02-28 11:30:00 0:30:00 away",
   ]
   expect desk.rows("TIMELINE 2027-03-01") == []
+}
+
+test "a correction outlasts late reports and new rules" {
+  var desk = desk_with(["FIX today 11:00 11:30 book", "FIX today 11:30 11:40 Away"])
+  desk.work("laptop", "11:00", "12:00", "acme.c")
+  desk.call("desktop", "11:20", "11:35", "Sam")
+  expect desk.ask("RULE acme acme") == "OK #3"
+  expect desk.rows("TOTALS") == ["11:00:00 unknown", "0:30:00 book", "0:20:00 acme", "0:10:00 away"]
+  expect desk.rows("SCREENS") == ["0:40:00 laptop", "0:10:00 desktop"]
+}
+
+test "the later correction wins, and undoing it brings back the earlier" {
+  var desk = desk_with(["FIX today 09:00 24:00 book", "FIX today 10:00 10:15 calls"])
+  expect desk.rows("TOTALS") == ["9:00:00 unknown", "2:45:00 book", "0:15:00 calls"]
+  expect desk.rows("FIXES")
+    == ["#1 2027-02-28 09:00:00 15:00:00 book", "#2 2027-02-28 10:00:00 0:15:00 calls"]
+  expect desk.rows("FIXES {each("yesterday", "2027-03-01")}") == []
+
+  expect desk.ask("UNDO 2") == "OK"
+  expect desk.rows("TOTALS") == ["9:00:00 unknown", "3:00:00 book"]
 }

@@ -3,6 +3,7 @@
 import ./account { Entry }
 import ./attention { Event }
 import ./calendar { Period }
+import ./corrections { Correction }
 import ./labels { LabelId }
 import ./projects { Owner }
 import ./reports { ScreenName }
@@ -15,6 +16,23 @@ pub data Day {
 }
 
 pub fn work_out(state: State, period: Period) -> Day {
+  corrected_day(state, period, state.corrections.all().values())
+}
+
+fn corrected_day(state: State, period: Period, said: [Correction]) -> Day {
+  claim result.entries.size == period.to - period.from
+
+  // What she corrected is as she said, whatever has been reported.
+  claim every i, entry in result.entries {
+    if corrections.last_word(said, period.from + i) is some(owner) { entry.owner == owner }
+  }
+
+  var day = reported_day(state, period)
+  corrections.apply(edit day.entries, period.from, said)
+  day
+}
+
+fn reported_day(state: State, period: Period) -> Day {
   claim result.entries.size == period.to - period.from
 
   // The margins make a second's owner the same whichever period it's asked about in.

@@ -86,3 +86,32 @@ test "the console hangs up on anyone who doesn't begin with her token" {
     expect reply.is_closed()
   })
 }
+
+test "a correction stands, though it's made while two helpers are reporting that time" {
+  with_server(() => {
+    simulate(only: [], () => {
+      _ = tasks.all(
+        () => ask("FIX yesterday 09:00 09:05 book"),
+        () => send_batch("laptop", [typing("09:00:00"), typing("09:05:00")]),
+        () => send_batch("desktop", [typing("09:01:00"), typing("09:05:30")]),
+      )
+    })
+
+    expect ask("RULE diary notes") == "OK #2"
+    expect ask("TOTALS yesterday") == "OK 3\n23:53:30  unknown\n0:05:00   book\n0:01:30   diary"
+  })
+}
+
+test "whatever fails, a confirmed batch and a confirmed correction are kept" {
+  with_server(() => {
+    (receipt, reply) = simulate(() => {
+      (send_batch("laptop", [typing("09:00:00")]), ask("FIX yesterday 10:00 11:00 book"))
+    })
+
+    screens = ask("SCREENS yesterday")
+    expect screens == "OK 1\n0:01:00  laptop" or (screens == "OK 0" and receipt is none)
+    totals = ask("TOTALS yesterday")
+    expect totals == "OK 2\n23:00:00  unknown\n1:00:00   book"
+      or (totals == "OK 1\n24:00:00  unknown" and not reply.starts_with("OK #1"))
+  })
+}

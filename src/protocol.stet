@@ -10,26 +10,38 @@ const max_days_summed = 366
 
 pub type Request = query(Query) | command(Command) | quit
 
-pub type Query = help | totals(Days) | screens(Days) | timeline(Days) | unsorted(Days) | rules
+pub type Query =
+  | help
+  | totals(Days)
+  | screens(Days)
+  | timeline(Days)
+  | unsorted(Days)
+  | rules
+  | fixes(Days)
 
 pub type Command =
   | rule(project: ProjectName, text: Text)
   | shared(text: Text)
   | remote(screen: ScreenName, text: Text)
+  | fix(from: Int, to: Int, owner: NamedOwner)
   | undo(id: Int)
 
-pub table Verb | arguments: Str | purpose: Str {
-  totals       | "[DAY [DAY]]"  | "time per project, away and unknown"
-  screens      | "[DAY [DAY]]"  | "how long each screen had your attention"
-  timeline     | "[DAY]"        | "each window in turn, with its project and the reason"
-  unsorted     | "[DAY [DAY]]"  | "the windows and calls that no project has"
-  rule         | "PROJECT TEXT" | "a label that contains TEXT is for PROJECT"
-  shared       | "TEXT"         | "a label that contains TEXT follows the surrounding work"
-  remote       | "SCREEN TEXT"  | "SCREEN is a remote session, shown by windows with TEXT"
-  rules        | ""             | "your rules, with their numbers"
-  undo         | "NUMBER"       | "remove a rule"
-  help         | ""             | "this list"
-  quit         | ""             | "hang up"
+pub type NamedOwner = project(ProjectName) | away | unknown
+
+pub table Verb | arguments: Str      | purpose: Str {
+  totals       | "[DAY [DAY]]"       | "time per project, away and unknown"
+  screens      | "[DAY [DAY]]"       | "how long each screen had your attention"
+  timeline     | "[DAY]"             | "each window in turn, with its project and the reason"
+  unsorted     | "[DAY [DAY]]"       | "the windows and calls that no project has"
+  rule         | "PROJECT TEXT"      | "a label that contains TEXT is for PROJECT"
+  shared       | "TEXT"              | "a label that contains TEXT follows the surrounding work"
+  remote       | "SCREEN TEXT"       | "SCREEN is a remote session, shown by windows with TEXT"
+  rules        | ""                  | "your rules, with their numbers"
+  fix          | "DAY FROM TO OWNER" | "give that time to a project, away or unknown"
+  fixes        | "[DAY [DAY]]"       | "your corrections, with their numbers"
+  undo         | "NUMBER"            | "remove a rule or a correction"
+  help         | ""                  | "this list"
+  quit         | ""                  | "hang up"
 }
 
 pub fn parse(line: [u8], calendar: Calendar) -> Request {
@@ -46,6 +58,9 @@ pub fn parse(line: [u8], calendar: Calendar) -> Request {
     (:shared, [_, ..]) => :command(:shared(parse_text(arguments)))
     (:remote, [name, _, ..]) => :command(:remote(parse_screen(name), parse_text(arguments[1..])))
     (:rules, []) => :query(:rules)
+    (:fix, [day, from, to, owner]) =>
+      :command(parse_fix(parse_day(day, calendar), from, to, owner, calendar))
+    (:fixes, _) => :query(:fixes(parse_days(arguments, calendar, max_days_summed)))
     (:undo, [id]) => :command(:undo(id.trim_prefix("#").parse_digits(10) else fail Rejection.args))
     (:help, []) => :query(:help)
     (:quit, []) => :quit
@@ -75,4 +90,19 @@ fn parse_days(words: [Str], calendar: Calendar, max_days: Int) -> Days {
   days = Days { first, last }
   if days.count() > max_days { fail Rejection.long }
   days
+}
+
+fn parse_fix(day: time.Date, from: Str, to: Str, owner: Str, calendar: Calendar) -> Command {
+  start = calendar.parse_time(day, from) else fail Rejection.time
+  end = calendar.parse_time(day, to) else fail Rejection.time
+  if end <= start { fail Rejection.order }
+  :fix(start, end, parse_owner(owner))
+}
+
+fn parse_owner(word: Str) -> NamedOwner {
+  match labels.key_of(word) {
+    "away" => :away
+    "unknown" => :unknown
+    else => :project(parse_project(word))
+  }
 }

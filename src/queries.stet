@@ -1,6 +1,6 @@
 // The commands that only read. Each returns a table.
 import unicode
-import ./calendar { Calendar, Period, duration_text }
+import ./calendar { Calendar, Days, Period, duration_text }
 import ./day
 import ./labels { LabelId }
 import ./projects
@@ -18,6 +18,7 @@ pub fn run(state: State, query: Query, calendar: Calendar) -> Text {
     :timeline(days) => calendar.elapsed(days).flat_map(period => timeline(state, period, calendar))
     :unsorted(days) => unsorted(state, calendar.elapsed(days))
     :rules => rules(state)
+    :fixes(days) => fixes(state, days, calendar)
   }
 
   "OK {rows.size}\n{unicode.format_table(rows, [])}".trim_end()
@@ -94,4 +95,17 @@ fn rules(state: State) -> List<Row> {
     :shared => ["#{id}", "SHARED", "", rule.text]
     :remote(screen) => ["#{id}", "REMOTE", screen, rule.text]
   })
+}
+
+fn fixes(state: State, days: Days, calendar: Calendar) -> List<Row> {
+  (from, to) = (calendar.whole_day(days.first).from, calendar.whole_day(days.last).to)
+  state.corrections.all()
+    .to_list()
+    .filter(((_, fix)) => fix.from < to and from < fix.to)
+    .map(((id, fix)) => [
+      "#{id}",
+      calendar.time_text(fix.from),
+      duration_text(fix.to - fix.from),
+      state.projects.name_of(fix.owner),
+    ])
 }

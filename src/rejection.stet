@@ -3,7 +3,8 @@ pub table Rejection | advice: Str {
   unknown           | "there's no such command; try HELP"
   args              | "those aren't the command's arguments; try HELP"
   date              | "a day is YYYY-MM-DD, today or yesterday"
-  order             | "it ends before it starts"
+  time              | "a time is HH:MM or HH:MM:SS, with an offset such as +01:00 if the clocks showed it twice"
+  order             | "its end has to come after its start"
   long              | "that's too many days for this command"
   name              | "a project is one word of at most 64 bytes, other than away and unknown"
   screen            | "a screen's name is at most 32 letters, digits and underscores"

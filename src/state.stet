@@ -1,6 +1,7 @@
 // The stored data, and the rules that every change to it has to follow.
 import server/saved_state
 import server/store
+import ./corrections { Correction }
 import ./labels { Labels }
 import ./projects { Projects }
 import ./rejection { Rejection }
@@ -8,6 +9,7 @@ import ./reports { Report, Sample, ScreenName }
 import ./sorting { Rule }
 
 const max_rules = 1_000
+const max_corrections = 50_000
 
 // Everything that she can undo has a number, and no number is used twice.
 pub type ItemId = Int
@@ -20,6 +22,8 @@ pub type State {
   pub readonly labels: Labels = Labels(),
   pub projects: Projects = Projects(),
   pub readonly window_rules: store.Table<ItemId, Rule> = store.Table(max_rows: max_rules),
+  pub readonly corrections: store.Table<ItemId, Correction> =
+    store.Table(max_rows: max_corrections),
   last_id: ItemId = 0,
 }
 
@@ -38,6 +42,9 @@ pub State is saved_state.Stored {
 }
 
 pub fn State.record(edit self, screen: ScreenName, report: Report) {
+  // No report touches what she has said.
+  claim identical(@corrections, old @corrections) and identical(@window_rules, old @window_rules)
+
   at_ms = report.at.ms()
   window = if report.window is some(label) { @labels.admit(label) } else { none }
   call = if report.call is some(label) { @labels.admit(label) } else { none }
@@ -60,7 +67,15 @@ pub fn State.add_rule(edit self, rule: Rule) -> ItemId {
   id
 }
 
+pub fn State.add_correction(edit self, correction: Correction) -> ItemId {
+  if @corrections.size() >= max_corrections { fail Rejection.full }
+  id = @new_id()
+  @corrections.insert(id, correction)
+  id
+}
+
 pub fn State.undo(edit self, id: ItemId) {
-  if not @window_rules.has(id) { fail Rejection.missing }
-  @window_rules.remove(id)
+  if @window_rules.has(id) { return @window_rules.remove(id) }
+  if @corrections.has(id) { return @corrections.remove(id) }
+  fail Rejection.missing
 }
