@@ -1,12 +1,13 @@
 // The commands that write. Each edits a draft of the State, which is discarded if it's rejected.
 import ./corrections { Correction }
+import ./fingerprints { Fingerprint, Salt }
 import ./projects { Owner }
 import ./protocol { Command }
 import ./sorting { Rule }
 import ./state { State }
 
-// Returns the reply.
-pub fn run(edit state: State, command: Command) -> Text {
+// Returns the reply. `salt` is random, and a private mark uses it.
+pub fn run(edit state: State, command: Command, salt: Salt) -> Text {
   match command {
     :rule(name, text) => {
       project = state.projects.id_of(name)
@@ -14,6 +15,10 @@ pub fn run(edit state: State, command: Command) -> Text {
     }
     :shared(text) => "OK #{state.add_rule(Rule { effect: :shared, text })}"
     :remote(screen, text) => "OK #{state.add_rule(Rule { effect: :remote(screen), text })}"
+    :private(name, text) => {
+      project = state.projects.id_of(name)
+      "OK #{state.add_mark(Fingerprint(text, salt), project)}"
+    }
     :fix(from, to, named) => {
       owner: Owner = match named {
         :project(name) => :project(state.projects.id_of(name))

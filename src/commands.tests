@@ -109,3 +109,24 @@ test "the later correction wins, and undoing it brings back the earlier" {
   expect desk.ask("UNDO 2") == "OK"
   expect desk.rows("TOTALS") == ["9:00:00 unknown", "3:00:00 book"]
 }
+
+test "a private label's time goes to its mark's project, whatever the rules say" {
+  var desk = desk_with(["RULE web browser", "PRIVATE health Dr Müller", "PRIVATE other müller"])
+  desk.work("laptop", "11:00", "11:30", "Results from DR\u{A0}MÜLLER - Browser")
+  desk.call("laptop", "11:30", "12:00", "dr müller")
+  expect desk.rows("TIMELINE")[1..] == [
+    "2027-02-28 11:00:00 0:30:00 health rule laptop window (private)",
+    "2027-02-28 11:30:00 0:30:00 health rule laptop call (private)",
+  ]
+  expect desk.rows("RULES")
+    == ["#1 RULE web browser", "#2 PRIVATE health (private)", "#3 PRIVATE other (private)"]
+
+  expect desk.ask("UNDO 2") == "OK"
+  expect desk.rows("TOTALS") == ["11:00:00 unknown", "1:00:00 health"]
+}
+
+test "no rule spells out a private text" {
+  var desk = desk_with(["RULE health Oncology results", "PRIVATE money overdraft"])
+  expect desk.ask("PRIVATE health oncology") == "ERR clash"
+  expect desk.ask("{each("RULE bank", "SHARED", "REMOTE cloud")} my Overdraft") == "ERR clash"
+}

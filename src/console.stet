@@ -1,4 +1,5 @@
 // Handles one connection from her: a token, and then a line for each request.
+import arrays
 import error
 import net
 import zone { Zone }
@@ -9,6 +10,7 @@ import server/rules
 import server/store
 import ./calendar { Calendar }
 import ./commands
+import ./fingerprints { Salt }
 import ./protocol
 import ./queries
 import ./rejection { Rejection }
@@ -71,7 +73,11 @@ fn respond(line: [u8], calendar: Calendar) -> Text? {
 
 // Returns the reply once the change is on disk.
 fn change(command: protocol.Command) -> Text {
-  database.change(rules.no_caller(), (state, _) => commands.run(edit state, command))
+  salt = Salt { bytes: arrays.filled_by<16, u8>(_ => u8(Random.below(256))) }
+  database.change(rules.no_caller(), (state, tx) => {
+    tx.allow_when_full()  // Reports that have filled the store mustn't lock her out.
+    commands.run(edit state, command, salt)
+  })
 }
 
 pub fn send_goodbye(socket: net.Conn, reason: listener.EndReason) {

@@ -51,10 +51,14 @@ fn reported_day(state: State, period: Period) -> Day {
   calls = events.filter_map(event => event.sample.call)
   var meanings = Map<LabelId, Meaning>(), viewers = Map<LabelId, Size>()
   for id in Set.of(windows + calls) {
-    label = state.labels.text(id)
-    meanings[id] = sorting.meaning_of(label, rules)
-    if sorting.session_shown_by(label, rules) is some(name) {
-      viewers[id] = position(screens, name)
+    match state.labels.row(id) {
+      :hidden(project) => meanings[id] = :clear(project)
+      :shown(label) => {
+        meanings[id] = sorting.meaning_of(label, rules)
+        if sorting.session_shown_by(label, rules) is some(name) {
+          viewers[id] = position(screens, name)
+        }
+      }
     }
   }
 

@@ -3,6 +3,7 @@ import time
 import zone { Zone }
 import ./calendar { Calendar }
 import ./commands
+import ./fingerprints { Salt }
 import ./protocol
 import ./queries
 import ./reports { Label, Report, ScreenName }
@@ -43,7 +44,7 @@ pub fn Desk.rows(edit self, line: Str) -> List<Text> {
 fn respond(edit state: State, line: Str, calendar: Calendar) -> Text {
   match protocol.parse(line, calendar) {
     :query(query) => queries.run(state, query, calendar)
-    :command(command) => commands.run(edit state, command)
+    :command(command) => commands.run(edit state, command, Salt { bytes: [7; 16] })
     :quit => "OK"
   }
 }

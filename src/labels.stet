@@ -1,34 +1,91 @@
-// The labels of windows. Each is stored once, and samples refer to it by its id.
+// The labels of windows and calls. Each is stored once, and samples refer to it by its id. Only
+// this module can store one, and it stores none that she has marked private.
 import unicode
 import server/store
+import ./fingerprints { Fingerprint }
+import ./projects { ProjectId }
 
+pub const max_marks = 1_000
+
+// Ids count from 1, and no row is ever removed.
 pub type LabelId = distinct Int
 
-data Row { text: Text }
+// Of a private label, only its project is kept.
+pub type Row = shown(Text) | hidden(ProjectId)
+
 data RowIndexes { text: store.Index<Text> }
 
 RowIndexes is store.Indexes<LabelId, Row> {
-  fn add_keys(edit self, _id: LabelId, row: Row) { @text.add_unique(row.text) }
+  fn add_keys(edit self, _id: LabelId, row: Row) {
+    if row is :shown(text) { @text.add_unique(text) }
+  }
 }
 
-pub type Labels { rows: store.Table<LabelId, Row, store.InMemory, RowIndexes> = store.Table() }
+// Every label that contains the fingerprint's text is private.
+pub data Mark {
+  fingerprint: Fingerprint,
+  project: ProjectId,
+  stand_in: LabelId,  // The hidden row that samples refer to in place of such a label.
+}
+
+pub type Labels {
+  rows: store.Table<LabelId, Row, store.InMemory, RowIndexes> = store.Table(),
+  pub readonly marks: store.Table<Int, Mark> = store.Table(max_rows: max_marks),
+}
 
 pub Labels is store.Tables
 
 pub fn Labels.new() -> Labels { Labels {} }
 
-// Returns the label's id, and stores it if it's new.
+// Returns the label's id, and stores it if it's new and isn't private.
 pub fn Labels.admit(edit self, label: Str) -> LabelId {
+  claim identical(@marks, old @marks)
+  claim if (old self).mark_on(tidy(label)) is not none { identical(@rows, old @rows) }
+
   text = tidy(label)
+  if @mark_on(text) is some(mark) { return mark.stand_in }
   if @rows.find(it => it.text, text) is some((id, _)) { return id }
-  new_id = LabelId(@rows.size() + 1)
-  @rows.insert(new_id, Row { text })
-  new_id
+  @add_row(:shown(text))
+}
+
+fn Labels.add_row(edit self, take row: Row) -> LabelId {
+  id = LabelId(@rows.size() + 1)
+  @rows.insert(id, row)
+  id
+}
+
+pub fn Labels.row(self, id: LabelId) -> Row {
+  @rows.get(id) else panic("a label's row is never removed")
 }
 
 pub fn Labels.text(self, id: LabelId) -> Text {
-  row = @rows.get(id) else panic("a label's row is never removed")
-  row.text
+  if @row(id) is :shown(text) { text } else { "(private)" }
+}
+
+// Returns the oldest mark that makes this label private.
+pub fn Labels.mark_on(self, label: Str) -> Mark? {
+  key = key_of(label)
+  for row in @marks.all() {
+    if row.value().fingerprint.is_in(key) { return row.value() }
+  }
+
+  none
+}
+
+pub fn Labels.add_mark(edit self, id: Int, fingerprint: Fingerprint, project: ProjectId) {
+  stand_in = @add_row(:hidden(project))
+  @marks.insert(id, Mark { fingerprint, project, stand_in })
+}
+
+// What the mark has hidden stays hidden, since it's gone.
+pub fn Labels.remove_mark(edit self, id: Int) { @marks.remove(id) }
+
+// This is checked after every change.
+pub fn Labels.gained_nothing_private(self, before: Labels) -> Bool {
+  @rows.all_changes(before.rows, (_, _, row) => match row {
+    some(:shown(text)) => @mark_on(text) is none
+    some(:hidden(_)) | none => true
+  })
 }
 
 // Titles often have characters that she can't see, and so wouldn't type in a rule. This drops the

@@ -16,3 +16,13 @@ test "tidying makes a label no longer, and twice is the same as once" (label: Te
   expect tidy(label).size <= label.size
   expect tidy(tidy(label)) == tidy(label)
 }
+
+test "the store's rule refuses a private label that gets past `admit`" {
+  var before = Labels()
+  before.add_mark(1, Fingerprint("clinic", fingerprints.Salt { bytes: [0; 16] }), ProjectId(1))
+  var after = copy before
+  _ = after.add_row(:shown("Inbox"))
+  expect after.gained_nothing_private(before)
+  _ = after.add_row(:shown("The Clinic"))
+  expect not after.gained_nothing_private(before)
+}

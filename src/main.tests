@@ -1,7 +1,9 @@
 // These tests run the real main on a simulated network, disk and clock.
 import json
 import keys
-import server/scenarios { checkpoint, power_loss, send_sigterm, set_disk_fault, start, write_bytes }
+import server/scenarios {
+  checkpoint, count_writes_containing, power_loss, send_sigterm, set_disk_fault, start, write_bytes,
+}
 import server/scenarios_disk { disk_store_rows }
 import ./reports { Report }
 import ./scene { ask, at, channel, send_batch, send_datagram, with_server }
@@ -113,5 +115,22 @@ test "whatever fails, a confirmed batch and a confirmed correction are kept" {
     totals = ask("TOTALS yesterday")
     expect totals == "OK 2\n23:00:00  unknown\n1:00:00   book"
       or (totals == "OK 1\n24:00:00  unknown" and not reply.starts_with("OK #1"))
+  })
+}
+
+test "a private label never reaches the disk or the log, and nor does its mark" {
+  with_server(() => {
+    since = checkpoint()
+    expect ask("PRIVATE health oncology") == "OK #1"
+    power_loss()
+    start([])
+    report = Report { at: at("09:00:00"), window: "Oncology results", call: "Your oncology nurse" }
+    expect send_batch("laptop", [report, typing("09:01:00")]) is not none
+    expect ask("TOTALS yesterday").contains("0:01:00   health")
+
+    expect count_writes_containing("notes") > 0  // A label that's stored would be seen.
+    for text in ["ncology", "results", "nurse"] {
+      expect count_writes_containing(text) == 0 and not since.was_logged(text)
+    }
   })
 }

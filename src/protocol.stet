@@ -23,6 +23,7 @@ pub type Command =
   | rule(project: ProjectName, text: Text)
   | shared(text: Text)
   | remote(screen: ScreenName, text: Text)
+  | private(project: ProjectName, text: Text)
   | fix(from: Int, to: Int, owner: NamedOwner)
   | undo(id: Int)
 
@@ -36,6 +37,7 @@ pub table Verb | arguments: Str      | purpose: Str {
   rule         | "PROJECT TEXT"      | "a label that contains TEXT is for PROJECT"
   shared       | "TEXT"              | "a label that contains TEXT follows the surrounding work"
   remote       | "SCREEN TEXT"       | "SCREEN is a remote session, shown by windows with TEXT"
+  private      | "PROJECT TEXT"      | "a label that contains TEXT is for PROJECT, and is never stored"
   rules        | ""                  | "your rules, with their numbers"
   fix          | "DAY FROM TO OWNER" | "give that time to a project, away or unknown"
   fixes        | "[DAY [DAY]]"       | "your corrections, with their numbers"
@@ -57,6 +59,7 @@ pub fn parse(line: [u8], calendar: Calendar) -> Request {
     (:rule, [name, _, ..]) => :command(:rule(parse_project(name), parse_text(arguments[1..])))
     (:shared, [_, ..]) => :command(:shared(parse_text(arguments)))
     (:remote, [name, _, ..]) => :command(:remote(parse_screen(name), parse_text(arguments[1..])))
+    (:private, [name, _, ..]) => :command(:private(parse_project(name), parse_text(arguments[1..])))
     (:rules, []) => :query(:rules)
     (:fix, [day, from, to, owner]) =>
       :command(parse_fix(parse_day(day, calendar), from, to, owner, calendar))

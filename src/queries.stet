@@ -90,11 +90,17 @@ fn unsorted(state: State, periods: [Period]) -> List<Row> {
 
 // Each is shown as the command that would make it.
 fn rules(state: State) -> List<Row> {
-  state.window_rules.all().to_list().map(((id, rule)) => match rule.effect {
+  plain: List<Row> = state.window_rules.all().to_list().map(((id, rule)) => match rule.effect {
     :project(project) => ["#{id}", "RULE", state.projects.name_of(:project(project)), rule.text]
     :shared => ["#{id}", "SHARED", "", rule.text]
     :remote(screen) => ["#{id}", "REMOTE", screen, rule.text]
   })
+
+  private: List<Row> = state.labels.marks.all().to_list().map(((id, mark)) => {
+    ["#{id}", "PRIVATE", state.projects.name_of(:project(mark.project)), "(private)"]
+  })
+
+  plain + private
 }
 
 fn fixes(state: State, days: Days, calendar: Calendar) -> List<Row> {

@@ -8,6 +8,7 @@ pub table Rejection | advice: Str {
   long              | "that's too many days for this command"
   name              | "a project is one word of at most 64 bytes, other than away and unknown"
   screen            | "a screen's name is at most 32 letters, digits and underscores"
+  clash             | "a rule can't contain a private text; UNDO whichever came first"
   missing           | "nothing has that number"
   full              | "there's no room for another; UNDO one first"
 }

@@ -2,8 +2,9 @@
 import server/saved_state
 import server/store
 import ./corrections { Correction }
+import ./fingerprints { Fingerprint }
 import ./labels { Labels }
-import ./projects { Projects }
+import ./projects { ProjectId, Projects }
 import ./rejection { Rejection }
 import ./reports { Report, Sample, ScreenName }
 import ./sorting { Rule }
@@ -38,6 +39,10 @@ pub State is saved_state.Stored {
   fn rules(before: State, after: State, edit tx: saved_state.Tx) {
     samples_stay = after.samples.all_changes(before.samples, (_, _, sample) => sample is not none)
     tx.guard_rule("a sample is never removed", samples_stay)
+    tx.guard_rule(
+      "a private label is never stored",
+      after.labels.gained_nothing_private(before.labels),
+    )
   }
 }
 
@@ -62,8 +67,17 @@ fn State.new_id(edit self) -> ItemId {
 
 pub fn State.add_rule(edit self, rule: Rule) -> ItemId {
   if @window_rules.size() >= max_rules { fail Rejection.full }
+  if @labels.mark_on(rule.text) is not none { fail Rejection.clash }
   id = @new_id()
   @window_rules.insert(id, rule)
+  id
+}
+
+pub fn State.add_mark(edit self, fingerprint: Fingerprint, project: ProjectId) -> ItemId {
+  if @labels.marks.size() >= labels.max_marks { fail Rejection.full }
+  if @window_rules.all().values().any(rule => fingerprint.is_in(rule.text)) { fail Rejection.clash }
+  id = @new_id()
+  @labels.add_mark(id, fingerprint, project)
   id
 }
 
@@ -77,5 +91,6 @@ pub fn State.add_correction(edit self, correction: Correction) -> ItemId {
 pub fn State.undo(edit self, id: ItemId) {
   if @window_rules.has(id) { return @window_rules.remove(id) }
   if @corrections.has(id) { return @corrections.remove(id) }
+  if @labels.marks.has(id) { return @labels.remove_mark(id) }
   fail Rejection.missing
 }

@@ -1,0 +1,34 @@
+// A text that she has marked private. The text may be a whole label, so it isn't stored either. A
+// fingerprint has only its size and a salted hash, and is found by hashing each part of a label.
+import siphash
+import server/store
+
+pub data Salt { bytes: [u8; 16] }
+
+pub type Fingerprint { size: Size, salt: Salt, hash: u64 }
+
+pub Fingerprint is store.Row
+
+// Here and below, texts are in the form that `labels.key_of` gives.
+pub fn Fingerprint.new(text: Str, salt: Salt) -> Fingerprint {
+  Fingerprint { size: text.size, salt, hash: siphash.siphash(salt.bytes, text) }
+}
+
+pub fn Fingerprint.is_in(self, text: Str) -> Bool {
+  for start in 0..=text.size - @size {
+    if siphash.siphash(@salt.bytes, text.bytes[start..start + @size]) == @hash { return true }
+  }
+
+  false
+}
+
+test "a fingerprint is found just where its text is" (
+  before: Text,
+  text: Text,
+  after: Text,
+  salt: Salt,
+) {
+  fingerprint = Fingerprint(text, salt)
+  expect fingerprint.is_in("{before}{text}{after}")
+  expect fingerprint.is_in(before) == before.contains(text)
+}
