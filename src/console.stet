@@ -10,6 +10,7 @@ import server/rules
 import server/store
 import ./calendar { Calendar }
 import ./commands
+import ./erasing
 import ./fingerprints { Salt }
 import ./protocol
 import ./queries
@@ -73,11 +74,16 @@ fn respond(line: [u8], calendar: Calendar) -> Text? {
 
 // Returns the reply once the change is on disk.
 fn change(command: protocol.Command) -> Text {
+  claim if succeeds and command is :private(_, _) { erasing.finish returned _ }
+
   salt = Salt { bytes: arrays.filled_by<16, u8>(_ => u8(Random.below(256))) }
-  database.change(rules.no_caller(), (state, tx) => {
+  reply = database.change(rules.no_caller(), (state, tx) => {
     tx.allow_when_full()  // Reports that have filled the store mustn't lock her out.
     commands.run(edit state, command, salt)
   })
+
+  if command is :private(_, _) { erasing.finish() }
+  reply
 }
 
 pub fn send_goodbye(socket: net.Conn, reason: listener.EndReason) {

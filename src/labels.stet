@@ -25,7 +25,8 @@ RowIndexes is store.Indexes<LabelId, Row> {
 pub data Mark {
   fingerprint: Fingerprint,
   project: ProjectId,
-  stand_in: LabelId,  // The hidden row that samples refer to in place of such a label.
+  stand_in: LabelId,        // The hidden row that samples refer to in place of such a label.
+  is_erased: Bool = false,  // Whether the labels that were stored before it are gone from the disk.
 }
 
 pub type Labels {
@@ -75,6 +76,27 @@ pub fn Labels.mark_on(self, label: Str) -> Mark? {
 pub fn Labels.add_mark(edit self, id: Int, fingerprint: Fingerprint, project: ProjectId) {
   stand_in = @add_row(:hidden(project))
   @marks.insert(id, Mark { fingerprint, project, stand_in })
+}
+
+pub fn Labels.count(self) -> Size { @rows.size() }
+
+pub fn Labels.marks_to_erase(self) -> List<Int> {
+  @marks.all().to_list().filter(((_, mark)) => not mark.is_erased).map(((id, _)) => id)
+}
+
+// Hides the labels with ids in first..=last that a mark covers, unless she has just undone it.
+pub fn Labels.hide(edit self, mark_id: Int, first: Int, last: Int) {
+  mark = @marks.get(mark_id) else return
+  for id in first..=last {
+    :shown(text) = @row(LabelId(id)) else continue
+    if not mark.fingerprint.is_in(key_of(text)) { continue }
+    oldest = @mark_on(text) else panic("this mark covers it")
+    @rows.put(LabelId(id), :hidden(oldest.project))
+  }
+}
+
+pub fn Labels.declare_erased(edit self, mark_id: Int) {
+  _ = @marks.update(mark_id, mark => { mark.is_erased = true })
 }
 
 // What the mark has hidden stays hidden, since it's gone.

@@ -26,3 +26,12 @@ test "the store's rule refuses a private label that gets past `admit`" {
   _ = after.add_row(:shown("The Clinic"))
   expect not after.gained_nothing_private(before)
 }
+
+test "a mark hides the earlier labels that it covers, and no others" {
+  var labels = Labels()
+  ids = ["Clinic", "Inbox", "The clinic's bill"].map(label => labels.admit(label))
+  labels.add_mark(1, Fingerprint("clinic", fingerprints.Salt { bytes: [0; 16] }), ProjectId(4))
+  labels.hide(1, 1, labels.count())
+  expect ids.map(id => labels.row(id))
+    == [:hidden(ProjectId(4)), :shown("Inbox"), :hidden(ProjectId(4))]
+}

@@ -10,6 +10,7 @@ import server/saved_state
 import server/saved_state_disk
 import ./collector
 import ./console
+import ./erasing
 import ./state { database }
 
 // Merges window and activity reports from several computers into one account of your day.
@@ -37,7 +38,7 @@ fn serve(options: ServeOptions) {
         _ => Console.line("ready"),
         connection => console.handle_connection(edit connection, tokens, her_zone),
         console.send_goodbye,
-        background: () => collect(socket),
+        background: () => { _ = tasks.all(() => collect(socket), erasing.keep_finishing) },
       )
       if not has_listened { tasks.quit(1) }
     })

@@ -2,7 +2,8 @@
 import json
 import keys
 import server/scenarios {
-  checkpoint, count_writes_containing, power_loss, send_sigterm, set_disk_fault, start, write_bytes,
+  checkpoint, count_files_containing, count_writes_containing, power_loss, send_sigterm,
+  set_disk_fault, start, wait, write_bytes,
 }
 import server/scenarios_disk { disk_store_rows }
 import ./reports { Report }
@@ -132,5 +133,42 @@ test "a private label never reaches the disk or the log, and nor does its mark" 
     for text in ["ncology", "results", "nurse"] {
       expect count_writes_containing(text) == 0 and not since.was_logged(text)
     }
+  })
+}
+
+fn report_results() {
+  report = Report { at: at("09:00:00"), window: "Oncology results", pulse: true }
+  expect send_batch("laptop", [report]) is not none
+}
+
+test "a mark erases the labels and undone rules that came before it, and keeps their time" {
+  with_server(() => {
+    report_results()
+    expect ask("RULE health oncology results") == "OK #1" and ask("UNDO 1") == "OK"
+    expect count_files_containing("ncology") > 0
+
+    expect ask("PRIVATE health oncology") == "OK #2"
+    expect count_files_containing("ncology") == 0 and count_files_containing("results") == 0
+    expect ask("TOTALS yesterday").contains("0:01:00   health")
+  })
+}
+
+test "whatever fails, a mark that was saved gets its labels erased" {
+  with_server(() => {
+    report_results()
+    reply = simulate(() => ask("PRIVATE health oncology"))
+    if reply.starts_with("OK #1") { expect count_files_containing("ncology") == 0 }
+
+    wait(2m)
+    is_marked = ask("RULES").contains("PRIVATE")
+    expect is_marked == (count_files_containing("ncology") == 0)
+  })
+}
+
+test "a label that arrives while it's being marked isn't left on the disk" {
+  with_server(() => {
+    (reply, _) =
+      simulate(only: [], () => tasks.all(() => ask("PRIVATE health oncology"), report_results))
+    expect reply == "OK #1" and count_files_containing("ncology") == 0
   })
 }

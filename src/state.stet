@@ -20,7 +20,7 @@ pub type SampleKey = (Int, ScreenName)
 
 pub type State {
   pub readonly samples: store.Table<SampleKey, Sample, store.OnDisk> = store.Table(),
-  pub readonly labels: Labels = Labels(),
+  pub labels: Labels = Labels(),
   pub projects: Projects = Projects(),
   pub readonly window_rules: store.Table<ItemId, Rule> = store.Table(max_rows: max_rules),
   pub readonly corrections: store.Table<ItemId, Correction> =
