@@ -130,3 +130,12 @@ test "no rule spells out a private text" {
   expect desk.ask("PRIVATE health oncology") == "ERR clash"
   expect desk.ask("{each("RULE bank", "SHARED", "REMOTE cloud")} my Overdraft") == "ERR clash"
 }
+
+test "a stretch goes on across screens and past midnight, and a short one isn't listed" {
+  var desk = desk_with(["RULE acme acme", "RULE book chapter", "FIX yesterday 23:30 24:00 acme"])
+  desk.work("laptop", "00:00", "00:20", "acme.c")
+  desk.work("desktop", "00:20", "00:45", "Acme wiki")
+  desk.work("desktop", "00:45", "00:48", "Chapter 3")
+  expect desk.rows("STRETCHES yesterday today") == ["2027-02-27 23:30:00 1:15:00 acme"]
+  expect desk.rows("STRETCHES") == ["2027-02-28 00:00:00 0:45:00 acme"]
+}

@@ -9,6 +9,7 @@ import ./projects { Owner }
 import ./reports { ScreenName }
 import ./sorting { Meaning }
 import ./state { State }
+import ./stretches { Span }
 
 pub data Day {
   screens: List<ScreenName>,  // In order of name. A Focus has a position in this list.
@@ -82,4 +83,14 @@ pub fn totals(state: State, periods: [Period]) -> Map<Owner, Int> {
   }
 
   seconds
+}
+
+// The periods are consecutive, so a span can go on past midnight.
+pub fn spans(state: State, periods: [Period]) -> List<Span> {
+  var found = List<Span>()
+  for period in periods {
+    stretches.extend(edit found, period.from, work_out(state, period).entries)
+  }
+
+  found
 }

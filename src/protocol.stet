@@ -7,6 +7,7 @@ import ./rejection { Rejection }
 import ./reports { ScreenName }
 
 const max_days_summed = 366
+const max_days_listed = 31
 
 pub type Request = query(Query) | command(Command) | quit
 
@@ -14,6 +15,7 @@ pub type Query =
   | help
   | totals(Days)
   | screens(Days)
+  | stretches(Days)
   | timeline(Days)
   | unsorted(Days)
   | rules
@@ -32,6 +34,7 @@ pub type NamedOwner = project(ProjectName) | away | unknown
 pub table Verb | arguments: Str      | purpose: Str {
   totals       | "[DAY [DAY]]"       | "time per project, away and unknown"
   screens      | "[DAY [DAY]]"       | "how long each screen had your attention"
+  stretches    | "[DAY [DAY]]"       | "unbroken work of five minutes or more"
   timeline     | "[DAY]"             | "each window in turn, with its project and the reason"
   unsorted     | "[DAY [DAY]]"       | "the windows and calls that no project has"
   rule         | "PROJECT TEXT"      | "a label that contains TEXT is for PROJECT"
@@ -54,6 +57,7 @@ pub fn parse(line: [u8], calendar: Calendar) -> Request {
   match (verb, arguments) {
     (:totals, _) => :query(:totals(parse_days(arguments, calendar, max_days_summed)))
     (:screens, _) => :query(:screens(parse_days(arguments, calendar, max_days_summed)))
+    (:stretches, _) => :query(:stretches(parse_days(arguments, calendar, max_days_listed)))
     (:timeline, _) => :query(:timeline(parse_days(arguments, calendar, 1)))
     (:unsorted, _) => :query(:unsorted(parse_days(arguments, calendar, max_days_summed)))
     (:rule, [name, _, ..]) => :command(:rule(parse_project(name), parse_text(arguments[1..])))

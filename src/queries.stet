@@ -6,6 +6,7 @@ import ./labels { LabelId }
 import ./projects
 import ./protocol { Query, Verb }
 import ./state { State }
+import ./stretches
 
 type Row = List<Text>
 
@@ -15,6 +16,7 @@ pub fn run(state: State, query: Query, calendar: Calendar) -> Text {
     :help => help()
     :totals(days) => totals(state, calendar.elapsed(days))
     :screens(days) => screens(state, calendar.elapsed(days))
+    :stretches(days) => long_stretches(state, days, calendar)
     :timeline(days) => calendar.elapsed(days).flat_map(period => timeline(state, period, calendar))
     :unsorted(days) => unsorted(state, calendar.elapsed(days))
     :rules => rules(state)
@@ -51,6 +53,15 @@ fn screens(state: State, periods: [Period]) -> List<Row> {
   }
 
   ranked(times.map((screen, seconds) => (screen, seconds)))
+}
+
+fn long_stretches(state: State, days: Days, calendar: Calendar) -> List<Row> {
+  found = stretches.find(day.spans(state, calendar.elapsed(days)))
+  found.filter(stretch => stretch.is_long()).map(stretch => [
+    calendar.time_text(stretch.from),
+    duration_text(stretch.seconds()),
+    state.projects.name_of(:project(stretch.project)),
+  ])
 }
 
 fn timeline(state: State, period: Period, calendar: Calendar) -> List<Row> {
