@@ -139,3 +139,16 @@ test "a stretch goes on across screens and past midnight, and a short one isn't 
   expect desk.rows("STRETCHES yesterday today") == ["2027-02-27 23:30:00 1:15:00 acme"]
   expect desk.rows("STRETCHES") == ["2027-02-28 00:00:00 0:45:00 acme"]
 }
+
+test "an interruption says what it was, and how long she took to return" {
+  var desk = desk_with(["RULE acme acme", "RULE book chapter"])
+  desk.work("laptop", "10:00", "10:30", "acme.c")
+  desk.call("laptop", "10:30", "10:40", "Sam")
+  desk.work("laptop", "10:40", "10:47", "News")
+  desk.work("laptop", "10:47", "11:30", "acme.c")
+  desk.work("laptop", "11:30", "12:00", "Chapter 3")
+  expect desk.rows("INTERRUPTIONS") == [
+    "2027-02-28 10:30:00 acme by a call (calls) for 0:10:00 back after 0:17:00",
+    "2027-02-28 11:30:00 acme by book for 0:30:00 not back",
+  ]
+}

@@ -16,6 +16,7 @@ pub type Query =
   | totals(Days)
   | screens(Days)
   | stretches(Days)
+  | interruptions(Days)
   | timeline(Days)
   | unsorted(Days)
   | rules
@@ -31,22 +32,23 @@ pub type Command =
 
 pub type NamedOwner = project(ProjectName) | away | unknown
 
-pub table Verb | arguments: Str      | purpose: Str {
-  totals       | "[DAY [DAY]]"       | "time per project, away and unknown"
-  screens      | "[DAY [DAY]]"       | "how long each screen had your attention"
-  stretches    | "[DAY [DAY]]"       | "unbroken work of five minutes or more"
-  timeline     | "[DAY]"             | "each window in turn, with its project and the reason"
-  unsorted     | "[DAY [DAY]]"       | "the windows and calls that no project has"
-  rule         | "PROJECT TEXT"      | "a label that contains TEXT is for PROJECT"
-  shared       | "TEXT"              | "a label that contains TEXT follows the surrounding work"
-  remote       | "SCREEN TEXT"       | "SCREEN is a remote session, shown by windows with TEXT"
-  private      | "PROJECT TEXT"      | "a label that contains TEXT is for PROJECT, and is never stored"
-  rules        | ""                  | "your rules, with their numbers"
-  fix          | "DAY FROM TO OWNER" | "give that time to a project, away or unknown"
-  fixes        | "[DAY [DAY]]"       | "your corrections, with their numbers"
-  undo         | "NUMBER"            | "remove a rule or a correction"
-  help         | ""                  | "this list"
-  quit         | ""                  | "hang up"
+pub table Verb  | arguments: Str      | purpose: Str {
+  totals        | "[DAY [DAY]]"       | "time per project, away and unknown"
+  screens       | "[DAY [DAY]]"       | "how long each screen had your attention"
+  stretches     | "[DAY [DAY]]"       | "unbroken work of five minutes or more"
+  interruptions | "[DAY [DAY]]"       | "what ended each stretch, and how long you took to return"
+  timeline      | "[DAY]"             | "each window in turn, with its project and the reason"
+  unsorted      | "[DAY [DAY]]"       | "the windows and calls that no project has"
+  rule          | "PROJECT TEXT"      | "a label that contains TEXT is for PROJECT"
+  shared        | "TEXT"              | "a label that contains TEXT follows the surrounding work"
+  remote        | "SCREEN TEXT"       | "SCREEN is a remote session, shown by windows with TEXT"
+  private       | "PROJECT TEXT"      | "a label that contains TEXT is for PROJECT, and is never stored"
+  rules         | ""                  | "your rules, with their numbers"
+  fix           | "DAY FROM TO OWNER" | "give that time to a project, away or unknown"
+  fixes         | "[DAY [DAY]]"       | "your corrections, with their numbers"
+  undo          | "NUMBER"            | "remove a rule or a correction"
+  help          | ""                  | "this list"
+  quit          | ""                  | "hang up"
 }
 
 pub fn parse(line: [u8], calendar: Calendar) -> Request {
@@ -58,6 +60,7 @@ pub fn parse(line: [u8], calendar: Calendar) -> Request {
     (:totals, _) => :query(:totals(parse_days(arguments, calendar, max_days_summed)))
     (:screens, _) => :query(:screens(parse_days(arguments, calendar, max_days_summed)))
     (:stretches, _) => :query(:stretches(parse_days(arguments, calendar, max_days_listed)))
+    (:interruptions, _) => :query(:interruptions(parse_days(arguments, calendar, max_days_listed)))
     (:timeline, _) => :query(:timeline(parse_days(arguments, calendar, 1)))
     (:unsorted, _) => :query(:unsorted(parse_days(arguments, calendar, max_days_summed)))
     (:rule, [name, _, ..]) => :command(:rule(parse_project(name), parse_text(arguments[1..])))

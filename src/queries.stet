@@ -2,6 +2,7 @@
 import unicode
 import ./calendar { Calendar, Days, Period, duration_text }
 import ./day
+import ./interruptions
 import ./labels { LabelId }
 import ./projects
 import ./protocol { Query, Verb }
@@ -17,6 +18,7 @@ pub fn run(state: State, query: Query, calendar: Calendar) -> Text {
     :totals(days) => totals(state, calendar.elapsed(days))
     :screens(days) => screens(state, calendar.elapsed(days))
     :stretches(days) => long_stretches(state, days, calendar)
+    :interruptions(days) => interrupted_work(state, days, calendar)
     :timeline(days) => calendar.elapsed(days).flat_map(period => timeline(state, period, calendar))
     :unsorted(days) => unsorted(state, calendar.elapsed(days))
     :rules => rules(state)
@@ -62,6 +64,23 @@ fn long_stretches(state: State, days: Days, calendar: Calendar) -> List<Row> {
     duration_text(stretch.seconds()),
     state.projects.name_of(:project(stretch.project)),
   ])
+}
+
+fn interrupted_work(state: State, days: Days, calendar: Calendar) -> List<Row> {
+  interruptions.find(day.spans(state, calendar.elapsed(days))).map(it => {
+    cause = state.projects.name_of(it.cause.owner)
+    [
+      calendar.time_text(it.at),
+      state.projects.name_of(:project(it.project)),
+      if it.cause.is_call { "by a call ({cause})" } else { "by {cause}" },
+      "for {duration_text(it.cause.to - it.cause.from)}",
+      if it.returned_at is some(second) {
+        "back after {duration_text(second - it.at)}"
+      } else {
+        "not back"
+      },
+    ]
+  })
 }
 
 fn timeline(state: State, period: Period, calendar: Calendar) -> List<Row> {
