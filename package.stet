@@ -5,3 +5,4 @@ limits src/main.stet
   may listen on $--listen, 127.0.0.1:$--console
   may read $BACKUP_SENT, /etc/localtime, /usr/share/zoneinfo
   may edit $--data, data
+  may connect to $--to

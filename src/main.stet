@@ -1,6 +1,8 @@
 // Merges reports from several screens into one account of a day. README.md says how to use it.
 import cli
+import io
 import net
+import settings
 import system
 import tasks
 import zone
@@ -11,11 +13,20 @@ import server/saved_state_disk
 import ./collector
 import ./console
 import ./erasing
+import ./helper
+import ./reports { ScreenName }
 import ./state { database }
+import ./wire
 
 // Merges window and activity reports from several computers into one account of your day.
 type Program is cli.Cli =
   | serve(ServeOptions)  // collect reports, and answer your commands
+  | send(SendOptions)    // send one screen's reports, which are lines of JSON on standard input
+
+data SendOptions {
+  to: settings.Peer,   // where the server listens
+  screen: ScreenName,  // this screen's name, such as laptop, whose key is in STET_KEY_LAPTOP
+}
 
 data ServeOptions {
   listen: net.Address,  // where helpers send their datagrams
@@ -54,8 +65,21 @@ fn collect(socket: net.Socket) {
   }
 }
 
-fn main() {
+fn send(options: SendOptions) -> u8 {
+  channel = wire.channel_of(options.screen) else return io.report(
+    2,
+    "oneday: {wire.key_name(options.screen)} needs a key of 16 bytes or more",
+  )
+
+  if helper.run(options.to, channel) { 0 } else { 1 }
+}
+
+fn main() -> u8 {
   match cli.read<Program>("oneday") {
-    :serve(options) => serve(options)
+    :serve(options) => {
+      serve(options)
+      0
+    }
+    :send(options) => send(options)
   }
 }

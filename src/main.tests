@@ -2,8 +2,8 @@
 import json
 import keys
 import server/scenarios {
-  checkpoint, count_files_containing, count_writes_containing, power_loss, send_sigterm,
-  set_disk_fault, start, wait, write_bytes,
+  checkpoint, count_files_containing, count_writes_containing, power_loss, run_command,
+  send_sigterm, set_disk_fault, start, start_command, wait, write_bytes,
 }
 import server/scenarios_disk { disk_store_rows }
 import ./reports { Report }
@@ -170,5 +170,38 @@ test "a label that arrives while it's being marked isn't left on the disk" {
     (reply, _) =
       simulate(only: [], () => tasks.all(() => ask("PRIVATE health oncology"), report_results))
     expect reply == "OK #1" and count_files_containing("ncology") == 0
+  })
+}
+
+const send_laptop = "send --to 127.0.0.1:8091 --screen laptop"
+
+// A report every 30 seconds, which takes several batches.
+fn quarter_hour_of_lines() -> Text {
+  List
+    .filled_by(30, i => json.encode(Report { ..typing("09:00:00"), at: at("09:00:00") + 30s * i }))
+    .join("\n")
+}
+
+test "a helper goes on sending until the server has saved its backlog" {
+  with_server(() => {
+    set_disk_fault(:full)
+    helper = start_command(send_laptop, piped_input: quarter_hour_of_lines().bytes)
+    helper.close_input()
+    expect helper.wait_for_exit(1m) is none
+
+    set_disk_fault(:ok)
+    expect helper.wait_for_exit(1m) == 0
+    expect ask("SCREENS yesterday") == "OK 1\n0:15:30  laptop"
+  })
+}
+
+test "a helper says what it couldn't send, and sends the rest" {
+  with_server(() => {
+    bad_line = each("oops", `{"at":"2030-01-01T00:00:00Z"}`)
+    result = run_command(send_laptop, "{bad_line}\n{json.encode(typing("09:00:00"))}\n")
+    expect result.exit_code == 1
+    expect ask("SCREENS yesterday") == "OK 1\n0:01:00  laptop"
+
+    expect run_command("send --to 127.0.0.1:8091 --screen {each("weak", "tablet")}").exit_code == 2
   })
 }

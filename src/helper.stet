@@ -1,0 +1,130 @@
+// The sending half of a helper. It reads reports from standard input, and sends each until the
+// server confirms it. Its backlog is only in memory, so that no private label reaches this
+// machine's disk.
+import backoff
+import io
+import json { Json }
+import net
+import queue { Queue }
+import settings
+import tasks
+import ./labels
+import ./reports { Label, Report }
+import ./wire { Batch, Channel, Receipt }
+
+// That's 11 days at a report every 5 seconds. After that, the script that writes them has to wait.
+const max_backlog = 200_000
+
+// This much JSON, once it's sealed, crosses most networks in one packet.
+const batch_size = 800
+const receipt_timeout = 5s
+const max_retry_delay = 30s
+
+// A report as her script writes it, with labels of any length.
+data Line is Json { at: Moment, window: Text? = none, call: Text? = none, pulse: Bool = false }
+
+// Returns false if some report was malformed or was refused.
+pub fn run(server: settings.Peer, channel: Channel) -> Bool {
+  Queue<Report>.new(max_backlog).with_handle(backlog => {
+    (is_well_formed, is_accepted) =
+      tasks.all(() => read_reports(backlog), () => send_reports(backlog, server, channel))
+
+    is_well_formed and is_accepted
+  })
+}
+
+fn read_reports(backlog: fn(take queue.Request<Report>) -> queue.Response<Report>) -> Bool {
+  var input = io.stdin(), number = 0, is_well_formed = true
+  while input.read_line() is some(line) {
+    number += 1
+    if line.trim().is_empty() { continue }
+    if parse_report(line.utf8_lossy()) is some(report) {
+      if not queue.put(backlog, report) { fail NoAnswer {} }
+    } else {
+      Log.line("line {number} isn't a report")
+      is_well_formed = false
+    }
+  }
+
+  queue.close(backlog)
+  is_well_formed
+}
+
+fn parse_report(text: Str) -> Report? {
+  line = json.decode_strict<Line>(text) catch _ { return none }
+  Report {
+    at: line.at,
+    window: line.window.map(label => fitted(label)),
+    call: line.call.map(label => fitted(label)),
+    pulse: line.pulse,
+  }
+}
+
+// Cutting a label short could cut off just the words that make it private.
+fn fitted(label: Str) -> Label { Label.of(labels.tidy(label)) else "(too long)" }
+
+fn send_reports(
+  backlog: fn(take queue.Request<Report>) -> queue.Response<Report>,
+  server: settings.Peer,
+  channel: Channel,
+) -> Bool {
+  var is_accepted = true
+  while queue.pop_many(backlog, 1_000) is :ok(waiting) {
+    for group in pack(waiting) {
+      receipt = deliver(Batch { id: Random.below(1 << 50), reports: group }, server, channel)
+      if receipt.early > 0 {
+        Log.line("the server refused {receipt.early} reports from the future, so check the clocks")
+        is_accepted = false
+      }
+    }
+  }
+
+  is_accepted
+}
+
+// A report that's larger than a batch goes by itself.
+fn pack(waiting: [Report]) -> List<List<Report>> {
+  var groups = List<List<Report>>(), room = 0
+  for report in waiting {
+    size = json.encode(report).size + 1
+    if size > room {
+      groups.push([])
+      room = batch_size
+    }
+
+    groups[groups.size - 1].push(report)
+    room -= size
+  }
+
+  groups
+}
+
+fn deliver(batch: Batch, server: settings.Peer, channel: Channel) -> Receipt {
+  datagram = channel.seal(:batch, json.encode(batch))
+  var failures = 0
+  loop {
+    if try_once(datagram, batch.id, server, channel) is some(receipt) { return receipt }
+    failures += 1
+    if failures == 3 {
+      Log.line("no receipt yet, so check the address and the key; still trying")
+    }
+
+    delay = backoff.delay_after(failures, 250ms, max_retry_delay)
+    if tasks.sleep(delay) is not :woke { fail NoAnswer {} }
+  }
+}
+
+// Each try has a new socket, since a laptop may have moved to another network.
+fn try_once(datagram: Str, id: Int, server: settings.Peer, channel: Channel) -> Receipt? {
+  :ok(socket) = Udp.connect(server.host, server.port) else return none
+  if Udp.write(socket, datagram) is not :sent { return none }
+  var reply = List<u8>()
+  arrival = tasks.limit_waits(
+    receipt_timeout,
+    () => Udp.receive(socket, edit reply, wire.max_datagram_size),
+  )
+  if arrival is not :ok(_, _) { return none }
+  (_, sealed) = try wire.split(reply)
+  receipt = try json.try_decode<Receipt>(try channel.unseal(:receipt, sealed))
+  if receipt.id == id { receipt } else { none }
+}
