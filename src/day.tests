@@ -1,0 +1,164 @@
+// Compares a worked-out period with a slow model, which is written from README.md's words and calls
+// none of the program's code.
+import random
+import ./desk { at, desk_with }
+import ./reports { Report }
+
+type ScreenId = cloud | desktop | laptop
+type Window = acme | book | acme_book | terminal | news | viewer | clinic
+type Said = acme | away | unknown
+type Slot = Int where 0 <= it <= 40
+type Count = Int where 1 <= it <= 25
+
+// A report every 45 seconds, beginning in one of the period's slots of 40 seconds.
+data Burst {
+  screen: ScreenId,
+  slot: Slot,
+  count: Count,
+  window: Window?,
+  call: Window?,
+  rarity: Count,
+  pulse: Bool,
+}
+
+data Fix { slot: Slot, count: Count, said: Said }
+
+data Look { screen: ScreenId, ms: Int, window: Window?, call: Window?, pulse: Bool }
+type Seen = window(Window) | call(Window) | away | unknown
+
+const period_seconds = 2_000
+const margin = 1_000
+
+// Each burst has a millisecond of its own, so no two looks at a screen contradict each other.
+fn looks_of(bursts: [Burst]) -> List<Look> {
+  var looks = List<Look>()
+  for index, burst in bursts.first_items(12) {
+    call = if burst.rarity % 4 == 0 { burst.call } else { none }  // Calls hide all else.
+    for i in 0..burst.count {
+      ms = (burst.slot * 40 + i * 45) * 1_000 + index
+      looks.push(Look { screen: burst.screen, ms, window: burst.window, call, pulse: burst.pulse })
+    }
+  }
+
+  looks
+}
+
+fn model_seen(looks: [Look], now: Int) -> Seen {
+  recent = looks.filter(look => now - 180 < look.ms / 1_000 <= now)
+  current = ScreenId.all.map(screen => {
+    var fresh = recent.filter(look => look.screen == screen and now - 60 < look.ms / 1_000)
+    fresh.sort_by(look => look.ms)
+    fresh.pop()
+  })
+
+  // A pulse counts from its screen's last look in that second.
+  touches = recent.filter(look => {
+    look.screen is not :cloud
+      and recent.any(
+        it => it.pulse and it.screen == look.screen and it.ms / 1_000 == look.ms / 1_000
+      )
+  })
+
+  hers = touches.max_by(look => look.ms)?.screen
+  session = current[Int(ScreenId.cloud)]
+  for screen in (if hers is some(it) { List.filled(1, it) } else { [] }) + ScreenId.all {
+    call = current[Int(screen)]?.call else continue
+    return :call(if call is :viewer { session?.call else call } else { call })
+  }
+
+  screen = hers
+    else return if current[1..].any(look => look is not none) { :away } else { :unknown }
+  look = current[Int(screen)] else return :unknown
+  window = look.window else return :away
+  :window(if window is :viewer { session?.window else window } else { window })
+}
+
+table clear_project(window: Window) -> Str? {
+  :acme   => "acme"
+  :book   => "book"
+  :clinic => "health"
+  else    => none
+}
+
+// Returns the nearest clear project in one direction, and its second.
+fn model_neighbor(seen: [Seen], from: Int, direction: Int) -> (Text, Int)? {
+  for distance in 1..=900 {
+    :window(window) = seen[from + direction * distance] else return none
+    if clear_project(window) is some(project) { return (project, from + direction * distance) }
+  }
+
+  none
+}
+
+fn model_owner(seen: [Seen], index: Int) -> Text {
+  window = match seen[index] {
+    :away => return "away"
+    :unknown => return "unknown"
+    :call(call) => return if call is :acme_book { "acme" } else { clear_project(call) else "calls" }
+    :window(window) => window
+  }
+
+  if clear_project(window) is some(project) { return project }
+  sides = [model_neighbor(seen, index, -1), model_neighbor(seen, index, 1)].filter_map(side => side)
+  names = sides.map(side => side.0)
+  match window {
+    :acme_book => names.first_where(name => name is "acme" | "book") else "acme"
+    :terminal => names.first() else "unknown"
+    else => if sides[..] is [(left, since), (resumed, until)]
+        and left == resumed
+        and until - since - 1 <= 300 {
+      left
+    } else {
+      "unknown"
+    }
+  }
+}
+
+fn clock(slot: Int) -> Text {
+  "10:{(slot * 40 / 60).zero_pad(2)}:{(slot * 40 % 60).zero_pad(2)}"
+}
+
+fn owners(state: State, from: Int, to: Int) -> List<Text> {
+  start = at("10:00").seconds()
+  entries = work_out(state, Period { from: start + from, to: start + to }).entries
+  entries.map(entry => state.projects.name_of(entry.owner))
+}
+
+test "a period agrees with the model, in whatever order and however often reports arrive" (
+  bursts: List<Burst>,
+  fixes: List<Fix>,
+  seed: u64,
+  cut: Slot,
+) {
+  var desk = desk_with([
+    "RULE acme acme",
+    "RULE book book",
+    "SHARED terminal",
+    "REMOTE cloud viewer",
+    "PRIVATE health clinic",
+  ])
+  looks = looks_of(bursts)
+  seen = List.filled_by(period_seconds + 2 * margin, i => model_seen(looks, i - margin))
+  var expected = List.filled_by(period_seconds, i => model_owner(seen, i + margin))
+  for fix in fixes.first_items(2) {
+    end = min(fix.slot + fix.count, 50)
+    expect desk.ask("FIX today {clock(fix.slot)} {clock(end)} {fix.said.name}").starts_with("OK")
+    for second in fix.slot * 40..end * 40 { expected[second] = fix.said.name }
+  }
+
+  var arrivals = looks + looks.first_items(20), rng = random.new(seed)
+  rng.shuffle(edit arrivals)
+  for look in arrivals {
+    desk.state.record(look.screen.name, Report {
+      at: at("10:00") + Duration.from_ms(look.ms),
+      window: look.window.map(it => reports.Label(it.name)),
+      call: look.call.map(it => reports.Label(it.name)),
+      pulse: look.pulse,
+    })
+  }
+
+  expect owners(desk.state, 0, period_seconds) == expected
+
+  // Days add up to their week, since it makes no difference where a period is cut.
+  expect owners(desk.state, 0, cut * 40) + owners(desk.state, cut * 40, period_seconds) == expected
+}
