@@ -1,0 +1,57 @@
+"""Runs the built program for the scripts. PROGRAM is its path, and PORT a free port."""
+import json
+import os
+import socket
+import subprocess
+from datetime import datetime, timezone
+
+PROGRAM, PORT = os.environ["PROGRAM"], int(os.environ["PORT"])
+TOKEN = "her-token-0123456789abcdef"
+ENV = dict(os.environ, TZ="UTC", CONSOLE_TOKEN=TOKEN)
+for name in ["LAPTOP", "DESKTOP", "CLOUD"]:
+    ENV[f"STET_KEY_{name}"] = f"{name}-key-0123456789abcdef"
+
+
+class Server:
+    def __enter__(self):
+        command = [PROGRAM, "serve", "--listen", f"127.0.0.1:{PORT}", "--console", str(PORT)]
+        self.process = subprocess.Popen(command, env=ENV, stdout=subprocess.PIPE)
+        assert self.process.stdout.readline() == b"ready\n"
+        self.console = socket.create_connection(("127.0.0.1", PORT), timeout=300).makefile("rwb")
+        self.tell(f"AUTH {TOKEN}")
+        return self
+
+    def __exit__(self, *_):
+        self.process.kill()
+        self.process.wait()
+
+    def ask(self, line):
+        self.console.write(line.encode() + b"\n")
+        self.console.flush()
+        return self.read()
+
+    def read(self):
+        return " ".join(self.console.readline().decode().split())
+
+    def tell(self, line):
+        reply = self.ask(line)
+        assert reply.startswith("OK"), (line, reply)
+        return reply
+
+    def rows(self, line):
+        return [self.read() for _ in range(int(self.tell(line).split()[1]))]
+
+
+def report(second, **fields):
+    return json.dumps({"at": datetime.fromtimestamp(second, timezone.utc).isoformat(), **fields})
+
+
+def send(screen, lines, port=PORT):
+    """Returns once the server has confirmed every line."""
+    command = [PROGRAM, "send", "--to", f"127.0.0.1:{port}", "--screen", screen]
+    subprocess.run(command, env=ENV, input="\n".join(lines).encode(), check=True, timeout=600)
+
+
+def files_with(text):
+    paths = [os.path.join(top, name) for top, _, names in os.walk("data") for name in names]
+    return [path for path in paths if text.encode() in open(path, "rb").read()]

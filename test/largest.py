@@ -1,0 +1,23 @@
+#!/usr/bin/env python3
+"""The longest labels and lines, the most days, and as many rules as the limits allow."""
+from harness import Server, files_with, report, send
+
+MIDNIGHT = 1772409600  # 2026-03-02
+
+with Server() as server:
+    for i in range(1000):
+        server.tell(f"RULE project{i} label {i:04}")
+    assert server.ask("RULE one more").startswith("ERR full")
+
+    # Each quote takes two bytes in JSON, so these are the largest datagrams that a helper sends.
+    labels = [f"label {i:04} ".ljust(1000, '"') for i in range(1000)]
+    send("laptop", [report(MIDNIGHT + 60 * i, window=it, call=it) for i, it in enumerate(labels)])
+    assert len(server.rows("TOTALS 2026-01-01 2027-01-01")) == 1001
+    assert len(server.rows("TIMELINE 2026-03-02")) == 1001
+    assert server.rows("STRETCHES 2026-03-01 2026-03-31") == []
+
+    server.tell("UNDO 1")
+    server.tell("PRIVATE secret " + labels[0])
+    assert not files_with("label 0000")
+
+    assert server.ask("SHARED " + "x" * 2048).startswith("ERR line")
