@@ -1,5 +1,4 @@
 // Handles one connection from her: a token, and then a line for each request.
-import arrays
 import error
 import net
 import zone { Zone }
@@ -76,7 +75,7 @@ fn respond(line: [u8], calendar: Calendar) -> Text? {
 fn change(command: protocol.Command) -> Text {
   claim if succeeds and command is :private(_, _) { erasing.finish returned _ }
 
-  salt = Salt { bytes: arrays.filled_by<16, u8>(_ => u8(Random.below(256))) }
+  salt = random_salt()
   reply = database.change(rules.no_caller(), (state, tx) => {
     tx.allow_when_full()  // Reports that have filled the store mustn't lock her out.
     commands.run(edit state, command, salt)
@@ -84,6 +83,13 @@ fn change(command: protocol.Command) -> Text {
 
   if command is :private(_, _) { erasing.finish() }
   reply
+}
+
+fn random_salt() -> Salt {
+  var salt = Salt { bytes: [0; 16] }
+  for index, byte in Random.bytes(16) { salt.bytes[index] = byte }
+
+  salt
 }
 
 pub fn send_goodbye(socket: net.Conn, reason: listener.EndReason) {

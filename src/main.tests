@@ -2,10 +2,9 @@
 import json
 import keys
 import server/scenarios {
-  checkpoint, count_files_containing, count_writes_containing, power_loss, run_command,
+  checkpoint, count_files_containing, count_writes_containing, move_clock, power_loss, run_command,
   send_sigterm, set_disk_fault, start, start_command, wait, write_bytes,
 }
-import server/scenarios_disk { disk_store_rows }
 import ./reports { Report }
 import ./scene { ask, at, channel, send_batch, send_datagram, with_server }
 import ./wire { Batch, Receipt }
@@ -24,7 +23,7 @@ test "a confirmed batch survives a power failure, and a repeat adds nothing" {
 
     power_loss()
     start([])
-    expect disk_store_rows("samples").size == 2
+    expect ask("SCREENS yesterday") == "OK 1\n0:01:10  laptop"
   })
 }
 
@@ -37,9 +36,10 @@ test "a batch that can't be saved gets no receipt" {
 
 test "a report from the future is left out, and the rest of its batch is kept" {
   with_server(() => {
-    early = Report { at: Clock.now() + 2m, window: "notes" }
+    early = Report { at: Clock.now() + 2m, window: "notes", pulse: true }
     expect send_batch("laptop", [early, typing("09:00:00")])?.early == 1
-    expect disk_store_rows("samples").size == 1
+    move_clock(1h)
+    expect ask("SCREENS yesterday today") == "OK 1\n0:01:00  laptop"
   })
 }
 
@@ -60,7 +60,7 @@ test "a datagram that isn't a batch under its screen's key is ignored" {
       expect send_datagram("stranger", datagram).is_empty()
     }
 
-    expect disk_store_rows("samples").is_empty()
+    expect ask("SCREENS yesterday") == "OK 0"
     expect not send_datagram("cloud", sealed).is_empty()
   })
 }
