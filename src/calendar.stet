@@ -70,7 +70,10 @@ pub fn Calendar.elapsed(self, days: Days) -> List<Period> {
 pub fn Calendar.time_text(self, second: Int) -> Text {
   moment = Moment.from_seconds(second)
   is_ambiguous = @zone.to_moment(@zone.to_local(moment)) is :ambiguous(_, _)
-  @zone.format(if is_ambiguous { "%F %T%:z" } else { "%F %T" }, moment)
+  if is_ambiguous { return @zone.format("%F %T%:z", moment) }
+
+  // The zone's own `format` clamps a moment that's before the year 0 in UTC.
+  zone.format("%F %T", moment + Duration.from_seconds(@zone.offset_at(moment).seconds))
 }
 
 pub fn duration_text(seconds: Int) -> Text {

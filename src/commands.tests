@@ -1,3 +1,4 @@
+import zone
 import ./desk { desk_with }
 
 test "a request that's rejected is told why" {
@@ -151,4 +152,30 @@ test "an interruption says what it was, and how long she took to return" {
     "2027-02-28 10:30:00 acme by a call (calls) for 0:10:00 back after 0:17:00",
     "2027-02-28 11:30:00 acme by book for 0:30:00 not back",
   ]
+}
+
+test "the first and last days of the calendar work in any zone" {
+  var desk = desk_with([])
+  desk.zone = zone.parse_posix(each("UTC0", "EAST-14", "WEST12")) else panic("not a zone")
+  day = each("0000-01-01", "1969-12-31", "9999-12-30")
+  expect desk.ask("FIX {day} 00:00 24:00 acme") == "OK #1"
+  expect desk.rows("FIXES {day}") == ["#1 {day} 00:00:00 24:00:00 acme"]
+  for verb in ["TOTALS", "TIMELINE", "STRETCHES"] {
+    expect desk.rows("{verb} {day}").size == if day == "9999-12-30" { 0 } else { 1 }
+  }
+}
+
+type Word = day | time | number | other(Text)
+
+test "any line gets a reply" (verb: protocol.Verb, words: List<Word>) {
+  var desk = desk_with(["RULE acme acme"])
+  arguments = words.map(word => match word {
+    :day => "today"
+    :time => "10:00"
+    :number => "1"
+    :other(text) => text
+  })
+
+  reply = desk.ask("{verb.name} {arguments.join(" ")}")
+  expect reply.starts_with("OK") or reply.starts_with("ERR ")
 }

@@ -35,3 +35,10 @@ test "a mark hides the earlier labels that it covers, and no others" {
   expect ids.map(id => labels.row(id))
     == [:hidden(ProjectId(4)), :shown("Inbox"), :hidden(ProjectId(4))]
 }
+
+test "a text that isn't blank has a key, so that no rule or mark matches every label" {
+  for code in 0..0x10000 {
+    text = "{Char.of(u32(code)) else continue}"
+    expect key_of(text).is_empty() == tidy(text).is_empty()
+  }
+}
