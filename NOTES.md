@@ -14,3 +14,20 @@ SPEC.md is a short brief, so these are our answers, and the owner may want other
 4. A label that I marked private is never stored.
 5. A report that the server confirmed isn't lost, and it makes no difference how late, how often or in what order reports arrive.
 6. Only my helpers can report, and only I can read or correct my day.
+
+## Other rules
+- Today is counted up to the present second. A correction may be for the future, and shows as that time passes.
+- A report that's over a minute ahead of the server's clock is refused, and `send` says so. No report is too old.
+- Of one screen's reports in one second, the latest counts, along with any pulse. If two have the very same time and disagree, the first to arrive stays.
+- Of several calls at once, the one on the screen that she touched last counts, or else the first by screen name. Names also break a tie between touches.
+- A stretch survives glances elsewhere of up to 30 seconds each, while they total at most a tenth of its work so far. Any call ends it, even one about the same project.
+- An interruption is the end of a stretch of five minutes or more. Its cause is the first call, or the first other thing that lasts over 30 seconds, or failing those whatever came next.
+- She has returned when a stretch of a minute on the same project begins, within four hours. If she doesn't, and the cause was time away or unknown, her work was over and nothing is listed.
+- Stretches and interruptions see only the days that were asked for, so ask for two to see across midnight.
+- A private mark beats every rule, REMOTE included, and the oldest mark beats the others. Undoing one brings no label back, and leaves past time with its project.
+- A rule can't contain a private text, so whichever of the two comes second is refused. Project names are always stored, in lower case.
+- A mark keeps its text's length and a salted hash, so someone with the data folder could test a guess at it.
+- Labels are compared without invisible characters, and with each run of blanks as one space. Accents count.
+- `send` replaces a label of over 1,000 bytes with "(too long)". It skips a malformed line, and then exits with 1 at the end, as it does if a report was refused.
+- A correction lies within one day, and may end at 24:00. In the hour that comes twice, a time needs its offset, as in 02:30+01:00.
+- There's room for 1,000 rules, 1,000 marks and 50,000 corrections. A request covers up to 366 days, or 31 for STRETCHES and INTERRUPTIONS. A console line has up to 2,048 bytes.
