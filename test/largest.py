@@ -1,5 +1,5 @@
 #!/usr/bin/env python3
-"""The longest labels and lines, the most days, and as many rules as the limits allow."""
+"""The longest labels and lines, the most days, and as many rules and marks as the limits allow."""
 from harness import Server, files_with, report, send
 
 MIDNIGHT = 1772409600  # 2026-03-02
@@ -19,5 +19,12 @@ with Server() as server:
     server.tell("UNDO 1")
     server.tell("PRIVATE secret " + labels[0])
     assert not files_with("label 0000")
+
+    for i in range(999):
+        server.tell(f"PRIVATE secret hidden {i:04}")
+    assert server.ask("PRIVATE one more").startswith("ERR full")
+    late = [f"hidden {i:04}".rjust(1000, "x") for i in range(980, 1000)]
+    send("desktop", [report(MIDNIGHT - 3600 + i, window=it, call=it) for i, it in enumerate(late)])
+    assert not files_with("hidden 0998") and files_with("hidden 0999")
 
     assert server.ask("SHARED " + "x" * 2048).startswith("ERR line")
