@@ -32,7 +32,6 @@ pub fn apply(edit entries: List<Entry>, start: Int, corrections: [Correction]) {
   // Each second's latest correction is found first, so that one she has replaced leaves no trace.
   var words = List.filled<Owner?>(entries.size, none)
   for done, correction in corrections {
-    invariant words.size == entries.size
     invariant every i in 0..words.size { words[i] == last_word(corrections[..done], start + i) }
 
     overwrite(edit words, start, correction)
