@@ -205,3 +205,12 @@ test "a helper says what it couldn't send, and sends the rest" {
     expect run_command("send --to 127.0.0.1:8091 --screen {each("weak", "tablet")}").exit_code == 2
   })
 }
+
+test "a line with a blank call is sent, and its window and pulse count" {
+  with_server(() => {
+    line =
+      json.encode(Report { ..typing("09:00:00"), call: reports.Label(each("", " ", "\u{200B}")) })
+    expect run_command(send_laptop, "{line}\n").exit_code == 0
+    expect ask("UNSORTED yesterday") == "OK 1\n0:01:00  notes"
+  })
+}

@@ -1,0 +1,51 @@
+import ./desk { Part, desk_with, reports_of }
+import ./reports { Label }
+
+// Earlier versions stored a call's label even if it was blank, and her data still has those.
+fn State.record_as_before(edit self, screen: ScreenName, report: Report) {
+  at_ms = report.at.ms()
+  window = if report.window is some(label) { @labels.admit(label) } else { none }
+  call = if report.call is some(label) { @labels.admit(label) } else { none }
+  arrived = Sample { at_ms, window, call, has_pulse: report.pulse }
+  key: SampleKey = (at_ms.floor_div(1_000), screen)
+  @samples.put(key, reports.merge(@samples.get(key) else arrived, arrived))
+}
+
+fn State.record_by(edit self, is_old_version: Bool, screen: ScreenName, report: Report) {
+  if is_old_version { @record_as_before(screen, report) } else { @record(screen, report) }
+}
+
+test "a blank call is no call, even if an earlier version stored it" {
+  var desk = desk_with(["RULE acme acme"])
+  call = Label(each("", " ", "\u{200B}"))
+  is_old_version = each(false, true)
+  for (screen, part) in [
+    ("desktop", Part { from: "09:00", to: "17:00", window: none, call, pulse: false }),
+    ("laptop", Part { from: "16:00", to: "17:00", window: "acme/main.c", call }),
+  ] {
+    for report in reports_of([part]) { desk.state.record_by(is_old_version, screen, report) }
+  }
+
+  expect desk.rows("TOTALS 2026-03-02") == ["15:59:00 unknown", "7:01:00 away", "1:00:00 acme"]
+  expect desk.rows("STRETCHES 2026-03-02") == ["2026-03-02 16:00:00 1:00:00 acme"]
+  expect desk.rows("UNSORTED 2026-03-02") == []
+}
+
+test "a blank call doesn't hide a real one on another screen" {
+  var desk = desk_with(["RULE acme acme"])
+  desk.play("laptop", [Part { from: "09:00", to: "10:00", window: "acme/main.c", call: "" }])
+  desk.play("desktop", [
+    Part { from: "09:20", to: "09:30", window: "Zoom", call: "Call with Sam", pulse: false },
+  ])
+  expect desk.rows("TOTALS 2026-03-02")
+    == ["22:59:00 unknown", "0:50:00 acme", "0:10:00 calls", "0:01:00 away"]
+  expect desk.rows("SCREENS 2026-03-02") == ["0:50:00 laptop", "0:10:00 desktop"]
+  expect desk.rows("UNSORTED 2026-03-02") == ["0:10:00 Call with Sam"]
+}
+
+test "a window with no title isn't a locked screen" {
+  var desk = desk_with([])
+  desk.play("laptop", [Part { from: "09:00", to: "09:10", window: "" }])
+  expect desk.rows("SCREENS 2026-03-02") == ["0:10:00 laptop"]
+  expect desk.rows("TOTALS 2026-03-02") == ["23:59:00 unknown", "0:01:00 away"]
+}
