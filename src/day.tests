@@ -5,7 +5,7 @@ import ./desk { at, desk_with }
 import ./reports { Report }
 
 type ScreenId = cloud | desktop | laptop
-type Window = acme | book | acme_book | terminal | news | viewer | clinic
+type Window = acme | book | acme_book | terminal | news | viewer | clinic | blank
 type Said = acme | away | unknown
 type Slot = Int where 0 <= it <= 40
 type Count = Int where 1 <= it <= 25
@@ -43,6 +43,15 @@ fn looks_of(bursts: [Burst]) -> List<Look> {
   looks
 }
 
+fn label_of(window: Window) -> reports.Label {
+  if window is :blank { "" } else { window.name }
+}
+
+fn model_call(look: Look?) -> Window? {
+  call = try look?.call
+  if call is :blank { none } else { call }
+}
+
 fn model_seen(looks: [Look], now: Int) -> Seen {
   recent = looks.filter(look => now - 180 < look.ms / 1_000 <= now)
   current = ScreenId.all.map(screen => {
@@ -62,8 +71,8 @@ fn model_seen(looks: [Look], now: Int) -> Seen {
   hers = touches.max_by(look => look.ms)?.screen
   session = current[Int(ScreenId.cloud)]
   for screen in (if hers is some(it) { List.filled(1, it) } else { [] }) + ScreenId.all {
-    call = current[Int(screen)]?.call else continue
-    return :call(if call is :viewer { session?.call else call } else { call })
+    call = model_call(current[Int(screen)]) else continue
+    return :call(if call is :viewer { model_call(session) else call } else { call })
   }
 
   screen = hers
@@ -151,8 +160,8 @@ test "a period agrees with the model, in whatever order and however often report
   for look in arrivals {
     desk.state.record(look.screen.name, Report {
       at: at("10:00") + Duration.from_ms(look.ms),
-      window: look.window.map(it => reports.Label(it.name)),
-      call: look.call.map(it => reports.Label(it.name)),
+      window: look.window.map(it => label_of(it)),
+      call: look.call.map(it => label_of(it)),
       pulse: look.pulse,
     })
   }

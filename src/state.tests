@@ -1,4 +1,5 @@
-import ./desk { Part, desk_with, reports_of }
+import ./desk { Part, at, desk_with, reports_of }
+import ./protocol { Verb }
 import ./reports { Label }
 
 // Earlier versions stored a call's label even if it was blank, and her data still has those.
@@ -48,4 +49,64 @@ test "a window with no title isn't a locked screen" {
   desk.play("laptop", [Part { from: "09:00", to: "09:10", window: "" }])
   expect desk.rows("SCREENS 2026-03-02") == ["0:10:00 laptop"]
   expect desk.rows("TOTALS 2026-03-02") == ["23:59:00 unknown", "0:01:00 away"]
+}
+
+type ScreenId = cloud | desktop | laptop
+type Minute = Int where 0 <= it <= 15
+
+table Title | label: Str {
+  acme      | "acme.c"
+  sam       | "Call with Sam"
+  viewer    | "viewer"
+  clinic    | "clinic"
+  untitled  | ""
+}
+
+table Unseen       | code: Str {
+  space            | " "
+  newline          | "\n"
+  no_break_space   | "\u{A0}"
+  wide_space       | "\u{3000}"
+  soft_hyphen      | "\u{AD}"
+  zero_width_space | "\u{200B}"
+  direction_mark   | "\u{200E}"
+  byte_order_mark  | "\u{FEFF}"
+  selector         | "\u{FE0F}"
+  hangul_filler    | "\u{3164}"
+  tag              | "\u{E0020}"
+}
+
+type Call = real(Title) | blank(List<Unseen>)
+
+// A report every minute.
+data Burst {
+  screen: ScreenId,
+  start: Minute,
+  minutes: Minute,
+  window: Title?,
+  call: Call,
+  pulse: Bool,
+  is_old_version: Bool,
+}
+
+test "every command answers the same for a blank call as for none" (bursts: List<Burst>) {
+  var blanked = desk_with(["RULE acme acme", "REMOTE cloud viewer", "PRIVATE health clinic"])
+  var plain = copy blanked
+  for burst in bursts {
+    written: Label = match burst.call {
+      :real(title) => title.label
+      :blank(unseen) => unseen.first_items(200).map(it => it.code).join("")
+    }
+
+    meant = if burst.call is :blank(_) | :real(:untitled) { none } else { some(written) }
+    window = burst.window.map(title => Label(title.label))
+    for minute in burst.start..=burst.start + burst.minutes {
+      report = Report { at: at("10:00") + 1m * minute, window, call: meant, pulse: burst.pulse }
+      plain.state.record(burst.screen.name, report)
+      with_blank = Report { ..report, call: written }
+      blanked.state.record_by(burst.is_old_version, burst.screen.name, with_blank)
+    }
+  }
+
+  for verb in Verb.all { expect blanked.ask(verb.name) == plain.ask(verb.name) }
 }
