@@ -31,9 +31,9 @@ A helper is a script of yours that looks at the desktop, piped into `send`. It w
 | Field | Meaning |
 |-|-|
 | `at` | The time, in RFC 3339, to the second or the millisecond |
-| `window` | The label of the window in front. Leave it out if the screen is locked |
+| `window` | The label of the window in front. Leave it out if the screen is locked. An empty one is a window with no title |
 | `pulse` | `true` if you've used the keyboard or mouse since the last line |
-| `call` | The label of the call that you're in, if any |
+| `call` | The label of the call that you're in, if any. One that's empty, or has only blanks and invisible characters, means no call |
 
 `send` repeats each batch until the server has it on disk, so a laptop can be offline for days. That backlog is only in memory, and is lost if `send` is stopped. src/wire.stet describes the datagrams.
 

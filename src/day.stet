@@ -6,9 +6,9 @@ import ./calendar { Period }
 import ./corrections { Correction }
 import ./labels { LabelId }
 import ./projects { Owner }
-import ./reports { ScreenName }
+import ./reports { Sample, ScreenName }
 import ./sorting { Meaning }
-import ./state { State }
+import ./state { SampleKey, State }
 import ./stretches { Span }
 
 pub data Day {
@@ -38,7 +38,7 @@ fn reported_day(state: State, period: Period) -> Day {
 
   // The margins make a second's owner the same whichever period it's asked about in.
   (from, to) = (period.from - account.reach, period.to + account.reach)
-  rows = state.samples.all().from(from - attention.lookback).before(to).to_list()
+  rows = samples_between(state, from - attention.lookback, to)
   rules = state.window_rules.all().values()
   remotes = rules.filter_map(rule => rule.remote_screen())
   screens = Set.of(rows.map(((key, _)) => key.1) + remotes).keys().sorted()
@@ -67,6 +67,18 @@ fn reported_day(state: State, period: Period) -> Day {
   focuses = attention.follow(events, is_remote, viewers, from, to)
   entries = account.assign(focuses, meanings)
   Day { screens, entries: copy entries[account.reach..entries.size - account.reach] }
+}
+
+// Earlier versions stored a blank call like any other, so those are dropped as they're read.
+fn samples_between(state: State, from: Int, to: Int) -> List<(SampleKey, Sample)> {
+  var rows = state.samples.all().from(from).before(to).to_list()
+  var calls = Set.of(rows.filter_map(((_, sample)) => sample.call))
+  calls.retain(id => not labels.is_blank(state.labels.text(id)))
+  for edit row in rows {
+    if row.1.call is some(id) and not calls.has(id) { row.1.call = none }
+  }
+
+  rows
 }
 
 fn position(screens: [ScreenName], name: ScreenName) -> Size {

@@ -134,5 +134,11 @@ fn is_invisible(c: Char) -> Bool {
   Int(c) is 0xAD | 0x61C | 0x200B..=0x200F | 0x202A..=0x202E | 0x2060..=0x2069 | 0xFEFF
 }
 
+// Whether a label has only blanks and invisible characters. That includes those that `tidy` keeps,
+// such as an emoji's selector.
+pub fn is_blank(label: Str) -> Bool {
+  tidy(label).chars.all(c => c == ' ' or unicode.is_default_ignorable(c))
+}
+
 // The form in which a label is compared with her rules.
 pub fn key_of(label: Str) -> Text { unicode.name_key(tidy(label)) }

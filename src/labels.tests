@@ -12,6 +12,10 @@ test "a label is compared as she would type it" {
   expect tidy("a\u{1B}[2J\r\nb") == "a [2J b"
 }
 
+test "a label with anything to see isn't blank" {
+  expect not is_blank(each("0", " - ", "\u{200B}Sam", "\u{260E}\u{FE0F}", "\u{FFFD}"))
+}
+
 test "tidying makes a label no longer, and twice is the same as once" (label: Text) {
   expect tidy(label).size <= label.size
   expect tidy(tidy(label)) == tidy(label)

@@ -16,7 +16,7 @@ fn is_screen_name(text: Str) -> Bool {
 pub data Report is Json {
   at: Moment,
   window: Label? = none,  // The window in front, or none if the screen is locked.
-  call: Label? = none,    // The call that she's in, even if its window isn't in front.
+  call: Label? = none,    // The call that she's in, in front or not. A blank one is no call.
   pulse: Bool = false,    // Whether she has used the keyboard or mouse since the last report.
 }
 

@@ -52,7 +52,12 @@ pub fn State.record(edit self, screen: ScreenName, report: Report) {
 
   at_ms = report.at.ms()
   window = if report.window is some(label) { @labels.admit(label) } else { none }
-  call = if report.call is some(label) { @labels.admit(label) } else { none }
+  call = if report.call is some(label) and not labels.is_blank(label) {
+    @labels.admit(label)
+  } else {
+    none
+  }
+
   arrived = Sample { at_ms, window, call, has_pulse: report.pulse }
   key: SampleKey = (at_ms.floor_div(1_000), screen)
   stored = @samples.get(key) else return @samples.insert(key, arrived)

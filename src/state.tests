@@ -44,6 +44,12 @@ test "a blank call doesn't hide a real one on another screen" {
   expect desk.rows("UNSORTED 2026-03-02") == ["0:10:00 Call with Sam"]
 }
 
+test "a private mark doesn't make a call of a blank one" {
+  var desk = desk_with(["PRIVATE secret \u{FE0F}"])
+  desk.play("laptop", [Part { from: "09:00", to: "09:10", window: none, call: "\u{FE0F}" }])
+  expect desk.rows("TOTALS 2026-03-02") == ["23:49:00 unknown", "0:11:00 away"]
+}
+
 test "a window with no title isn't a locked screen" {
   var desk = desk_with([])
   desk.play("laptop", [Part { from: "09:00", to: "09:10", window: "" }])
