@@ -125,3 +125,22 @@ pub fn add_up(edit totals: Map<Owner, Int>, entries: [Entry]) {
 
   for entry in entries { totals.get_or_insert(entry.owner, 0) += 1 }
 }
+
+// Adds up, for each label, the time that still needs a rule.
+pub fn add_up_unsorted(edit times: Map<LabelId, Int>, entries: [Entry]) {
+  // Every second that nothing has sorted is counted, under its own label, and no other is.
+  claim times.values().sum()
+    == (old times).values().sum() + entries.count(entry => entry.basis is :unsorted)
+  claim every label: LabelId {
+    (times.get(label) else 0)
+      == ((old times).get(label) else 0)
+        + entries.count(entry => entry.basis is :unsorted and entry.focus.sight()?.label == label)
+  }
+
+  for entry in entries {
+    is_unsorted = entry.owner is :unknown or entry.owner == :project(projects.calls)
+    if is_unsorted and entry.focus.sight() is some(sight) {
+      times.get_or_insert(sight.label, 0) += 1
+    }
+  }
+}

@@ -5,8 +5,8 @@ import ./desk { at, desk_with }
 import ./reports { Report }
 
 type ScreenId = cloud | desktop | laptop
-type Window = acme | book | acme_book | terminal | news | viewer | clinic | blank
-type Said = acme | away | unknown
+type Window = acme | book | acme_book | terminal | news | viewer | clinic | standup | blank
+type Said = acme | calls | away | unknown
 type Slot = Int where 0 <= it <= 40
 type Count = Int where 1 <= it <= 25
 
@@ -83,10 +83,11 @@ fn model_seen(looks: [Look], now: Int) -> Seen {
 }
 
 table clear_project(window: Window) -> Str? {
-  :acme   => "acme"
-  :book   => "book"
-  :clinic => "health"
-  else    => none
+  :acme    => "acme"
+  :book    => "book"
+  :clinic  => "health"
+  :standup => "calls"
+  else     => none
 }
 
 // Returns the nearest clear project in one direction, and its second.
@@ -123,14 +124,23 @@ fn model_owner(seen: [Seen], index: Int) -> Text {
   }
 }
 
+fn model_is_unsorted(seen: [Seen], index: Int) -> Bool {
+  match seen[index] {
+    :call(call) => call is not :acme_book and clear_project(call) is none
+    :window(_) => model_owner(seen, index) == "unknown"
+    :away | :unknown => false
+  }
+}
+
 fn clock(slot: Int) -> Text {
   "10:{(slot * 40 / 60).zero_pad(2)}:{(slot * 40 % 60).zero_pad(2)}"
 }
 
-fn owners(state: State, from: Int, to: Int) -> List<Text> {
+// Returns each second's owner, and whether it's unsorted.
+fn owners(state: State, from: Int, to: Int) -> List<(Text, Bool)> {
   start = at("10:00").seconds()
   entries = work_out(state, Period { from: start + from, to: start + to }).entries
-  entries.map(entry => state.projects.name_of(entry.owner))
+  entries.map(entry => (state.projects.name_of(entry.owner), entry.basis is :unsorted))
 }
 
 test "a period agrees with the model, in whatever order and however often reports arrive" (
@@ -145,14 +155,18 @@ test "a period agrees with the model, in whatever order and however often report
     "SHARED terminal",
     "REMOTE cloud viewer",
     "PRIVATE health clinic",
+    "RULE calls standup",
   ])
   looks = looks_of(bursts)
   seen = List.filled_by(period_seconds + 2 * margin, i => model_seen(looks, i - margin))
-  var expected = List.filled_by(period_seconds, i => model_owner(seen, i + margin))
+  var expected = List.filled_by(
+    period_seconds,
+    i => (model_owner(seen, i + margin), model_is_unsorted(seen, i + margin)),
+  )
   for fix in fixes.first_items(2) {
     end = min(fix.slot + fix.count, 50)
     expect desk.ask("FIX today {clock(fix.slot)} {clock(end)} {fix.said.name}").starts_with("OK")
-    for second in fix.slot * 40..end * 40 { expected[second] = fix.said.name }
+    for second in fix.slot * 40..end * 40 { expected[second] = (fix.said.name, false) }
   }
 
   var arrivals = looks + looks.first_items(20), rng = random.new(seed)

@@ -1,10 +1,10 @@
 // The commands that only read. Each returns a table.
 import unicode
+import ./account
 import ./calendar { Calendar, Days, Period, duration_text }
 import ./day
 import ./interruptions
 import ./labels { LabelId }
-import ./projects
 import ./protocol { Query, Verb }
 import ./state { State }
 import ./stretches
@@ -109,10 +109,7 @@ fn timeline(state: State, period: Period, calendar: Calendar) -> List<Row> {
 fn unsorted(state: State, periods: [Period]) -> List<Row> {
   var times = Map<LabelId, Int>()
   for period in periods {
-    for entry in day.work_out(state, period).entries {
-      is_unsorted = entry.owner is :unknown or entry.owner == :project(projects.calls)
-      if is_unsorted and entry.focus.sight() is some(sight) { times.increment(sight.label) }
-    }
+    account.add_up_unsorted(edit times, day.work_out(state, period).entries)
   }
 
   ranked(times.map((label, seconds) => (state.labels.text(label), seconds)))

@@ -1,4 +1,5 @@
-import ./desk { Part, desk_with }
+import ./desk { Desk, Part, at, desk_with }
+import ./reports { Label, Report }
 
 test "what a rule gave to calls isn't unsorted, until the rule is undone" {
   var desk = desk_with(["RULE calls standup", "RULE calls zoom meetings"])
@@ -39,4 +40,74 @@ test "what the surrounding work gave to calls isn't unsorted" {
     Part { from: "09:10", to: "09:30", window: "Notes" },
   ])
   expect desk.rows("UNSORTED 2026-03-02") == ["0:05:00 Notes"]
+}
+
+type ScreenId = cloud | desktop | laptop
+type Title = standup | notes | notes_standup | viewer
+type Project = acme | calls
+type Minute = Int where 0 <= it <= 15
+
+type Step =
+  | report(screen: ScreenId, start: Minute, minutes: Minute, window: Title?, call: Title?)
+  | rule(Project, Title)
+  | shared(Title)
+  | remote
+  | private(Project, Title)
+  | fix(start: Minute, minutes: Minute, project: Project?)
+  | undo(Minute)
+
+// Reports begin five minutes before midnight. A command may be refused, as an UNDO of nothing is.
+fn take_step(edit desk: Desk, step: Step) {
+  line = match step {
+    :report(screen, start, minutes, window, call) => {
+      for minute in start..=start + minutes {
+        desk.state.record(screen.name, Report {
+          at: at("00:00") + 1m * (minute - 5),
+          window: window.map(it => Label(it.name)),
+          call: call.map(it => Label(it.name)),
+          pulse: true,
+        })
+      }
+
+      return
+    }
+    :rule(project, title) => "RULE {project.name} {title.name}"
+    :shared(title) => "SHARED {title.name}"
+    :remote => "REMOTE cloud viewer"
+    :private(project, title) => "PRIVATE {project.name} {title.name}"
+    :fix(start, minutes, project) => {
+      (from, to) = (start.zero_pad(2), (start + minutes + 1).zero_pad(2))
+      "FIX today 00:{from} 00:{to} {project?.name else "unknown"}"
+    }
+    :undo(id) => "UNDO {id}"
+  }
+
+  _ = desk.ask(line)
+}
+
+fn seconds_in(duration: Str) -> Int {
+  var seconds = 0
+  for part in duration.split(':') {
+    seconds = seconds * 60 + (part.to_int() else panic("not a number"))
+  }
+
+  seconds
+}
+
+test "UNSORTED has just the time that TIMELINE calls unsorted, label by label" (steps: List<Step>) {
+  var desk = desk_with([])
+  for step in steps { take_step(edit desk, step) }
+
+  var expected = Map<Text, Int>(), listed = Map<Text, Int>()
+  for row in desk.rows("TIMELINE yesterday") + desk.rows("TIMELINE today") {
+    [_, _, duration, _, "unsorted", ..] = row.words().list()[..] else continue
+    expected.get_or_insert(row.cut_last(' ').1 else "", 0) += seconds_in(duration)
+  }
+
+  for row in desk.rows("UNSORTED yesterday today") {
+    (duration, label) = row.cut(' ')
+    listed.get_or_insert(label else "", 0) += seconds_in(duration)
+  }
+
+  expect listed == expected
 }
