@@ -15,6 +15,7 @@ SPEC.md is a short brief, so these are our answers, and the owner may want other
 5. A report that the server confirmed isn't lost, and it makes no difference how late, how often or in what order reports arrive.
 6. Only my helpers can report, and only I can read or correct my day.
 7. A blank call gives the same answers as no call, in every command, even if an earlier version stored it.
+8. UNSORTED adds up to exactly the time that TIMELINE calls `unsorted`.
 
 ## Other rules
 - Today is counted up to the present second. A correction may be for the future, and shows as that time passes.

@@ -47,7 +47,7 @@ Begin with `AUTH` and your token. A reply is `OK`, `OK #n` for something that yo
 | `STRETCHES [DAY [DAY]]` | Unbroken work of five minutes or more |
 | `INTERRUPTIONS [DAY [DAY]]` | What ended each stretch, and how long you took to return |
 | `TIMELINE [DAY]` | Each window in turn, with its project and the reason |
-| `UNSORTED [DAY [DAY]]` | The windows and calls that still need a rule |
+| `UNSORTED [DAY [DAY]]` | The windows and calls that still need a rule, for just the time whose reason in TIMELINE is `unsorted`. That includes a call that went to `calls` because no project's rule matched it |
 | `RULE PROJECT TEXT` | Those labels are for that project |
 | `SHARED TEXT` | Those labels follow the surrounding work, as a terminal does |
 | `REMOTE SCREEN TEXT` | That screen is a remote session, and those windows show it |
@@ -68,6 +68,7 @@ The first of these that applies wins. Rules apply to past days too.
 
 ## What's proved
 - A period's totals add up to exactly its length, whatever was reported, so no second is dropped or counted twice. Finding the bounds of a local day and printing the totals are only tested.
+- In adding up a worked-out day for UNSORTED, each second whose reason is `unsorted` is counted under its own label, and no other second is. That each such second has a label is checked on every call. Giving a second its reason, and printing UNSORTED and TIMELINE, are only tested.
 - A remote session's window counts only while a screen that you touched in the last three minutes shows it, and its viewer counts only if the session has no window. Any screen's current call takes the second, and no window does without a recent touch. These are about the choice for one second. Feeding it the reports, and recognizing viewers, are only tested.
 - In a worked-out day, each corrected second has the owner that the last of its corrections gave it, and recording a report changes no correction or rule. Reading the corrections from the store is only tested.
 - If a label's rules name projects, the surrounding work never picks another. Matching the rules and finding that work are only tested.
@@ -77,6 +78,6 @@ The first of these that applies wins. Rules apply to past days too.
 
 Two rules are checked on every change, which isn't saved if one is broken: no newly stored label matches a private mark, and no sample is removed.
 
-The rest is only tested, including stretches, interruptions and `send`. Whole periods are compared with a slow model, with their reports shuffled and repeated. Simulated crashes and disk faults test that confirmed writes survive and that erasing resumes. The scripts in test/ run the built program, and slow/year.py loads a year of 7.9 million reports, which took 300 MB of disk and 2 seconds to total.
+The rest is only tested, including stretches, interruptions, blank calls and `send`. Whole periods are compared with a slow model, with their reports shuffled and repeated. Simulated crashes and disk faults test that confirmed writes survive and that erasing resumes. The scripts in test/ run the built program, and slow/year.py loads a year of 7.9 million reports, which took 300 MB of disk and 2 seconds to total.
 
 The encryption and the table on disk come from parts of Stet that it calls experimental.

@@ -138,9 +138,8 @@ pub fn add_up_unsorted(edit times: Map<LabelId, Int>, entries: [Entry]) {
   }
 
   for entry in entries {
-    is_unsorted = entry.owner is :unknown or entry.owner == :project(projects.calls)
-    if is_unsorted and entry.focus.sight() is some(sight) {
-      times.get_or_insert(sight.label, 0) += 1
-    }
+    if entry.basis is not :unsorted { continue }
+    sight = entry.focus.sight() else panic("only a window or a call is unsorted")
+    times.get_or_insert(sight.label, 0) += 1
   }
 }
