@@ -1,11 +1,7 @@
 # Notes
 
 ## Open questions
-SPEC.md is a short brief, so these are our answers, and the owner may want others.
-- **Is silence time away?** We say no. A second is `away` only if some computer was reporting and she wasn't at it. If none was, as when they all sleep, it's `unknown`.
-- **Can a remote session count by itself?** We say no, apart from its calls, because it may look busy with nobody there. Work done in it from a device with no helper needs a correction.
-- **What about a label that was stored before she marked it private?** It's erased from the data folder before the mark is confirmed. Backups that she made earlier aren't reached.
-- **Who writes the helpers?** This program has the half that seals and sends reports. Asking the desktop for its front window differs on each system, and is left to a script of hers.
+None.
 
 ## Rules that must always hold
 1. Every second of my day belongs to exactly one project, to time away or to unknown.
@@ -18,6 +14,10 @@ SPEC.md is a short brief, so these are our answers, and the owner may want other
 8. UNSORTED adds up to exactly the time that TIMELINE calls `unsorted`.
 
 ## Other rules
+- Silence isn't time away. A second is `away` only if some computer was reporting and she wasn't at it. If none was, as when they all sleep, it's `unknown`.
+- A remote session doesn't count by itself, apart from its calls, because it may look busy with nobody there. Work done in it from a device with no helper needs a correction.
+- A label that was stored before she marked it private is erased from the data folder before the mark is confirmed. Backups that she made earlier aren't reached.
+- This program has the half of a helper that seals and sends reports. Asking the desktop for its front window differs on each system, and is left to a script of hers.
 - Today is counted up to the present second. A correction may be for the future, and shows as that time passes.
 - A report that's over a minute ahead of the server's clock is refused, and `send` says so. No report is too old.
 - Of one screen's reports in one second, the latest counts, along with any pulse. If two have the very same time and disagree, the first to arrive stays.
@@ -30,6 +30,7 @@ SPEC.md is a short brief, so these are our answers, and the owner may want other
 - A rule can't contain a private text, so whichever of the two comes second is refused. Project names are always stored, in lower case.
 - A mark keeps its text's length and a salted hash, so someone with the data folder could test a guess at it.
 - Labels are compared without invisible characters, and with each run of blanks as one space. Accents count.
+- In telling whether a call is blank, every character that Unicode calls default-ignorable is invisible, even one that counts in a comparison, such as an emoji's selector.
 - `send` replaces a label of over 1,000 bytes with "(too long)". It skips a malformed line, and then exits with 1 at the end, as it does if a report was refused.
 - A correction lies within one day, and may end at 24:00. In the hour that comes twice, a time needs its offset, as in 02:30+01:00.
 - There's room for 1,000 rules, 1,000 marks and 50,000 corrections. A request covers up to 366 days, or 31 for STRETCHES and INTERRUPTIONS. A console line has up to 2,048 bytes.
