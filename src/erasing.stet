@@ -3,6 +3,7 @@
 import tasks
 import server/rules
 import server/saved_state
+import ./labels
 import ./state { database }
 
 const labels_per_change = 5_000
@@ -10,22 +11,66 @@ const retry_interval = 1m
 
 // Once this returns, no file of the store has a label that an existing mark covers.
 pub fn finish() {
-  // A mark is never called done unless the files have been rewritten.
-  claim before declare_erased(_) { saved_state.Database.erase_removed_data returned _ }
-
-  for id in database.state().labels.marks_to_erase() {
-    // Later labels were checked against the mark as they came.
-    count = database.state().labels.count()
-    for first in 1..=count by labels_per_change {
-      database.change(rules.no_caller(), (state, tx) => {
-        tx.allow_when_full()
-        state.labels.hide(id, first, min(first + labels_per_change - 1, count))
-      })
+  claim if succeeds {
+    any pending_marks() returned ids {
+      every id in ids { erase(id) returned _ }
     }
-
-    database.erase_removed_data()
-    declare_erased(id)
   }
+
+  pending = pending_marks()
+  for done, id in pending {
+    invariant every earlier in pending[..done] { erase(earlier) returned _ }
+
+    erase(id)
+  }
+}
+
+fn pending_marks() -> List<Int> { database.state().labels.marks_to_erase() }
+
+// Labels that come later are checked against the mark as they come.
+fn label_count() -> Size { database.state().labels.count() }
+
+spec fn has_gone_through(mark_id: Int, count: Int) -> Bool {
+  every label in 1..=count {
+    any hide_group(id, first, last) returned _ { id == mark_id and first <= label <= last }
+  }
+}
+
+// Goes through the labels in groups, so that reports can be saved in between.
+fn erase(mark_id: Int) {
+  // No label is skipped before the files are rewritten.
+  claim before saved_state.Database.erase_removed_data(_) {
+    any label_count() returned count { has_gone_through(mark_id, count) }
+  }
+
+  // A mark is never called done unless the files have been rewritten.
+  claim before declare_erased(id) {
+    id == mark_id and saved_state.Database.erase_removed_data returned _
+  }
+
+  claim if succeeds { declare_erased(mark_id) returned _ }
+
+  count = label_count()
+  var done = 0
+  while done < count {
+    invariant has_gone_through(mark_id, done)
+
+    last = min(done + labels_per_change, count)
+    hide_group(mark_id, done + 1, last)
+    done = last
+  }
+
+  database.erase_removed_data()
+  declare_erased(mark_id)
+}
+
+fn hide_group(mark_id: Int, first: Int, last: Int) {
+  claim if succeeds { labels.Labels.hide(_, mark_id, first, last) returned _ }
+
+  database.change(rules.no_caller(), (state, tx) => {
+    tx.allow_when_full()
+    state.labels.hide(mark_id, first, last)
+  })
 }
 
 fn declare_erased(id: Int) {

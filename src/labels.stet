@@ -81,11 +81,28 @@ pub fn Labels.add_mark(edit self, id: Int, fingerprint: Fingerprint, project: Pr
 pub fn Labels.count(self) -> Size { @rows.size() }
 
 pub fn Labels.marks_to_erase(self) -> List<Int> {
+  claim every id: Int {
+    if @marks.row(id) is some(mark) and not mark.is_erased { result.has(id) }
+  }
+
   @marks.all().to_list().filter(((_, mark)) => not mark.is_erased).map(((id, _)) => id)
 }
 
 // Hides the labels with ids in first..=last that a mark covers, unless she has just undone it.
 pub fn Labels.hide(edit self, mark_id: Int, first: Int, last: Int) {
+  // None of them is left, and no other label is lost.
+  claim identical(@marks, old @marks)
+  claim every id: Int {
+    if (old @rows).row(LabelId(id)) is some(:shown(text))
+        and first <= id <= last
+        and @marks.row(mark_id) is some(mark)
+        and mark.fingerprint.is_in(key_of(text)) {
+      @rows.row(LabelId(id)) is some(:hidden(_))
+    } else {
+      @rows.row(LabelId(id)) == (old @rows).row(LabelId(id))
+    }
+  }
+
   mark = @marks.get(mark_id) else return
   for id in first..=last {
     :shown(text) = @row(LabelId(id)) else continue

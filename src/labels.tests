@@ -40,6 +40,16 @@ test "a mark hides the earlier labels that it covers, and no others" {
     == [:hidden(ProjectId(4)), :shown("Inbox"), :hidden(ProjectId(4))]
 }
 
+test "a label that two marks cover goes to the older, whichever is erased first" {
+  var labels = Labels()
+  id = labels.admit("The clinic's bill")
+  salt = fingerprints.Salt { bytes: [0; 16] }
+  labels.add_mark(1, Fingerprint("clinic", salt), ProjectId(4))
+  labels.add_mark(2, Fingerprint("bill", salt), ProjectId(5))
+  labels.hide(each(1, 2), 1, labels.count())
+  expect labels.row(id) == :hidden(ProjectId(4))
+}
+
 test "a text that isn't blank has a key, so that no rule or mark matches every label" {
   for code in 0..0x10000 {
     text = "{Char.of(u32(code)) else continue}"

@@ -153,6 +153,39 @@ test "a mark erases the labels and undone rules that came before it, and keeps t
   })
 }
 
+test "a mark erases every one of more labels than two changes go through" {
+  set_time_limit(120s)
+  with_server(() => {
+    visits = List.filled_by(10_001, i => Report {
+      at: at("09:00:00") + 1s * i,
+      window: reports.Label("clinic {i}"),
+      pulse: true,
+    })
+
+    for group in visits.chunks(100) { expect send_batch("laptop", copy group) is not none }
+
+    expect ask("PRIVATE health clinic") == "OK #1"
+    expect count_files_containing("clinic") == 0
+    expect ask("TOTALS yesterday") == "OK 2\n21:12:20  unknown\n2:47:40   health"
+  })
+}
+
+test "an erasing that the disk cuts short is finished later, with no restart" {
+  with_server(() => {
+    report_results()
+    since = checkpoint()
+    set_disk_fault(:error_after(1))
+    expect ask("PRIVATE health oncology").starts_with("ERR down")
+    wait(2m)
+    expect since.was_logged("can't erase") and not since.was_logged("ncology")
+    expect count_files_containing("ncology") > 0
+
+    set_disk_fault(:ok)
+    wait(2m)
+    expect count_files_containing("ncology") == 0
+  })
+}
+
 test "whatever fails, a mark that was saved gets its labels erased" {
   with_server(() => {
     report_results()
