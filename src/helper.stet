@@ -70,12 +70,30 @@ fn send_reports(
 ) -> Bool {
   var is_accepted = true
   while queue.pop_many(backlog, 1_000) is :ok(waiting) {
-    for group in pack(waiting) {
-      receipt = deliver(Batch { id: Random.below(1 << 50), reports: group }, server, channel)
-      if receipt.early > 0 {
-        Log.line("the server refused {receipt.early} reports from the future, so check the clocks")
-        is_accepted = false
-      }
+    if not deliver_all(pack(waiting), server, channel) { is_accepted = false }
+  }
+
+  is_accepted
+}
+
+spec fn was_delivered(group: [Report]) -> Bool {
+  any deliver(batch, _, _) returned _ { batch.reports == group }
+}
+
+// Returns false if some report was refused.
+fn deliver_all(groups: [List<Report>], server: settings.Peer, channel: Channel) -> Bool {
+  claim if succeeds {
+    every group in groups { was_delivered(group) }
+  }
+
+  var is_accepted = true
+  for done, group in groups {
+    invariant every earlier in groups[..done] { was_delivered(earlier) }
+
+    receipt = deliver(Batch { id: Random.below(1 << 50), reports: group }, server, channel)
+    if receipt.early > 0 {
+      Log.line("the server refused {receipt.early} reports from the future, so check the clocks")
+      is_accepted = false
     }
   }
 
@@ -84,8 +102,12 @@ fn send_reports(
 
 // A report that's larger than a batch goes by itself.
 fn pack(waiting: [Report]) -> List<List<Report>> {
+  claim result.flat_map(group => group) == waiting
+
   var groups = List<List<Report>>(), room = 0
-  for report in waiting {
+  for done, report in waiting {
+    invariant groups.flat_map(group => group) == waiting[..done]
+
     size = json.encode(report).size + 1
     if size > room {
       groups.push([])
@@ -100,6 +122,9 @@ fn pack(waiting: [Report]) -> List<List<Report>> {
 }
 
 fn deliver(batch: Batch, server: settings.Peer, channel: Channel) -> Receipt {
+  // It doesn't return until the server has confirmed this very batch.
+  claim if succeeds { result.id == batch.id and try_once returned some(_) }
+
   datagram = channel.seal(:batch, json.encode(batch))
   var failures = 0
   loop {
@@ -116,6 +141,12 @@ fn deliver(batch: Batch, server: settings.Peer, channel: Channel) -> Receipt {
 
 // Each try has a new socket, since a laptop may have moved to another network.
 fn try_once(datagram: Str, id: Int, server: settings.Peer, channel: Channel) -> Receipt? {
+  claim if succeeds and result is some(receipt) {
+    receipt.id == id and any wire.Channel.unseal(_, kind, _) returned contents {
+      kind is :receipt and contents is some(text) and json.try_decode<Receipt>(text) == receipt
+    }
+  }
+
   :ok(socket) = Udp.connect(server.host, server.port) else return none
   if Udp.write(socket, datagram) is not :sent { return none }
   var reply = List<u8>()

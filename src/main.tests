@@ -2,8 +2,8 @@
 import json
 import keys
 import server/scenarios {
-  checkpoint, count_files_containing, count_writes_containing, move_clock, power_loss, run_command,
-  send_sigterm, set_disk_fault, start, start_command, wait, write_bytes,
+  HostProcess, checkpoint, count_files_containing, count_writes_containing, move_clock, power_loss,
+  run_command, send_sigterm, set_disk_fault, start, start_command, udp_listen_at, wait, write_bytes,
 }
 import ./reports { Report }
 import ./scene { ask, at, channel, send_batch, send_datagram, with_server }
@@ -245,5 +245,78 @@ test "a line with a blank call is sent, and its window and pulse count" {
       json.encode(Report { ..typing("09:00:00"), call: reports.Label(each("", " ", "\u{200B}")) })
     expect run_command(send_laptop, "{line}\n").exit_code == 0
     expect ask("UNSORTED yesterday") == "OK 1\n0:01:00  notes"
+  })
+}
+
+// Plays the server to a helper. Returns the next batch that it sends.
+fn next_batch() -> Batch {
+  datagram = write_bytes("server", "", 1m).bytes()
+  (_, sealed) = wire.split(datagram) else panic("the helper sent nothing")
+  json.decode<Batch>(channel("laptop").unseal(:batch, sealed) else panic("it isn't a batch"))
+}
+
+fn receipt_for(id: Int) -> Text { json.encode(Receipt { id, early: 0 }) }
+
+fn reply_to_helper(datagram: Str) { _ = write_bytes("server", datagram, 0s) }
+
+fn start_helper(lines: Str) -> HostProcess {
+  helper = start_command("send --to 127.0.0.1:8092 --screen laptop", piped_input: lines.bytes)
+  helper.close_input()
+  helper
+}
+
+test "a helper takes nothing for a receipt but its server's, for the batch that it's sending" {
+  with_server(() => {
+    udp_listen_at("server", 8092)
+    helper = start_helper(json.encode(typing("09:00:00")))
+    batch = next_batch()
+    for forgery in [
+      channel("laptop").seal(:receipt, receipt_for(batch.id + 1)),
+      channel("laptop").seal(:receipt, receipt_for(batch.id - 1)),
+      channel("laptop").seal(:batch, receipt_for(batch.id)),
+      channel("desktop").seal(:receipt, receipt_for(batch.id)),
+      "OD1 laptop {receipt_for(batch.id)}",
+    ] {
+      reply_to_helper(forgery)
+      expect next_batch() == batch
+    }
+
+    reply_to_helper(channel("laptop").seal(:receipt, receipt_for(batch.id)))
+    expect helper.wait_for_exit(1s) == 0
+  })
+}
+
+test "a receipt that's played back confirms no later batch, even of a helper that has restarted" {
+  with_server(() => {
+    udp_listen_at("server", 8092)
+    var overheard = List<Text>()
+    for _ in 0..2 {
+      helper = start_helper(quarter_hour_of_lines())
+      var confirmed = List<Report>()
+      while confirmed.size < 30 {
+        batch = next_batch()
+        for receipt in overheard {
+          reply_to_helper(receipt)
+          expect next_batch() == batch
+        }
+
+        overheard.push(channel("laptop").seal(:receipt, receipt_for(batch.id)))
+        confirmed.extend(batch.reports)
+        reply_to_helper(overheard[overheard.size - 1])
+      }
+
+      expect helper.wait_for_exit(1s) == 0
+      expect confirmed.map(report => json.encode(report)).join("\n") == quarter_hour_of_lines()
+    }
+  })
+}
+
+test "a helper that's stopped with a backlog doesn't say that it succeeded" {
+  with_server(() => {
+    udp_listen_at("server", 8092)
+    helper = start_helper(quarter_hour_of_lines())
+    reply_to_helper(channel("laptop").seal(:receipt, receipt_for(next_batch().id)))
+    helper.signal(:term)
+    expect helper.wait_for_exit(10s) is some(code) and code != 0
   })
 }
