@@ -4,6 +4,7 @@ import json
 import net
 import tasks
 import server/rules
+import server/saved_state
 import ./reports { ScreenName }
 import ./state { database, State }
 import ./wire { Batch, Receipt }
@@ -36,7 +37,16 @@ fn next_datagram(socket: net.Socket) -> tasks.Next<Datagram> {
 // A stranger gets no reply, and no line in the log.
 fn answer(socket: net.Socket, datagram: Datagram) {
   // Nothing is saved unless the screen's key opened the datagram.
-  claim before save(_, _) { wire.Channel.unseal returned some(_) }
+  claim before save(screen, batch) {
+    any wire.Channel.unseal(channel, kind, _) returned contents {
+      channel.screen == screen
+        and kind is :batch
+        and contents is some(text)
+        and json.try_decode<Batch>(text) == batch
+    }
+  }
+
+  claim never uses saved_state.Store except [save]
 
   // Nothing is confirmed until it's saved.
   claim before Udp.reply(_, _, _) { save returned _ }

@@ -6,6 +6,7 @@ import server/auth_throttle
 import server/config
 import server/listener
 import server/rules
+import server/saved_state
 import server/store
 import ./calendar { Calendar }
 import ./commands
@@ -28,6 +29,7 @@ pub const options: listener.Options = listener.Options {
 pub fn handle_connection(edit connection: listener.Connection, tokens: config.Tokens, zone: Zone) {
   // Nothing is read or changed for a caller who hasn't shown her token.
   claim before respond(_, _) { signs_in returned true }
+  claim never uses saved_state.Store except [respond]
 
   if not signs_in(edit connection, tokens) {
     return connection.send("ERR auth begin with AUTH and your token\n")

@@ -11,9 +11,11 @@ import server/listener
 import server/saved_state
 import server/saved_state_disk
 import ./collector
+import ./commands
 import ./console
 import ./erasing
 import ./helper
+import ./queries
 import ./reports { ScreenName }
 import ./state { database }
 import ./wire
@@ -33,6 +35,11 @@ data ServeOptions {
   console: net.Port,    // the TCP port for your commands, on this machine only
   data: cli.File?,      // the folder that holds the reports (data by default)
 }
+
+// Her day is read and corrected only on the console, and reports come in only by the collector.
+claim never uses queries.run except [console.handle_connection]
+claim never uses commands.run except [console.handle_connection]
+claim never uses state.State.record except [collector.answer]
 
 fn serve(options: ServeOptions) {
   system.private_file_modes()  // so that this machine's other users can't read what it saves
@@ -66,6 +73,9 @@ fn collect(socket: net.Socket) {
 }
 
 fn send(options: SendOptions) -> u8 {
+  // It doesn't know which labels are private, so it saves none.
+  claim never uses files except [files.read]
+
   channel = wire.channel_of(options.screen) else return io.report(
     2,
     "oneday: {wire.key_name(options.screen)} needs a key of 16 bytes or more",

@@ -90,6 +90,26 @@ test "the console hangs up on anyone who doesn't begin with her token" {
   })
 }
 
+test "a wrong token reads and changes nothing, though it's nearly hers and she's signed in" {
+  with_server(() => {
+    expect write_bytes("her", "AUTH {scene.token}\n", 1s).bytes() == "OK\n"
+    for index, line in [
+      "AUTH {scene.token.first_bytes(scene.token.size - 1)}",
+      "AUTH {scene.token}0",
+      "AUTH {scene.token.upper_ascii()}",
+      "AUTH laptop-key-0123456789abcdef",
+      "AUTH owner",
+      "TOTALS {scene.token}",
+      "FIX yesterday 09:00 10:00 book",
+    ] {
+      reply = write_bytes("stranger {index}", "{line}\nFIX yesterday 09:00 10:00 book\n", 1s)
+      expect reply.bytes() == "ERR auth begin with AUTH and your token\n" and reply.is_closed()
+    }
+
+    expect ask("FIXES yesterday") == "OK 0"
+  })
+}
+
 test "a correction stands, though it's made while two helpers are reporting that time" {
   with_server(() => {
     simulate(only: [], () => {
