@@ -5,8 +5,8 @@ import net
 import tasks
 import server/rules
 import server/saved_state
-import ./reports { ScreenName }
-import ./state { database, State }
+import ./reports { Report, ScreenName }
+import ./state { database, SampleKey, State }
 import ./wire { Batch, Receipt }
 
 // A report from further ahead than this comes from a wrong clock, and would spoil a day to come.
@@ -48,8 +48,11 @@ fn answer(socket: net.Socket, datagram: Datagram) {
 
   claim never uses saved_state.Store except [save]
 
-  // Nothing is confirmed until it's saved.
+  // Nothing is confirmed until it's saved, and the receipt is the one that saving gave.
   claim before Udp.reply(_, _, _) { save returned _ }
+  claim before wire.Channel.seal(_, kind, contents) {
+    kind is :receipt and any save(_, _) returned receipt { contents == json.encode(receipt) }
+  }
 
   (screen, sealed) = wire.split(datagram.bytes) else return
   channel = wire.channel_of(screen) else return
@@ -62,12 +65,41 @@ fn answer(socket: net.Socket, datagram: Datagram) {
 }
 
 fn save(screen: ScreenName, batch: Batch) -> Receipt {
+  claim if succeeds {
+    saved_state.Database.change returned _
+      and any record_batch(_, from, recorded, _) returned receipt {
+        from == screen and recorded == batch and receipt == result
+      }
+  }
+
   database.change(rules.no_caller(), (state, tx) => record_batch(edit state, screen, batch, tx.now))
 }
 
+spec fn is_too_early(report: Report, now: Moment) -> Bool { report.at - now > 60s }
+
 fn record_batch(edit state: State, screen: ScreenName, batch: Batch, now: Moment) -> Receipt {
+  // The receipt depends on the batch and the clock alone, so it tells a helper nothing of her day.
+  claim result.id == batch.id
+  claim result.early == batch.reports.count(report => is_too_early(report, now))
+
+  // Every other report is kept.
+  claim every report in batch.reports { is_too_early(report, now) or state.holds(screen, report) }
+
+  // A helper can't touch another screen's time, or spoil a day to come.
+  claim every key: SampleKey {
+    if key.1 != screen or key.0 * 1_000 > now.ms() + 60_000 {
+      state.samples.row(key) == (old state).samples.row(key)
+    }
+  }
+
+  claim identical(state.corrections, (old state).corrections)
+
   var early: Size = 0
-  for report in batch.reports {
+  for done, report in batch.reports {
+    invariant every earlier in batch.reports[..done] {
+      is_too_early(earlier, now) or state.holds(screen, earlier)
+    }
+
     if report.at > now + max_clock_lead { early += 1 } else { state.record(screen, report) }
   }
 

@@ -43,6 +43,24 @@ test "a report from the future is left out, and the rest of its batch is kept" {
   })
 }
 
+test "a helper's clock may be up to a minute ahead" {
+  with_server(() => {
+    (lead, early) = each((1s, 0), (60s, 0), (60.5s, 1))
+    report = Report { at: Clock.now() + lead, window: "notes", pulse: true }
+    expect send_batch("laptop", [report]) == Receipt { id: 7, early }
+    move_clock(1h)
+    expect ask("SCREENS") == if early == 0 { "OK 1\n0:01:00  laptop" } else { "OK 0" }
+  })
+}
+
+test "no report is too old" {
+  with_server(() => {
+    report = Report { at: Moment.from_ms(-90_500), window: "notes", pulse: true }
+    expect send_batch("laptop", [report]) == Receipt { id: 7, early: 0 }
+    expect ask("TIMELINE 1969-12-31").contains("23:58:29  0:01:00   unknown  unsorted  laptop")
+  })
+}
+
 test "a datagram that isn't a batch under its screen's key is ignored" {
   with_server(() => {
     batch = json.encode(Batch { id: 1, reports: [typing("09:00:00")] })

@@ -46,9 +46,22 @@ pub State is saved_state.Stored {
   }
 }
 
+pub spec fn key_of(screen: ScreenName, report: Report) -> SampleKey {
+  (report.at.ms().floor_div(1_000), screen)
+}
+
+// Whether its second has this report or a later one, and its pulse in either case.
+pub spec fn State.holds(self, screen: ScreenName, report: Report) -> Bool {
+  @samples.row(key_of(screen, report)) is some(sample)
+    and sample.at_ms >= report.at.ms()
+    and (sample.has_pulse or not report.pulse)
+}
+
 pub fn State.record(edit self, screen: ScreenName, report: Report) {
   // No report touches what she has said.
   claim identical(@corrections, old @corrections) and identical(@window_rules, old @window_rules)
+
+  claim @holds(screen, report) and @samples.differs_only_at(old @samples, key_of(screen, report))
 
   at_ms = report.at.ms()
   window = if report.window is some(label) { @labels.admit(label) } else { none }
