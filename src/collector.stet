@@ -82,7 +82,8 @@ fn record_batch(edit state: State, screen: ScreenName, batch: Batch, now: Moment
   claim result.id == batch.id
   claim result.early == batch.reports.count(report => is_too_early(report, now))
 
-  // Every other report is kept.
+  // Every other report is kept, and so are those that were confirmed before.
+  claim state.has_lost_nothing_of(old state)
   claim every report in batch.reports { is_too_early(report, now) or state.holds(screen, report) }
 
   // A helper can't touch another screen's time, or spoil a day to come.
@@ -96,6 +97,7 @@ fn record_batch(edit state: State, screen: ScreenName, batch: Batch, now: Moment
 
   var early: Size = 0
   for done, report in batch.reports {
+    invariant state.has_lost_nothing_of(old state)
     invariant every earlier in batch.reports[..done] {
       is_too_early(earlier, now) or state.holds(screen, earlier)
     }

@@ -29,6 +29,8 @@ pub data Mark {
   is_erased: Bool = false,  // Whether the labels that were stored before it are gone from the disk.
 }
 
+pub spec fn Mark.covers(self, label: Str) -> Bool { @fingerprint.is_in(key_of(label)) }
+
 pub type Labels {
   rows: store.Table<LabelId, Row, store.InMemory, RowIndexes> = store.Table(),
   pub readonly marks: store.Table<Int, Mark> = store.Table(max_rows: max_marks),
@@ -41,7 +43,11 @@ pub fn Labels.new() -> Labels { Labels {} }
 // Returns the label's id, and stores it if it's new and isn't private.
 pub fn Labels.admit(edit self, label: Str) -> LabelId {
   claim identical(@marks, old @marks)
-  claim if (old self).mark_on(tidy(label)) is not none { identical(@rows, old @rows) }
+  claim if (old self).mark_on(tidy(label)) is some(mark) {
+    identical(@rows, old @rows) and result == mark.stand_in
+  } else {
+    @rows.row(result) is some(:shown(text)) and text == tidy(label)
+  }
 
   text = tidy(label)
   if @mark_on(text) is some(mark) { return mark.stand_in }
@@ -65,6 +71,8 @@ pub fn Labels.text(self, id: LabelId) -> Text {
 
 // Returns the oldest mark that makes this label private.
 pub fn Labels.mark_on(self, label: Str) -> Mark? {
+  claim (result is none) == @marks.entries().all(((_, mark)) => not mark.covers(label))
+
   key = key_of(label)
   for row in @marks.all() {
     if row.value().fingerprint.is_in(key) { return row.value() }
@@ -96,7 +104,7 @@ pub fn Labels.hide(edit self, mark_id: Int, first: Int, last: Int) {
     if (old @rows).row(LabelId(id)) is some(:shown(text))
         and first <= id <= last
         and @marks.row(mark_id) is some(mark)
-        and mark.fingerprint.is_in(key_of(text)) {
+        and mark.covers(text) {
       @rows.row(LabelId(id)) is some(:hidden(_))
     } else {
       @rows.row(LabelId(id)) == (old @rows).row(LabelId(id))

@@ -37,13 +37,39 @@ pub fn State.new() -> State { State {} }
 pub State is saved_state.Stored {
   // This runs after every change, and nothing is saved if a rule is broken.
   fn rules(before: State, after: State, edit tx: saved_state.Tx) {
-    samples_stay = after.samples.all_changes(before.samples, (_, _, sample) => sample is not none)
-    tx.guard_rule("a sample is never removed", samples_stay)
-    tx.guard_rule(
-      "a private label is never stored",
-      after.labels.gained_nothing_private(before.labels),
-    )
+    samples_stay = after.samples.all_changes(before.samples, (_, was, now) => stays(was, now))
+    kept_samples = tx.keeps_rule("no report or pulse is lost", samples_stay)
+    proved require kept_samples
+
+    // She can add one or undo one, and that's all.
+    corrections_stand =
+      after.corrections.all_changes(before.corrections, (_, was, now) => was is none or now is none)
+    kept_corrections = tx.keeps_rule("a correction is never rewritten", corrections_stand)
+    proved require kept_corrections
+
+    nothing_private = after.labels.gained_nothing_private(before.labels)
+    kept_labels = tx.keeps_rule("a private label is never stored", nothing_private)
+    proved require kept_labels
+
+    rules_tell_nothing = after.window_rules.all_changes(before.window_rules, (_, _, now) => {
+      if now is some(rule) { after.labels.mark_on(rule.text) is none } else { true }
+    })
+
+    kept_rules = tx.keeps_rule("no new rule has a private text", rules_tell_nothing)
+    proved require kept_rules
   }
+}
+
+// A second's sample gives way only to a later report, and keeps its pulse.
+fn stays(before: Sample?, after: Sample?) -> Bool {
+  was = before else return true
+  now = after else return false
+  is_same_look = now.at_ms == was.at_ms and now.window == was.window and now.call == was.call
+  (is_same_look or now.at_ms > was.at_ms) and (now.has_pulse or not was.has_pulse)
+}
+
+pub spec fn State.has_lost_nothing_of(self, before: State) -> Bool {
+  every key: SampleKey { stays(before.samples.row(key), @samples.row(key)) }
 }
 
 pub spec fn key_of(screen: ScreenName, report: Report) -> SampleKey {
@@ -61,6 +87,7 @@ pub fn State.record(edit self, screen: ScreenName, report: Report) {
   // No report touches what she has said.
   claim identical(@corrections, old @corrections) and identical(@window_rules, old @window_rules)
 
+  claim @has_lost_nothing_of(old self)
   claim @holds(screen, report) and @samples.differs_only_at(old @samples, key_of(screen, report))
 
   at_ms = report.at.ms()

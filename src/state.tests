@@ -116,3 +116,44 @@ test "every command answers the same for a blank call as for none" (bursts: List
 
   for verb in Verb.all { expect blanked.ask(verb.name) == plain.ask(verb.name) }
 }
+
+// Returns the name of the store's rule that refuses an edit.
+fn rule_against(change: fn(edit State)) -> Text? {
+  var before = desk_with(["FIX today 09:00 10:00 acme", "PRIVATE health clinic"]).state
+  before.record("laptop", Report { at: Moment.from_ms(5_500), window: "notes", pulse: true })
+  var after = copy before, tx = saved_state.fake_tx("", at("12:00"))
+  change(edit after)
+  saved_state.run_rules(before, after, edit tx)
+  tx.broken_rule.map(failure => "{failure.text()}")
+}
+
+test "the store refuses to lose a report, rewrite a correction or spell out a private text" {
+  key: SampleKey = (5, "laptop")
+  lost = "no report or pulse is lost"
+  expect rule_against(state => state.samples.remove(key)) == lost
+  expect rule_against(state => {
+    _ = state.samples.update(key, it => { it.at_ms -= 1 })
+  }) == lost
+
+  expect rule_against(state => {
+    _ = state.samples.update(key, it => { it.window = none })
+  }) == lost
+
+  expect rule_against(state => {
+    _ = state.samples.update(key, it => { it.has_pulse = false })
+  }) == lost
+
+  expect rule_against(state => state.corrections.put(1, Correction {
+    from: 0,
+    to: 1,
+    owner: :away,
+  })) == "a correction is never rewritten"
+
+  expect rule_against(state => state.window_rules.put(3, Rule {
+    effect: :shared,
+    text: "my clinic",
+  })) == "no new rule has a private text"
+
+  expect rule_against(state => state.record("laptop", Report { at: Moment.from_ms(5_600) })) is none
+  expect rule_against(state => state.undo(1)) is none
+}
