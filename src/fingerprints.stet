@@ -15,11 +15,24 @@ pub fn Fingerprint.new(text: Str, salt: Salt) -> Fingerprint {
 }
 
 pub fn Fingerprint.is_in(self, text: Str) -> Bool {
+  claim result == any start in 0..=text.size - @size { @is_at(text, start) }
+
   for start in 0..=text.size - @size {
     if siphash.siphash(@salt.bytes, text.bytes[start..start + @size]) == @hash { return true }
   }
 
   false
+}
+
+spec fn Fingerprint.is_at(self, text: [u8], start: Int) -> Bool {
+  siphash.siphash(@salt.bytes, text[start..start + @size]) == @hash
+}
+
+// Wherever a private text is in a label, it's found.
+pub proof fn is_never_missed(text: Str, salt: Salt, label: Str, start: Size) {
+  require start + text.size <= label.size and label.bytes[start..start + text.size] == text.bytes
+
+  claim Fingerprint(text, salt).is_in(label)
 }
 
 test "a fingerprint is found just where its text is" (

@@ -15,6 +15,7 @@ import ./commands
 import ./console
 import ./erasing
 import ./helper
+import ./privacy
 import ./queries
 import ./reports { ScreenName }
 import ./state { database }

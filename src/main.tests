@@ -174,6 +174,27 @@ test "a private label never reaches the disk or the log, and nor does its mark" 
   })
 }
 
+test "no reply, refusal or line of the log depends on what the private text is" {
+  with_server(() => {
+    (secret, since) = (each("oncology", "divorce lawyer"), checkpoint())
+    expect ask("PRIVATE health {secret}") == "OK #1"
+
+    report = Report { ..typing("09:00:00"), window: reports.Label("{secret} results") }
+    expect send_batch("laptop", [report, Report { ..report, at: Clock.now() + 1h }])
+      == Receipt { id: 7, early: 1 }
+    malformed = json.encode(Batch { id: 1, reports: [report] }).replace("true", `"` + secret + `"`)
+    expect send_datagram("laptop", channel("laptop").seal(:batch, malformed)).is_empty()
+
+    expect ask("RULE health my {secret}")
+      == "ERR clash a rule can't contain a private text; UNDO whichever came first"
+    expect ask(secret) == "ERR unknown there's no such command; try HELP"
+    expect ask("RULES") == "OK 1\n#1  PRIVATE  health  (private)"
+
+    expect since.log_lines() == [`"laptop" sent a malformed batch`]
+    expect count_writes_containing(secret) == 0
+  })
+}
+
 fn report_results() {
   report = Report { at: at("09:00:00"), window: "Oncology results", pulse: true }
   expect send_batch("laptop", [report]) is not none

@@ -1,6 +1,6 @@
 // What a helper says about its screen, and what's kept of it.
 import json { Json }
-import ./labels { LabelId }
+import ./labels { LabelId, Labels }
 
 pub const max_label_size = 1_000
 
@@ -28,10 +28,33 @@ pub data Sample {
   has_pulse: Bool,
 }
 
+// Returns all that's kept of a report, and stores those of its labels that may be stored.
+pub fn admit(edit known: Labels, report: Report) -> Sample {
+  claim result.at_ms == report.at.ms() and result.has_pulse == report.pulse
+  claim (result.window is none) == (report.window is none)
+
+  // A blank call is no call, and any other is one.
+  claim (result.call is not none) == (report.call is some(label) and not labels.is_blank(label))
+
+  window = if report.window is some(label) { known.admit(label) } else { none }
+  call = if report.call is some(label) and not labels.is_blank(label) {
+    known.admit(label)
+  } else {
+    none
+  }
+
+  Sample { at_ms: report.at.ms(), window, call, has_pulse: report.pulse }
+}
+
 // Combines two samples of the same second. The later look wins, and a pulse is never lost.
 pub fn merge(stored: Sample, arrived: Sample) -> Sample {
   claim result.has_pulse == (stored.has_pulse or arrived.has_pulse)
   claim result.at_ms == max(stored.at_ms, arrived.at_ms)
+  claim if arrived.at_ms > stored.at_ms {
+    result.window == arrived.window and result.call == arrived.call
+  } else {
+    result.window == stored.window and result.call == stored.call
+  }
 
   latest = if arrived.at_ms > stored.at_ms { arrived } else { stored }
   Sample { ..latest, has_pulse: stored.has_pulse or arrived.has_pulse }

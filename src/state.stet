@@ -90,16 +90,8 @@ pub fn State.record(edit self, screen: ScreenName, report: Report) {
   claim @has_lost_nothing_of(old self)
   claim @holds(screen, report) and @samples.differs_only_at(old @samples, key_of(screen, report))
 
-  at_ms = report.at.ms()
-  window = if report.window is some(label) { @labels.admit(label) } else { none }
-  call = if report.call is some(label) and not labels.is_blank(label) {
-    @labels.admit(label)
-  } else {
-    none
-  }
-
-  arrived = Sample { at_ms, window, call, has_pulse: report.pulse }
-  key: SampleKey = (at_ms.floor_div(1_000), screen)
+  arrived = reports.admit(edit @labels, report)
+  key: SampleKey = (arrived.at_ms.floor_div(1_000), screen)
   stored = @samples.get(key) else return @samples.insert(key, arrived)
   merged = reports.merge(stored, arrived)
   if merged != stored { @samples.put(key, merged) }
