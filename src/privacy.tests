@@ -48,3 +48,30 @@ test "no answer depends on a private label's words" (bursts: List<Burst>) {
   report_all(edit plain, bursts, false)
   expect answers(edit wordy) == answers(edit plain)
 }
+
+fn mark_and_erase(edit desk: Desk) {
+  expect desk.ask(mark) == "OK #4"
+  desk.state.labels.hide(4, 1, desk.state.labels.count())
+}
+
+test "the timeline doesn't show when she moved between two labels that were erased" {
+  var desk = desk_with(rules)
+  desk.work("laptop", "11:00", "11:20", "Clinic results")
+  desk.work("laptop", "11:20", "11:40", "Clinic bill")
+  mark_and_erase(edit desk)
+  desk.work("laptop", "11:40", "12:00", "Clinic bill")
+  expect desk.rows("TIMELINE")[1..]
+    == ["2027-02-28 11:00:00 1:00:00 health rule laptop window (private)"]
+}
+
+test "no answer depends on whether a report came before its mark or after" (
+  earlier: List<Burst>,
+  later: List<Burst>,
+) {
+  var erased = desk_with(rules), withheld = desk_with(rules + [mark])
+  report_all(edit erased, earlier, true)
+  mark_and_erase(edit erased)
+  report_all(edit erased, later, true)
+  report_all(edit withheld, earlier + later, true)
+  expect answers(edit erased) == answers(edit withheld)
+}
