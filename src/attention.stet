@@ -51,20 +51,19 @@ fn Screen.touched_ms(self, now: Int) -> Int? {
 
 // Returns the screen that she touched last. The first wins a tie.
 fn attended(screens: [Screen], now: Int) -> Size? {
-  claim (result is none) == screens.all(screen => screen.touched_ms(now) is none)
-  claim if result is some(chosen) {
-    chosen < screens.size
-      and screens[chosen].touched_ms(now) is some(latest)
-      and every screen in screens {
-        if screen.touched_ms(now) is some(ms) { ms <= latest }
-      }
-  }
+  claim (result is none) == screens.all(screen => not is_at(screen, now))
+  claim if result is some(chosen) { is_hers(screens, chosen, now) }
 
   var chosen: Size? = none, latest = 0
   for index, screen in screens {
-    invariant if chosen is some(at) { at < index and screens[at].touched_ms(now) == latest }
+    invariant if chosen is some(at) {
+      at < index and is_at(screens[at], now) and screens[at].pulse?.at_ms == latest
+    }
+
     invariant every i in 0..index {
-      if screens[i].touched_ms(now) is some(ms) { chosen is not none and ms <= latest }
+      if is_at(screens[i], now) and screens[i].pulse is some(pulse) {
+        chosen is some(at) and (pulse.at_ms < latest or (pulse.at_ms == latest and at <= i))
+      }
     }
 
     ms = screen.touched_ms(now) else continue
@@ -115,9 +114,92 @@ spec fn is_at(screen: Screen, now: Int) -> Bool {
   not screen.is_remote and screen.pulse is some(pulse) and now - pulse.second < 180
 }
 
+spec fn is_reporting(screen: Screen, now: Int) -> Bool {
+  screen.latest is some(event) and now - event.second < 60
+}
+
+// Whether this is the screen that she touched last. The first wins a tie.
+spec fn is_hers(screens: [Screen], index: Int, now: Int) -> Bool {
+  0 <= index < screens.size
+    and is_at(screens[index], now)
+    and screens[index].pulse is some(hers)
+    and every i, other in screens {
+      if is_at(other, now) and other.pulse is some(pulse) {
+        pulse.at_ms < hers.at_ms or (pulse.at_ms == hers.at_ms and index <= i)
+      }
+    }
+}
+
+// Whether the focus is what she sees on a screen. Through a viewer, that's the session's window.
+spec fn is_seen_on(
+  focus: Focus,
+  screens: [Screen],
+  index: Int,
+  viewers: Viewers,
+  now: Int,
+) -> Bool {
+  if not is_reporting(screens[index], now) { return focus is :unknown }
+  label = window_on(screens[index], now) else return focus is :away
+  :window(sight) = focus else return false
+  if viewers.get(label) is some(shown)
+      and screens.get(shown) is some(session)
+      and window_on(session, now) is some(behind) {
+    sight.screen == shown and sight.label == behind
+  } else {
+    sight.screen == index and sight.label == label
+  }
+}
+
+// Whether a call is the one that a screen is in. Through a viewer, that's the session's call.
+spec fn is_heard_on(
+  call: Sight,
+  screens: [Screen],
+  index: Int,
+  viewers: Viewers,
+  now: Int,
+) -> Bool {
+  label = screens[index].latest?.sample.call else return false
+  if viewers.get(label) is some(shown)
+      and screens.get(shown) is some(session)
+      and is_in_call(session, now) {
+    call.screen == shown and call.label == session.latest?.sample.call
+  } else {
+    call.screen == index and call.label == label
+  }
+}
+
 fn focus_at(screens: [Screen], viewers: Viewers, now: Int) -> Focus {
   // She's never away during a call, however still she sits.
   claim (result is :call(_)) == screens.any(screen => is_in_call(screen, now))
+
+  // The call is the one on the screen that she touched last, or else the first.
+  claim if result is :call(call) {
+    every i, screen in screens {
+      if is_in_call(screen, now) and is_hers(screens, i, now) {
+        is_heard_on(call, screens, i, viewers, now)
+      }
+    }
+  }
+
+  claim if result is :call(call)
+      and every i, screen in screens { not (is_in_call(screen, now) and is_hers(screens, i, now)) }
+      and screens.find_where(screen => is_in_call(screen, now)) is some(first) {
+    is_heard_on(call, screens, first, viewers, now)
+  }
+
+  // Outside a call, what she sees on the screen that she touched last has to count.
+  claim if result is not :call(_) {
+    every i in 0..screens.size {
+      if is_hers(screens, i, now) { is_seen_on(result, screens, i, viewers, now) }
+    }
+  }
+
+  // There is such a screen if she has touched any. If not, silence isn't taken for time away.
+  claim if screens.any(screen => is_at(screen, now)) {
+    any i in 0..screens.size { is_hers(screens, i, now) }
+  } else if result is not :call(_) {
+    (result is :away) == screens.any(screen => not screen.is_remote and is_reporting(screen, now))
+  }
 
   // A window that's merely open earns no time.
   claim if result is :window(_) { screens.any(screen => is_at(screen, now)) }
