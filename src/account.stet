@@ -24,10 +24,31 @@ pub data Entry { owner: Owner, basis: Basis, focus: Focus }
 // The nearest second, on one side, whose window clearly belongs to a project.
 data Neighbor { project: ProjectId, distance: Int }
 
+// Absence is never charged to a project, and what her rules settle is always charged to theirs.
+spec fn follows_her_rules(entry: Entry, meanings: Map<LabelId, Meaning>) -> Bool {
+  match entry.focus {
+    :away => entry.owner is :away
+    :unknown => entry.owner is :unknown
+    :call(sight) => match meanings.get(sight.label) {
+      some(:clear(project)) | some(:several(project, _)) => entry.owner == :project(project)
+      else => entry.owner == :project(projects.calls)
+    }
+    :window(sight) => match meanings.get(sight.label) {
+      some(:clear(project)) => entry.owner == :project(project)
+      some(:several(first, others)) =>
+        entry.owner is :project(project) and (project == first or others.has(project))
+      else => entry.owner is not :away
+    }
+  }
+}
+
 // `meanings` has every label that's in a focus. The entries within `reach` of either end lack
 // some of their surroundings.
 pub fn assign(focuses: [Focus], meanings: Map<LabelId, Meaning>) -> List<Entry> {
   claim result.size == focuses.size
+  claim every i, entry in result {
+    entry.focus == focuses[i] and follows_her_rules(entry, meanings)
+  }
 
   var afters = List<Neighbor?>(), after: Neighbor? = none
   for focus in reverse focuses {
@@ -38,6 +59,10 @@ pub fn assign(focuses: [Focus], meanings: Map<LabelId, Meaning>) -> List<Entry> 
   afters.reverse()
   var entries = List<Entry>(), before: Neighbor? = none
   for index, focus in focuses {
+    invariant every i, entry in entries {
+      entry.focus == focuses[i] and follows_her_rules(entry, meanings)
+    }
+
     (owner, basis) = match focus {
       :away => (Owner.away, Basis.absent)
       :unknown => (Owner.unknown, Basis.absent)

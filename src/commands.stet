@@ -8,6 +8,25 @@ import ./state { State }
 
 // Returns the reply. `salt` is random, and a private mark uses it.
 pub fn run(edit state: State, command: Command, salt: Salt) -> Text {
+  // Only its own UNDO takes a correction away, and no command touches a report.
+  claim every id: Int {
+    if (old state).corrections.row(id) is some(said) and command != :undo(id) {
+      state.corrections.row(id) == said
+    }
+  }
+
+  claim identical(state.samples, (old state).samples)
+
+  // A FIX that's accepted is stored for just the time that she gave.
+  claim if succeeds and command is :fix(from, to, _) {
+    any id: Int {
+      (old state).corrections.row(id) is none
+        and state.corrections.row(id) is some(said)
+        and said.from == from
+        and said.to == to
+    }
+  }
+
   match command {
     :rule(name, text) => {
       project = state.projects.id_of(name)

@@ -17,6 +17,16 @@ pub data Day {
 }
 
 pub fn work_out(state: State, period: Period) -> Day {
+  claim result.entries.size == period.to - period.from
+
+  // Every stored correction is applied, in the order that she made them.
+  claim every i, entry in result.entries {
+    if corrections.last_word(state.corrections.entries().map(row => row.1), period.from + i)
+        is some(owner) {
+      entry.owner == owner
+    }
+  }
+
   corrected_day(state, period, state.corrections.all().values())
 }
 
