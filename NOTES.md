@@ -23,7 +23,7 @@ None.
 - Of one screen's reports in one second, the latest counts, along with any pulse. If two have the very same time and disagree, the first to arrive stays.
 - Of several calls at once, the one on the screen that she touched last counts, or else the first by screen name. Names also break a tie between touches.
 - A stretch survives glances elsewhere of up to 30 seconds each, while they total at most a tenth of its work so far. Any call ends it, even one about the same project.
-- An interruption is the end of a stretch of five minutes or more. Its cause is the first call, or the first other thing that lasts over 30 seconds, or failing those whatever came next.
+- An interruption is the end of a stretch of five minutes or more. Its cause is the first thing before her return that is a call or lasts over 30 seconds, apart from work on that project, or failing that whatever came next.
 - She has returned when a stretch of a minute on the same project begins, within four hours. If she doesn't, and the cause was time away or unknown, her work was over and nothing is listed.
 - Stretches and interruptions see only the days that were asked for, so ask for two to see across midnight.
 - A private mark beats every rule, REMOTE included, and the oldest mark beats the others. Undoing one brings no label back, and leaves past time with its project.

@@ -1,4 +1,8 @@
-import ./stretches { acme, Activity, spans_of }
+import ./desk { at, desk_with }
+import ./reports { Report }
+import ./stretches {
+  acme, Activity, ModelStretch, Turn, model_stretches, parts_of, seconds_of, spans_of,
+}
 
 // Returns, for each interruption of acme, when it came, when its cause began and when she was back.
 fn times(parts: [(Activity, Int)]) -> List<(Int, Int, Int?)> {
@@ -29,4 +33,113 @@ test "a short stretch, a glance and the end of her work aren't interruptions" {
 
 test "an interruption that she never returned from is listed" {
   expect times([(:acme, 300), (each(:book, :acme_call), 100)]) == [(300, 300, none)]
+}
+
+data ModelInterruption { ended: ModelStretch, cause: ModelStretch, returned_at: Int? }
+
+// A slow model, which is written from NOTES.md's words and calls none of the program's code.
+fn model_interruptions(seconds: [Activity]) -> List<ModelInterruption> {
+  all = model_stretches(seconds)
+  var found = List<ModelInterruption>()
+  for ended in all.filter(it => it.to - it.from >= 5 * 60 and it.to < seconds.size) {
+    deadline = ended.to + 4 * 60 * 60
+    returned_at = all
+      .filter(it => it.work == ended.work and it.to - it.from >= 60)
+      .map(it => it.from)
+      .filter(from => ended.to <= from <= deadline)
+      .min()
+
+    var things = List<ModelStretch>(), from = ended.to
+    for run in seconds[ended.to..].chunks_by(it => it) {
+      if from >= (returned_at else deadline) { break }
+      things.push(ModelStretch { work: run[0], from, to: from + run.size })
+      from += run.size
+    }
+
+    cause = things.first_where(it => {
+      it.work is :acme_call or (it.work != ended.work and it.to - it.from > 30)
+    }) else things[0]
+
+    is_over = returned_at is none and cause.work is :away | :unknown
+    if not is_over { found.push(ModelInterruption { ended, cause, returned_at }) }
+  }
+
+  found
+}
+
+fn expect_as_modeled(parts: [(Activity, Int)]) {
+  expect find(spans_of(parts)).map(it => (it.at, it.cause.from, it.cause.to, it.returned_at))
+    == model_interruptions(seconds_of(parts))
+      .map(it => (it.ended.to, it.cause.from, it.cause.to, it.returned_at))
+}
+
+test "interruptions agree with the model" (turns: List<Turn>) { expect_as_modeled(parts_of(turns)) }
+
+test "interruptions agree with the model for every two things that come between" {
+  resumed = each(59, 60)
+  for first in Activity.all {
+    for second in Activity.all {
+      for (a, b) in [(30, 30), (30, 31), (31, 30), (31, 59), (1, 60)] {
+        expect_as_modeled([(:acme, 300), (first, a), (second, b), (:acme, resumed)])
+      }
+    }
+  }
+}
+
+test "nothing from four hours on is a cause, and nothing after them is a return" {
+  // None of these is a return, or lasts long enough to be a cause.
+  flitting: List<(Activity, Int)> =
+    List.filled_by(480, i => (if i % 2 == 0 { :away } else { :book }, 30))
+  (late, next) = (each(0, 1), each(Activity.acme, :acme_call))
+  expect_as_modeled([(Activity.acme, 300)] + flitting + [(Activity.unknown, late), (next, 60)])
+}
+
+fn clock(second: Int) -> Text {
+  "{second / 3_600}:{(second / 60 % 60).zero_pad(2)}:{(second % 60).zero_pad(2)}"
+}
+
+// Second 0 is ten minutes before midnight.
+fn moment(second: Int) -> Text {
+  if second < 600 {
+    "2027-02-27 {clock(85_800 + second)}"
+  } else {
+    "2027-02-28 0{clock(second - 600)}"
+  }
+}
+
+test "STRETCHES and INTERRUPTIONS print the model's answers, across screens and midnight" (
+  turns: List<Turn>,
+) {
+  // Only silence is unknown here, and that comes a minute after the last report.
+  drawn = seconds_of(parts_of(turns.first_items(12)))
+    .map(it => if it is :unknown { Activity.away } else { it })
+  var desk = desk_with(["RULE acme acme", "RULE book book"])
+  for second, activity in drawn + [Activity.away] {
+    desk.state.record(if second / 100 % 2 == 0 { "laptop" } else { "desktop" }, Report {
+      at: at("00:00") + 1s * (second - 600),
+      window: if activity is :away { none } else { reports.Label(activity.name) },
+      pulse: true,
+    })
+
+    // A call is on a screen of its own, which has to say when it's over.
+    call = if activity is :acme_call { some(reports.Label("acme")) } else { none }
+    desk.state.record("phone", Report { at: at("00:00") + 1s * (second - 600), call })
+  }
+
+  seconds = drawn + List.filled(60, Activity.away) + List.filled(15_000, Activity.unknown)
+  expect desk.rows("STRETCHES yesterday today")
+    == model_stretches(seconds)
+      .filter(it => it.to - it.from >= 300)
+      .map(it => "{moment(it.from)} {clock(it.to - it.from)} {it.work.name}")
+
+  expect desk.rows("INTERRUPTIONS yesterday today") == model_interruptions(seconds).map(it => {
+    cause = if it.cause.work is :acme_call { "a call (acme)" } else { "{it.cause.work.name}" }
+    end = if it.returned_at is some(second) {
+      "back after {clock(second - it.ended.to)}"
+    } else {
+      "not back"
+    }
+
+    "{moment(it.ended.to)} {it.ended.work.name} by {cause} for {clock(it.cause.to - it.cause.from)} {end}"
+  })
 }
