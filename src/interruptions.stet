@@ -10,17 +10,66 @@ const max_absence = 4 * 3_600
 
 pub data Interruption { project: ProjectId, at: Int, cause: Span, returned_at: Int? }
 
+// Whether a stretch would be a return to the project of one that has ended.
+spec fn is_return(stretch: Stretch, ended: Stretch) -> Bool {
+  stretch.project == ended.project
+    and stretch.to - stretch.from >= 60
+    and ended.to <= stretch.from <= ended.to + 14_400
+}
+
+spec fn is_first_return(returned_at: Int?, ended: Stretch, all: [Stretch]) -> Bool {
+  second = returned_at else return every stretch in all { not is_return(stretch, ended) }
+  any stretch in all { is_return(stretch, ended) and stretch.from == second }
+    and every stretch in all {
+      if is_return(stretch, ended) { second <= stretch.from }
+    }
+}
+
+spec fn is_end_of(it: Interruption, ended: Stretch, all: [Stretch]) -> Bool {
+  ended.to - ended.from >= 300
+    and it.project == ended.project
+    and it.at == ended.to
+    and is_first_return(it.returned_at, ended, all)
+}
+
+spec fn is_listed_if_resumed(ended: Stretch, all: [Stretch], listed: [Interruption]) -> Bool {
+  ended.to - ended.from < 300
+    or every stretch in all { not is_return(stretch, ended) }
+    or any it in listed { it.at == ended.to }
+}
+
 pub fn find(spans: [Span]) -> List<Interruption> {
+  // Each is the end of a long stretch, and has the time that she was first back.
+  claim if stretches.is_timeline(spans) {
+    every it in result {
+      any ended in stretches.find(spans) { is_end_of(it, ended, stretches.find(spans)) }
+    }
+  }
+
+  // Every long stretch that she came back to is listed.
+  claim if stretches.is_timeline(spans) {
+    every ended in stretches.find(spans) {
+      is_listed_if_resumed(ended, stretches.find(spans), result)
+    }
+  }
+
   all = stretches.find(spans)
   var found = List<Interruption>()
   for index, stretch in all {
+    invariant if stretches.is_timeline(spans) {
+      every it in found {
+        any ended in all { is_end_of(it, ended, all) }
+      }
+    }
+
+    invariant if stretches.is_timeline(spans) {
+      every i in 0..index { is_listed_if_resumed(all[i], all, found) }
+    }
+
     if not stretch.is_long() { continue }
     returned_at = return_to(stretch, all[index + 1..])
     end = returned_at else (stretch.to + max_absence)
-    between = spans[
-      spans.partition_point(it => it.from < stretch.to)..spans.partition_point(it => it.from < end)
-    ]
-    cause = cause_among(between, stretch.project) else continue
+    cause = cause_among(between(spans, stretch.to, end), stretch.project) else continue
 
     // If she simply left and didn't come back, her work was over.
     if returned_at is none and cause.owner is :away | :unknown and not cause.is_call { continue }
@@ -31,12 +80,28 @@ pub fn find(spans: [Span]) -> List<Interruption> {
 }
 
 fn return_to(ended: Stretch, later: [Stretch]) -> Int? {
+  claim if stretches.are_in_order(later) and every stretch in later { ended.to <= stretch.from } {
+    is_first_return(result, ended, later)
+  }
+
   for stretch in later {
     if stretch.from - ended.to > max_absence { break }
     if stretch.project == ended.project and stretch.seconds() >= min_return { return stretch.from }
   }
 
   none
+}
+
+// Returns the spans that begin in from..to.
+fn between(spans: [Span], from: Int, to: Int) -> [Span] {
+  claim if stretches.is_timeline(spans)
+      and any span in spans { span.to == from }
+      and any span in spans { span.from == to }
+      and from < to {
+    not result.is_empty()
+  }
+
+  spans[spans.partition_point(it => it.from < from)..spans.partition_point(it => it.from < to)]
 }
 
 // This passes over glances, such as at the invitation to a call.

@@ -112,13 +112,16 @@ spec fn belongs_in(stretch: Stretch, spans: [Span], span: Span) -> Bool {
 // Any later work on its project comes after a call, or after too long or too many glances.
 spec fn is_whole(stretch: Stretch, spans: [Span]) -> Bool {
   every work in spans {
-    if is_work(work, stretch.project) and work.from >= stretch.to {
-      work.from - stretch.to > 30 or any span in spans {
-        stretch.to <= span.from <= work.from
-          and (span.is_call or not is_within_a_tenth(stretch, spans, span.from))
+    if is_work(work, stretch.project) { work.from != stretch.to }
+  }
+    and every work in spans {
+      if is_work(work, stretch.project) and work.from >= stretch.to {
+        work.from - stretch.to > 30 or any span in spans {
+          stretch.to <= span.from <= work.from
+            and (span.is_call or not is_within_a_tenth(stretch, spans, span.from))
+        }
       }
     }
-  }
 }
 
 // Returns every stretch, however short, in order. They don't overlap.
@@ -183,7 +186,9 @@ fn grow(project: ProjectId, spans: [Span], first: Size) -> Stretch {
         }
     }
 
-    invariant if is_timeline(spans) { is_unbroken(stretch, spans) }
+    invariant if is_timeline(spans) {
+      is_unbroken(stretch, spans) and stretch.glanced * 11 <= stretch.to - stretch.from
+    }
 
     span = spans[at]
     proof work_adds_up(spans, project, at)
