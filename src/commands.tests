@@ -10,6 +10,9 @@ test "a request that's rejected is told why" {
     ("TOTALS 2027-02-30", "date"),
     ("TOTALS today yesterday", "order"),
     ("TOTALS 2026-01-01 2027-01-02", "long"),
+    ("STRETCHES 2027-01-01 2027-02-01", "long"),
+    ("INTERRUPTIONS 2027-01-01 2027-02-01", "long"),
+    ("TIMELINE yesterday today", "long"),
     ("TOTALS today today today", "args"),
     ("RULE acme", "args"),
     ("RULE acme \u{200B}", "args"),
@@ -18,6 +21,7 @@ test "a request that's rejected is told why" {
     ("REMOTE my-box viewer", "screen"),
     ("FIX today 09:00 10:00", "args"),
     ("FIX today 9 10 acme", "time"),
+    ("FIX today 09:00 10 acme", "time"),
     ("FIX today 10:00 10:00 acme", "order"),
     ("UNDO x", "args"),
     ("UNDO 1", "missing"),
@@ -100,6 +104,12 @@ test "a correction outlasts late reports and new rules" {
   expect desk.rows("SCREENS") == ["0:40:00 laptop", "0:10:00 desktop"]
 }
 
+test "time that she says wasn't work is on no screen, and isn't a call" {
+  var desk = desk_with(["FIX today 11:00 11:20 {each("away", "unknown")}"])
+  desk.call("laptop", "11:00", "12:00", "Sam")
+  expect desk.rows("SCREENS") == ["0:40:00 laptop"]
+}
+
 test "the later correction wins, and undoing it brings back the earlier" {
   var desk = desk_with(["FIX today 09:00 24:00 book", "FIX today 10:00 10:15 calls"])
   expect desk.rows("TOTALS") == ["9:00:00 unknown", "2:45:00 book", "0:15:00 calls"]
@@ -124,6 +134,12 @@ test "a private label's time goes to its mark's project, whatever the rules say"
 
   expect desk.ask("UNDO 2") == "OK"
   expect desk.rows("TOTALS") == ["11:00:00 unknown", "1:00:00 health"]
+}
+
+test "RULES shows each rule as the command that would make it" {
+  var desk = desk_with(["SHARED Terminal", "REMOTE Cloud build-box", "RULE Acme acme/"])
+  expect desk.rows("RULES")
+    == ["#1 SHARED terminal", "#2 REMOTE cloud build-box", "#3 RULE acme acme/"]
 }
 
 test "no rule spells out a private text" {

@@ -1,7 +1,7 @@
 // Compares a worked-out period with a slow model, which is written from README.md's words and calls
 // none of the program's code.
 import random
-import ./desk { at, desk_with }
+import ./desk { Desk, at, desk_with }
 import ./reports { Report }
 
 type ScreenId = cloud | desktop | laptop
@@ -184,4 +184,73 @@ test "a period agrees with the model, in whatever order and however often report
 
   // Days add up to their week, since it makes no difference where a period is cut.
   expect owners(desk.state, 0, cut * 40) + owners(desk.state, cut * 40, period_seconds) == expected
+}
+
+fn look(
+  edit desk: Desk,
+  screen: ScreenName,
+  second: Int,
+  window: reports.Label,
+  pulse: Bool = true,
+) {
+  desk.state.record(screen, Report { at: at("10:00") + 1s * second, window, pulse })
+}
+
+// Reports a window in each of these seconds.
+fn stay(edit desk: Desk, from: Int, to: Int, window: reports.Label, pulse: Bool = true) {
+  for second in from..to { look(edit desk, "laptop", second, window, pulse) }
+}
+
+fn owner_in(desk: Desk, second: Int) -> Text { owners(desk.state, second, second + 1)[0].0 }
+
+test "a period's first second is decided by a touch from as far back as can matter" {
+  var desk = desk_with(["RULE acme acme", "SHARED terminal"])
+
+  // Her last second on acme counts only by a touch 179 seconds before it.
+  look(edit desk, "laptop", -1_079, "acme")
+  stay(edit desk, -1_078, -899, "acme", pulse: false)
+  stay(edit desk, -899, 2, "terminal")
+  expect owner_in(desk, 0) == "acme" and owner_in(desk, 1) == "unknown"
+}
+
+test "a period's last second is decided by work from as far ahead as can matter" {
+  var desk = desk_with(["RULE acme acme", "SHARED terminal"])
+  stay(edit desk, -1, 900, "terminal")
+  look(edit desk, "laptop", 900, "acme")
+  expect owner_in(desk, 0) == "acme" and owner_in(desk, -1) == "unknown"
+}
+
+test "a detour may last five minutes, to the second" {
+  (seconds, owner) = each((300, "acme"), (301, "unknown"))
+  var desk = desk_with(["RULE acme acme"])
+  look(edit desk, "laptop", -1, "acme")
+  stay(edit desk, 0, seconds, "news")
+  look(edit desk, "laptop", seconds, "acme")
+  expect owner_in(desk, 0) == owner and owner_in(desk, seconds - 1) == owner
+}
+
+test "a window for two projects follows the work before it, though the other comes after" {
+  var desk = desk_with(["RULE acme acme", "RULE book book"])
+  for second, window in ["book", "acme book", "acme"] {
+    look(edit desk, "laptop", second, reports.Label(window))
+  }
+
+  expect owner_in(desk, 1) == "book"
+}
+
+test "the first screen by name wins a tie between touches, whichever reported first" {
+  var desk = desk_with(["RULE acme acme", "RULE book book"])
+  look(edit desk, each("desktop", "laptop"), 0, "news")
+  look(edit desk, "laptop", 1, "acme")
+  look(edit desk, "desktop", 1, "book")
+  expect owner_in(desk, 1) == "book"
+}
+
+test "a viewer that two rules match shows the session of the older" {
+  var desk =
+    desk_with(["REMOTE west viewer", "REMOTE east view", "RULE acme acme", "RULE book book"])
+  look(edit desk, "west", 0, "acme")
+  look(edit desk, "east", 0, "book")
+  look(edit desk, "laptop", 0, "viewer")
+  expect owner_in(desk, 0) == "acme"
 }
