@@ -136,6 +136,17 @@ test "a private label's time goes to its mark's project, whatever the rules say"
   expect desk.rows("TOTALS") == ["11:00:00 unknown", "1:00:00 health"]
 }
 
+test "undoing a mark brings no label back, and later ones are stored" {
+  var desk = desk_with(["PRIVATE health clinic"])
+  desk.work("laptop", "11:00", "11:30", "Clinic")
+  expect desk.ask("UNDO 1") == "OK" and desk.rows("RULES") == []
+  desk.work("laptop", "11:30", "12:00", "Clinic")
+  expect desk.rows("TIMELINE")[1..] == [
+    "2027-02-28 11:00:00 0:30:00 health rule laptop window (private)",
+    "2027-02-28 11:30:00 0:30:00 unknown unsorted laptop window Clinic",
+  ]
+}
+
 test "RULES shows each rule as the command that would make it" {
   var desk = desk_with(["SHARED Terminal", "REMOTE Cloud build-box", "RULE Acme acme/"])
   expect desk.rows("RULES")

@@ -12,6 +12,25 @@ test "a label is compared as she would type it" {
   expect tidy("a\u{1B}[2J\r\nb") == "a [2J b"
 }
 
+test "no invisible character gets a label past its mark" {
+  var labels = Labels()
+  labels.add_mark(1, Fingerprint("clinic", fingerprints.Salt { bytes: [0; 16] }), ProjectId(1))
+  for c in "\u{AD}\u{61C}\u{200B}\u{200D}\u{200F}\u{202A}\u{202E}\u{2060}\u{2069}\u{FEFF}".chars {
+    id = labels.admit("The Cli{c}nic")
+    expect labels.row(id) == :hidden(ProjectId(1))
+  }
+}
+
+test "a mark waits to be erased until that's declared done" {
+  var labels = Labels()
+  for id in 1..=2 {
+    labels.add_mark(id, Fingerprint("clinic", fingerprints.Salt { bytes: [0; 16] }), ProjectId(1))
+  }
+
+  labels.declare_erased(1)
+  expect labels.marks_to_erase() == [2]
+}
+
 test "a label with anything to see isn't blank" {
   expect not is_blank(each("0", " - ", "\u{200B}Sam", "\u{260E}\u{FE0F}", "\u{FFFD}"))
 }

@@ -1,0 +1,1 @@
+test "each mark gets a salt of its own" { expect random_salt() != random_salt() }
