@@ -5,6 +5,14 @@ test "a line is a report only if it has a time and no stray field" {
     is none
 }
 
+test "a line's report says just what the line did" (report: Report) {
+  expect parse_report(json.encode(report)) == Report {
+    ..report,
+    window: report.window.map(label => Label(labels.tidy(label))),
+    call: report.call.map(label => Label(labels.tidy(label))),
+  }
+}
+
 test "a label that's too long is withheld whole" {
   expect fitted("a".repeat(1_000)).size == 1_000
   expect fitted("a".repeat(1_001)) == "(too long)"

@@ -2,8 +2,9 @@
 import json
 import keys
 import server/scenarios {
-  HostProcess, checkpoint, count_files_containing, count_writes_containing, move_clock, power_loss,
-  run_command, send_sigterm, set_disk_fault, start, start_command, udp_listen_at, wait, write_bytes,
+  HostProcess, checkpoint, count_files_containing, count_writes_containing, kill, move_clock,
+  power_loss, run_command, send_sigterm, set_disk_fault, start, start_command, udp_listen_at, wait,
+  write_bytes,
 }
 import ./reports { Report }
 import ./scene { ask, at, channel, send_batch, send_datagram, with_server }
@@ -80,6 +81,15 @@ test "a datagram that isn't a batch under its screen's key is ignored" {
 
     expect ask("SCREENS yesterday") == "OK 0"
     expect not send_datagram("cloud", sealed).is_empty()
+  })
+}
+
+test "a datagram can't be passed off as another screen's, even one with the same key" {
+  with_server(() => {
+    sealed =
+      channel("twin").seal(:batch, json.encode(Batch { id: 1, reports: [typing("09:00:00")] }))
+    expect send_datagram("stranger", sealed.replace("OD1 twin", "OD1 laptop")).is_empty()
+    expect not send_datagram("twin", sealed).is_empty()
   })
 }
 
@@ -287,6 +297,28 @@ test "a helper goes on sending until the server has saved its backlog" {
   })
 }
 
+test "whatever fails, a helper that says it's done has had every report saved" {
+  with_server(() => {
+    lines = "{json.encode(typing("09:00:00"))}\n \n{json.encode(typing("09:00:30"))}\n"
+    helper = simulate(() => {
+      started = start_command(send_laptop, piped_input: lines.bytes)
+      started.close_input()
+      _ = started.wait_for_exit(10s)
+      started
+    })
+
+    // A fault may break its input or its key, or kill it along with the server. It then has to be
+    // given its lines again.
+    code = helper.wait_for_exit(2m) else panic("it's still sending")
+    has_said_why = ["standard input", "can't seal"].any(it => helper.stderr().contains(it))
+    expect code == 0 or code > 128 or (code == 1 and has_said_why)
+    if code != 0 { expect run_command(send_laptop, lines).exit_code == 0 }
+    power_loss()
+    start([])
+    expect ask("SCREENS yesterday") == "OK 1\n0:01:30  laptop"
+  })
+}
+
 test "a helper says what it couldn't send, and sends the rest" {
   with_server(() => {
     bad_line = each("oops", `{"at":"2030-01-01T00:00:00Z"}`)
@@ -377,5 +409,17 @@ test "a helper that's stopped with a backlog doesn't say that it succeeded" {
     reply_to_helper(channel("laptop").seal(:receipt, receipt_for(next_batch().id)))
     helper.signal(:term)
     expect helper.wait_for_exit(10s) is some(code) and code != 0
+  })
+}
+
+test "a helper outlasts days with no server, and then soon sends its backlog" {
+  with_server(() => {
+    helper = start_helper(json.encode(typing("09:00:00")))
+    wait(72h)
+    udp_listen_at("server", 8092)
+    batch = next_batch()
+    expect batch.reports == [typing("09:00:00")]
+    reply_to_helper(channel("laptop").seal(:receipt, receipt_for(batch.id)))
+    expect helper.wait_for_exit(1s) == 0
   })
 }

@@ -21,6 +21,7 @@ pub fn with_server(scene: fn()) {
 pub fn fake_keys() -> FakeKeys {
   FakeKeys.with_keys([
     ("STET_KEY_LAPTOP", "laptop-key-0123456789abcdef".bytes),
+    ("STET_KEY_TWIN", "laptop-key-0123456789abcdef".bytes),
     ("STET_KEY_DESKTOP", "desktop-key-0123456789abcdef".bytes),
     ("STET_KEY_CLOUD", "cloud-key-0123456789abcdef".bytes),
     ("STET_KEY_WEAK", "short".bytes),
