@@ -13,9 +13,12 @@ for name in ["LAPTOP", "DESKTOP", "CLOUD"]:
 
 
 class Server:
+    def __init__(self, *flags, **variables):
+        self.flags, self.env = flags, dict(ENV, **variables)
+
     def __enter__(self):
         command = [PROGRAM, "serve", "--listen", f"127.0.0.1:{PORT}", "--console", str(PORT)]
-        self.process = subprocess.Popen(command, env=ENV, stdout=subprocess.PIPE)
+        self.process = subprocess.Popen([*command, *self.flags], env=self.env, stdout=subprocess.PIPE)
         assert self.process.stdout.readline() == b"ready\n"
         self.console = socket.create_connection(("127.0.0.1", PORT), timeout=300).makefile("rwb")
         self.tell(f"AUTH {TOKEN}")

@@ -27,4 +27,5 @@ with Server() as server:
     send("desktop", [report(MIDNIGHT - 3600 + i, window=it, call=it) for i, it in enumerate(late)])
     assert not files_with("hidden 0998") and files_with("hidden 0999")
 
+    assert server.ask("UNDO 9999".ljust(2048)).startswith("ERR missing")
     assert server.ask("SHARED " + "x" * 2048).startswith("ERR line")
