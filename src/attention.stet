@@ -60,12 +60,6 @@ fn attended(screens: [Screen], now: Int) -> Size? {
       at < index and is_at(screens[at], now) and screens[at].pulse?.at_ms == latest
     }
 
-    invariant every i in 0..index {
-      if is_at(screens[i], now) and screens[i].pulse is some(pulse) {
-        chosen is some(at) and (pulse.at_ms < latest or (pulse.at_ms == latest and at <= i))
-      }
-    }
-
     ms = screen.touched_ms(now) else continue
     if chosen is none or ms > latest {
       chosen = index

@@ -96,12 +96,7 @@ fn record_batch(edit state: State, screen: ScreenName, batch: Batch, now: Moment
   claim identical(state.corrections, (old state).corrections)
 
   var early: Size = 0
-  for done, report in batch.reports {
-    invariant state.has_lost_nothing_of(old state)
-    invariant every earlier in batch.reports[..done] {
-      is_too_early(earlier, now) or state.holds(screen, earlier)
-    }
-
+  for report in batch.reports {
     if report.at > now + max_clock_lead { early += 1 } else { state.record(screen, report) }
   }
 

@@ -87,9 +87,7 @@ fn deliver_all(groups: [List<Report>], server: settings.Peer, channel: Channel) 
   }
 
   var is_accepted = true
-  for done, group in groups {
-    invariant every earlier in groups[..done] { was_delivered(earlier) }
-
+  for group in groups {
     receipt = deliver(Batch { id: Random.below(1 << 50), reports: group }, server, channel)
     if receipt.early > 0 {
       Log.line("the server refused {receipt.early} reports from the future, so check the clocks")

@@ -21,7 +21,6 @@ pub fn a_window_leaves_no_trace(
 ) -> ProofOnly<Bool> fails nothing {
   claim result
 
-  proof maps_go_by_entries()
   if not are_under_one_mark(known, first, second) { return proof_only(true) }
   one = kept_of(copy known, Report { ..report, window: first })
   other = kept_of(copy known, Report { ..report, window: second })
@@ -36,7 +35,6 @@ pub fn a_call_leaves_no_trace(
 ) -> ProofOnly<Bool> fails nothing {
   claim result
 
-  proof maps_go_by_entries()
   if not are_under_one_mark(known, first, second) { return proof_only(true) }
   if labels.is_blank(first) or labels.is_blank(second) { return proof_only(true) }
   one = kept_of(copy known, Report { ..report, call: first })

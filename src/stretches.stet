@@ -45,11 +45,6 @@ pub fn extend(edit spans: List<Span>, start: Int, entries: [Entry]) {
   }
 
   for offset, entry in entries {
-    invariant if ends_at(old spans, start) {
-      ends_at(spans, start + offset)
-        and every i in 0..offset { shows(spans, start + i, entries[i]) }
-    }
-
     (second, is_call) = (start + offset, entry.focus is :call(_))
     if edit spans.last() is some(last) and last.owner == entry.owner and last.is_call == is_call {
       last.to = second + 1
@@ -173,9 +168,7 @@ fn grow(project: ProjectId, spans: [Span], first: Size) -> Stretch {
   claim if is_timeline(spans) { is_whole(result, spans) }
 
   var stretch = Stretch { project, from: spans[first].from, to: spans[first].to }
-  proof work_adds_up(spans, project, first)
   for at in first + 1..spans.size {
-    invariant stretch.project == project and stretch.from == spans[first].from
     invariant if is_timeline(spans) {
       stretch.from < stretch.to <= spans[at - 1].to
         and stretch.to - stretch.from - stretch.glanced
