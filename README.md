@@ -67,17 +67,36 @@ The first of these that applies wins. Rules apply to past days too.
 4. **`away`** if you locked that screen, or some computer is reporting and you've touched none. **`unknown`** if that screen, or every computer, has been silent for a minute.
 
 ## What's proved
+Each point ends with where its proof stops. The proofs take Stet's store and encryption on trust.
+
+**Your time**
 - A period's totals add up to exactly its length, whatever was reported, so no second is dropped or counted twice. Finding the bounds of a local day and printing the totals are only tested.
+- Any screen's current call takes the second: the one on the screen that you touched last, or else the first. Outside a call, the window on the screen that you touched last has to count, and the second is `away` or `unknown` just when step 4 says so. A remote session's window counts in place of its viewer, and only while that screen shows it. These are about the choice for one second. Feeding it the reports, and recognizing viewers, are only tested.
+- A window whose rules name one project goes to that, and the surrounding work never picks a project other than those that they name. A call goes to its rule's project or to `calls`, and an absence to none. Matching the rules and finding the surrounding work are only tested.
 - In adding up a worked-out day for UNSORTED, each second whose reason is `unsorted` is counted under its own label, and no other second is. That each such second has a label is checked on every call. Giving a second its reason, and printing UNSORTED and TIMELINE, are only tested.
-- A remote session's window counts only while a screen that you touched in the last three minutes shows it, and its viewer counts only if the session has no window. Any screen's current call takes the second, and no window does without a recent touch. These are about the choice for one second. Feeding it the reports, and recognizing viewers, are only tested.
-- In a worked-out day, each corrected second has the owner that the last of its corrections gave it, and recording a report changes no correction or rule. Reading the corrections from the store is only tested.
-- If a label's rules name projects, the surrounding work never picks another. Matching the rules and finding that work are only tested.
-- Admitting a label that a mark was found on stores nothing, and PRIVATE is confirmed only after the erasing has returned. Finding marks, and what the erasing does, are only tested.
+- A correction is stored for the time that you gave, no report changes it, and no command removes it but its own UNDO. In a worked-out day, each corrected second has the owner that its highest-numbered correction gave it. Reading the FIX line, storing its owner and numbering it are only tested.
+
+**Stretches and interruptions**
+- A stretch begins and ends with work on its project. It has no call, no glance of over 30 seconds, and no more glances than a tenth of its work so far, and it doesn't end until one of those makes it. Stretches don't overlap, and no work is left out of them all. Joining several days, picking the long ones and printing them are only tested.
+- Each interruption is the end of a stretch of five minutes or more, and has the time that you were first back, or none if you weren't within four hours. Every such stretch that you came back to is listed. Its cause, whether one that you never came back from is listed, and the printing are only tested.
+
+**Reports**
+- A batch is saved only if its screen's key unsealed it, and confirmed only after its save has returned. Each of its reports that's at most a minute ahead is then in the store, unless a later one in that second took its place, and its pulse is there either way. The receipt counts the others, and no other screen's reports change. That a stored report has the right labels, and that the disk keeps it, are only tested.
 - Two reports for one second of a screen merge to the same result however often they come, and in either order if their times differ.
-- A batch is saved only after it has been unsealed, and confirmed only after its save has returned. The console runs no command until the token check has passed.
+- `send` puts each report that it takes from its backlog in a batch, and leaves a batch only once it has unsealed a receipt with that batch's id. That no two batches have the same id, and reading the lines, are only tested.
+- A blank call in a new report is stored as no call. Telling which calls are blank, and dropping those that an earlier version stored, are only tested.
 
-Two rules are checked on every change, which isn't saved if one is broken: no newly stored label matches a private mark, and no sample is removed.
+**Privacy**
+- A mark's text is found wherever it is in a label. What's kept of a report is the same whichever of a mark's labels it had, unless that's a blank call. Folding case and dropping invisible characters first, and that no refusal or log line quotes a private text, are only tested.
+- PRIVATE is confirmed only after the erasing has returned. That goes through every waiting mark and every id up to the count of labels, hides just the labels that the mark covers, and only then has the files rewritten. The count, and that the rewritten files have no trace, are only tested.
+- The console runs no command until the token check has passed, and nothing else runs one. `send` writes no file. The modes of the server's files are only tested.
 
-The rest is only tested, including stretches, interruptions, blank calls and `send`. Whole periods are compared with a slow model, with their reports shuffled and repeated. Simulated crashes and disk faults test that confirmed writes survive and that erasing resumes. The scripts in test/ run the built program, and slow/year.py loads a year of 7.9 million reports, which took 300 MB of disk and 2 seconds to total.
+Four rules are proved of every change to the store. They're also checked on each one, which isn't saved if one is broken:
+1. A stored report gives way only to a later one in its second, and never loses its pulse.
+2. A correction is never rewritten.
+3. No newly stored label matches a private mark.
+4. No new rule has a private text.
+
+The rest is only tested. Whole periods are compared with a slow model, with their reports shuffled and repeated, and so are stretches and interruptions, from reports to printed rows. Simulated crashes and disk faults test that confirmed writes survive and that erasing resumes. The scripts in test/ run the built program, and slow/year.py loads a year of 7.9 million reports, which took 300 MB of disk and 2 to 4 seconds to total.
 
 The encryption and the table on disk come from parts of Stet that it calls experimental.
