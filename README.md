@@ -71,7 +71,7 @@ Each point ends with where its proof stops. The proofs take Stet's store and enc
 
 **Your time**
 - A period's totals add up to exactly its length, whatever was reported, so no second is dropped or counted twice. Finding the bounds of a local day and printing the totals are only tested.
-- Any screen's current call takes the second: the one on the screen that you touched last, or else the first. Outside a call, the window on the screen that you touched last has to count, and the second is `away` or `unknown` just when step 4 says so. A remote session's window counts in place of its viewer, and only while that screen shows it. These are about the choice for one second. Feeding it the reports, and recognizing viewers, are only tested.
+- Any screen's current call takes the second: the one on the screen that you touched last, or else the first. Outside a call, the window on the screen that you touched last has to count, and the second is `away` or `unknown` just when step 4 says so. A remote session's window counts only while that screen shows it, and then in place of its viewer. These are about the choice for one second. Feeding it the reports, and recognizing viewers, are only tested.
 - A window whose rules name one project goes to that, and the surrounding work never picks a project other than those that they name. A call goes to its rule's project or to `calls`, and an absence to none. Matching the rules and finding the surrounding work are only tested.
 - In adding up a worked-out day for UNSORTED, each second whose reason is `unsorted` is counted under its own label, and no other second is. That each such second has a label is checked on every call. Giving a second its reason, and printing UNSORTED and TIMELINE, are only tested.
 - A correction is stored for the time that you gave, no report changes it, and no command removes it but its own UNDO. In a worked-out day, each corrected second has the owner that its highest-numbered correction gave it. Reading the FIX line, storing its owner and numbering it are only tested.
@@ -81,13 +81,13 @@ Each point ends with where its proof stops. The proofs take Stet's store and enc
 - Each interruption is the end of a stretch of five minutes or more, and has the time that you were first back, or none if you weren't within four hours. Every such stretch that you came back to is listed. Its cause, whether one that you never came back from is listed, and the printing are only tested.
 
 **Reports**
-- A batch is saved only if its screen's key unsealed it, and confirmed only after its save has returned. Each of its reports that's at most a minute ahead is then in the store, unless a later one in that second took its place, and its pulse is there either way. The receipt counts the others, and no other screen's reports change. That a stored report has the right labels, and that the disk keeps it, are only tested.
+- A batch is saved only if its screen's key unsealed it, and confirmed only after its save has returned. Each of its reports that's at most a minute ahead is then in the store, unless its second has one that's as late or later, and its pulse is there either way. The receipt counts the others, and no other screen's reports change. Reading the clock, that a stored report has the right labels, and that the disk keeps it, are only tested.
 - Two reports for one second of a screen merge to the same result however often they come, and in either order if their times differ.
-- `send` puts each report that it takes from its backlog in a batch, and leaves a batch only once it has unsealed a receipt with that batch's id. That no two batches have the same id, and reading the lines, are only tested.
+- `send` loses no report in packing them into batches, skips no batch, and moves on from one only once it has unsealed a receipt with that batch's id. Getting the lines as far as the packing, and that no two batches have the same id, are only tested.
 - A blank call in a new report is stored as no call. Telling which calls are blank, and dropping those that an earlier version stored, are only tested.
 
 **Privacy**
-- A mark's text is found wherever it is in a label. What's kept of a report is the same whichever of a mark's labels it had, unless that's a blank call. Folding case and dropping invisible characters first, and that no refusal or log line quotes a private text, are only tested.
+- A mark's text is found wherever it is in a label. What's kept of a report is the same for any two labels whose oldest mark is the same, unless one is a blank call. Making a mark from your line, folding case, dropping invisible characters, and that no refusal or log line quotes a private text, are only tested.
 - PRIVATE is confirmed only after the erasing has returned. That goes through every waiting mark and every id up to the count of labels, hides just the labels that the mark covers, and only then has the files rewritten. The count, and that the rewritten files have no trace, are only tested.
 - The console runs no command until the token check has passed, and nothing else runs one. `send` writes no file. The modes of the server's files are only tested.
 
