@@ -56,5 +56,10 @@ def send(screen, lines, port=PORT):
 
 
 def files_with(text):
-    paths = [os.path.join(top, name) for top, _, names in os.walk("data") for name in names]
-    return [path for path in paths if text.encode() in open(path, "rb").read()]
+    """The server merges files in the background, so this starts again if one has gone."""
+    while True:
+        paths = [os.path.join(top, name) for top, _, names in os.walk("data") for name in names]
+        try:
+            return [path for path in paths if text.encode() in open(path, "rb").read()]
+        except FileNotFoundError:
+            continue
