@@ -75,3 +75,18 @@ test "no answer depends on whether a report came before its mark or after" (
   report_all(edit withheld, earlier + later, true)
   expect answers(edit erased) == answers(edit withheld)
 }
+
+test "a label that reads the same as its mark isn't stored" {
+  (text, label) = each(
+    ("\u{2764} Kim", "\u{2764}\u{FE0F} Kim - Messages"),
+    ("Kim \u{2764}\u{FE0F}", "Kim \u{2764} - Messages"),
+    ("clinic", "The Cli\u{34F}nic"),
+    ("Dr Işık", "DR IŞIK - Results"),
+    ("ipek", "İPEK - Messages"),
+  )
+
+  var desk = desk_with(["PRIVATE health {text}"])
+  desk.work("laptop", "11:00", "12:00", Label(label))
+  expect desk.rows("TIMELINE")[1..]
+    == ["2027-02-28 11:00:00 1:00:00 health rule laptop window (private)"]
+}
