@@ -1,0 +1,85 @@
+// What it means for a label to contain a text, from her line to the label, for rules and marks
+// alike.
+import unicode
+import ./desk { desk_with }
+
+// Returns whether the text makes the label private, and whether as a rule it sorts the label.
+fn matches(text: Str, label: Str) -> (Bool, Bool) {
+  var known = desk_with(["PRIVATE health {text}"]).state.labels
+  id = known.admit(label)
+  rules = desk_with(["RULE acme {text}"]).state.window_rules.all().values()
+  (known.row(id) is :hidden(_), meaning_of(label, rules) is :clear(_))
+}
+
+fn every_character() -> List<Char> {
+  List.filled_by(0x110000, code => Char.of(u32(code))).filter_map(it => it)
+}
+
+test "no character that Unicode calls invisible makes a difference, in a text or a label" {
+  set_time_limit(120s)
+  for c in every_character().filter(it => unicode.is_default_ignorable(it)) {
+    expect (c, matches("clinic", "The Cli{c}nic")) == (c, (true, true))
+    expect (c, matches("cli{c}nic", "The Clinic")) == (c, (true, true))
+  }
+}
+
+test "no letter's case makes a difference, in a text or a label" {
+  set_time_limit(120s)
+  for c in every_character() {
+    for other in [unicode.upper_char(c), unicode.lower_char(c)] {
+      if other == c { continue }
+      expect (c, matches("a{c}b", "a{other}b")) == (c, (true, true))
+      expect (c, matches("a{other}b", "a{c}b")) == (c, (true, true))
+    }
+  }
+}
+
+// Each has several spellings that read the same, which are between the bars.
+table Letter | plain: Str | spellings: Str {
+  i          | "i"        | "i|I|ı|İ|I\u{307}"
+  accented_i | "j"        | "í|Í|i\u{301}|ı\u{301}"
+  e          | "e"        | "e|E"
+  accented_e | "f"        | "é|É|e\u{301}|e\u{34F}\u{301}"
+  heart      | "h"        | "\u{2764}|\u{2764}\u{FE0E}|\u{2764}\u{FE0F}"
+  space      | " "        | " |\u{A0}|\t| \u{FE0F} "
+}
+
+table Unseen | code: Str {
+  nothing    | ""
+  joiner     | "\u{200D}"
+  selector   | "\u{E0100}"
+  filler     | "\u{3164}"
+}
+
+data Spelling { choice: u8, unseen: Unseen }
+data Glyph { letter: Letter, typed: Spelling, shown: Spelling }
+
+fn Letter.spelled(self, spelling: Spelling) -> Text {
+  choices = @spellings.split('|').list()
+  "{choices[Int(spelling.choice) % choices.size]}{spelling.unseen.code}"
+}
+
+fn reading_of(glyphs: [Glyph]) -> Text {
+  glyphs.map(it => it.letter.plain).join("").words().list().join(" ")
+}
+
+test "a text matches just the labels that read as if they contain it" (
+  text: List<Glyph>,
+  before: List<Glyph>,
+  after: List<Glyph>,
+  is_inside: Bool,
+) {
+  label = if is_inside { before + text + after } else { before + after }
+  typed = text.map(it => it.letter.spelled(it.typed)).join("")
+  shown = label.map(it => it.letter.spelled(it.shown)).join("")
+  if reading_of(text).is_empty() {
+    // It would match every label.
+    var desk = desk_with([])
+    for command in ["PRIVATE health", "RULE acme", "SHARED", "REMOTE cloud"] {
+      expect desk.ask("{command} {typed}") == "ERR args"
+    }
+  } else {
+    is_contained = reading_of(label).contains(reading_of(text))
+    expect matches(typed, shown) == (is_contained, is_contained)
+  }
+}
