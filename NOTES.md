@@ -30,8 +30,9 @@ None.
 - TIMELINE shows private labels that follow each other on one screen, for one project, as one row, even if they were stored before their mark.
 - A rule can't contain a private text, so whichever of the two comes second is refused. Project names are always stored, in lower case.
 - A mark keeps its text's length and a salted hash, so someone with the data folder could test a guess at it.
-- Labels are compared without invisible characters, and with each run of blanks as one space. Accents count.
-- In telling whether a call is blank, every character that Unicode calls default-ignorable is invisible, even one that counts in a comparison, such as an emoji's selector.
+- Labels are compared without invisible characters, and with each run of blanks as one space. Accents count, but i, ı, I and İ are one letter, so that Turkish matches in either case.
+- Every character that Unicode calls default-ignorable is invisible, such as an emoji's selector. A text with nothing else is refused.
+- A rule or a mark from an earlier version, whose own text has ı, İ or a character such as that selector, matches only labels that have the same one. Making it again mends that.
 - `send` replaces a label of over 1,000 bytes with "(too long)". It skips a malformed line, and then exits with 1 at the end, as it does if a report was refused.
 - A correction lies within one day, and may end at 24:00. In the hour that comes twice, a time needs its offset, as in 02:30+01:00.
 - There's room for 1,000 rules, 1,000 marks and 50,000 corrections. A request covers up to 366 days, or 31 for STRETCHES and INTERRUPTIONS. A console line has up to 2,048 bytes.

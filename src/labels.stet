@@ -25,11 +25,43 @@ RowIndexes is store.Indexes<LabelId, Row> {
 pub data Mark {
   fingerprint: Fingerprint,
   project: ProjectId,
-  stand_in: LabelId,        // The hidden row that samples refer to in place of such a label.
+  stand_in: LabelId,  // The hidden row that samples refer to in place of such a label.
   is_erased: Bool = false,  // Whether the labels that were stored before it are gone from the disk.
+  is_from_v1: Bool = false,  // Whether its text was only folded, and so may not be a key.
 }
 
-pub spec fn Mark.covers(self, label: Str) -> Bool { @fingerprint.is_in(key_of(label)) }
+pub Mark is store.Row {
+  version = 2
+
+  fn upgrade(take old: MarkV1) -> Mark {
+    _ = old.is_erased  // It covers more spellings than it was erased for.
+    Mark {
+      fingerprint: old.fingerprint,
+      project: old.project,
+      stand_in: old.stand_in,
+      is_erased: false,
+      is_from_v1: true,
+    }
+  }
+}
+
+data MarkV1 {
+  fingerprint: Fingerprint,
+  project: ProjectId,
+  stand_in: LabelId,
+  is_erased: Bool = false,
+}
+
+pub MarkV1 is store.Row
+
+pub spec fn Mark.covers(self, label: Str) -> Bool {
+  @fingerprint.is_in(key_of(label)) or (@is_from_v1 and @fingerprint.is_in(folded(label)))
+}
+
+fn Mark.is_in(self, label: Forms) -> Bool {
+  @fingerprint.is_in(label.key)
+    or (@is_from_v1 and label.folded != label.key and @fingerprint.is_in(label.folded))
+}
 
 pub type Labels {
   rows: store.Table<LabelId, Row, store.InMemory, RowIndexes> = store.Table(),
@@ -73,9 +105,9 @@ pub fn Labels.text(self, id: LabelId) -> Text {
 pub fn Labels.mark_on(self, label: Str) -> Mark? {
   claim (result is none) == @marks.entries().all(((_, mark)) => not mark.covers(label))
 
-  key = key_of(label)
+  forms = Forms(label)
   for row in @marks.all() {
-    if row.value().fingerprint.is_in(key) { return row.value() }
+    if row.value().is_in(forms) { return row.value() }
   }
 
   none
@@ -114,7 +146,7 @@ pub fn Labels.hide(edit self, mark_id: Int, first: Int, last: Int) {
   mark = @marks.get(mark_id) else return
   for id in first..=last {
     :shown(text) = @row(LabelId(id)) else continue
-    if not mark.fingerprint.is_in(key_of(text)) { continue }
+    if not mark.is_in(Forms(text)) { continue }
     oldest = @mark_on(text) else panic("this mark covers it")
     @rows.put(LabelId(id), :hidden(oldest.project))
   }
@@ -165,5 +197,32 @@ pub fn is_blank(label: Str) -> Bool {
   tidy(label).chars.all(c => c == ' ' or unicode.is_default_ignorable(c))
 }
 
-// The form in which a label is compared with her rules.
-pub fn key_of(label: Str) -> Text { unicode.name_key(tidy(label)) }
+// Returns a text tidied, and in one case.
+pub fn folded(text: Str) -> Text { unicode.name_key(tidy(text)) }
+
+// The form in which the text of a rule or a mark is kept. Texts that read the same have one key.
+pub fn key_of(text: Str) -> Text { key_of_folded(folded(text)) }
+
+fn key_of_folded(text: Str) -> Text {
+  if text.is_ascii() { return text }
+  var visible = ""
+  for c in text.chars {
+    if not unicode.is_default_ignorable(c) { visible.push_char(c) }
+  }
+
+  // Turkish pairs I with ı and İ with i, where others pair I with i, so all four are one letter.
+  unicode.nfc(unicode.nfd(tidy(visible)).replace("ı", "i").replace("i\u{307}", "i"))
+}
+
+// A label, ready to be searched for the texts of her rules and marks. Earlier versions kept those
+// only folded, and a mark can't be made again without its text, so theirs are sought in both.
+pub type Forms { key: Text, folded: Text }
+
+pub fn Forms.new(label: Str) -> Forms {
+  text = folded(label)
+  Forms { key: key_of_folded(text), folded: text }
+}
+
+pub fn Forms.has(self, text: Str) -> Bool {
+  @key.contains(text) or (@folded != @key and @folded.contains(text) and key_of(text) != text)
+}

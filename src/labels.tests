@@ -72,6 +72,29 @@ test "a label that two marks cover goes to the older, whichever is erased first"
 test "a text that isn't blank has a key, so that no rule or mark matches every label" {
   for code in 0..0x10000 {
     text = "{Char.of(u32(code)) else continue}"
-    expect key_of(text).is_empty() == tidy(text).is_empty()
+    expect key_of(text).is_empty() == is_blank(text)
   }
+}
+
+// Adds a mark as an earlier version saved it, once it had done its erasing.
+pub fn add_mark_as_before(edit labels: Labels, id: Int, text: Str, project: ProjectId) {
+  fingerprint = Fingerprint(unicode.name_key(text), fingerprints.Salt { bytes: [0; 16] })
+  stand_in = labels.add_row(:hidden(project))
+  labels.marks.insert(id, Mark.upgrade(MarkV1 { fingerprint, project, stand_in, is_erased: true }))
+}
+
+test "a mark from an earlier version goes on covering its text, and not every label" {
+  text = each("Dr Işık", "\u{2764}\u{FE0F} Kim", "\u{FE0F}")
+  var labels = Labels()
+  add_mark_as_before(edit labels, 1, text, ProjectId(4))
+  expect labels.mark_on("To {text}") is not none and labels.mark_on("Inbox") is none
+}
+
+test "a mark from an earlier version is erased again, for the spellings that it let through" {
+  var labels = Labels()
+  id = labels.admit("The Cli\u{34F}nic")
+  add_mark_as_before(edit labels, 1, "clinic", ProjectId(4))
+  expect labels.marks_to_erase() == [1]
+  labels.hide(1, 1, labels.count())
+  expect labels.row(id) == :hidden(ProjectId(4))
 }

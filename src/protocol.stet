@@ -79,14 +79,18 @@ pub fn parse(line: [u8], calendar: Calendar) -> Request {
 }
 
 fn parse_project(word: Str) -> ProjectName {
-  ProjectName.of(labels.key_of(word)) else fail Rejection.name
+  ProjectName.of(labels.folded(word)) else fail Rejection.name
 }
 
 fn parse_screen(word: Str) -> ScreenName {
   ScreenName.of(word.lower_ascii()) else fail Rejection.screen
 }
 
-fn parse_text(words: [Str]) -> Text { labels.key_of(words.join(" ")) }
+fn parse_text(words: [Str]) -> Text {
+  text = labels.key_of(words.join(" "))
+  if text.is_empty() { fail Rejection.args }  // It would match every label.
+  text
+}
 
 fn parse_day(word: Str, calendar: Calendar) -> time.Date {
   calendar.parse_day(word) else fail Rejection.date
@@ -110,7 +114,7 @@ fn parse_fix(day: time.Date, from: Str, to: Str, owner: Str, calendar: Calendar)
 }
 
 fn parse_owner(word: Str) -> NamedOwner {
-  match labels.key_of(word) {
+  match labels.folded(word) {
     "away" => :away
     "unknown" => :unknown
     else => :project(parse_project(word))

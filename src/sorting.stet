@@ -19,10 +19,10 @@ pub type Meaning =
 
 // The rules are in the order that she made them.
 pub fn meaning_of(label: Str, rules: [Rule]) -> Meaning {
-  key = labels.key_of(label)
+  forms = labels.Forms(label)
   var candidates = List<ProjectId>(), is_shared = false
   for rule in rules {
-    if not key.contains(rule.text) { continue }
+    if not forms.has(rule.text) { continue }
     match rule.effect {
       :project(id) => candidates.push_unique(id)
       :shared => is_shared = true
@@ -43,7 +43,7 @@ pub fn Rule.remote_screen(self) -> ScreenName? {
 
 // Returns the remote session that a window shows. Her oldest rule wins.
 pub fn session_shown_by(label: Str, rules: [Rule]) -> ScreenName? {
-  key = labels.key_of(label)
-  rule = try rules.first_where(it => it.effect is :remote(_) and key.contains(it.text))
+  forms = labels.Forms(label)
+  rule = try rules.first_where(it => it.effect is :remote(_) and forms.has(it.text))
   rule.remote_screen()
 }

@@ -83,3 +83,13 @@ test "a text matches just the labels that read as if they contain it" (
     expect matches(typed, shown) == (is_contained, is_contained)
   }
 }
+
+test "an accent counts, though an invisible character parts it from its letter" {
+  expect matches("e", "e\u{34F}\u{301}") == (false, false)
+}
+
+test "a rule that an earlier version kept goes on matching its text, and not every label" {
+  text = each("Dr Işık", "\u{2764}\u{FE0F} Kim", "\u{FE0F}")
+  rules = [Rule { effect: :shared, text: unicode.name_key(text) }]
+  expect meaning_of("To {text}", rules) is :shared and meaning_of("Inbox", rules) is :unlisted
+}

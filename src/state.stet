@@ -112,7 +112,10 @@ pub fn State.add_rule(edit self, rule: Rule) -> ItemId {
 
 pub fn State.add_mark(edit self, fingerprint: Fingerprint, project: ProjectId) -> ItemId {
   if @labels.marks.size() >= labels.max_marks { fail Rejection.full }
-  if @window_rules.all().values().any(rule => fingerprint.is_in(rule.text)) { fail Rejection.clash }
+  if @window_rules.all().values().any(rule => fingerprint.is_in(labels.key_of(rule.text))) {
+    fail Rejection.clash
+  }
+
   id = @new_id()
   @labels.add_mark(id, fingerprint, project)
   id

@@ -45,7 +45,9 @@ test "a blank call doesn't hide a real one on another screen" {
 }
 
 test "a private mark doesn't make a call of a blank one" {
-  var desk = desk_with(["PRIVATE secret \u{FE0F}"])
+  // Earlier versions took a mark that has nothing to see.
+  var desk = desk_with([])
+  labels.add_mark_as_before(edit desk.state.labels, 1, "\u{FE0F}", projects.calls)
   desk.play("laptop", [Part { from: "09:00", to: "09:10", window: none, call: "\u{FE0F}" }])
   expect desk.rows("TOTALS 2026-03-02") == ["23:49:00 unknown", "0:11:00 away"]
 }
