@@ -339,6 +339,17 @@ test "a line with a blank call is sent, and its window and pulse count" {
   })
 }
 
+test "a private label that a script wrote in another encoding isn't stored" {
+  with_server(() => {
+    expect ask("PRIVATE health Dr Müller") == "OK #1"
+    latin_1: List<u8> = [0xFC]
+    line = json.encode(Report { ..typing("09:00:00"), window: "Dr Müller: biopsy results" })
+    expect run_command(send_laptop, line.bytes.replace("ü", latin_1)).exit_code == 0
+    expect count_writes_containing("biopsy") == 0
+    expect ask("UNSORTED yesterday") == "OK 1\n0:01:00  (not UTF-8)"
+  })
+}
+
 // Plays the server to a helper. Returns the next batch that it sends.
 fn next_batch() -> Batch {
   datagram = write_bytes("server", "", 1m).bytes()
