@@ -38,7 +38,7 @@ fn read_reports(backlog: fn(take queue.Request<Report>) -> queue.Response<Report
   while input.read_line() is some(line) {
     number += 1
     if line.trim().is_empty() { continue }
-    if parse_report(line.utf8_lossy()) is some(report) {
+    if parse_report(line) is some(report) {
       if not queue.put(backlog, report) { fail NoAnswer {} }
     } else {
       Log.line("line {number} isn't a report")
@@ -50,8 +50,8 @@ fn read_reports(backlog: fn(take queue.Request<Report>) -> queue.Response<Report
   is_well_formed
 }
 
-fn parse_report(text: Str) -> Report? {
-  line = json.decode_strict<Line>(text) catch _ { return none }
+fn parse_report(bytes: [u8]) -> Report? {
+  line = json.decode_strict<Line>(bytes.utf8_lossy()) catch _ { return none }
   Report {
     at: line.at,
     window: line.window.map(label => fitted(label)),

@@ -13,6 +13,34 @@ test "a line's report says just what the line did" (report: Report) {
   }
 }
 
+type Piece = byte(u8) | text(Text)
+
+// Returns a label that isn't blank, and needs no escapes in JSON.
+fn label_of(pieces: [Piece]) -> List<u8> {
+  all = pieces.flat_map(piece => match piece {
+    :byte(byte) => List.filled(1, byte)
+    :text(text) => copy text.bytes
+  })
+
+  concat(["x", all.filter(byte => byte >= ' ' and byte is not '"' | '\\')])
+}
+
+// A mark can only be found in a label that's as she saw it.
+test "whatever bytes a label has, it's sent as it was written or not at all" (pieces: List<Piece>) {
+  written = label_of(pieces)
+  expected = match written.utf8().map(text => labels.tidy(text)) {
+    some(text) => Label.of(text) else "(too long)"
+    none => "(not UTF-8)"
+  }
+
+  start = `{"at":"1970-01-01T00:00:00Z","pulse":true,`
+  plain = Report { at: Moment.from_ms(0), window: "Zoë", call: "Zoë", pulse: true }
+  expect parse_report(concat([start, `"call":"Zoë","window":"`, written, `"}`]))
+    == Report { ..plain, window: expected }
+  expect parse_report(concat([start, `"window":"Zoë","call":"`, written, `"}`]))
+    == Report { ..plain, call: expected }
+}
+
 test "a label that's too long is withheld whole" {
   expect fitted("a".repeat(1_000)).size == 1_000
   expect fitted("a".repeat(1_001)) == "(too long)"
