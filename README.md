@@ -26,7 +26,7 @@ kill $!
 For real use, listen on an address that your computers can reach, and give the server one random key of 16 bytes or more for each screen, in `STET_KEY_` and its name in capitals. Each computer gets only its own key. Days follow the server's `TZ`. The console listens only on 127.0.0.1, so reach it by ssh.
 
 ## Helpers
-A helper is a script of yours that looks at the desktop, piped into `send`. It writes a line of JSON every few seconds, and at least once a minute. Keep the computers' clocks in step.
+A helper is a script of yours that looks at the desktop, piped into `send`. It writes a line of JSON, in UTF-8, every few seconds, and at least once a minute. Keep the computers' clocks in step.
 
 | Field | Meaning |
 |-|-|

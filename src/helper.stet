@@ -52,12 +52,18 @@ fn read_reports(backlog: fn(take queue.Request<Report>) -> queue.Response<Report
 
 fn parse_report(bytes: [u8]) -> Report? {
   line = json.decode_strict<Line>(bytes.utf8_lossy()) catch _ { return none }
+  is_utf8 = bytes.utf8() is not none
   Report {
     at: line.at,
-    window: line.window.map(label => fitted(label)),
-    call: line.call.map(label => fitted(label)),
+    window: line.window.map(label => fitted(intact(label, is_utf8))),
+    call: line.call.map(label => fitted(intact(label, is_utf8))),
     pulse: line.pulse,
   }
+}
+
+// Decoding puts U+FFFD for what isn't UTF-8, which could be a letter of a private text.
+fn intact(label: Str, is_line_utf8: Bool) -> Str {
+  if is_line_utf8 or not label.contains("\u{FFFD}") { label } else { "(not UTF-8)" }
 }
 
 // Cutting a label short could cut off just the words that make it private.
