@@ -339,6 +339,14 @@ test "a line with a blank call is sent, and its window and pulse count" {
   })
 }
 
+test "a blank call is no call, though it's too long for a label" {
+  with_server(() => {
+    line = json.encode(Report { ..typing("09:00:00"), call: "CALL" })
+    expect run_command(send_laptop, line.replace("CALL", "\u{3164}".repeat(334))).exit_code == 0
+    expect ask("UNSORTED yesterday") == "OK 1\n0:01:00  notes"
+  })
+}
+
 test "a private label that a script wrote in another encoding isn't stored" {
   with_server(() => {
     expect ask("PRIVATE health Dr Müller") == "OK #1"
