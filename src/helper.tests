@@ -41,6 +41,17 @@ test "whatever bytes a label has, it's sent as it was written or not at all" (pi
     == Report { ..plain, call: expected }
 }
 
+type Repeats = Int where 0 <= it <= 2_000
+
+test "she's in a call just if the line says so, however long its label" (
+  text: Text,
+  repeats: Repeats,
+) {
+  call = each("", " ", "\u{200B}", "\u{FE0F} ", "\u{E0020}").repeat(repeats) + text
+  report = parse_report(json.encode(Line { at: Moment.from_ms(0), call })) else panic("it's valid")
+  expect (report.call is some(sent) and not labels.is_blank(sent)) == not labels.is_blank(call)
+}
+
 test "a label that's too long is withheld whole" {
   expect fitted("a".repeat(1_000)).size == 1_000
   expect fitted("a".repeat(1_001)) == "(too long)"
