@@ -53,10 +53,13 @@ fn read_reports(backlog: fn(take queue.Request<Report>) -> queue.Response<Report
 fn parse_report(bytes: [u8]) -> Report? {
   line = json.decode_strict<Line>(bytes.utf8_lossy()) catch _ { return none }
   is_utf8 = bytes.utf8() is not none
+
+  // A blank call is no call, so nothing may stand in for it.
+  call = if line.call is some(label) and labels.is_blank(label) { none } else { line.call }
   Report {
     at: line.at,
     window: line.window.map(label => fitted(intact(label, is_utf8))),
-    call: line.call.map(label => fitted(intact(label, is_utf8))),
+    call: call.map(label => fitted(intact(label, is_utf8))),
     pulse: line.pulse,
   }
 }

@@ -9,7 +9,11 @@ test "a line's report says just what the line did" (report: Report) {
   expect parse_report(json.encode(report)) == Report {
     ..report,
     window: report.window.map(label => Label(labels.tidy(label))),
-    call: report.call.map(label => Label(labels.tidy(label))),
+    call: if report.call is some(label) and not labels.is_blank(label) {
+      Label(labels.tidy(label))
+    } else {
+      none
+    },
   }
 }
 
