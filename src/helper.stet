@@ -34,6 +34,9 @@ pub fn run(server: settings.Peer, channel: Channel) -> Bool {
 }
 
 fn read_reports(backlog: fn(take queue.Request<Report>) -> queue.Response<Report>) -> Bool {
+  // A failure would cancel the sending and lose the backlog, so it fails only if it's stopped.
+  claim succeeds or fails NoAnswer
+
   var input = io.stdin(), number = 0, is_well_formed = true
   while input.read_line() is some(line) {
     number += 1
@@ -77,6 +80,9 @@ fn send_reports(
   server: settings.Peer,
   channel: Channel,
 ) -> Bool {
+  // It gives up on its backlog only if it's stopped.
+  claim succeeds or fails NoAnswer
+
   var is_accepted = true
   while queue.pop_many(backlog, 1_000) is :ok(waiting) {
     if not deliver_all(pack(waiting), server, channel) { is_accepted = false }

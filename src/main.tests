@@ -307,10 +307,10 @@ test "whatever fails, a helper that says it's done has had every report saved" {
       started
     })
 
-    // A fault may break its input or its key, or kill it along with the server. It then has to be
-    // given its lines again.
+    // A fault may break its input before it has read its lines, or kill it along with the server.
+    // It then has to be given them again.
     code = helper.wait_for_exit(2m) else panic("it's still sending")
-    has_said_why = ["standard input", "can't seal"].any(it => helper.stderr().contains(it))
+    has_said_why = helper.stderr().contains("standard input")
     expect code == 0 or code > 128 or (code == 1 and has_said_why)
     if code != 0 { expect run_command(send_laptop, lines).exit_code == 0 }
     power_loss()
