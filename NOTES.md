@@ -33,6 +33,6 @@ None.
 - Labels are compared without invisible characters, and with each run of blanks as one space. Accents count, but i, ı, I and İ are one letter, so that Turkish matches in either case.
 - Every character that Unicode calls default-ignorable is invisible, such as an emoji's selector. A text with nothing else is refused.
 - A rule or a mark from an earlier version, whose own text has ı, İ or a character such as that selector, matches only labels that have the same one. Making it again mends that.
-- `send` replaces a label of over 1,000 bytes with "(too long)", and one in another encoding with "(not UTF-8)". It skips a malformed line, and then exits with 1 at the end, as it does if a report was refused.
+- `send` replaces a label of over 1,000 bytes with "(too long)", and one in another encoding with "(not UTF-8)". It skips a malformed line, and then exits with 1 at the end, as it does if a report was refused. If its input fails, it first sends all that it had read.
 - A correction lies within one day, and may end at 24:00. In the hour that comes twice, a time needs its offset, as in 02:30+01:00.
 - There's room for 1,000 rules, 1,000 marks and 50,000 corrections. A request covers up to 366 days, or 31 for STRETCHES and INTERRUPTIONS. A console line has up to 2,048 bytes.

@@ -23,7 +23,7 @@ const max_retry_delay = 30s
 // A report as her script writes it, with labels of any length.
 data Line is Json { at: Moment, window: Text? = none, call: Text? = none, pulse: Bool = false }
 
-// Returns false if some report was malformed or was refused.
+// Returns false if its input failed, or some report was malformed or was refused.
 pub fn run(server: settings.Peer, channel: Channel) -> Bool {
   Queue<Report>.new(max_backlog).with_handle(backlog => {
     (is_well_formed, is_accepted) =
@@ -38,7 +38,14 @@ fn read_reports(backlog: fn(take queue.Request<Report>) -> queue.Response<Report
   claim succeeds or fails NoAnswer
 
   var input = io.stdin(), number = 0, is_well_formed = true
-  while input.read_line() is some(line) {
+  loop {
+    next = input.read_line() catch e {
+      Log.line("{e}; sending what was read before that")
+      is_well_formed = false
+      break
+    }
+
+    line = next else break
     number += 1
     if line.trim().is_empty() { continue }
     if parse_report(line) is some(report) {
@@ -138,10 +145,11 @@ fn deliver(batch: Batch, server: settings.Peer, channel: Channel) -> Receipt {
   // It doesn't return until the server has confirmed this very batch.
   claim if succeeds { result.id == batch.id and try_once returned some(_) }
 
-  datagram = channel.seal(:batch, json.encode(batch))
   var failures = 0
   loop {
-    if try_once(datagram, batch.id, server, channel) is some(receipt) { return receipt }
+    // A key that fails to seal or unseal is tried again, as the network is.
+    answer = try_once(batch, server, channel) catch _ { none }
+    if answer is some(receipt) { return receipt }
     failures += 1
     if failures == 3 {
       Log.line("no receipt yet, so check the address and the key; still trying")
@@ -153,13 +161,14 @@ fn deliver(batch: Batch, server: settings.Peer, channel: Channel) -> Receipt {
 }
 
 // Each try has a new socket, since a laptop may have moved to another network.
-fn try_once(datagram: Str, id: Int, server: settings.Peer, channel: Channel) -> Receipt? {
+fn try_once(batch: Batch, server: settings.Peer, channel: Channel) -> Receipt? {
   claim if succeeds and result is some(receipt) {
-    receipt.id == id and any wire.Channel.unseal(_, kind, _) returned contents {
+    receipt.id == batch.id and any wire.Channel.unseal(_, kind, _) returned contents {
       kind is :receipt and contents is some(text) and json.try_decode<Receipt>(text) == receipt
     }
   }
 
+  datagram = channel.seal(:batch, json.encode(batch))
   :ok(socket) = Udp.connect(server.host, server.port) else return none
   if Udp.write(socket, datagram) is not :sent { return none }
   var reply = List<u8>()
@@ -170,5 +179,5 @@ fn try_once(datagram: Str, id: Int, server: settings.Peer, channel: Channel) -> 
   if arrival is not :ok(_, _) { return none }
   (_, sealed) = try wire.split(reply)
   receipt = try json.try_decode<Receipt>(try channel.unseal(:receipt, sealed))
-  if receipt.id == id { receipt } else { none }
+  if receipt.id == batch.id { receipt } else { none }
 }
