@@ -23,8 +23,9 @@ const max_retry_delay = 30s
 // A report as her script writes it, with labels of any length.
 data Line is Json { at: Moment, window: Text? = none, call: Text? = none, pulse: Bool = false }
 
-// Returns false if its input failed, or some report was malformed or was refused.
-pub fn run(server: settings.Peer, channel: Channel) -> Bool {
+// Returns false if its input failed, or some report was malformed or was refused. A failure in
+// either task would lose the backlog, so the only one allowed is for being stopped.
+pub fn run(server: settings.Peer, channel: Channel) -> Bool fails NoAnswer {
   Queue<Report>.new(max_backlog).with_handle(backlog => {
     (is_well_formed, is_accepted) =
       tasks.all(() => read_reports(backlog), () => send_reports(backlog, server, channel))
@@ -34,9 +35,6 @@ pub fn run(server: settings.Peer, channel: Channel) -> Bool {
 }
 
 fn read_reports(backlog: fn(take queue.Request<Report>) -> queue.Response<Report>) -> Bool {
-  // A failure would cancel the sending and lose the backlog, so it fails only if it's stopped.
-  claim succeeds or fails NoAnswer
-
   var input = io.stdin(), number = 0, is_well_formed = true
   loop {
     next = input.read_line() catch e {
@@ -87,9 +85,6 @@ fn send_reports(
   server: settings.Peer,
   channel: Channel,
 ) -> Bool {
-  // It gives up on its backlog only if it's stopped.
-  claim succeeds or fails NoAnswer
-
   var is_accepted = true
   while queue.pop_many(backlog, 1_000) is :ok(waiting) {
     if not deliver_all(pack(waiting), server, channel) { is_accepted = false }
