@@ -1,7 +1,16 @@
 # Notes
 
 ## Open questions
-None.
+Each says what the program does today, and then the alternative.
+- **Should a correction overrule a call?** It sets only the owner. If she gives two hours to acme and a call is reported in them, even later, the total stays, but the stretch is cut and INTERRUPTIONS lists the call. FIX could instead mean unbroken work, or take a word that says so.
+- **Should a correction steer the windows around it?** It doesn't. If she corrects an acme window to book, or to `away`, the terminal after it still goes to acme. It could follow the corrected time instead.
+- **Should a mark forgive more?** Apart from case, blanks and invisible characters, it's literal, and its reply doesn't say whether it matched anything. So `O'Brien` misses `O’Brien`, quotes around the text count as part of it, and a label whose letters her own script has spoiled is missed, as when jq is given Latin-1. Those labels are stored. PRIVATE could fold punctuation, and say how many labels it erased.
+- **Should `send` keep a report that's refused as early?** It logs that and drops it, so while the server's clock is over a minute slow, every current report is lost. It could try again later, but a helper whose own clock is wrong would then file its work under the wrong time.
+- **Should the backlog survive a restart of the laptop?** It doesn't, since `send` can't tell which labels are private, and so saves none.
+- **Should "not back" wait until it's known?** A glance in the last seconds of the days that were asked for is listed as "not back", and so is a call that's still going on. INTERRUPTIONS could look four hours past the end, or say "not yet".
+- **Can a remote session show another?** Only the first is seen through, and its viewer of the second is a window like any other. Nor can one computer be remote on some days and sat at on others.
+- **How many different labels must it hold?** All are kept in memory for good. A title with a clock in it made 2.6 million in a year, which took 400 MB. Once memory is full, reports wait in `send`, and the console still works. Labels could move to disk.
+- **Does an old mark with nothing to see matter?** If an earlier version took one, and hid a blank call under it, that still counts as a call, against rule 7. Only a correction gives that time to another owner.
 
 ## Rules that must always hold
 1. Every second of my day belongs to exactly one project, to time away or to unknown.
@@ -16,6 +25,7 @@ None.
 ## Other rules
 - Silence isn't time away. A second is `away` only if some computer was reporting and she wasn't at it. If none was, as when they all sleep, it's `unknown`.
 - A remote session doesn't count by itself, apart from its calls, because it may look busy with nobody there. Work done in it from a device with no helper needs a correction.
+- The viewer of a remote session that's locked or silent is a window like any other.
 - A label that was stored before she marked it private is erased from the data folder before the mark is confirmed. Backups that she made earlier aren't reached.
 - This program has the half of a helper that seals and sends reports. Asking the desktop for its front window differs on each system, and is left to a script of hers.
 - Today is counted up to the present second. A correction may be for the future, and shows as that time passes.
@@ -34,5 +44,6 @@ None.
 - Every character that Unicode calls default-ignorable is invisible, such as an emoji's selector. A text with nothing else is refused.
 - A rule or a mark from an earlier version, whose own text has ı, İ or a character such as that selector, matches only labels that have the same one. Making it again mends that.
 - `send` replaces a label of over 1,000 bytes with "(too long)", and one in another encoding with "(not UTF-8)". It skips a malformed line, and then exits with 1 at the end, as it does if a report was refused. If its input fails, it first sends all that it had read.
+- `send` holds up to 200,000 reports, and then her script has to wait.
 - A correction lies within one day, and may end at 24:00. In the hour that comes twice, a time needs its offset, as in 02:30+01:00.
 - There's room for 1,000 rules, 1,000 marks and 50,000 corrections. A request covers up to 366 days, or 31 for STRETCHES and INTERRUPTIONS. A console line has up to 2,048 bytes.

@@ -78,17 +78,17 @@ Each point ends with where its proof stops. The proofs take Stet's store and enc
 
 **Stretches and interruptions**
 - A stretch begins and ends with work on its project. It has no call, no glance of over 30 seconds, and no more glances than a tenth of its work so far, and it doesn't end until one of those makes it. Stretches don't overlap, and no work is left out of them all. Joining several days, picking the long ones and printing them are only tested.
-- Each interruption is the end of a stretch of five minutes or more, and has the time that you were first back, or none if you weren't within four hours. Every such stretch that you came back to is listed. Its cause, whether one that you never came back from is listed, and the printing are only tested.
+- Each interruption is the end of a stretch of five minutes or more, and has the time that you were first back, or none if you weren't within four hours. It sees only the days that you asked for, so "not back" may just mean that they ended. Every such stretch that you came back to is listed. Its cause, whether one that you never came back from is listed, and the printing are only tested.
 
 **Reports**
 - A batch is saved only if its screen's key unsealed it, and confirmed only after its save has returned. Each of its reports that's at most a minute ahead is then in the store, unless its second has one that's as late or later, and its pulse is there either way. The receipt counts the others, and no other screen's reports change. Reading the clock, that a stored report has the right labels, and that the disk keeps it, are only tested.
 - Two reports for one second of a screen merge to the same result however often they come, and in either order if their times differ.
-- `send` loses no report in packing them into batches, skips no batch, and moves on from one only once it has unsealed a receipt with that batch's id. Getting the lines as far as the packing, and that no two batches have the same id, are only tested.
+- `send` loses no report in packing them into batches, skips no batch, and moves on from one only once it has unsealed a receipt with that batch's id. No failure makes it give up, unless it's stopped. Getting the lines as far as the packing, and that no two batches have the same id, are only tested.
 - A blank call in a new report is stored as no call. Telling which calls are blank, and dropping those that an earlier version stored, are only tested.
 
 **Privacy**
-- A mark's text is found wherever it is in a label. What's kept of a report is the same for any two labels whose oldest mark is the same, unless one is a blank call. Making a mark from your line, folding case, dropping invisible characters, and that no refusal or log line quotes a private text, are only tested.
-- PRIVATE is confirmed only after the erasing has returned. That goes through every waiting mark and every id up to the count of labels, hides just the labels that the mark covers, and only then has the files rewritten. The count, and that the rewritten files have no trace, are only tested.
+- A mark's text is found wherever it is in a label. What's kept of a report is the same for any two labels whose oldest mark is the same, unless one is a blank call. Making a mark from your line, folding case, dropping invisible characters, picking the oldest mark, and that no refusal or log line quotes a private text, are only tested.
+- PRIVATE is confirmed only after the erasing has returned. That goes through every waiting mark and every id up to the count of labels, hides just the labels that the mark covers, and only then has the files rewritten. The count, the project that an erased label goes to, and that the rewritten files have no trace, are only tested.
 - The console runs no command until the token check has passed, and nothing else runs one. `send` writes no file. The modes of the server's files are only tested.
 
 Four rules are proved of every change to the store. They're also checked on each one, which isn't saved if one is broken:
