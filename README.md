@@ -83,7 +83,7 @@ Each point ends with where its proof stops. The proofs take Stet's store and enc
 **Reports**
 - A batch is saved only if its screen's key unsealed it, and confirmed only after its save has returned. Each of its reports that's at most a minute ahead is then in the store, unless its second has one that's as late or later, and its pulse is there either way. The receipt counts the others, and no other screen's reports change. Reading the clock, that a stored report has the right labels, and that the disk keeps it, are only tested.
 - Two reports for one second of a screen merge to the same result however often they come, and in either order if their times differ.
-- `send` loses no report in packing them into batches, skips no batch, and moves on from one only once it has unsealed a receipt with that batch's id. No failure makes it give up, unless it's stopped. Getting the lines as far as the packing, and that no two batches have the same id, are only tested.
+- `send` loses no report in packing them into batches, skips no batch, and moves on from one only once it has unsealed a receipt with that batch's id. Getting the lines as far as the packing, that it keeps trying until it's stopped, and that no two batches have the same id, are only tested.
 - A blank call in a new report is stored as no call. Telling which calls are blank, and dropping those that an earlier version stored, are only tested.
 
 **Privacy**
