@@ -90,3 +90,11 @@ test "a label that reads the same as its mark isn't stored" {
   expect desk.rows("TIMELINE")[1..]
     == ["2027-02-28 11:00:00 1:00:00 health rule laptop window (private)"]
 }
+
+test "a label isn't stored for having a curly apostrophe or a long dash" {
+  (text, label) = each(("O'Brien", "Dr O’Brien: biopsy"), ("Smith-Jones", "Dr Smith–Jones: bloods"))
+  var desk = desk_with(["PRIVATE health {text}"])
+  desk.work("laptop", "11:00", "12:00", Label(label))
+  expect desk.rows("TIMELINE")[1..]
+    == ["2027-02-28 11:00:00 1:00:00 health rule laptop window (private)"]
+}
