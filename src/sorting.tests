@@ -34,6 +34,31 @@ test "no letter's case makes a difference, in a text or a label" {
   }
 }
 
+const apostrophes = "'|‘|’|ʼ"
+const quotes = "\"|“|”|„"
+const dashes = "-|\u{2010}|\u{2011}|\u{2012}|\u{2013}|\u{2014}|\u{2015}|\u{2212}"
+
+test "the forms of an apostrophe, a quote or a dash match each other, in a text or a label" {
+  forms = each(apostrophes, quotes, dashes).split('|').list()
+  for typed in forms {
+    for shown in forms {
+      expect (typed, shown, matches("a{typed}b", "a{shown}b")) == (typed, shown, (true, true))
+    }
+  }
+}
+
+test "nothing else is taken for an apostrophe, a quote or a dash" {
+  set_time_limit(120s)
+  forms = each(apostrophes, quotes, dashes).split('|').list()
+  known = desk_with(["PRIVATE health a{forms[0]}b"]).state.labels
+  rules = desk_with(["RULE acme a{forms[0]}b"]).state.window_rules.all().values()
+  for c in every_character().first_items(0x10000) {
+    if known.mark_on("a{c}b") is not none or meaning_of("a{c}b", rules) is :clear(_) {
+      expect forms.has("{c}")
+    }
+  }
+}
+
 // Each has several spellings that read the same, which are between the bars.
 table Letter | plain: Str | spellings: Str {
   i          | "i"        | "i|I|ı|İ|I\u{307}"
@@ -42,6 +67,9 @@ table Letter | plain: Str | spellings: Str {
   accented_e | "f"        | "é|É|e\u{301}|e\u{34F}\u{301}"
   heart      | "h"        | "\u{2764}|\u{2764}\u{FE0E}|\u{2764}\u{FE0F}"
   space      | " "        | " |\u{A0}|\t| \u{FE0F} "
+  apostrophe | "'"        | apostrophes
+  quote      | "\""       | quotes
+  dash       | "-"        | dashes
 }
 
 table Unseen | code: Str {
@@ -81,6 +109,15 @@ test "a text matches just the labels that read as if they contain it" (
   } else {
     is_contained = reading_of(label).contains(reading_of(text))
     expect matches(typed, shown) == (is_contained, is_contained)
+  }
+}
+
+test "a rule and a mark that read the same are never both kept" (text: List<Glyph>) {
+  rule = "RULE acme a{text.map(it => it.letter.spelled(it.typed)).join("")}b"
+  mark = "PRIVATE health a{text.map(it => it.letter.spelled(it.shown)).join("")}b"
+  for (first, second) in [(rule, mark), (mark, rule)] {
+    var desk = desk_with([first])
+    expect desk.ask(second) == "ERR clash"
   }
 }
 
