@@ -4,7 +4,6 @@
 Each says what the program does today, and then the alternative.
 - **Should a correction overrule a call?** It sets only the owner. If she gives two hours to acme and a call is reported in them, even later, the total stays, but the stretch is cut and INTERRUPTIONS lists the call. FIX could instead mean unbroken work, or take a word that says so.
 - **Should a correction steer the windows around it?** It doesn't. If she corrects an acme window to book, or to `away`, the terminal after it still goes to acme. It could follow the corrected time instead.
-- **Should a mark forgive more?** Apart from case, blanks and invisible characters, it's literal, and its reply doesn't say whether it matched anything. So `O'Brien` misses `O’Brien`, quotes around the text count as part of it, and a label whose letters her own script has spoiled is missed, as when jq is given Latin-1. Those labels are stored. PRIVATE could fold punctuation, and say how many labels it erased.
 - **Should `send` keep a report that's refused as early?** It logs that and drops it, so while the server's clock is over a minute slow, every current report is lost. It could try again later, but a helper whose own clock is wrong would then file its work under the wrong time.
 - **Should the backlog survive a restart of the laptop?** It doesn't, since `send` can't tell which labels are private, and so saves none.
 - **Should "not back" wait until it's known?** A glance in the last seconds of the days that were asked for is listed as "not back", and so is a call that's still going on. INTERRUPTIONS could look four hours past the end, or say "not yet".
@@ -16,7 +15,7 @@ Each says what the program does today, and then the alternative.
 1. Every second of my day belongs to exactly one project, to time away or to unknown.
 2. A remote session and the window that shows it never count twice.
 3. What I corrected stays as I said, whatever reports arrive later.
-4. A label that I marked private is never stored.
+4. A label that I marked private is never stored, whichever of the forms in README.md its punctuation has.
 5. A report that the server confirmed isn't lost, and it makes no difference how late, how often or in what order reports arrive.
 6. Only my helpers can report, and only I can read or correct my day.
 7. A blank call gives the same answers as no call, in every command, even if an earlier version stored it.
@@ -43,6 +42,8 @@ Each says what the program does today, and then the alternative.
 - Labels are compared without invisible characters, and with each run of blanks as one space. Accents count, but i, ı, I and İ are one letter, so that Turkish matches in either case.
 - Every character that Unicode calls default-ignorable is invisible, such as an emoji's selector. A text with nothing else is refused.
 - A rule or a mark from an earlier version, whose own text has ı, İ or a character such as that selector, matches only labels that have the same one. Making it again mends that.
+- A mark from an earlier version matches every form of its apostrophes, its quotes or its dashes if it has all of that kind plain, and erases those labels at the first start. An earlier rule matches every form, whichever it has.
+- An earlier rule stays, and RULES shows it, even if it has a private text with other punctuation. The mark beats it.
 - `send` replaces a label of over 1,000 bytes with "(too long)", and one in another encoding with "(not UTF-8)". It skips a malformed line, and then exits with 1 at the end, as it does if a report was refused. If its input fails, it first sends all that it had read.
 - `send` holds up to 200,000 reports, and then her script has to wait.
 - A correction lies within one day, and may end at 24:00. In the hour that comes twice, a time needs its offset, as in 02:30+01:00.

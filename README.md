@@ -38,7 +38,11 @@ A helper is a script of yours that looks at the desktop, piped into `send`. It w
 `send` repeats each batch until the server has it on disk, so a laptop can be offline for days. That backlog is only in memory, and is lost if `send` is stopped. src/wire.stet describes the datagrams.
 
 ## The console
-Begin with `AUTH` and your token. A reply is `OK`, `OK #n` for something that you can undo, `OK n` followed by n lines, or `ERR word advice`. A DAY is `YYYY-MM-DD`, `today` (the default) or `yesterday`, and two make a range. A TEXT matches any label that contains it, whatever the case.
+Begin with `AUTH` and your token. A reply is `OK`, `OK #n` for something that you can undo, `OK n` followed by n lines, or `ERR word advice`. A DAY is `YYYY-MM-DD`, `today` (the default) or `yesterday`, and two make a range.
+
+A TEXT matches any label that contains it, whatever the case, the invisible characters and the number of blanks in a row. `'`, `‘`, `’` and `ʼ` count as one character. So do `"`, `“`, `”` and `„`, and so do `-`, U+2010 to U+2015, and U+2212.
+
+**Matching forgives nothing further,** and a label that a mark misses is stored. `O'Brien` misses "OBrien" and "O´Brien", `Müller` misses "Muller", and any text misses a label whose letters your script has spoiled. If you made a mark with an earlier version, and it has a curly quote or a long dash, it matches only that same form, so make it again.
 
 | Command | What it does |
 |-|-|
@@ -87,7 +91,7 @@ Each point ends with where its proof stops. The proofs take Stet's store and enc
 - A blank call in a new report is stored as no call. Telling which calls are blank, and dropping those that an earlier version stored, are only tested.
 
 **Privacy**
-- A mark's text is found wherever it is in a label. What's kept of a report is the same for any two labels whose oldest mark is the same, unless one is a blank call. Making a mark from your line, folding case, dropping invisible characters, picking the oldest mark, and that no refusal or log line quotes a private text, are only tested.
+- A mark's text is found wherever it is in a label. What's kept of a report is the same for any two labels whose oldest mark is the same, unless one is a blank call. Making a mark from your line, folding case and punctuation, dropping invisible characters, picking the oldest mark, and that no refusal or log line quotes a private text, are only tested.
 - PRIVATE is confirmed only after the erasing has returned. That goes through every waiting mark and every id up to the count of labels, hides just the labels that the mark covers, and only then has the files rewritten. The count, the project that an erased label goes to, and that the rewritten files have no trace, are only tested.
 - The console runs no command until the token check has passed, and nothing else runs one. `send` writes no file. The modes of the server's files are only tested.
 

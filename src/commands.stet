@@ -1,6 +1,7 @@
 // The commands that write. Each edits a draft of the State, which is discarded if it's rejected.
 import ./corrections { Correction }
 import ./fingerprints { Fingerprint, Salt }
+import ./labels
 import ./projects { Owner }
 import ./protocol { Command }
 import ./sorting { Rule }
@@ -36,7 +37,7 @@ pub fn run(edit state: State, command: Command, salt: Salt) -> Text {
     :remote(screen, text) => "OK #{state.add_rule(Rule { effect: :remote(screen), text })}"
     :private(name, text) => {
       project = state.projects.id_of(name)
-      "OK #{state.add_mark(Fingerprint(text, salt), project)}"
+      "OK #{state.add_mark(Fingerprint(labels.with_plain_punctuation(text), salt), project)}"
     }
     :fix(from, to, named) => {
       owner: Owner = match named {

@@ -7,6 +7,8 @@ import ./projects { ProjectId }
 
 pub const max_marks = 1_000
 
+const plain_punctuation = `'"-`
+
 // Ids count from 1, and no row is ever removed.
 pub type LabelId = distinct Int
 
@@ -25,17 +27,47 @@ RowIndexes is store.Indexes<LabelId, Row> {
 pub data Mark {
   fingerprint: Fingerprint,
   project: ProjectId,
-  stand_in: LabelId,  // The hidden row that samples refer to in place of such a label.
+  stand_in: LabelId,        // The hidden row that samples refer to in place of such a label.
   is_erased: Bool = false,  // Whether the labels that were stored before it are gone from the disk.
-  is_from_v1: Bool = false,  // Whether its text was only folded, and so may not be a key.
+  form: TextForm = :plain,
 }
 
+// The form that a mark's text was hashed in. It can't be made again without its text, so a mark
+// from an earlier version keeps that version's.
+pub type TextForm =
+  | folded  // As `folded` gives it.
+  | key     // As `key_of` gives it.
+  | plain   // A key, with plain punctuation.
+
 pub Mark is store.Row {
+  version = 3
+
+  fn upgrade(take old: MarkV2) -> Mark {
+    _ = old.is_erased  // It covers more punctuation than it was erased for.
+    Mark {
+      fingerprint: old.fingerprint,
+      project: old.project,
+      stand_in: old.stand_in,
+      is_erased: false,
+      form: if old.is_from_v1 { :folded } else { :key },
+    }
+  }
+}
+
+data MarkV2 {
+  fingerprint: Fingerprint,
+  project: ProjectId,
+  stand_in: LabelId,
+  is_erased: Bool = false,
+  is_from_v1: Bool = false,
+}
+
+pub MarkV2 is store.Row {
   version = 2
 
-  fn upgrade(take old: MarkV1) -> Mark {
+  fn upgrade(take old: MarkV1) -> MarkV2 {
     _ = old.is_erased  // It covers more spellings than it was erased for.
-    Mark {
+    MarkV2 {
       fingerprint: old.fingerprint,
       project: old.project,
       stand_in: old.stand_in,
@@ -55,12 +87,28 @@ data MarkV1 {
 pub MarkV1 is store.Row
 
 pub spec fn Mark.covers(self, label: Str) -> Bool {
-  @fingerprint.is_in(key_of(label)) or (@is_from_v1 and @fingerprint.is_in(folded(label)))
+  match @form {
+    :plain => @fingerprint.is_in(with_plain_punctuation(key_of(label)))
+    :key => @is_in_a_spelling_of(key_of(label))
+    :folded => @is_in_a_spelling_of(key_of(label)) or @is_in_a_spelling_of(folded(label))
+  }
 }
 
 fn Mark.is_in(self, label: Forms) -> Bool {
-  @fingerprint.is_in(label.key)
-    or (@is_from_v1 and label.folded != label.key and @fingerprint.is_in(label.folded))
+  if @form is :plain { return @fingerprint.is_in(label.plain) }
+  @is_in_a_spelling_of(label.key)
+    or (@form is :folded and label.folded != label.key and @is_in_a_spelling_of(label.folded))
+}
+
+// An earlier mark has its punctuation as she gave it, so each kind may or may not be plain.
+fn Mark.is_in_a_spelling_of(self, text: Str) -> Bool {
+  if text.is_ascii() { return @fingerprint.is_in(text) }
+  var spellings: List<Text> = [text]
+  for kind in plain_punctuation.chars {
+    for spelling in copy spellings { spellings.push_unique(with_plain("{kind}", spelling)) }
+  }
+
+  spellings.any(spelling => @fingerprint.is_in(spelling))
 }
 
 pub type Labels {
@@ -200,7 +248,8 @@ pub fn is_blank(label: Str) -> Bool {
 // Returns a text tidied, and in one case.
 pub fn folded(text: Str) -> Text { unicode.name_key(tidy(text)) }
 
-// The form in which the text of a rule or a mark is kept. Texts that read the same have one key.
+// The form in which a rule's text is kept. Texts that read the same have one key, but for their
+// punctuation, which is left as it is so that an earlier mark can still be found in it.
 pub fn key_of(text: Str) -> Text { key_of_folded(folded(text)) }
 
 fn key_of_folded(text: Str) -> Text {
@@ -214,15 +263,43 @@ fn key_of_folded(text: Str) -> Text {
   unicode.nfc(unicode.nfd(tidy(visible)).replace("ı", "i").replace("i\u{307}", "i"))
 }
 
-// A label, ready to be searched for the texts of her rules and marks. Earlier versions kept those
-// only folded, and a mark can't be made again without its text, so theirs are sought in both.
-pub type Forms { key: Text, folded: Text }
+// Programs write curly quotes and long dashes where she would type a plain one.
+table plain_form(c: Char) -> Char {
+  '‘' or '’' or 'ʼ'                     => '\''
+  '“' or '”' or '„'                     => '"'
+  '\u{2010}'..='\u{2015}' or '\u{2212}' => '-'
+  else                                  => c
+}
+
+pub fn with_plain_punctuation(text: Str) -> Text { with_plain(plain_punctuation, text) }
+
+// Replaces the other forms of each character in `kinds`.
+fn with_plain(kinds: Str, text: Str) -> Text {
+  if text.is_ascii() { return text }
+  var replaced = ""
+  for c in text.chars {
+    plain = plain_form(c)
+    replaced.push_char(if plain != c and kinds.chars.has(plain) { plain } else { c })
+  }
+
+  replaced
+}
+
+// A label, ready to be searched for the texts of her rules and marks, in each TextForm.
+pub type Forms { folded: Text, key: Text, plain: Text }
 
 pub fn Forms.new(label: Str) -> Forms {
   text = folded(label)
-  Forms { key: key_of_folded(text), folded: text }
+  key = key_of_folded(text)
+  Forms { folded: text, key, plain: with_plain_punctuation(key) }
 }
 
+// Takes a rule's text. If that isn't a key, an earlier version kept it only folded.
 pub fn Forms.has(self, text: Str) -> Bool {
-  @key.contains(text) or (@folded != @key and @folded.contains(text) and key_of(text) != text)
+  if text.is_ascii() { return @plain.contains(text) }
+  sought = with_plain_punctuation(text)
+  @plain.contains(sought)
+    or (@folded != @key
+      and with_plain_punctuation(@folded).contains(sought)
+      and key_of(text) != text)
 }

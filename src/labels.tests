@@ -77,10 +77,23 @@ test "a text that isn't blank has a key, so that no rule or mark matches every l
 }
 
 // Adds a mark as an earlier version saved it, once it had done its erasing.
-pub fn add_mark_as_before(edit labels: Labels, id: Int, text: Str, project: ProjectId) {
-  fingerprint = Fingerprint(unicode.name_key(text), fingerprints.Salt { bytes: [0; 16] })
+pub fn add_mark_as_before(
+  edit labels: Labels,
+  id: Int,
+  text: Str,
+  project: ProjectId,
+  version: Int = 1,
+) {
+  kept = if version == 1 { unicode.name_key(text) } else { key_of(text) }
+  fingerprint = Fingerprint(kept, fingerprints.Salt { bytes: [0; 16] })
   stand_in = labels.add_row(:hidden(project))
-  labels.marks.insert(id, Mark.upgrade(MarkV1 { fingerprint, project, stand_in, is_erased: true }))
+  saved = if version == 1 {
+    MarkV2.upgrade(MarkV1 { fingerprint, project, stand_in, is_erased: true })
+  } else {
+    MarkV2 { fingerprint, project, stand_in }
+  }
+
+  labels.marks.insert(id, Mark.upgrade(MarkV2 { ..saved, is_erased: true }))
 }
 
 test "a mark from an earlier version goes on covering its text, and not every label" {
@@ -94,6 +107,24 @@ test "a mark from an earlier version is erased again, for the spellings that it 
   var labels = Labels()
   id = labels.admit("The Cli\u{34F}nic")
   add_mark_as_before(edit labels, 1, "clinic", ProjectId(4))
+  expect labels.marks_to_erase() == [1]
+  labels.hide(1, 1, labels.count())
+  expect labels.row(id) == :hidden(ProjectId(4))
+}
+
+test "a mark from an earlier version covers every form of the punctuation that it has plain" {
+  (text, label) = each(
+    ("O'Brien", "Dr O’Brien – Mail"),
+    ("Ann’s", "Ann’s – Mail"),
+    ("Ann’s - Docs", "Ann’s — Docs"),
+    ("\"Dr Işık\"", "Call „Dr Işık“"),
+    ("\u{2764}\u{FE0F} Kim's", "\u{2764}\u{FE0F} Kim’s"),
+  )
+
+  var labels = Labels()
+  id = labels.admit(label)
+  add_mark_as_before(edit labels, 1, text, ProjectId(4), version: each(1, 2))
+  expect labels.mark_on(text) is not none and labels.mark_on("Ann — “Inbox”") is none
   expect labels.marks_to_erase() == [1]
   labels.hide(1, 1, labels.count())
   expect labels.row(id) == :hidden(ProjectId(4))

@@ -130,3 +130,24 @@ test "a rule that an earlier version kept goes on matching its text, and not eve
   rules = [Rule { effect: :shared, text: unicode.name_key(text) }]
   expect meaning_of("To {text}", rules) is :shared and meaning_of("Inbox", rules) is :unlisted
 }
+
+test "a rule that an earlier version kept matches every form of its punctuation" {
+  name = each("Ann", "Işık")
+  rules = [Rule { effect: :shared, text: unicode.name_key("{name}{each("'", "’")}s") }]
+  expect meaning_of("{name}{each("'", "’", "ʼ")}s plan", rules) is :shared
+}
+
+test "a viewer is recognized whatever the form of its punctuation" {
+  rules = desk_with(["REMOTE cloud Ann's box - Remote"]).state.window_rules.all().values()
+  expect session_shown_by("Ann’s box — Remote Desktop", rules) == "cloud"
+}
+
+test "a mark from an earlier version is found in any text that it was, a label's or a new rule's" (
+  glyphs: List<Glyph>,
+) {
+  text = "a{glyphs.map(it => it.letter.spelled(it.typed)).join("")}b"
+  var desk = desk_with([])
+  labels.add_mark_as_before(edit desk.state.labels, 1, text, ProjectId(1), version: 2)
+  expect desk.state.labels.mark_on("“Re” – {text}’s") is not none
+  expect desk.ask("RULE acme {text}") == "ERR clash"
+}

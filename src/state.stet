@@ -112,8 +112,9 @@ pub fn State.add_rule(edit self, rule: Rule) -> ItemId {
 
 pub fn State.add_mark(edit self, fingerprint: Fingerprint, project: ProjectId) -> ItemId {
   if @labels.marks.size() >= labels.max_marks { fail Rejection.full }
-  if @window_rules.all().values().any(rule => fingerprint.is_in(labels.key_of(rule.text))) {
-    fail Rejection.clash
+  for rule in @window_rules.all().values() {
+    text = labels.with_plain_punctuation(labels.key_of(rule.text))
+    if fingerprint.is_in(text) { fail Rejection.clash }
   }
 
   id = @new_id()
