@@ -98,3 +98,10 @@ test "a label isn't stored for having a curly apostrophe or a long dash" {
   expect desk.rows("TIMELINE")[1..]
     == ["2027-02-28 11:00:00 1:00:00 health rule laptop window (private)"]
 }
+
+test "a label isn't stored for lacking the quotes that she put around its mark" {
+  var desk = desk_with([`PRIVATE health "Dr Lee"`])
+  desk.work("laptop", "11:00", "12:00", "Dr Lee: scan")
+  expect desk.rows("TIMELINE")[1..]
+    == ["2027-02-28 11:00:00 1:00:00 health rule laptop window (private)"]
+}
