@@ -1,5 +1,5 @@
 import zone
-import ./desk { desk_with }
+import ./desk { Part, desk_with }
 
 test "a request that's rejected is told why" {
   var desk = desk_with([])
@@ -16,6 +16,8 @@ test "a request that's rejected is told why" {
     ("TOTALS today today today", "args"),
     ("RULE acme", "args"),
     ("RULE acme \u{200B}", "args"),
+    (`PRIVATE health ""`, "args"),
+    ("SHARED ' '", "args"),
     ("RULE Away lunch", "name"),
     ("RULE {"a".repeat(65)} lunch", "name"),
     ("REMOTE my-box viewer", "screen"),
@@ -205,4 +207,12 @@ test "any line gets a reply" (verb: protocol.Verb, words: List<Word>) {
 
   reply = desk.ask("{verb.name} {arguments.join(" ")}")
   expect reply.starts_with("OK") or reply.starts_with("ERR ")
+}
+
+test "a rule matches other punctuation, and the label is shown with its own" {
+  var desk = desk_with(["RULE acme “Ann’s plan - Docs”"])
+  desk.play("laptop", [Part { from: "09:00", to: "09:30", window: "Ann's plan — Docs" }])
+  expect desk.rows("TOTALS 2026-03-02") == ["23:29:00 unknown", "0:30:00 acme", "0:01:00 away"]
+  expect desk.rows("TIMELINE 2026-03-02")[1]
+    == "2026-03-02 09:00:00 0:30:00 acme rule laptop window Ann's plan — Docs"
 }

@@ -87,28 +87,67 @@ fn Letter.spelled(self, spelling: Spelling) -> Text {
   "{choices[Int(spelling.choice) % choices.size]}{spelling.unseen.code}"
 }
 
+fn Glyph.as_quote(self) -> Letter {
+  if Int(@letter) % 2 == 0 { :apostrophe } else { :quote }
+}
+
 fn reading_of(glyphs: [Glyph]) -> Text {
   glyphs.map(it => it.letter.plain).join("").words().list().join(" ")
 }
 
+// What she means by a text that reads like this.
+fn meant_by(reading: Str) -> Text {
+  match reading.char_list()[..] {
+    ['\'', .., '\''] | ['"', .., '"'] => reading[1..reading.size - 1].trim()
+    else => reading
+  }
+}
+
 test "a text matches just the labels that read as if they contain it" (
   text: List<Glyph>,
+  around: (Glyph, Glyph)?,
   before: List<Glyph>,
   after: List<Glyph>,
   is_inside: Bool,
 ) {
   label = if is_inside { before + text + after } else { before + after }
-  typed = text.map(it => it.letter.spelled(it.typed)).join("")
+  line = if around is some((first, last)) {
+    [Glyph { ..first, letter: first.as_quote() }]
+      + text
+      + [Glyph { ..last, letter: last.as_quote() }]
+  } else {
+    text
+  }
+
+  typed = line.map(it => it.letter.spelled(it.typed)).join("")
   shown = label.map(it => it.letter.spelled(it.shown)).join("")
-  if reading_of(text).is_empty() {
+  meant = meant_by(reading_of(line))
+  if meant.is_empty() {
     // It would match every label.
     var desk = desk_with([])
     for command in ["PRIVATE health", "RULE acme", "SHARED", "REMOTE cloud"] {
       expect desk.ask("{command} {typed}") == "ERR args"
     }
   } else {
-    is_contained = reading_of(label).contains(reading_of(text))
+    is_contained = reading_of(label).contains(meant)
     expect matches(typed, shown) == (is_contained, is_contained)
+  }
+}
+
+test "just one pair of quotes is dropped, and only from around the whole text" {
+  command = each("RULE acme", "SHARED", "REMOTE cloud")
+  for (typed, kept) in [
+    ("„ Dr Lee “", "dr lee"),
+    ("'O’Brien’", "o’brien"),
+    (`""Lee""`, `"lee"`),
+    (`"'Lee'"`, "'lee'"),
+    (`"Lee'`, `"lee'`),
+    (`Dr "Lee"`, `dr "lee"`),
+    ("-Lee-", "-lee-"),
+    ("”", "”"),
+  ] {
+    var desk = desk_with(["{command} {typed}"])
+    expect desk.rows("RULES") == ["#1 {command} {kept}"]
   }
 }
 
