@@ -40,9 +40,9 @@ A helper is a script of yours that looks at the desktop, piped into `send`. It w
 ## The console
 Begin with `AUTH` and your token. A reply is `OK`, `OK #n` for something that you can undo, `OK n` followed by n lines, or `ERR word advice`. A DAY is `YYYY-MM-DD`, `today` (the default) or `yesterday`, and two make a range.
 
-A TEXT matches any label that contains it, whatever the case, the invisible characters and the number of blanks in a row. `'`, `‘`, `’` and `ʼ` count as one character. So do `"`, `“`, `”` and `„`, and so do `-`, U+2010 to U+2015, and U+2212.
+A TEXT matches any label that contains it, whatever the case, the invisible characters and the number of blanks in a row. `'`, `‘`, `’` and `ʼ` count as one character. So do `"`, `“`, `”` and `„`, and so do `-`, U+2010 to U+2015, and U+2212. One pair of single or double quotes around a whole TEXT is dropped.
 
-**Matching forgives nothing further,** and a label that a mark misses is stored. `O'Brien` misses "OBrien" and "O´Brien", `Müller` misses "Muller", and any text misses a label whose letters your script has spoiled. If you made a mark with an earlier version, and it has a curly quote or a long dash, it matches only that same form, so make it again.
+**Matching forgives nothing further,** and a label that a mark misses is stored. `O'Brien` misses "OBrien" and "O´Brien", `Müller` misses "Muller", and any text misses a label whose letters your script has spoiled. Two kinds of mark from an earlier version need making again. One that has a curly quote or a long dash matches only that same form. And one that you put in quotes, as in `"Dr Lee"`, matches only labels that have the quotes too, as does such a rule.
 
 | Command | What it does |
 |-|-|

@@ -264,7 +264,7 @@ fn key_of_folded(text: Str) -> Text {
 }
 
 // Programs write curly quotes and long dashes where she would type a plain one.
-table plain_form(c: Char) -> Char {
+pub table plain_form(c: Char) -> Char {
   '‘' or '’' or 'ʼ'                     => '\''
   '“' or '”' or '„'                     => '"'
   '\u{2010}'..='\u{2015}' or '\u{2212}' => '-'

@@ -87,9 +87,18 @@ fn parse_screen(word: Str) -> ScreenName {
 }
 
 fn parse_text(words: [Str]) -> Text {
-  text = labels.key_of(words.join(" "))
+  text = without_quotes(labels.key_of(words.join(" ")))
   if text.is_empty() { fail Rejection.args }  // It would match every label.
   text
+}
+
+// Drops one pair of quotes from around the whole text, and any blanks just inside them.
+fn without_quotes(text: Str) -> Text {
+  [first, .., last] = text.char_list()[..] else return text
+  match (labels.plain_form(first), labels.plain_form(last)) {
+    ('\'', '\'') | ('"', '"') => text[first.utf8_size()..text.size - last.utf8_size()].trim()
+    else => text
+  }
 }
 
 fn parse_day(word: Str, calendar: Calendar) -> time.Date {

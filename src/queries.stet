@@ -129,7 +129,7 @@ fn unsorted(state: State, periods: [Period]) -> List<Row> {
   ranked(times.map((label, seconds) => (state.labels.text(label), seconds)))
 }
 
-// Each is shown as the command that would make it.
+// Each is shown as the command that would make it, without any quotes that were dropped.
 fn rules(state: State) -> List<Row> {
   plain: List<Row> = state.window_rules.all().to_list().map(((id, rule)) => match rule.effect {
     :project(project) => ["#{id}", "RULE", state.projects.name_of(:project(project)), rule.text]
