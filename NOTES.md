@@ -36,6 +36,7 @@ Each says what the program does today, and then the alternative.
 - She has returned when a stretch of a minute on the same project begins, within four hours. If she doesn't, and the cause was time away or unknown, her work was over and nothing is listed.
 - Stretches and interruptions see only the days that were asked for, so ask for two to see across midnight.
 - A private mark beats every rule, REMOTE included, and the oldest mark beats the others. Undoing one brings no label back, and leaves past time with its project.
+- The count in PRIVATE's reply leaves out the labels that an older mark covers.
 - TIMELINE shows private labels that follow each other on one screen, for one project, as one row, even if they were stored before their mark.
 - A rule can't contain a private text, so whichever of the two comes second is refused. Project names are always stored, in lower case.
 - A mark keeps its text's length and a salted hash, so someone with the data folder could test a guess at it.

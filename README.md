@@ -55,7 +55,7 @@ A TEXT matches any label that contains it, whatever the case, the invisible char
 | `RULE PROJECT TEXT` | Those labels are for that project |
 | `SHARED TEXT` | Those labels follow the surrounding work, as a terminal does |
 | `REMOTE SCREEN TEXT` | That screen is a remote session, and those windows show it |
-| `PRIVATE PROJECT TEXT` | Those labels are for that project, and are never stored. Earlier ones are erased, and TEXT isn't kept either |
+| `PRIVATE PROJECT TEXT` | Those labels are for that project, and are never stored. Earlier ones are erased, and TEXT isn't kept either. The reply is `OK #n erased k`, where k is how many different stored labels it hid |
 | `FIX DAY FROM TO OWNER` | That time, as in `12:00 12:45`, is for a project, `away` or `unknown` |
 | `RULES`, `FIXES [DAY [DAY]]`, `UNDO n` | List them, and remove one |
 | `HELP`, `QUIT` | |
@@ -92,7 +92,7 @@ Each point ends with where its proof stops. The proofs take Stet's store and enc
 
 **Privacy**
 - A mark's text is found wherever it is in a label. What's kept of a report is the same for any two labels whose oldest mark is the same, unless one is a blank call. Making a mark from your line, folding case and punctuation, dropping invisible characters, picking the oldest mark, and that no refusal or log line quotes a private text, are only tested.
-- PRIVATE is confirmed only after the erasing has returned. That goes through every waiting mark and every id up to the count of labels, hides just the labels that the mark covers, and only then has the files rewritten. The count, the project that an erased label goes to, and that the rewritten files have no trace, are only tested.
+- PRIVATE is confirmed only after the erasing has returned. That goes through every waiting mark and every id up to the count of labels, hides just the labels that the mark covers, and only then has the files rewritten. That count, the one in the reply, the project that an erased label goes to, and that the rewritten files have no trace, are only tested.
 - The console runs no command until the token check has passed, and nothing else runs one. `send` writes no file. The modes of the server's files are only tested.
 
 Four rules are proved of every change to the store. They're also checked on each one, which isn't saved if one is broken:

@@ -5,10 +5,10 @@ import ./labels
 import ./projects { Owner }
 import ./protocol { Command }
 import ./sorting { Rule }
-import ./state { State }
+import ./state { ItemId, State }
 
-// Returns the reply. `salt` is random, and a private mark uses it.
-pub fn run(edit state: State, command: Command, salt: Salt) -> Text {
+// Returns the number of what it made or undid. `salt` is random, and a private mark uses it.
+pub fn run(edit state: State, command: Command, salt: Salt) -> ItemId {
   // Only its own UNDO takes a correction away, and no command touches a report.
   claim every id: Int {
     if (old state).corrections.row(id) is some(said) and command != :undo(id) {
@@ -31,13 +31,13 @@ pub fn run(edit state: State, command: Command, salt: Salt) -> Text {
   match command {
     :rule(name, text) => {
       project = state.projects.id_of(name)
-      "OK #{state.add_rule(Rule { effect: :project(project), text })}"
+      state.add_rule(Rule { effect: :project(project), text })
     }
-    :shared(text) => "OK #{state.add_rule(Rule { effect: :shared, text })}"
-    :remote(screen, text) => "OK #{state.add_rule(Rule { effect: :remote(screen), text })}"
+    :shared(text) => state.add_rule(Rule { effect: :shared, text })
+    :remote(screen, text) => state.add_rule(Rule { effect: :remote(screen), text })
     :private(name, text) => {
       project = state.projects.id_of(name)
-      "OK #{state.add_mark(Fingerprint(labels.with_plain_punctuation(text), salt), project)}"
+      state.add_mark(Fingerprint(labels.with_plain_punctuation(text), salt), project)
     }
     :fix(from, to, named) => {
       owner: Owner = match named {
@@ -46,11 +46,20 @@ pub fn run(edit state: State, command: Command, salt: Salt) -> Text {
         :unknown => :unknown
       }
 
-      "OK #{state.add_correction(Correction { from, to, owner })}"
+      state.add_correction(Correction { from, to, owner })
     }
     :undo(id) => {
       state.undo(id)
-      "OK"
+      id
     }
+  }
+}
+
+// `id` is what `run` returned, and a mark's erasing has to be over.
+pub fn reply(state: State, command: Command, id: ItemId) -> Text {
+  match command {
+    :rule(_, _) | :shared(_) | :remote(_, _) | :fix(_, _, _) => "OK #{id}"
+    :private(_, _) => "OK #{id} erased {state.labels.erased_count(id)}"
+    :undo(_) => "OK"
   }
 }

@@ -78,13 +78,13 @@ fn change(command: protocol.Command) -> Text {
   claim if succeeds and command is :private(_, _) { erasing.finish returned _ }
 
   salt = random_salt()
-  reply = database.change(rules.no_caller(), (state, tx) => {
+  id = database.change(rules.no_caller(), (state, tx) => {
     tx.allow_when_full()  // Reports that have filled the store mustn't lock her out.
     commands.run(edit state, command, salt)
   })
 
   if command is :private(_, _) { erasing.finish() }
-  reply
+  commands.reply(database.state(), command, id)
 }
 
 fn random_salt() -> Salt {

@@ -44,7 +44,11 @@ pub fn Desk.rows(edit self, line: Str) -> List<Text> {
 fn respond(edit state: State, line: Str, calendar: Calendar) -> Text {
   match protocol.parse(line, calendar) {
     :query(query) => queries.run(state, query, calendar)
-    :command(command) => commands.run(edit state, command, Salt { bytes: [7; 16] })
+    :command(command) => {
+      id = commands.run(edit state, command, Salt { bytes: [7; 16] })
+      if command is :private(_, _) { state.labels.hide(id, 1, state.labels.count()) }
+      commands.reply(state, command, id)
+    }
     :quit => "OK"
   }
 }
@@ -104,4 +108,15 @@ fn on_march_2(clock: Str) -> Moment {
 
 pub fn Desk.play(edit self, screen: ScreenName, parts: [Part]) {
   for report in reports_of(parts) { @state.record(screen, report) }
+}
+
+pub fn reports_of_doctors() -> List<Report> {
+  reports_of([
+    Part { from: "09:00", to: "09:10", window: "Dr O’Brien: biopsy" },
+    Part { from: "09:10", to: "09:20", window: "Dr O'Brien: bill" },
+    Part { from: "09:20", to: "09:30", window: "Dr Lee: scan" },
+    Part { from: "09:30", to: "09:40", window: "Dr Smith\u{2013}Jones: bloods" },
+    Part { from: "09:40", to: "09:50", window: "Dr O’Brien: biopsy" },
+    Part { from: "09:50", to: "10:00", window: "OBrien Motors" },
+  ])
 }

@@ -114,6 +114,10 @@ fn Mark.is_in_a_spelling_of(self, text: Str) -> Bool {
 pub type Labels {
   rows: store.Table<LabelId, Row, store.InMemory, RowIndexes> = store.Table(),
   pub readonly marks: store.Table<Int, Mark> = store.Table(max_rows: max_marks),
+
+  // How many stored labels went to each mark. That's kept here because any task may do a mark's
+  // erasing, and she may undo the mark before it's confirmed.
+  erased_counts: store.Table<Int, Size> = store.Table(),
 }
 
 pub Labels is store.Tables
@@ -153,9 +157,14 @@ pub fn Labels.text(self, id: LabelId) -> Text {
 pub fn Labels.mark_on(self, label: Str) -> Mark? {
   claim (result is none) == @marks.entries().all(((_, mark)) => not mark.covers(label))
 
+  (_, mark) = try @numbered_mark_on(label)
+  mark
+}
+
+fn Labels.numbered_mark_on(self, label: Str) -> (Int, Mark)? {
   forms = Forms(label)
   for row in @marks.all() {
-    if row.value().is_in(forms) { return row.value() }
+    if row.value().is_in(forms) { return (row.key(), row.value()) }
   }
 
   none
@@ -195,10 +204,13 @@ pub fn Labels.hide(edit self, mark_id: Int, first: Int, last: Int) {
   for id in first..=last {
     :shown(text) = @row(LabelId(id)) else continue
     if not mark.is_in(Forms(text)) { continue }
-    oldest = @mark_on(text) else panic("this mark covers it")
+    (oldest_id, oldest) = @numbered_mark_on(text) else panic("this mark covers it")
     @rows.put(LabelId(id), :hidden(oldest.project))
+    @erased_counts.put(oldest_id, @erased_count(oldest_id) + 1)
   }
 }
+
+pub fn Labels.erased_count(self, mark_id: Int) -> Size { @erased_counts.get(mark_id) else 0 }
 
 pub fn Labels.declare_erased(edit self, mark_id: Int) {
   _ = @marks.update(mark_id, mark => { mark.is_erased = true })

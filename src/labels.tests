@@ -67,6 +67,17 @@ test "a label that two marks cover goes to the older, whichever is erased first"
   labels.add_mark(2, Fingerprint("bill", salt), ProjectId(5))
   labels.hide(each(1, 2), 1, labels.count())
   expect labels.row(id) == :hidden(ProjectId(4))
+  expect labels.erased_count(1) == 1 and labels.erased_count(2) == 0
+}
+
+test "a label is counted once, however often it's gone through, and though its mark is undone" {
+  var labels = Labels()
+  for label in ["Clinic", "Inbox", "The clinic's bill", "Clinic"] { _ = labels.admit(label) }
+  labels.add_mark(1, Fingerprint("clinic", fingerprints.Salt { bytes: [0; 16] }), ProjectId(4))
+  labels.hide(1, 1, 1)
+  labels.hide(1, 1, labels.count())
+  labels.remove_mark(1)
+  expect labels.erased_count(1) == 2
 }
 
 test "a text that isn't blank has a key, so that no rule or mark matches every label" {

@@ -6,6 +6,7 @@ import server/scenarios {
   power_loss, run_command, send_sigterm, set_disk_fault, start, start_command, udp_listen_at, wait,
   write_bytes,
 }
+import ./desk
 import ./reports { Report }
 import ./scene { ask, at, channel, send_batch, send_datagram, with_server }
 import ./wire { Batch, Receipt }
@@ -170,7 +171,7 @@ test "whatever fails, a confirmed batch and a confirmed correction are kept" {
 test "a private label never reaches the disk or the log, and nor does its mark" {
   with_server(() => {
     since = checkpoint()
-    expect ask("PRIVATE health oncology") == "OK #1"
+    expect ask("PRIVATE health oncology") == "OK #1 erased 0"
     power_loss()
     start([])
     report = Report { at: at("09:00:00"), window: "Oncology results", call: "Your oncology nurse" }
@@ -187,7 +188,7 @@ test "a private label never reaches the disk or the log, and nor does its mark" 
 test "no reply, refusal or line of the log depends on what the private text is" {
   with_server(() => {
     (secret, since) = (each("oncology", "divorce lawyer"), checkpoint())
-    expect ask("PRIVATE health {secret}") == "OK #1"
+    expect ask("PRIVATE health {secret}") == "OK #1 erased 0"
 
     report = Report { ..typing("09:00:00"), window: reports.Label("{secret} results") }
     expect send_batch("laptop", [report, Report { ..report, at: Clock.now() + 1h }])
@@ -216,7 +217,7 @@ test "a mark erases the labels and undone rules that came before it, and keeps t
     expect ask("RULE health oncology results") == "OK #1" and ask("UNDO 1") == "OK"
     expect count_files_containing("ncology") > 0
 
-    expect ask("PRIVATE health oncology") == "OK #2"
+    expect ask("PRIVATE health oncology") == "OK #2 erased 1"
     expect count_files_containing("ncology") == 0 and count_files_containing("results") == 0
     expect ask("TOTALS yesterday").contains("0:01:00   health")
   })
@@ -233,7 +234,7 @@ test "a mark erases every one of more labels than two changes go through" {
 
     for group in visits.chunks(100) { expect send_batch("laptop", copy group) is not none }
 
-    expect ask("PRIVATE health clinic") == "OK #1"
+    expect ask("PRIVATE health clinic") == "OK #1 erased 10001"
     expect count_files_containing("clinic") == 0
     expect ask("TOTALS yesterday") == "OK 2\n21:12:20  unknown\n2:47:40   health"
   })
@@ -259,7 +260,10 @@ test "whatever fails, a mark that was saved gets its labels erased" {
   with_server(() => {
     report_results()
     reply = simulate(() => ask("PRIVATE health oncology"))
-    if reply.starts_with("OK #1") { expect count_files_containing("ncology") == 0 }
+    if reply.starts_with("OK #1") {
+      expect "OK #1 erased 1\nOK\n".starts_with(reply)  // A fault may cut the reply short.
+      expect count_files_containing("ncology") == 0
+    }
 
     wait(2m)
     is_marked = ask("RULES").contains("PRIVATE")
@@ -271,7 +275,55 @@ test "a label that arrives while it's being marked isn't left on the disk" {
   with_server(() => {
     (reply, _) =
       simulate(only: [], () => tasks.all(() => ask("PRIVATE health oncology"), report_results))
-    expect reply == "OK #1" and count_files_containing("ncology") == 0
+    was_stored = count_writes_containing("ncology") > 0
+    expect reply == "OK #1 erased {if was_stored { 1 } else { 0 }}"
+    expect count_files_containing("ncology") == 0
+  })
+}
+
+test "marks that are made at once each count their own labels, whichever task erases them" {
+  with_server(() => {
+    visits = ["Clinic", "Clinic hours", "Clinic bill", "Gas bill"]
+    batch = List.filled_by(visits.size, i => Report {
+      at: at("09:00:00") + 1s * i,
+      window: reports.Label(visits[i]),
+    })
+
+    expect send_batch("laptop", batch) is not none
+    replies = simulate(
+      only: [],
+      () => tasks.all(
+        () => ask("PRIVATE health clinic", "one"),
+        () => ask("PRIVATE money bill", "other"),
+      ),
+    )
+
+    // The label that both cover is the older's.
+    expect replies == ("OK #1 erased 3", "OK #2 erased 1")
+      or replies == ("OK #2 erased 2", "OK #1 erased 2")
+  })
+}
+
+fn report_doctors() {
+  for group in desk.reports_of_doctors().chunks(100) {
+    expect send_batch("laptop", copy group) is not none
+  }
+}
+
+test "a mark says how many labels it erased, whatever their punctuation" {
+  with_server(() => {
+    are_marks_first = each(false, true)
+    if not are_marks_first { report_doctors() }
+    for i, (text, count) in [("O'Brien", 2), (`"Dr Lee"`, 1), ("Smith-Jones", 1), ("nobody", 0)] {
+      erased = if are_marks_first { 0 } else { count }
+      expect ask("PRIVATE health {text}") == "OK #{i + 1} erased {erased}"
+    }
+
+    if are_marks_first { report_doctors() }
+    expect ask("TOTALS 2026-03-02") == "OK 3\n23:09:00  unknown\n0:50:00   health\n0:01:00   away"
+    expect ask("UNSORTED 2026-03-02") == "OK 1\n0:10:00  OBrien Motors"
+    for text in ["biopsy", "scan", "bloods"] { expect count_files_containing(text) == 0 }
+    expect ask("RULE acme O’Brien").starts_with("ERR clash")
   })
 }
 
@@ -349,7 +401,7 @@ test "a blank call is no call, though it's too long for a label" {
 
 test "a private label that a script wrote in another encoding isn't stored" {
   with_server(() => {
-    expect ask("PRIVATE health Dr Müller") == "OK #1"
+    expect ask("PRIVATE health Dr Müller") == "OK #1 erased 0"
     latin_1: List<u8> = [0xFC]
     line = json.encode(Report { ..typing("09:00:00"), window: "Dr Müller: biopsy results" })
     expect run_command(send_laptop, line.bytes.replace("ü", latin_1)).exit_code == 0

@@ -1,5 +1,6 @@
-import ./desk { Desk, at, desk_with }
+import ./desk { Desk, at, desk_with, reports_of_doctors }
 import ./protocol { Verb }
+import ./projects
 
 type ScreenId = cloud | desktop | laptop
 type Minute = Int where 0 <= it <= 15
@@ -50,8 +51,10 @@ test "no answer depends on a private label's words" (bursts: List<Burst>) {
 }
 
 fn mark_and_erase(edit desk: Desk) {
-  expect desk.ask(mark) == "OK #4"
-  desk.state.labels.hide(4, 1, desk.state.labels.count())
+  known = copy desk.state.labels
+  texts = List.filled_by(known.count(), i => known.text(labels.LabelId(i + 1)))
+  private = texts.count(text => text.lower_ascii().contains("clinic"))
+  expect desk.ask(mark) == "OK #4 erased {private}"
 }
 
 test "the timeline doesn't show when she moved between two labels that were erased" {
@@ -104,4 +107,23 @@ test "a label isn't stored for lacking the quotes that she put around its mark" 
   desk.work("laptop", "11:00", "12:00", "Dr Lee: scan")
   expect desk.rows("TIMELINE")[1..]
     == ["2027-02-28 11:00:00 1:00:00 health rule laptop window (private)"]
+}
+
+test "the marks of an earlier version erase what they missed, and go on matching" {
+  var desk = desk_with([])
+  for report in reports_of_doctors() { desk.state.record("laptop", report) }
+  for id, (name, text) in [("health", "O'Brien"), ("diary", "Ann’s")] {
+    project = desk.state.projects.id_of(projects.ProjectName(name))
+    labels.add_mark_as_before(edit desk.state.labels, id, text, project, version: 2)
+  }
+
+  for id in desk.state.labels.marks_to_erase() {
+    desk.state.labels.hide(id, 1, desk.state.labels.count())
+  }
+
+  expect not desk.ask("TIMELINE 2026-03-02").contains("biopsy")
+  expect desk.rows("TOTALS 2026-03-02") == ["23:29:00 unknown", "0:30:00 health", "0:01:00 away"]
+  desk.work("laptop", "11:00", "12:00", "Ann’s secrets")
+  expect desk.rows("TIMELINE")[1..]
+    == ["2027-02-28 11:00:00 1:00:00 diary rule laptop window (private)"]
 }
