@@ -216,3 +216,45 @@ test "a rule matches other punctuation, and the label is shown with its own" {
   expect desk.rows("TIMELINE 2026-03-02")[1]
     == "2026-03-02 09:00:00 0:30:00 acme rule laptop window Ann's plan — Docs"
 }
+
+test "the windows after a correction follow it, until it's undone" {
+  var desk = desk_with(["RULE acme acme", "SHARED terminal"])
+  desk.play("laptop", [
+    Part { from: "09:00", to: "10:00", window: "acme/main.c" },
+    Part { from: "10:00", to: "10:20", window: "Terminal" },
+  ])
+  timeline = desk.rows("TIMELINE 2026-03-02")
+  expect timeline[2] == "2026-03-02 10:00:00 0:15:00 acme context laptop window Terminal"
+
+  expect desk.ask("FIX 2026-03-02 09:00 10:00 book") == "OK #3"
+  expect desk.rows("TOTALS 2026-03-02") == ["22:44:00 unknown", "1:15:00 book", "0:01:00 away"]
+  expect desk.rows("STRETCHES 2026-03-02") == ["2026-03-02 09:00:00 1:15:00 book"]
+  expect desk.rows("UNSORTED 2026-03-02") == ["0:05:00 Terminal"]
+  expect desk.rows("TIMELINE 2026-03-02")[2]
+    == "2026-03-02 10:00:00 0:15:00 book context laptop window Terminal"
+
+  expect desk.ask("FIX 2026-03-02 09:55 10:00 away") == "OK #4"
+  expect desk.rows("TOTALS 2026-03-02") == ["22:59:00 unknown", "0:55:00 book", "0:06:00 away"]
+  expect desk.rows("UNSORTED 2026-03-02") == ["0:20:00 Terminal"]
+
+  expect desk.ask("UNDO 3") == "OK" and desk.ask("UNDO 4") == "OK"
+  expect desk.rows("TOTALS 2026-03-02") == ["22:44:00 unknown", "1:15:00 acme", "0:01:00 away"]
+  expect desk.rows("TIMELINE 2026-03-02") == timeline
+}
+
+test "a window follows a correction across midnight, though nothing was reported for it" {
+  var desk = desk_with(["SHARED terminal", "FIX 2026-03-01 23:00 24:00 book"])
+  desk.play("laptop", [Part { from: "00:00", to: "00:10", window: "Terminal" }])
+  expect desk.rows("TOTALS 2026-03-02") == ["23:49:00 unknown", "0:10:00 book", "0:01:00 away"]
+}
+
+test "no window follows a call that she corrected" {
+  var desk = desk_with(["SHARED terminal", "FIX 2026-03-02 09:00 09:30 acme"])
+  desk.play("laptop", [
+    Part { from: "09:00", to: "09:30", window: "Zoom", call: "Call with Sam" },
+    Part { from: "09:30", to: "09:40", window: "Terminal" },
+  ])
+  expect desk.rows("TOTALS 2026-03-02") == ["23:29:00 unknown", "0:30:00 acme", "0:01:00 away"]
+  expect desk.ask("STRETCHES 2026-03-02") == "OK 0"
+  expect desk.rows("UNSORTED 2026-03-02") == ["0:10:00 Terminal"]
+}
