@@ -6,7 +6,7 @@ import ./reports { Report }
 
 type ScreenId = cloud | desktop | laptop
 type Window = acme | book | acme_book | terminal | news | viewer | clinic | standup | blank
-type Said = acme | calls | away | unknown
+type Said = acme | book | calls | away | unknown
 type Slot = Int where 0 <= it <= 40
 type Count = Int where 1 <= it <= 25
 
@@ -91,16 +91,26 @@ table clear_project(window: Window) -> Str? {
 }
 
 // Returns the nearest clear project in one direction, and its second.
-fn model_neighbor(seen: [Seen], from: Int, direction: Int) -> (Text, Int)? {
+fn model_neighbor(seen: [Seen], said: [Said?], from: Int, direction: Int) -> (Text, Int)? {
   for distance in 1..=900 {
-    :window(window) = seen[from + direction * distance] else return none
-    if clear_project(window) is some(project) { return (project, from + direction * distance) }
+    index = from + direction * distance
+    if said[index] is some(word) {
+      return if word is :away | :unknown or seen[index] is :call(_) {
+        none
+      } else {
+        (word.name, index)
+      }
+    }
+
+    :window(window) = seen[index] else return none
+    if clear_project(window) is some(project) { return (project, index) }
   }
 
   none
 }
 
-fn model_owner(seen: [Seen], index: Int) -> Text {
+fn model_owner(seen: [Seen], said: [Said?], index: Int) -> Text {
+  if said[index] is some(word) { return word.name }
   window = match seen[index] {
     :away => return "away"
     :unknown => return "unknown"
@@ -109,7 +119,7 @@ fn model_owner(seen: [Seen], index: Int) -> Text {
   }
 
   if clear_project(window) is some(project) { return project }
-  sides = [model_neighbor(seen, index, -1), model_neighbor(seen, index, 1)].filter_map(side => side)
+  sides = [-1, 1].filter_map(direction => model_neighbor(seen, said, index, direction))
   names = sides.map(side => side.0)
   match window {
     :acme_book => names.first_where(name => name is "acme" | "book") else "acme"
@@ -124,10 +134,11 @@ fn model_owner(seen: [Seen], index: Int) -> Text {
   }
 }
 
-fn model_is_unsorted(seen: [Seen], index: Int) -> Bool {
+fn model_is_unsorted(seen: [Seen], said: [Said?], index: Int) -> Bool {
+  if said[index] is not none { return false }
   match seen[index] {
     :call(call) => call is not :acme_book and clear_project(call) is none
-    :window(_) => model_owner(seen, index) == "unknown"
+    :window(_) => model_owner(seen, said, index) == "unknown"
     :away | :unknown => false
   }
 }
@@ -159,15 +170,17 @@ test "a period agrees with the model, in whatever order and however often report
   ])
   looks = looks_of(bursts)
   seen = List.filled_by(period_seconds + 2 * margin, i => model_seen(looks, i - margin))
-  var expected = List.filled_by(
-    period_seconds,
-    i => (model_owner(seen, i + margin), model_is_unsorted(seen, i + margin)),
-  )
-  for fix in fixes.first_items(2) {
+  var said = List.filled<Said?>(seen.size, none)
+  for fix in fixes.first_items(3) {
     end = min(fix.slot + fix.count, 50)
     expect desk.ask("FIX today {clock(fix.slot)} {clock(end)} {fix.said.name}").starts_with("OK")
-    for second in fix.slot * 40..end * 40 { expected[second] = (fix.said.name, false) }
+    for second in fix.slot * 40..end * 40 { said[second + margin] = fix.said }
   }
+
+  expected = List.filled_by(
+    period_seconds,
+    i => (model_owner(seen, said, i + margin), model_is_unsorted(seen, said, i + margin)),
+  )
 
   var arrivals = looks + looks.first_items(20), rng = random.new(seed)
   rng.shuffle(edit arrivals)
@@ -184,6 +197,33 @@ test "a period agrees with the model, in whatever order and however often report
 
   // Days add up to their week, since it makes no difference where a period is cut.
   expect owners(desk.state, 0, cut * 40) + owners(desk.state, cut * 40, period_seconds) == expected
+}
+
+// A window for one slot. If she corrected that slot, `other` might just as well have been in front.
+data Visit { window: Window, other: Window, said: Said? }
+
+test "no total depends on which window was in front in time that she corrected" (
+  visits: List<Visit>,
+  seconds_left: Slot,
+) {
+  var one = desk_with(["RULE acme acme", "RULE book book", "SHARED terminal"])
+
+  // The last slot may be in the future, as a helper's clock may be ahead.
+  slots = visits.first_items(40)
+  one.now = at("10:00") + 1s * (slots.size * 40 - seconds_left)
+  var other = copy one
+  for slot, visit in slots {
+    if visit.said is some(said) {
+      line = "FIX today {clock(slot)} {clock(slot + 1)} {said.name}"
+      expect one.ask(line).starts_with("OK") and other.ask(line).starts_with("OK")
+    }
+
+    instead = if visit.said is none { visit.window } else { visit.other }
+    look(edit one, "laptop", slot * 40, label_of(visit.window))
+    look(edit other, "laptop", slot * 40, label_of(instead))
+  }
+
+  expect one.rows("TOTALS") == other.rows("TOTALS")
 }
 
 fn look(
