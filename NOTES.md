@@ -3,7 +3,6 @@
 ## Open questions
 Each says what the program does today, and then the alternative.
 - **Should a correction overrule a call?** It sets only the owner. If she gives two hours to acme and a call is reported in them, even later, the total stays, but the stretch is cut and INTERRUPTIONS lists the call. FIX could instead mean unbroken work, or take a word that says so.
-- **Should a correction steer the windows around it?** It doesn't. If she corrects an acme window to book, or to `away`, the terminal after it still goes to acme. It could follow the corrected time instead.
 - **Should `send` keep a report that's refused as early?** It logs that and drops it, so while the server's clock is over a minute slow, every current report is lost. It could try again later, but a helper whose own clock is wrong would then file its work under the wrong time.
 - **Should the backlog survive a restart of the laptop?** It doesn't, since `send` can't tell which labels are private, and so saves none.
 - **Should "not back" wait until it's known?** A glance in the last seconds of the days that were asked for is listed as "not back", and so is a call that's still going on. INTERRUPTIONS could look four hours past the end, or say "not yet".
@@ -20,6 +19,7 @@ Each says what the program does today, and then the alternative.
 6. Only my helpers can report, and only I can read or correct my day.
 7. A blank call gives the same answers as no call, in every command, even if an earlier version stored it.
 8. UNSORTED adds up to exactly the time that TIMELINE calls `unsorted`.
+9. A window in time that I corrected never decides another window's project.
 
 ## Other rules
 - Silence isn't time away. A second is `away` only if some computer was reporting and she wasn't at it. If none was, as when they all sleep, it's `unknown`.
@@ -27,7 +27,7 @@ Each says what the program does today, and then the alternative.
 - The viewer of a remote session that's locked or silent is a window like any other.
 - A label that was stored before she marked it private is erased from the data folder before the mark is confirmed. Backups that she made earlier aren't reached.
 - This program has the half of a helper that seals and sends reports. Asking the desktop for its front window differs on each system, and is left to a script of hers.
-- Today is counted up to the present second. A correction may be for the future, and shows as that time passes.
+- Today is counted up to the present second. A correction may be for the future, and shows as that time passes. Until then it steers nothing, and nor does a window that a fast clock has already reported for that time.
 - A report that's over a minute ahead of the server's clock is refused, and `send` says so. No report is too old.
 - Of one screen's reports in one second, the latest counts, along with any pulse. If two have the very same time and disagree, the first to arrive stays.
 - Of several calls at once, the one on the screen that she touched last counts, or else the first by screen name. Names also break a tie between touches.

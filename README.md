@@ -67,6 +67,7 @@ The first of these that applies wins. Rules apply to past days too.
 3. **The window on the screen that you touched last,** for three minutes after that touch. If it shows a remote session, the session's window counts in its place. A remote session's own pulses are ignored.
    - If its rules name one project, it goes to that.
    - Otherwise the nearest such clear work decides, within 15 minutes and not across a call or an absence. A shared window follows the work before it, or else after it. So does one whose rules name several projects, if that work is one of them, and otherwise its oldest rule wins. A window with no rule joins a project only as a detour of five minutes at most, with that project on both sides.
+   - A second that you corrected to a project is clear work on it, whatever was reported, and one that you corrected to `away` or `unknown` is an absence. A call inside a correction is still a call.
    - What's left is `unknown`.
 4. **`away`** if you locked that screen, or some computer is reporting and you've touched none. **`unknown`** if that screen, or every computer, has been silent for a minute.
 

@@ -21,7 +21,13 @@ pub type Basis =
 // One second of the account.
 pub data Entry { owner: Owner, basis: Basis, focus: Focus }
 
-// The nearest second, on one side, whose window clearly belongs to a project.
+// What a second tells the windows around it.
+type Clue =
+  | work(ProjectId)  // It's clear work on that project.
+  | nothing          // They look past it.
+  | gap              // It's a call or an absence, which ends the thread of her work.
+
+// The nearest second of clear work on one side.
 data Neighbor { project: ProjectId, distance: Int }
 
 // Absence is never charged to a project, and what her rules settle is always charged to theirs.
@@ -42,18 +48,26 @@ spec fn follows_her_rules(entry: Entry, meanings: Map<LabelId, Meaning>) -> Bool
   }
 }
 
-// `meanings` has every label that's in a focus. The entries within `reach` of either end lack
-// some of their surroundings.
-pub fn assign(focuses: [Focus], meanings: Map<LabelId, Meaning>) -> List<Entry> {
+// `meanings` has every label that's in a focus. `said` has her correction of each second, which is
+// used here only to steer the others, and the first `passed` seconds are in the past. The entries
+// within `reach` of either end lack some of their surroundings.
+pub fn assign(
+  focuses: [Focus],
+  meanings: Map<LabelId, Meaning>,
+  said: [Owner?],
+  passed: Int,
+) -> List<Entry> {
+  require said.size == focuses.size
   claim result.size == focuses.size
   claim every i, entry in result {
     entry.focus == focuses[i] and follows_her_rules(entry, meanings)
   }
 
+  clues = List.filled_by(focuses.size, i => clue_from(focuses[i], meanings, said[i], i < passed))
   var afters = List<Neighbor?>(), after: Neighbor? = none
-  for focus in reverse focuses {
+  for clue in reverse clues {
     afters.push(after)
-    after = step_past(focus, after, meanings)
+    after = step_past(clue, after)
   }
 
   afters.reverse()
@@ -71,7 +85,7 @@ pub fn assign(focuses: [Focus], meanings: Map<LabelId, Meaning>) -> List<Entry> 
     }
 
     entries.push(Entry { owner, basis, focus })
-    before = step_past(focus, before, meanings)
+    before = step_past(clues[index], before)
   }
 
   entries
@@ -81,11 +95,23 @@ fn meaning_of(sight: Sight, meanings: Map<LabelId, Meaning>) -> read Meaning {
   meanings.get(sight.label) else panic("every label has a meaning")
 }
 
-// Given one second's neighbor, returns that of the second beyond it. A call or an absence ends the
-// thread of her work.
-fn step_past(focus: Focus, neighbor: Neighbor?, meanings: Map<LabelId, Meaning>) -> Neighbor? {
-  :window(sight) = focus else return none
-  if meaning_of(sight, meanings) is :clear(project) { return Neighbor { project, distance: 1 } }
+fn clue_from(focus: Focus, meanings: Map<LabelId, Meaning>, said: Owner?, is_past: Bool) -> Clue {
+  // A correction says whose time it was, and doesn't deny that there was a call.
+  if focus is :call(_) { return :gap }
+  if said is some(owner) and is_past {
+    return if owner is :project(id) { :work(id) } else { :gap }
+  }
+
+  :window(sight) = focus else return :gap
+
+  // A report can reach a little into the future, where her correction doesn't steer yet.
+  if said is none and meaning_of(sight, meanings) is :clear(id) { :work(id) } else { :nothing }
+}
+
+// Given one second's neighbor, returns that of the second beyond it.
+fn step_past(clue: Clue, neighbor: Neighbor?) -> Neighbor? {
+  if clue is :gap { return none }
+  if clue is :work(project) { return Neighbor { project, distance: 1 } }
   nearest = try neighbor
   if nearest.distance < reach {
     Neighbor { ..nearest, distance: nearest.distance + 1 }

@@ -18,6 +18,8 @@ pub data Calendar { zone: Zone, now: Moment }
 
 pub fn second_of(moment: Moment) -> Int { moment.ms().floor_div(1_000) }
 
+pub fn Calendar.present(self) -> Int { second_of(@now) }
+
 pub fn Calendar.parse_day(self, word: Str) -> time.Date? {
   today = @zone.to_local(@now).date
   date = try match word.lower_ascii() {
@@ -59,7 +61,7 @@ pub fn Calendar.parse_time(self, date: time.Date, word: Str) -> Int? {
 
 // Returns the part of each day that has already passed.
 pub fn Calendar.elapsed(self, days: Days) -> List<Period> {
-  now = second_of(@now)
+  now = @present()
   days.first.through(days.last)
     .map(date => @whole_day(date))
     .filter(day => day.from < now)

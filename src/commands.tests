@@ -1,5 +1,7 @@
+import time
 import zone
 import ./desk { Part, desk_with }
+import ./reports { Report }
 
 test "a request that's rejected is told why" {
   var desk = desk_with([])
@@ -257,4 +259,32 @@ test "no window follows a call that she corrected" {
   expect desk.rows("TOTALS 2026-03-02") == ["23:29:00 unknown", "0:30:00 acme", "0:01:00 away"]
   expect desk.ask("STRETCHES 2026-03-02") == "OK 0"
   expect desk.rows("UNSORTED 2026-03-02") == ["0:10:00 Terminal"]
+}
+
+test "a correction for the future steers nothing until its time has come" {
+  var desk = desk_with(["SHARED terminal", "FIX today 12:00 13:00 book"])
+  desk.work("laptop", "11:50", "12:00", "Terminal")
+  expect desk.rows("TOTALS") == ["12:00:00 unknown"]
+  desk.now += 1s
+  expect desk.rows("TOTALS") == ["11:50:00 unknown", "0:10:01 book"]
+}
+
+test "nor does a correction for the future come between windows, if a helper's clock is ahead" {
+  var desk = desk_with(["RULE acme acme", "SHARED terminal", "FIX today 12:00 12:00:10 away"])
+  desk.work("laptop", "11:50", "12:00", "Terminal")
+  desk.state.record("laptop", Report { at: desk.now + 20s, window: "acme", pulse: true })
+  expect desk.rows("TOTALS") == ["11:50:00 unknown", "0:10:00 acme"]
+  desk.now += 1s
+  expect desk.rows("TOTALS") == ["12:00:00 unknown", "0:00:01 away"]
+}
+
+test "yesterday's last windows follow a correction of today, just when its time has come" {
+  var desk = desk_with(["SHARED terminal", "FIX 2026-03-03 00:00 01:00 book"])
+  desk.play("laptop", [Part { from: "23:40", to: "23:59", window: "Terminal" }])
+  midnight = time.parse("2026-03-03T00:00:00Z") else panic("not a time")
+  desk.state.record("laptop", Report { at: midnight - 59.5s, window: "Terminal", pulse: true })
+  desk.now = midnight
+  expect desk.rows("TOTALS yesterday") == ["24:00:00 unknown"]
+  desk.now += 1s
+  expect desk.rows("TOTALS yesterday") == ["23:45:00 unknown", "0:15:00 book"]
 }

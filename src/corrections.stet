@@ -16,25 +16,30 @@ pub spec fn last_word(corrections: [Correction], second: Int) -> Owner? {
   }
 }
 
-// The first entry is for the second `start`.
-pub fn apply(edit entries: List<Entry>, start: Int, corrections: [Correction]) {
-  claim entries.size == (old entries).size
+// Returns what she last said about each second of from..to. A correction that she has replaced
+// leaves no trace.
+pub fn last_words(corrections: [Correction], from: Int, to: Int) -> List<Owner?> {
+  require from <= to
+  claim result.size == to - from
+  claim every i in 0..result.size { result[i] == last_word(corrections, from + i) }
 
-  // A corrected second has the owner that she gave it last, and any other is left alone.
-  claim every i in 0..entries.size {
-    if last_word(corrections, start + i) is some(owner) {
-      entries[i].owner == owner
-    } else {
-      entries[i] == (old entries)[i]
-    }
+  var words = List.filled<Owner?>(to - from, none)
+  for done, correction in corrections {
+    invariant every i in 0..words.size { words[i] == last_word(corrections[..done], from + i) }
+
+    overwrite(edit words, from, correction)
   }
 
-  // Each second's latest correction is found first, so that one she has replaced leaves no trace.
-  var words = List.filled<Owner?>(entries.size, none)
-  for done, correction in corrections {
-    invariant every i in 0..words.size { words[i] == last_word(corrections[..done], start + i) }
+  words
+}
 
-    overwrite(edit words, start, correction)
+pub fn apply(edit entries: List<Entry>, words: [Owner?]) {
+  require words.size == entries.size
+  claim entries.size == (old entries).size
+
+  // A corrected second has the owner that she gave it, and any other is left alone.
+  claim every i in 0..entries.size {
+    if words[i] is some(owner) { entries[i].owner == owner } else { entries[i] == (old entries)[i] }
   }
 
   for i, word in words {

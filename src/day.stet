@@ -16,7 +16,8 @@ pub data Day {
   entries: List<Entry>,       // One for each second.
 }
 
-pub fn work_out(state: State, period: Period) -> Day {
+// `now` is the present second, here and below.
+pub fn work_out(state: State, period: Period, now: Int) -> Day {
   claim result.entries.size == period.to - period.from
 
   // Every stored correction is applied, in the order that she made them.
@@ -27,10 +28,10 @@ pub fn work_out(state: State, period: Period) -> Day {
     }
   }
 
-  corrected_day(state, period, state.corrections.all().values())
+  corrected_day(state, period, state.corrections.all().values(), now)
 }
 
-fn corrected_day(state: State, period: Period, said: [Correction]) -> Day {
+fn corrected_day(state: State, period: Period, said: [Correction], now: Int) -> Day {
   claim result.entries.size == period.to - period.from
 
   // What she corrected is as she said, whatever has been reported.
@@ -38,16 +39,20 @@ fn corrected_day(state: State, period: Period, said: [Correction]) -> Day {
     if corrections.last_word(said, period.from + i) is some(owner) { entry.owner == owner }
   }
 
-  var day = reported_day(state, period)
-  corrections.apply(edit day.entries, period.from, said)
+  // The margins make a second's owner the same whichever period it's asked about in.
+  wider = Period { from: period.from - account.reach, to: period.to + account.reach }
+  words = corrections.last_words(said, wider.from, wider.to)
+  var day = reported_day(state, wider, words, now)
+  corrections.apply(edit day.entries, words)
+  day.entries = copy day.entries[account.reach..day.entries.size - account.reach]
   day
 }
 
-fn reported_day(state: State, period: Period) -> Day {
+// Her corrections, which are in `words`, steer the seconds around them but aren't applied yet.
+fn reported_day(state: State, period: Period, words: [Owner?], now: Int) -> Day {
   claim result.entries.size == period.to - period.from
 
-  // The margins make a second's owner the same whichever period it's asked about in.
-  (from, to) = (period.from - account.reach, period.to + account.reach)
+  (from, to) = (period.from, period.to)
   rows = samples_between(state, from - attention.lookback, to)
   rules = state.window_rules.all().values()
   remotes = rules.filter_map(rule => rule.remote_screen())
@@ -75,8 +80,7 @@ fn reported_day(state: State, period: Period) -> Day {
 
   is_remote = screens.map(name => remotes.has(name))
   focuses = attention.follow(events, is_remote, viewers, from, to)
-  entries = account.assign(focuses, meanings)
-  Day { screens, entries: copy entries[account.reach..entries.size - account.reach] }
+  Day { screens, entries: account.assign(focuses, meanings, words, now - from) }
 }
 
 // Earlier versions stored a blank call like any other, so those are dropped as they're read.
@@ -95,23 +99,23 @@ fn position(screens: [ScreenName], name: ScreenName) -> Size {
   screens.find(name) else panic("every screen was listed")
 }
 
-pub fn totals(state: State, periods: [Period]) -> Map<Owner, Int> {
+pub fn totals(state: State, periods: [Period], now: Int) -> Map<Owner, Int> {
   // The totals add up to the time that was asked about, whatever has been reported.
   claim result.values().sum() == periods.sum(period => period.to - period.from)
 
   var seconds = Map<Owner, Int>()
   for period in periods {
-    account.add_up(edit seconds, work_out(state, period).entries)
+    account.add_up(edit seconds, work_out(state, period, now).entries)
   }
 
   seconds
 }
 
 // The periods are consecutive, so a span can go on past midnight.
-pub fn spans(state: State, periods: [Period]) -> List<Span> {
+pub fn spans(state: State, periods: [Period], now: Int) -> List<Span> {
   var found = List<Span>()
   for period in periods {
-    stretches.extend(edit found, period.from, work_out(state, period).entries)
+    stretches.extend(edit found, period.from, work_out(state, period, now).entries)
   }
 
   found

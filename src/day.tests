@@ -150,7 +150,8 @@ fn clock(slot: Int) -> Text {
 // Returns each second's owner, and whether it's unsorted.
 fn owners(state: State, from: Int, to: Int) -> List<(Text, Bool)> {
   start = at("10:00").seconds()
-  entries = work_out(state, Period { from: start + from, to: start + to }).entries
+  entries =
+    work_out(state, Period { from: start + from, to: start + to }, at("12:00").seconds()).entries
   entries.map(entry => (state.projects.name_of(entry.owner), entry.basis is :unsorted))
 }
 

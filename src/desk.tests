@@ -9,7 +9,11 @@ import ./queries
 import ./reports { Label, Report, ScreenName }
 import ./state { State }
 
-pub type Desk { pub state: State = State(), pub zone: Zone = Zone.new_utc(), pub now: Moment = at("12:00") }
+pub type Desk {
+  pub state: State = State(),
+  pub zone: Zone = Zone.new_utc(),
+  pub now: Moment = at("12:00"),
+}
 
 pub fn at(clock: Str) -> Moment {
   time.parse("2027-02-28T{clock}:00Z") else panic("not a time")
@@ -23,7 +27,8 @@ pub fn desk_with(lines: [Str]) -> Desk {
   desk
 }
 
-// It's noon on 2027-02-28 in UTC, unless a test sets `now`. The reply's columns are one space apart.
+// It's noon on 2027-02-28 in UTC, unless a test sets `now`. The reply's columns are one space
+// apart.
 pub fn Desk.ask(edit self, line: Str) -> Text {
   var draft = copy @state
   reply = respond(edit draft, line, Calendar { zone: @zone, now: @now }) catch e {

@@ -15,12 +15,12 @@ type Row = List<Text>
 pub fn run(state: State, query: Query, calendar: Calendar) -> Text {
   rows = match query {
     :help => help()
-    :totals(days) => totals(state, calendar.elapsed(days))
-    :screens(days) => screens(state, calendar.elapsed(days))
+    :totals(days) => totals(state, days, calendar)
+    :screens(days) => screens(state, days, calendar)
     :stretches(days) => long_stretches(state, days, calendar)
     :interruptions(days) => interrupted_work(state, days, calendar)
     :timeline(days) => calendar.elapsed(days).flat_map(period => timeline(state, period, calendar))
-    :unsorted(days) => unsorted(state, calendar.elapsed(days))
+    :unsorted(days) => unsorted(state, days, calendar)
     :rules => rules(state)
     :fixes(days) => fixes(state, days, calendar)
   }
@@ -39,16 +39,15 @@ fn ranked(times: List<(Text, Int)>) -> List<Row> {
     .map(((name, seconds)) => [duration_text(seconds), name])
 }
 
-fn totals(state: State, periods: [Period]) -> List<Row> {
-  ranked(
-    day.totals(state, periods).map((owner, seconds) => (state.projects.name_of(owner), seconds))
-  )
+fn totals(state: State, days: Days, calendar: Calendar) -> List<Row> {
+  times = day.totals(state, calendar.elapsed(days), calendar.present())
+  ranked(times.map((owner, seconds) => (state.projects.name_of(owner), seconds)))
 }
 
-fn screens(state: State, periods: [Period]) -> List<Row> {
+fn screens(state: State, days: Days, calendar: Calendar) -> List<Row> {
   var times = Map<Text, Int>()
-  for period in periods {
-    worked = day.work_out(state, period)
+  for period in calendar.elapsed(days) {
+    worked = day.work_out(state, period, calendar.present())
     for entry in worked.entries {
       if entry.focus.sight() is some(sight) { times.increment(worked.screens[sight.screen]) }
     }
@@ -58,7 +57,7 @@ fn screens(state: State, periods: [Period]) -> List<Row> {
 }
 
 fn long_stretches(state: State, days: Days, calendar: Calendar) -> List<Row> {
-  found = stretches.find(day.spans(state, calendar.elapsed(days)))
+  found = stretches.find(day.spans(state, calendar.elapsed(days), calendar.present()))
   found.filter(stretch => stretch.is_long()).map(stretch => [
     calendar.time_text(stretch.from),
     duration_text(stretch.seconds()),
@@ -67,7 +66,7 @@ fn long_stretches(state: State, days: Days, calendar: Calendar) -> List<Row> {
 }
 
 fn interrupted_work(state: State, days: Days, calendar: Calendar) -> List<Row> {
-  interruptions.find(day.spans(state, calendar.elapsed(days))).map(it => {
+  interruptions.find(day.spans(state, calendar.elapsed(days), calendar.present())).map(it => {
     cause = state.projects.name_of(it.cause.owner)
     [
       calendar.time_text(it.at),
@@ -84,7 +83,7 @@ fn interrupted_work(state: State, days: Days, calendar: Calendar) -> List<Row> {
 }
 
 fn timeline(state: State, period: Period, calendar: Calendar) -> List<Row> {
-  worked = day.work_out(state, period)
+  worked = day.work_out(state, period, calendar.present())
   var rows = List<Row>(), start = period.from
   for run in with_private_labels_alike(state, worked.entries).chunks_by(entry => entry) {
     entry = run[0]
@@ -120,10 +119,10 @@ fn with_private_labels_alike(state: State, take entries: List<Entry>) -> List<En
   entries
 }
 
-fn unsorted(state: State, periods: [Period]) -> List<Row> {
+fn unsorted(state: State, days: Days, calendar: Calendar) -> List<Row> {
   var times = Map<LabelId, Int>()
-  for period in periods {
-    account.add_up_unsorted(edit times, day.work_out(state, period).entries)
+  for period in calendar.elapsed(days) {
+    account.add_up_unsorted(edit times, day.work_out(state, period, calendar.present()).entries)
   }
 
   ranked(times.map((label, seconds) => (state.labels.text(label), seconds)))
