@@ -1,5 +1,5 @@
-import ./desk { at, desk_with }
-import ./reports { Report }
+import ./desk { Desk, at, desk_with }
+import ./reports { Label, Report }
 import ./stretches {
   acme, Activity, ModelStretch, Turn, model_stretches, parts_of, seconds_of, spans_of,
 }
@@ -142,4 +142,38 @@ test "STRETCHES and INTERRUPTIONS print the model's answers, across screens and 
 
     "{moment(it.ended.to)} {it.ended.work.name} by {cause} for {clock(it.cause.to - it.cause.from)} {end}"
   })
+}
+
+// She works on acme, turns to chat, and works on acme again. Times are minutes from midnight.
+fn desk_with_chat(start: Int, left: Int, back: Int, end: Int) -> Desk {
+  var desk = desk_with(["RULE acme acme", "RULE chat slack"])
+  for second in start * 60..end * 60 by 5 {
+    window: Label = if left * 60 <= second < back * 60 { "Slack" } else { "acme/main.c" }
+    desk.state.record("laptop", Report { at: at("00:00") + 1s * second, window, pulse: true })
+  }
+
+  desk.state.record("laptop", Report { at: at("00:00") + 1m * end })
+  desk
+}
+
+test "a return after midnight is a return" {
+  var desk = desk_with_chat(-60, -10, 2, 40)
+  expect desk.rows("INTERRUPTIONS yesterday")
+    == ["2027-02-27 23:50:00 acme by chat for 0:12:00 back after 0:12:00"]
+}
+
+test "an interruption just after midnight is listed on its own day" {
+  var desk = desk_with_chat(-60, 3, 6, 40)
+  expect desk.ask("INTERRUPTIONS yesterday") == "OK 0"
+  expect desk.rows("INTERRUPTIONS today")
+    == ["2027-02-28 00:03:00 acme by chat for 0:03:00 back after 0:03:00"]
+  expect desk.rows("STRETCHES today") == ["2027-02-28 00:06:00 0:34:00 acme"]
+}
+
+test "she's not called \"not back\" while she has time to return" {
+  var desk = desk_with_chat(0, 20, 30, 30)
+  (now, end) = each(("00:40", "not yet"), ("05:40", "not back"))
+  desk.now = at(now)
+  expect desk.rows("INTERRUPTIONS yesterday today")
+    == ["2027-02-28 00:20:00 acme by chat for 0:10:00 {end}"]
 }
