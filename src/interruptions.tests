@@ -67,6 +67,15 @@ fn model_interruptions(seconds: [Activity]) -> List<ModelInterruption> {
   found
 }
 
+// Whether it's too late for a return, even if she works on the project from now on.
+fn model_is_too_late(seconds: [Activity], ended: ModelStretch) -> Bool {
+  deadline = ended.to + 4 * 60 * 60
+  seconds.size > deadline
+    and not model_stretches(seconds + List.filled(60, ended.work)).any(
+      it => it.work == ended.work and it.to - it.from >= 60 and ended.to <= it.from <= deadline
+    )
+}
+
 fn expect_as_modeled(parts: [(Activity, Int)]) {
   expect find(spans_of(parts)).map(it => (it.at, it.cause.from, it.cause.to, it.returned_at))
     == model_interruptions(seconds_of(parts))
@@ -109,6 +118,7 @@ fn moment(second: Int) -> Text {
 
 test "STRETCHES and INTERRUPTIONS print the model's answers, across screens and midnight" (
   turns: List<Turn>,
+  asked_after: u16?,
 ) {
   // Only silence is unknown here, and that comes a minute after the last report.
   drawn = seconds_of(parts_of(turns.first_items(12)))
@@ -132,16 +142,23 @@ test "STRETCHES and INTERRUPTIONS print the model's answers, across screens and 
       .filter(it => it.to - it.from >= 300)
       .map(it => "{moment(it.from)} {clock(it.to - it.from)} {it.work.name}")
 
-  expect desk.rows("INTERRUPTIONS yesterday today") == model_interruptions(seconds).map(it => {
+  // She may ask at any time, and about either day or both.
+  past = seconds[..asked_after.map(it => Int(it) % (drawn.size + 60)) else seconds.size]
+  if asked_after is not none { desk.now = at("00:00") + 1s * (past.size - 600) }
+  rows = model_interruptions(past).map(it => {
     cause = if it.cause.work is :acme_call { "a call (acme)" } else { "{it.cause.work.name}" }
-    end = if it.returned_at is some(second) {
-      "back after {clock(second - it.ended.to)}"
-    } else {
-      "not back"
+    end = match it.returned_at {
+      some(second) => "back after {clock(second - it.ended.to)}"
+      none => if model_is_too_late(past, it.ended) { "not back" } else { "not yet" }
     }
 
     "{moment(it.ended.to)} {it.ended.work.name} by {cause} for {clock(it.cause.to - it.cause.from)} {end}"
   })
+
+  expect desk.rows("INTERRUPTIONS 2027-02-27 2027-02-28") == rows
+  for day in ["2027-02-27", "2027-02-28"] {
+    expect desk.rows("INTERRUPTIONS {day}") == rows.filter(row => row.starts_with(day))
+  }
 }
 
 // She works on acme, turns to chat, and works on acme again. Times are minutes from midnight.
@@ -176,4 +193,29 @@ test "she's not called \"not back\" while she has time to return" {
   desk.now = at(now)
   expect desk.rows("INTERRUPTIONS yesterday today")
     == ["2027-02-28 00:20:00 acme by chat for 0:10:00 {end}"]
+}
+
+test "\"not back\" is never taken back, though she returns at the last moment" {
+  // She leaves at 20:00, so the four hours end with the day.
+  back = each(-1, 0, 1)
+  var desk = desk_with_chat(-260, -240, -230, -230)
+  for second in back..back + 90 by 30 {
+    desk.state.record("laptop", Report {
+      at: at("00:00") + 1s * second,
+      window: "acme",
+      pulse: true,
+    })
+  }
+
+  for now in [-1, 0, 1, 2, 58, 59, 60, 61, 120] {
+    desk.now = at("00:00") + 1s * now
+    end = if back > 0 {
+      if now > 0 { "not back" } else { "not yet" }
+    } else {
+      if now >= back + 60 { "back after {clock(14_400 + back)}" } else { "not yet" }
+    }
+
+    expect desk.rows("INTERRUPTIONS 2027-02-27")
+      == ["2027-02-27 20:00:00 acme by chat for 0:10:00 {end}"]
+  }
 }
