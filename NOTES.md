@@ -5,7 +5,6 @@ Each says what the program does today, and then the alternative.
 - **Should a correction overrule a call?** It sets only the owner. If she gives two hours to acme and a call is reported in them, even later, the total stays, but the stretch is cut and INTERRUPTIONS lists the call. FIX could instead mean unbroken work, or take a word that says so.
 - **Should `send` keep a report that's refused as early?** It logs that and drops it, so while the server's clock is over a minute slow, every current report is lost. It could try again later, but a helper whose own clock is wrong would then file its work under the wrong time.
 - **Should the backlog survive a restart of the laptop?** It doesn't, since `send` can't tell which labels are private, and so saves none.
-- **Should "not back" wait until it's known?** A glance in the last seconds of the days that were asked for is listed as "not back", and so is a call that's still going on. INTERRUPTIONS could look four hours past the end, or say "not yet".
 - **Can a remote session show another?** Only the first is seen through, and its viewer of the second is a window like any other. Nor can one computer be remote on some days and sat at on others.
 - **How many different labels must it hold?** All are kept in memory for good. A title with a clock in it made 2.6 million in a year, which took 400 MB. Once memory is full, reports wait in `send`, and the console still works. Labels could move to disk.
 - **Does an old mark with nothing to see matter?** If an earlier version took one, and hid a blank call under it, that still counts as a call, against rule 7. Only a correction gives that time to another owner.
@@ -20,6 +19,7 @@ Each says what the program does today, and then the alternative.
 7. A blank call gives the same answers as no call, in every command, even if an earlier version stored it.
 8. UNSORTED adds up to exactly the time that TIMELINE calls `unsorted`.
 9. A window in time that I corrected never decides another window's project.
+10. `not back` means that four hours passed without my return.
 
 ## Other rules
 - Silence isn't time away. A second is `away` only if some computer was reporting and she wasn't at it. If none was, as when they all sleep, it's `unknown`.
@@ -33,8 +33,9 @@ Each says what the program does today, and then the alternative.
 - Of several calls at once, the one on the screen that she touched last counts, or else the first by screen name. Names also break a tie between touches.
 - A stretch survives glances elsewhere of up to 30 seconds each, while they total at most a tenth of its work so far. Any call ends it, even one about the same project.
 - An interruption is the end of a stretch of five minutes or more. Its cause is the first thing before her return that is a call or lasts over 30 seconds, apart from work on that project, or failing that whatever came next.
-- She has returned when a stretch of a minute on the same project begins, within four hours. If she doesn't, and the cause was time away or unknown, her work was over and nothing is listed.
-- Stretches and interruptions see only the days that were asked for, so ask for two to see across midnight.
+- She has returned when a stretch of a minute on the same project begins, within four hours. If the cause was time away or unknown, nothing is listed until she has, since her work may just be over.
+- A row still says `not yet` for about a minute after the four hours, if work that she began within them may turn out to be a return.
+- STRETCHES sees only the days that were asked for, so ask for two to see across midnight. INTERRUPTIONS lists those that begin on them, and also sees the day before and the day after, up to the present.
 - A private mark beats every rule, REMOTE included, and the oldest mark beats the others. Undoing one brings no label back, and leaves past time with its project.
 - The count in PRIVATE's reply leaves out the labels that an older mark covers.
 - TIMELINE shows private labels that follow each other on one screen, for one project, as one row, even if they were stored before their mark.

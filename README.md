@@ -49,7 +49,7 @@ A TEXT matches any label that contains it, whatever the case, the invisible char
 | `TOTALS [DAY [DAY]]` | Time per project, away and unknown |
 | `SCREENS [DAY [DAY]]` | How long each screen had your attention |
 | `STRETCHES [DAY [DAY]]` | Unbroken work of five minutes or more |
-| `INTERRUPTIONS [DAY [DAY]]` | What ended each stretch, and how long you took to return |
+| `INTERRUPTIONS [DAY [DAY]]` | What ended each stretch on those days, and how long you took to return, even after midnight. A row says `not yet` while you have time to, and `not back` after four hours |
 | `TIMELINE [DAY]` | Each window in turn, with its project and the reason |
 | `UNSORTED [DAY [DAY]]` | The windows and calls that still need a rule, for just the time whose reason in TIMELINE is `unsorted`. That includes a call that went to `calls` because no project's rule matched it |
 | `RULE PROJECT TEXT` | Those labels are for that project |
@@ -83,7 +83,7 @@ Each point ends with where its proof stops. The proofs take Stet's store and enc
 
 **Stretches and interruptions**
 - A stretch begins and ends with work on its project. It has no call, no glance of over 30 seconds, and no more glances than a tenth of its work so far, and it doesn't end until one of those makes it. Stretches don't overlap, and no work is left out of them all. Joining several days, picking the long ones and printing them are only tested.
-- Each interruption is the end of a stretch of five minutes or more, and has the time that you were first back, or none if you weren't within four hours. It sees only the days that you asked for, so "not back" may just mean that they ended. Every such stretch that you came back to is listed. Its cause, whether one that you never came back from is listed, and the printing are only tested.
+- Each interruption is the end of a stretch of five minutes or more, and has the time that you were first back, or none if you weren't within four hours. Every such stretch that you came back to is listed. Its cause, whether one that you never came back from is listed, which days are in view, and the printing are only tested.
 
 **Reports**
 - A batch is saved only if its screen's key unsealed it, and confirmed only after its save has returned. Each of its reports that's at most a minute ahead is then in the store, unless its second has one that's as late or later, and its pulse is there either way. The receipt counts the others, and no other screen's reports change. Reading the clock, that a stored report has the right labels, and that the disk keeps it, are only tested.

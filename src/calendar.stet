@@ -14,6 +14,12 @@ pub data Days { first: time.Date, last: time.Date }
 
 pub fn Days.count(self) -> Int { time.days_between(@first, @last) + 1 }
 
+// Adds the day before and the day after, unless the calendar has no such whole day.
+pub fn Days.with_neighbors(self) -> Days {
+  after = if @last.plus_days(2) is none { none } else { @last.plus_days(1) }
+  Days { first: @first.plus_days(-1) else @first, last: after else @last }
+}
+
 pub data Calendar { zone: Zone, now: Moment }
 
 pub fn second_of(moment: Moment) -> Int { moment.ms().floor_div(1_000) }
@@ -36,6 +42,10 @@ pub fn Calendar.parse_day(self, word: Str) -> time.Date? {
 pub fn Calendar.whole_day(self, date: time.Date) -> Period {
   next = date.plus_days(1) else panic("parse_day refuses the last day")
   Period { from: second_of(@zone.start_of_day(date)), to: second_of(@zone.start_of_day(next)) }
+}
+
+pub fn Calendar.whole_days(self, days: Days) -> Period {
+  Period { from: @whole_day(days.first).from, to: @whole_day(days.last).to }
 }
 
 // Reads HH:MM or HH:MM:SS, where 24:00 is the day's end. It may end with an offset such as +01:00,

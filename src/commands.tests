@@ -181,7 +181,7 @@ test "an interruption says what it was, and how long she took to return" {
   desk.work("laptop", "11:30", "12:00", "Chapter 3")
   expect desk.rows("INTERRUPTIONS") == [
     "2027-02-28 10:30:00 acme by a call (calls) for 0:10:00 back after 0:17:00",
-    "2027-02-28 11:30:00 acme by book for 0:30:00 not back",
+    "2027-02-28 11:30:00 acme by book for 0:30:00 not yet",
   ]
 }
 
@@ -194,6 +194,8 @@ test "the first and last days of the calendar work in any zone" {
   for verb in ["TOTALS", "TIMELINE", "STRETCHES"] {
     expect desk.rows("{verb} {day}").size == if day == "9999-12-30" { 0 } else { 1 }
   }
+
+  expect desk.rows("INTERRUPTIONS {day}") == []
 }
 
 type Word = day | time | number | other(Text)

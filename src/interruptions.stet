@@ -8,7 +8,13 @@ const min_return = 60
 // Work that she takes up again after more seconds than this is a fresh start.
 const max_absence = 4 * 3_600
 
-pub data Interruption { project: ProjectId, at: Int, cause: Span, returned_at: Int? }
+pub type Outcome = back(at: Int) | not_yet | not_back
+
+pub data Interruption { project: ProjectId, at: Int, cause: Span, outcome: Outcome }
+
+fn Outcome.returned_at(self) -> Int? {
+  if self is :back(second) { second } else { none }
+}
 
 // Whether a stretch would be a return to the project of one that has ended.
 spec fn is_return(stretch: Stretch, ended: Stretch) -> Bool {
@@ -29,7 +35,7 @@ spec fn is_end_of(it: Interruption, ended: Stretch, all: [Stretch]) -> Bool {
   ended.to - ended.from >= 300
     and it.project == ended.project
     and it.at == ended.to
-    and is_first_return(it.returned_at, ended, all)
+    and is_first_return(it.outcome.returned_at(), ended, all)
 }
 
 spec fn is_listed_if_resumed(ended: Stretch, all: [Stretch], listed: [Interruption]) -> Bool {
@@ -38,6 +44,7 @@ spec fn is_listed_if_resumed(ended: Stretch, all: [Stretch], listed: [Interrupti
     or any it in listed { it.at == ended.to }
 }
 
+// The spans go up to the present, or else for well over four hours past any end that matters.
 pub fn find(spans: [Span]) -> List<Interruption> {
   // Each is the end of a long stretch, and has the time that she was first back.
   claim if stretches.is_timeline(spans) {
@@ -73,7 +80,12 @@ pub fn find(spans: [Span]) -> List<Interruption> {
 
     // If she simply left and didn't come back, her work was over.
     if returned_at is none and cause.owner is :away | :unknown and not cause.is_call { continue }
-    found.push(Interruption { project: stretch.project, at: stretch.to, cause, returned_at })
+    outcome: Outcome = match returned_at {
+      some(second) => :back(second)
+      none => if can_still_return(stretch, all[index + 1..], spans) { :not_yet } else { :not_back }
+    }
+
+    found.push(Interruption { project: stretch.project, at: stretch.to, cause, outcome })
   }
 
   found
@@ -90,6 +102,20 @@ fn return_to(ended: Stretch, later: [Stretch]) -> Int? {
   }
 
   none
+}
+
+// Work that she took up just in time may not have lasted its minute yet.
+fn can_still_return(ended: Stretch, later: [Stretch], spans: [Span]) -> Bool {
+  (now, deadline) = (spans[spans.size - 1].to, ended.to + max_absence)
+  if now <= deadline { return true }
+  for stretch in later {
+    if stretch.from > deadline { break }
+    if stretch.project == ended.project and stretch.can_resume_at(now) {
+      if not between(spans, stretch.to, now).any(span => span.is_call) { return true }
+    }
+  }
+
+  false
 }
 
 // Returns the spans that begin in from..to.

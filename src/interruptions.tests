@@ -8,7 +8,7 @@ import ./stretches {
 fn times(parts: [(Activity, Int)]) -> List<(Int, Int, Int?)> {
   find(spans_of(parts))
     .filter(it => it.project == acme)
-    .map(it => (it.at, it.cause.from, it.returned_at))
+    .map(it => (it.at, it.cause.from, it.outcome.returned_at()))
 }
 
 test "the time to return includes what she drifted to afterward" {
@@ -77,9 +77,18 @@ fn model_is_too_late(seconds: [Activity], ended: ModelStretch) -> Bool {
 }
 
 fn expect_as_modeled(parts: [(Activity, Int)]) {
-  expect find(spans_of(parts)).map(it => (it.at, it.cause.from, it.cause.to, it.returned_at))
-    == model_interruptions(seconds_of(parts))
-      .map(it => (it.ended.to, it.cause.from, it.cause.to, it.returned_at))
+  seconds = seconds_of(parts)
+  expected = model_interruptions(seconds).map(it => {
+    outcome: Outcome = match it.returned_at {
+      some(second) => :back(second)
+      none => if model_is_too_late(seconds, it.ended) { :not_back } else { :not_yet }
+    }
+
+    (it.ended.to, it.cause.from, it.cause.to, outcome)
+  })
+
+  expect find(spans_of(parts)).map(it => (it.at, it.cause.from, it.cause.to, it.outcome))
+    == expected
 }
 
 test "interruptions agree with the model" (turns: List<Turn>) { expect_as_modeled(parts_of(turns)) }
@@ -101,6 +110,13 @@ test "nothing from four hours on is a cause, and nothing after them is a return"
     List.filled_by(480, i => (if i % 2 == 0 { :away } else { :book }, 30))
   (late, next) = (each(0, 1), each(Activity.acme, :acme_call))
   expect_as_modeled([(Activity.acme, 300)] + flitting + [(Activity.unknown, late), (next, 60)])
+}
+
+test "work that began at the end of the four hours is waited for just while it can go on" {
+  (late, other) = (each(-1, 0, 1), each(Activity.book, :acme_call, :away))
+  for (work, glance) in [(0, 0), (1, 0), (9, 1), (10, 1), (59, 0), (59, 5), (59, 6), (60, 6)] {
+    expect_as_modeled([(:acme, 300), (:book, 14_400 + late), (:acme, work), (other, glance)])
+  }
 }
 
 fn clock(second: Int) -> Text {
@@ -218,4 +234,20 @@ test "\"not back\" is never taken back, though she returns at the last moment" {
     expect desk.rows("INTERRUPTIONS 2027-02-27")
       == ["2027-02-27 20:00:00 acme by chat for 0:10:00 {end}"]
   }
+}
+
+test "an interruption that begins at midnight is the new day's" {
+  var desk = desk_with_chat(-60, 0, 3, 40)
+  expect desk.rows("INTERRUPTIONS 2027-01-28 yesterday") == []
+  expect desk.rows("INTERRUPTIONS 2027-01-29 today")
+    == ["2027-02-28 00:00:00 acme by chat for 0:03:00 back after 0:03:00"]
+}
+
+test "time away is listed only once she's back, even on the next day" {
+  var desk = desk_with_chat(-60, -10, -10, -10)
+  desk.now = at("00:30")
+  expect desk.rows("INTERRUPTIONS yesterday") == []
+  desk.work("laptop", "00:29", "00:30", "acme/main.c")
+  expect desk.rows("INTERRUPTIONS yesterday")
+    == ["2027-02-27 23:50:00 acme by away for 0:01:00 back after 0:39:00"]
 }

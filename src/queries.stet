@@ -66,17 +66,19 @@ fn long_stretches(state: State, days: Days, calendar: Calendar) -> List<Row> {
 }
 
 fn interrupted_work(state: State, days: Days, calendar: Calendar) -> List<Row> {
-  interruptions.find(day.spans(state, calendar.elapsed(days), calendar.present())).map(it => {
+  asked = calendar.whole_days(days)
+  spans = day.spans(state, calendar.elapsed(days.with_neighbors()), calendar.present())
+  interruptions.find(spans).filter(it => asked.from <= it.at < asked.to).map(it => {
     cause = state.projects.name_of(it.cause.owner)
     [
       calendar.time_text(it.at),
       state.projects.name_of(:project(it.project)),
       if it.cause.is_call { "by a call ({cause})" } else { "by {cause}" },
       "for {duration_text(it.cause.to - it.cause.from)}",
-      if it.returned_at is some(second) {
-        "back after {duration_text(second - it.at)}"
-      } else {
-        "not back"
+      match it.outcome {
+        :back(second) => "back after {duration_text(second - it.at)}"
+        :not_yet => "not yet"
+        :not_back => "not back"
       },
     ]
   })
@@ -144,10 +146,10 @@ fn rules(state: State) -> List<Row> {
 }
 
 fn fixes(state: State, days: Days, calendar: Calendar) -> List<Row> {
-  (from, to) = (calendar.whole_day(days.first).from, calendar.whole_day(days.last).to)
+  asked = calendar.whole_days(days)
   state.corrections.all()
     .to_list()
-    .filter(((_, fix)) => fix.from < to and from < fix.to)
+    .filter(((_, fix)) => fix.from < asked.to and asked.from < fix.to)
     .map(((id, fix)) => [
       "#{id}",
       calendar.time_text(fix.from),

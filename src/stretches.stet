@@ -62,7 +62,7 @@ pub fn Stretch.seconds(self) -> Int { @to - @from }
 pub fn Stretch.is_long(self) -> Bool { @seconds() >= min_long_stretch }
 
 // Glances may take a tenth as long as the work so far, so that flitting never passes for focus.
-fn Stretch.can_resume_at(self, second: Int) -> Bool {
+pub fn Stretch.can_resume_at(self, second: Int) -> Bool {
   gap = second - @to
   gap <= max_glance and (@glanced + gap) * 10 <= @seconds() - @glanced
 }
