@@ -34,6 +34,11 @@ test "a request that's rejected is told why" {
   }
 }
 
+test "HELP says what UNSORTED lists" {
+  var desk = desk_with([])
+  expect desk.rows("HELP").has("UNSORTED [DAY [DAY]] the windows and calls that still need a rule")
+}
+
 test "two screens that each claim the whole morning add up to one" {
   var desk = desk_with(["RULE acme acme", "RULE Book chapter"])
   desk.work("laptop", "09:00", "10:00", "ACME/main.c - Editor")

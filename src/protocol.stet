@@ -38,7 +38,7 @@ pub table Verb  | arguments: Str      | purpose: Str {
   stretches     | "[DAY [DAY]]"       | "unbroken work of five minutes or more"
   interruptions | "[DAY [DAY]]"       | "what ended each stretch, and how long you took to return"
   timeline      | "[DAY]"             | "each window in turn, with its project and the reason"
-  unsorted      | "[DAY [DAY]]"       | "the windows and calls that no project has"
+  unsorted      | "[DAY [DAY]]"       | "the windows and calls that still need a rule"
   rule          | "PROJECT TEXT"      | "a label that contains TEXT is for PROJECT"
   shared        | "TEXT"              | "a label that contains TEXT follows the surrounding work"
   remote        | "SCREEN TEXT"       | "SCREEN is a remote session, shown by windows with TEXT"
