@@ -1,13 +1,7 @@
 # Notes
 
 ## Open questions
-Each says what the program does today, and then the alternative.
-- **Should a correction overrule a call?** It sets only the owner. If she gives two hours to acme and a call is reported in them, even later, the total stays, but the stretch is cut and INTERRUPTIONS lists the call. FIX could instead mean unbroken work, or take a word that says so.
-- **Should `send` keep a report that's refused as early?** It logs that and drops it, so while the server's clock is over a minute slow, every current report is lost. It could try again later, but a helper whose own clock is wrong would then file its work under the wrong time.
-- **Should the backlog survive a restart of the laptop?** It doesn't, since `send` can't tell which labels are private, and so saves none.
-- **Can a remote session show another?** Only the first is seen through, and its viewer of the second is a window like any other. Nor can one computer be remote on some days and sat at on others.
-- **How many different labels must it hold?** All are kept in memory for good. A title with a clock in it made 2.6 million in a year, which took 400 MB. Once memory is full, reports wait in `send`, and the console still works. Labels could move to disk.
-- **Does an old mark with nothing to see matter?** If an earlier version took one, and hid a blank call under it, that still counts as a call, against rule 7. Only a correction gives that time to another owner.
+None.
 
 ## Rules that must always hold
 1. Every second of my day belongs to exactly one project, to time away or to unknown.
@@ -16,7 +10,7 @@ Each says what the program does today, and then the alternative.
 4. A label that I marked private is never stored, whichever of the forms in README.md its punctuation has.
 5. A report that the server confirmed isn't lost, and it makes no difference how late, how often or in what order reports arrive.
 6. Only my helpers can report, and only I can read or correct my day.
-7. A blank call gives the same answers as no call, in every command, even if an earlier version stored it.
+7. A blank call gives the same answers as no call, in every command, even if an earlier version stored it. The one limit is under Other rules.
 8. UNSORTED adds up to exactly the time that TIMELINE calls `unsorted`.
 9. A window in time that I corrected never decides another window's project.
 10. `not back` means that four hours passed without my return.
@@ -24,11 +18,12 @@ Each says what the program does today, and then the alternative.
 ## Other rules
 - Silence isn't time away. A second is `away` only if some computer was reporting and she wasn't at it. If none was, as when they all sleep, it's `unknown`.
 - A remote session doesn't count by itself, apart from its calls, because it may look busy with nobody there. Work done in it from a device with no helper needs a correction.
-- The viewer of a remote session that's locked or silent is a window like any other.
+- The viewer of a remote session that's locked or silent is a window like any other. So is a viewer inside a remote session, since only the first is seen through. A computer can't be remote on some days and sat at on others.
+- A correction says whose time it was, and doesn't deny that there was a call. A call in time that she gave to a project leaves the total as it is, but cuts the stretch and is listed in INTERRUPTIONS, even if it's reported later.
 - A label that was stored before she marked it private is erased from the data folder before the mark is confirmed. Backups that she made earlier aren't reached.
 - This program has the half of a helper that seals and sends reports. Asking the desktop for its front window differs on each system, and is left to a script of hers.
 - Today is counted up to the present second. A correction may be for the future, and shows as that time passes. Until then it steers nothing, and nor does a window that a fast clock has already reported for that time.
-- A report that's over a minute ahead of the server's clock is refused, and `send` says so. No report is too old.
+- A report that's over a minute ahead of the server's clock is refused, and `send` says so and drops it. No report is too old.
 - Of one screen's reports in one second, the latest counts, along with any pulse. If two have the very same time and disagree, the first to arrive stays.
 - Of several calls at once, the one on the screen that she touched last counts, or else the first by screen name. Names also break a tie between touches.
 - A stretch survives glances elsewhere of up to 30 seconds each, while they total at most a tenth of its work so far. Any call ends it, even one about the same project.
@@ -47,7 +42,9 @@ Each says what the program does today, and then the alternative.
 - A rule or a mark from an earlier version, whose own text has ı, İ or a character such as that selector, matches only labels that have the same one. Making it again mends that.
 - A mark from an earlier version matches every form of its apostrophes, its quotes or its dashes if it has all of that kind plain, and erases those labels at the first start. An earlier rule matches every form, whichever it has.
 - An earlier rule stays, and RULES shows it, even if it has a private text with other punctuation. The mark beats it.
+- If an earlier version took a mark with nothing to see, and hid a blank call under it, that still counts as a call. Only a correction gives that time to another owner.
 - `send` replaces a label of over 1,000 bytes with "(too long)", and one in another encoding with "(not UTF-8)". It skips a malformed line, and then exits with 1 at the end, as it does if a report was refused. If its input fails, it first sends all that it had read.
-- `send` holds up to 200,000 reports, and then her script has to wait.
+- `send` holds up to 200,000 reports, and then her script has to wait. It saves none, since it can't tell which labels are private, so its backlog doesn't survive a restart.
 - A correction lies within one day, and may end at 24:00. In the hour that comes twice, a time needs its offset, as in 02:30+01:00.
 - There's room for 1,000 rules, 1,000 marks and 50,000 corrections. A request covers up to 366 days, or 31 for STRETCHES and INTERRUPTIONS. A console line has up to 2,048 bytes.
+- Every different label is kept in memory for good. A title with a clock in it made 2.6 million in a year, which took 400 MB. Once memory is full, reports wait in `send`, and the console still works.

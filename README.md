@@ -35,7 +35,7 @@ A helper is a script of yours that looks at the desktop, piped into `send`. It w
 | `pulse` | `true` if you've used the keyboard or mouse since the last line |
 | `call` | The label of the call that you're in, if any. One that's empty, or has only blanks and invisible characters, means no call |
 
-`send` repeats each batch until the server has it on disk, so a laptop can be offline for days. That backlog is only in memory, and is lost if `send` is stopped. src/wire.stet describes the datagrams.
+`send` repeats each batch until the server has it on disk, so a laptop can be offline for days. That backlog is only in memory, and is lost if `send` is stopped. A report that's over a minute ahead of the server's clock is refused as early, and is lost too, even if it's the server's clock that's wrong. src/wire.stet describes the datagrams.
 
 ## The console
 Begin with `AUTH` and your token. A reply is `OK`, `OK #n` for something that you can undo, `OK n` followed by n lines, or `ERR word advice`. A DAY is `YYYY-MM-DD`, `today` (the default) or `yesterday`, and two make a range.
