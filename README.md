@@ -77,13 +77,13 @@ Each point ends with where its proof stops. The proofs take Stet's store and enc
 **Your time**
 - A period's totals add up to exactly its length, whatever was reported, so no second is dropped or counted twice. Finding the bounds of a local day and printing the totals are only tested.
 - Any screen's current call takes the second: the one on the screen that you touched last, or else the first. Outside a call, the window on the screen that you touched last has to count, and the second is `away` or `unknown` just when step 4 says so. A remote session's window counts only while that screen shows it, and then in place of its viewer. These are about the choice for one second. Feeding it the reports, and recognizing viewers, are only tested.
-- A window whose rules name one project goes to that, and the surrounding work never picks a project other than those that they name. A call goes to its rule's project or to `calls`, and an absence to none. Matching the rules and finding the surrounding work are only tested.
+- A window whose rules name one project goes to that, and the surrounding work never picks a project other than those that they name. A call goes to its rule's project or to `calls`, and an absence to none. The surrounding work only gives a window the project of clear work within 15 minutes. In time that you corrected, that's only ever the project that you gave, outside a call and once that time has passed. Matching the rules, feeding in the corrections and the present, and that the nearest work is used and no call or absence is crossed, are only tested.
 - In adding up a worked-out day for UNSORTED, each second whose reason is `unsorted` is counted under its own label, and no other second is. That each such second has a label is checked on every call. Giving a second its reason, and printing UNSORTED and TIMELINE, are only tested.
 - A correction is stored for the time that you gave, no report changes it, and no command removes it but its own UNDO. In a worked-out day, each corrected second has the owner that its highest-numbered correction gave it. Reading the FIX line, storing its owner and numbering it are only tested.
 
 **Stretches and interruptions**
 - A stretch begins and ends with work on its project. It has no call, no glance of over 30 seconds, and no more glances than a tenth of its work so far, and it doesn't end until one of those makes it. Stretches don't overlap, and no work is left out of them all. Joining several days, picking the long ones and printing them are only tested.
-- Each interruption is the end of a stretch of five minutes or more, and has the time that you were first back, or none if you weren't within four hours. Every such stretch that you came back to is listed. Its cause, whether one that you never came back from is listed, which days are in view, and the printing are only tested.
+- Each interruption is the end of a stretch of five minutes or more, and has the time that you were first back, or none if you weren't within four hours. A row says `not back` only if more than four hours after it are in view, and `not yet` only until 90 seconds past them. Every such stretch that you came back to is listed. Its cause, whether one that you never came back from is listed, which days are in view, and the printing are only tested.
 
 **Reports**
 - A batch is saved only if its screen's key unsealed it, and confirmed only after its save has returned. Each of its reports that's at most a minute ahead is then in the store, unless its second has one that's as late or later, and its pulse is there either way. The receipt counts the others, and no other screen's reports change. Reading the clock, that a stored report has the right labels, and that the disk keeps it, are only tested.

@@ -48,6 +48,35 @@ spec fn follows_her_rules(entry: Entry, meanings: Map<LabelId, Meaning>) -> Bool
   }
 }
 
+// Outside a call, that's what she corrected it to once its time has come. Its window has a say only
+// if she hasn't corrected it at all.
+spec fn is_clear_work(
+  project: ProjectId,
+  focus: Focus,
+  meanings: Map<LabelId, Meaning>,
+  said: Owner?,
+  is_past: Bool,
+) -> Bool {
+  if said is some(owner) {
+    return is_past and owner == :project(project) and focus is not :call(_)
+  }
+
+  focus is :window(sight) and meanings.get(sight.label) is some(:clear(id)) and id == project
+}
+
+// Whether the neighbor of the second at `index`, if it has one, is real. `side` is -1 or 1.
+spec fn is_real(neighbor: Neighbor?, clues: [Clue], index: Int, side: Int) -> Bool {
+  it = neighbor else return true
+  1 <= it.distance <= 900
+    and clues.get(index + side * it.distance) is some(:work(project))
+    and project == it.project
+}
+
+spec fn is_near_work(entry: Entry, clues: [Clue], index: Int) -> Bool {
+  entry.owner is :project(project)
+    and any j, clue in clues { index - 900 <= j <= index + 900 and clue == :work(project) }
+}
+
 // `meanings` has every label that's in a focus. `said` has her correction of each second, which is
 // used here only to steer the others, and the first `passed` seconds are in the past. The entries
 // within `reach` of either end lack some of their surroundings.
@@ -63,9 +92,21 @@ pub fn assign(
     entry.focus == focuses[i] and follows_her_rules(entry, meanings)
   }
 
+  // The surrounding work only ever gives a window the project of clear work within 15 minutes.
+  claim every i, entry in result {
+    if entry.basis is :context {
+      entry.owner is :project(project) and any j, focus in focuses {
+        i - 900 <= j <= i + 900 and is_clear_work(project, focus, meanings, said[j], j < passed)
+      }
+    }
+  }
+
   clues = List.filled_by(focuses.size, i => clue_from(focuses[i], meanings, said[i], i < passed))
   var afters = List<Neighbor?>(), after: Neighbor? = none
-  for clue in reverse clues {
+  for index, clue in reverse clues {
+    invariant afters.size == clues.size - index and is_real(after, clues, index - 1, 1)
+    invariant every k, it in afters { is_real(it, clues, clues.size - 1 - k, 1) }
+
     afters.push(after)
     after = step_past(clue, after)
   }
@@ -77,6 +118,12 @@ pub fn assign(
       entry.focus == focuses[i] and follows_her_rules(entry, meanings)
     }
 
+    invariant is_real(before, clues, index, -1)
+    invariant every i, entry in entries {
+      entry.basis is not :context or is_near_work(entry, clues, i)
+    }
+
+    prove is_real(afters[index], clues, index, 1)
     (owner, basis) = match focus {
       :away => (Owner.away, Basis.absent)
       :unknown => (Owner.unknown, Basis.absent)
@@ -96,6 +143,8 @@ fn meaning_of(sight: Sight, meanings: Map<LabelId, Meaning>) -> read Meaning {
 }
 
 fn clue_from(focus: Focus, meanings: Map<LabelId, Meaning>, said: Owner?, is_past: Bool) -> Clue {
+  claim if result is :work(project) { is_clear_work(project, focus, meanings, said, is_past) }
+
   // A correction says whose time it was, and doesn't deny that there was a call.
   if focus is :call(_) { return :gap }
   if said is some(owner) and is_past {

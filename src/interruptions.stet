@@ -38,6 +38,15 @@ spec fn is_end_of(it: Interruption, ended: Stretch, all: [Stretch]) -> Bool {
     and is_first_return(it.outcome.returned_at(), ended, all)
 }
 
+spec fn is_timely(it: Interruption, spans: [Span]) -> Bool {
+  last = spans.last() else return false
+  match it.outcome {
+    :back(_) => true
+    :not_yet => last.to < it.at + 14_400 + 90
+    :not_back => last.to > it.at + 14_400
+  }
+}
+
 spec fn is_listed_if_resumed(ended: Stretch, all: [Stretch], listed: [Interruption]) -> Bool {
   ended.to - ended.from < 300
     or every stretch in all { not is_return(stretch, ended) }
@@ -60,6 +69,11 @@ pub fn find(spans: [Span]) -> List<Interruption> {
     }
   }
 
+  // "Not back" is said only once her four hours are over, and "not yet" hardly any longer.
+  claim if stretches.is_timeline(spans) {
+    every it in result { is_timely(it, spans) }
+  }
+
   all = stretches.find(spans)
   var found = List<Interruption>()
   for index, stretch in all {
@@ -71,6 +85,10 @@ pub fn find(spans: [Span]) -> List<Interruption> {
 
     invariant if stretches.is_timeline(spans) {
       every i in 0..index { is_listed_if_resumed(all[i], all, found) }
+    }
+
+    invariant if stretches.is_timeline(spans) {
+      every it in found { is_timely(it, spans) }
     }
 
     if not stretch.is_long() { continue }
@@ -106,6 +124,13 @@ fn return_to(ended: Stretch, later: [Stretch]) -> Int? {
 
 // Work that she took up just in time may not have lasted its minute yet.
 fn can_still_return(ended: Stretch, later: [Stretch], spans: [Span]) -> Bool {
+  claim spans.last() is some(last) and (result or last.to > ended.to + 14_400)
+  claim if result
+      and is_first_return(none, ended, later)
+      and every it in later { ended.to <= it.from } {
+    spans.last() is some(last) and last.to < ended.to + 14_400 + 90
+  }
+
   (now, deadline) = (spans[spans.size - 1].to, ended.to + max_absence)
   if now <= deadline { return true }
   for stretch in later {

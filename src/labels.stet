@@ -155,13 +155,23 @@ pub fn Labels.text(self, id: LabelId) -> Text {
 
 // Returns the oldest mark that makes this label private.
 pub fn Labels.mark_on(self, label: Str) -> Mark? {
-  claim (result is none) == @marks.entries().all(((_, mark)) => not mark.covers(label))
+  claim (result is none) == every id: Int {
+    if @marks.row(id) is some(mark) { not mark.covers(label) }
+  }
 
   (_, mark) = try @numbered_mark_on(label)
   mark
 }
 
 fn Labels.numbered_mark_on(self, label: Str) -> (Int, Mark)? {
+  claim if result is some((id, mark)) {
+    @marks.row(id) == mark and mark.covers(label)
+  } else {
+    every id: Int {
+      if @marks.row(id) is some(mark) { not mark.covers(label) }
+    }
+  }
+
   forms = Forms(label)
   for row in @marks.all() {
     if row.value().is_in(forms) { return (row.key(), row.value()) }
