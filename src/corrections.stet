@@ -24,11 +24,7 @@ pub fn last_words(corrections: [Correction], from: Int, to: Int) -> List<Owner?>
   claim every i in 0..result.size { result[i] == last_word(corrections, from + i) }
 
   var words = List.filled<Owner?>(to - from, none)
-  for done, correction in corrections {
-    invariant every i in 0..words.size { words[i] == last_word(corrections[..done], from + i) }
-
-    overwrite(edit words, from, correction)
-  }
+  for correction in corrections { overwrite(edit words, from, correction) }
 
   words
 }

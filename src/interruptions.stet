@@ -78,17 +78,7 @@ pub fn find(spans: [Span]) -> List<Interruption> {
   var found = List<Interruption>()
   for index, stretch in all {
     invariant if stretches.is_timeline(spans) {
-      every it in found {
-        any ended in all { is_end_of(it, ended, all) }
-      }
-    }
-
-    invariant if stretches.is_timeline(spans) {
       every i in 0..index { is_listed_if_resumed(all[i], all, found) }
-    }
-
-    invariant if stretches.is_timeline(spans) {
-      every it in found { is_timely(it, spans) }
     }
 
     if not stretch.is_long() { continue }
