@@ -54,8 +54,9 @@ fn reported_day(state: State, period: Period, words: [Owner?], now: Int) -> Day 
 
   (from, to) = (period.from, period.to)
   rows = samples_between(state, from - attention.lookback, to)
-  rules = state.window_rules.all().values()
-  remotes = rules.filter_map(rule => rule.remote_screen())
+  stored_rules = state.window_rules.all().values()
+  rules = sorting.Rules(stored_rules)
+  remotes = stored_rules.filter_map(rule => rule.remote_screen())
   screens = Set.of(rows.map(((key, _)) => key.1) + remotes).keys().sorted()
   events = rows.map((((second, name), sample)) => Event {
     second,

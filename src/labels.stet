@@ -308,20 +308,23 @@ fn with_plain(kinds: Str, text: Str) -> Text {
 }
 
 // A label, ready to be searched for the texts of her rules and marks, in each TextForm.
-pub type Forms { folded: Text, key: Text, plain: Text }
+pub type Forms {
+  folded: Text,
+  key: Text,
+  plain: Text,
+  plain_folded: Text?,  // None if that's the same as `plain`.
+}
 
 pub fn Forms.new(label: Str) -> Forms {
   text = folded(label)
   key = key_of_folded(text)
-  Forms { folded: text, key, plain: with_plain_punctuation(key) }
+  plain_folded = if text != key { some(with_plain_punctuation(text)) } else { none }
+  Forms { folded: text, key, plain: with_plain_punctuation(key), plain_folded }
 }
 
-// Takes a rule's text. If that isn't a key, an earlier version kept it only folded.
+// Takes a rule's text, with plain punctuation. If that isn't a key, an earlier version kept it only
+// folded.
 pub fn Forms.has(self, text: Str) -> Bool {
-  if text.is_ascii() { return @plain.contains(text) }
-  sought = with_plain_punctuation(text)
-  @plain.contains(sought)
-    or (@folded != @key
-      and with_plain_punctuation(@folded).contains(sought)
-      and key_of(text) != text)
+  @plain.contains(text)
+    or (@plain_folded is some(label) and label.contains(text) and key_of(text) != text)
 }

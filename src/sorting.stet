@@ -11,17 +11,25 @@ pub type Effect =
 // It applies to each label that contains its text, which is in the form that `labels.key_of` gives.
 pub data Rule { effect: Effect, text: Text }
 
+// Her rules in the order that she made them, ready to be compared with many labels.
+pub type Rules { plain: List<Rule> }
+
+pub fn Rules.new(rules: [Rule]) -> Rules {
+  Rules {
+    plain: rules.map(rule => Rule { ..rule, text: labels.with_plain_punctuation(rule.text) }),
+  }
+}
+
 pub type Meaning =
   | clear(ProjectId)
   | several(first: ProjectId, others: List<ProjectId>)  // The first is her oldest rule's.
   | shared
   | unlisted
 
-// The rules are in the order that she made them.
-pub fn meaning_of(label: Str, rules: [Rule]) -> Meaning {
+pub fn meaning_of(label: Str, rules: Rules) -> Meaning {
   forms = labels.Forms(label)
   var candidates = List<ProjectId>(), is_shared = false
-  for rule in rules {
+  for rule in rules.plain {
     if not forms.has(rule.text) { continue }
     match rule.effect {
       :project(id) => candidates.push_unique(id)
@@ -42,8 +50,8 @@ pub fn Rule.remote_screen(self) -> ScreenName? {
 }
 
 // Returns the remote session that a window shows. Her oldest rule wins.
-pub fn session_shown_by(label: Str, rules: [Rule]) -> ScreenName? {
+pub fn session_shown_by(label: Str, rules: Rules) -> ScreenName? {
   forms = labels.Forms(label)
-  rule = try rules.first_where(it => it.effect is :remote(_) and forms.has(it.text))
+  rule = try rules.plain.first_where(it => it.effect is :remote(_) and forms.has(it.text))
   rule.remote_screen()
 }

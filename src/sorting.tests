@@ -3,11 +3,13 @@
 import unicode
 import ./desk { desk_with }
 
+fn rules_from(line: Str) -> Rules { Rules(desk_with([line]).state.window_rules.all().values()) }
+
 // Returns whether the text makes the label private, and whether as a rule it sorts the label.
 fn matches(text: Str, label: Str) -> (Bool, Bool) {
   var known = desk_with(["PRIVATE health {text}"]).state.labels
   id = known.admit(label)
-  rules = desk_with(["RULE acme {text}"]).state.window_rules.all().values()
+  rules = rules_from("RULE acme {text}")
   (known.row(id) is :hidden(_), meaning_of(label, rules) is :clear(_))
 }
 
@@ -51,7 +53,7 @@ test "nothing else is taken for an apostrophe, a quote or a dash" {
   set_time_limit(120s)
   forms = each(apostrophes, quotes, dashes).split('|').list()
   known = desk_with(["PRIVATE health a{forms[0]}b"]).state.labels
-  rules = desk_with(["RULE acme a{forms[0]}b"]).state.window_rules.all().values()
+  rules = rules_from("RULE acme a{forms[0]}b")
   for c in every_character().first_items(0x10000) {
     if known.mark_on("a{c}b") is not none or meaning_of("a{c}b", rules) is :clear(_) {
       expect forms.has("{c}")
@@ -166,18 +168,18 @@ test "an accent counts, though an invisible character parts it from its letter" 
 
 test "a rule that an earlier version kept goes on matching its text, and not every label" {
   text = each("Dr Işık", "\u{2764}\u{FE0F} Kim", "\u{FE0F}")
-  rules = [Rule { effect: :shared, text: unicode.name_key(text) }]
+  rules = Rules([Rule { effect: :shared, text: unicode.name_key(text) }])
   expect meaning_of("To {text}", rules) is :shared and meaning_of("Inbox", rules) is :unlisted
 }
 
 test "a rule that an earlier version kept matches every form of its punctuation" {
   name = each("Ann", "Işık")
-  rules = [Rule { effect: :shared, text: unicode.name_key("{name}{each("'", "’")}s") }]
+  rules = Rules([Rule { effect: :shared, text: unicode.name_key("{name}{each("'", "’")}s") }])
   expect meaning_of("{name}{each("'", "’", "ʼ")}s plan", rules) is :shared
 }
 
 test "a viewer is recognized whatever the form of its punctuation" {
-  rules = desk_with(["REMOTE cloud Ann's box - Remote"]).state.window_rules.all().values()
+  rules = rules_from("REMOTE cloud Ann's box - Remote")
   expect session_shown_by("Ann’s box — Remote Desktop", rules) == "cloud"
 }
 
