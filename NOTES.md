@@ -7,7 +7,7 @@ None.
 1. Every second of my day belongs to exactly one project, to time away or to unknown.
 2. A remote session and the window that shows it never count twice.
 3. What I corrected stays as I said, whatever reports arrive later.
-4. A label that I marked private is never stored, whichever of the forms in README.md its punctuation has.
+4. A label that I marked private is never stored, whichever form its punctuation has. README.md lists the forms, and the limit for marks from an earlier version.
 5. A report that the server confirmed isn't lost, and it makes no difference how late, how often or in what order reports arrive.
 6. Only my helpers can report, and only I can read or correct my day.
 7. A blank call gives the same answers as no call, in every command, even if an earlier version stored it. The one limit is under Other rules.

@@ -102,6 +102,6 @@ Four rules are proved of every change to the store. They're also checked on each
 3. No newly stored label matches a private mark.
 4. No new rule has a private text.
 
-The rest is only tested. Whole periods are compared with a slow model, with their reports shuffled and repeated, and so are stretches and interruptions, from reports to printed rows. Simulated crashes and disk faults test that confirmed writes survive and that erasing resumes. The scripts in test/ run the built program, and slow/year.py loads a year of 7.9 million reports, which took 300 MB of disk and 2 to 4 seconds to total.
+The rest is only tested. Whole periods are compared with a slow model, with their reports shuffled and repeated, and so are stretches and interruptions, from reports to printed rows. Simulated crashes and disk faults test that confirmed writes survive and that erasing resumes. The scripts in test/ run the built program, and slow/year.py loads a year of 7.9 million reports, which took 300 MB of disk and 2 to 7 seconds to total.
 
 The encryption and the table on disk come from parts of Stet that it calls experimental.
