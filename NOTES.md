@@ -14,6 +14,9 @@ None.
 8. UNSORTED adds up to exactly the time that TIMELINE calls `unsorted`.
 9. A window in time that I corrected never decides another window's project.
 10. `not back` means that four hours passed without my return.
+11. No time is billed twice or lost. Just after a BILL, that project's bills add up exactly to what TOTALS gives it on the days that they cover, and their hours are within half that bill's step of it.
+12. A bill's days, times and hours never change, whatever is reported, ruled or corrected later.
+13. Reports go on being confirmed while a long sheet or bill is worked out.
 
 ## Other rules
 - Silence isn't time away. A second is `away` only if some computer was reporting and she wasn't at it. If none was, as when they all sleep, it's `unknown`.
@@ -46,5 +49,10 @@ None.
 - `send` replaces a label of over 1,000 bytes with "(too long)", and one in another encoding with "(not UTF-8)". It skips a malformed line, and then exits with 1 at the end, as it does if a report was refused. If its input fails, it first sends all that it had read.
 - `send` holds up to 200,000 reports, and then her script has to wait. It saves none, since it can't tell which labels are private, so its backlog doesn't survive a restart.
 - A correction lies within one day, and may end at 24:00. In the hour that comes twice, a time needs its offset, as in 02:30+01:00.
-- There's room for 1,000 rules, 1,000 marks and 50,000 corrections. A request covers up to 366 days, or 31 for STRETCHES and INTERRUPTIONS. A console line has up to 2,048 bytes.
+- A bill is of the moment that it's saved, so it has whatever was reported, ruled or corrected while it was being worked out. Those days are worked out again, so BILL takes longer while a backlog for them is coming in, and starts over if a rule changes.
+- A sheet shows its `rounding` row even if it has no day's row, though that can't be billed by itself.
+- A bill keeps dates. If the server's time zone changes, the time that moves to another date shows on the next sheet like any other change.
+- A withdrawn bill's number isn't used again. Its days are no longer covered, unless another bill covers them, and the default step goes back to that of the bill before.
+- Of several reasons to refuse a SHEET or a BILL, one in the line itself comes first, and then `project`, `open`, `empty` and `full`, in that order. The 3,660 covered days don't limit a SHEET.
+- There's room for 1,000 rules, 1,000 marks, 50,000 corrections and 5,000 bills, and a project's bills may cover 3,660 days. A request covers up to 366 days, or 31 for STRETCHES and INTERRUPTIONS. A console line has up to 2,048 bytes.
 - Every different label is kept in memory for good. A title with a clock in it made 2.6 million in a year, which took 400 MB. Once memory is full, reports wait in `send`, and the console still works.
