@@ -14,6 +14,8 @@ pub data Days { first: time.Date, last: time.Date }
 
 pub fn Days.count(self) -> Int { time.days_between(@first, @last) + 1 }
 
+pub fn Days.dates(self) -> List<time.Date> { @first.through(@last) }
+
 // Adds the day before and the day after, unless the calendar has no such whole day.
 pub fn Days.with_neighbors(self) -> Days {
   after = if @last.plus_days(2) is none { none } else { @last.plus_days(1) }

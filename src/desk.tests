@@ -83,36 +83,34 @@ pub fn Desk.call(edit self, screen: ScreenName, from: Str, to: Str, call: Label)
   @repeat(screen, Report { at: at(from), window: call, call }, to)
 }
 
-// A screen says the same from one time up to another, on 2026-03-02.
+// A screen says the same from one time up to another.
 pub data Part { from: Text, to: Text, window: Label?, call: Label? = none, pulse: Bool = true }
 
 // Returns a report for every 5 seconds of the parts, and then one of a locked screen.
-pub fn reports_of(parts: [Part]) -> List<Report> {
+pub fn reports_of(parts: [Part], date: Str = "2026-03-02") -> List<Report> {
   var sent = List<Report>()
   for part in parts {
     var next = Report {
-      at: on_march_2(part.from),
+      at: on(date, part.from),
       window: part.window,
       call: part.call,
       pulse: part.pulse,
     }
 
-    while next.at < on_march_2(part.to) {
+    while next.at < on(date, part.to) {
       sent.push(next)
       next.at += 5s
     }
   }
 
-  if parts.last() is some(last) { sent.push(Report { at: on_march_2(last.to) }) }
+  if parts.last() is some(last) { sent.push(Report { at: on(date, last.to) }) }
   sent
 }
 
-fn on_march_2(clock: Str) -> Moment {
-  time.parse("2026-03-02T{clock}:00Z") else panic("not a time")
-}
+fn on(date: Str, clock: Str) -> Moment { time.parse("{date}T{clock}:00Z") else panic("not a time") }
 
-pub fn Desk.play(edit self, screen: ScreenName, parts: [Part]) {
-  for report in reports_of(parts) { @state.record(screen, report) }
+pub fn Desk.play(edit self, screen: ScreenName, parts: [Part], date: Str = "2026-03-02") {
+  for report in reports_of(parts, date) { @state.record(screen, report) }
 }
 
 pub fn reports_of_doctors() -> List<Report> {

@@ -28,9 +28,14 @@ pub Projects is store.Tables
 
 pub fn Projects.new() -> Projects { Projects {} }
 
-pub fn Projects.id_of(edit self, name: ProjectName) -> ProjectId {
+pub fn Projects.find(self, name: ProjectName) -> ProjectId? {
   if name == "calls" { return calls }
-  if @names.find(it => it.name, name) is some((id, _)) { return id }
+  (id, _) = try @names.find(it => it.name, name)
+  id
+}
+
+pub fn Projects.id_of(edit self, name: ProjectName) -> ProjectId {
+  if @find(name) is some(id) { return id }
   new_id = ProjectId(@names.size() + 1)
   @names.insert(new_id, name)
   new_id

@@ -5,6 +5,7 @@ import ./labels
 import ./projects { ProjectName }
 import ./rejection { Rejection }
 import ./reports { ScreenName }
+import ./sheets { Step }
 
 const max_days_summed = 366
 const max_days_listed = 31
@@ -21,6 +22,7 @@ pub type Query =
   | unsorted(Days)
   | rules
   | fixes(Days)
+  | sheet(SheetRequest)
 
 pub type Command =
   | rule(project: ProjectName, text: Text)
@@ -32,23 +34,26 @@ pub type Command =
 
 pub type NamedOwner = project(ProjectName) | away | unknown
 
-pub table Verb  | arguments: Str      | purpose: Str {
-  totals        | "[DAY [DAY]]"       | "time per project, away and unknown"
-  screens       | "[DAY [DAY]]"       | "how long each screen had your attention"
-  stretches     | "[DAY [DAY]]"       | "unbroken work of five minutes or more"
-  interruptions | "[DAY [DAY]]"       | "what ended each stretch, and how long you took to return"
-  timeline      | "[DAY]"             | "each window in turn, with its project and the reason"
-  unsorted      | "[DAY [DAY]]"       | "the windows and calls that still need a rule"
-  rule          | "PROJECT TEXT"      | "a label that contains TEXT is for PROJECT"
-  shared        | "TEXT"              | "a label that contains TEXT follows the surrounding work"
-  remote        | "SCREEN TEXT"       | "SCREEN is a remote session, shown by windows with TEXT"
-  private       | "PROJECT TEXT"      | "a label that contains TEXT is for PROJECT, and is never stored"
-  rules         | ""                  | "your rules, with their numbers"
-  fix           | "DAY FROM TO OWNER" | "give that time to a project, away or unknown"
-  fixes         | "[DAY [DAY]]"       | "your corrections, with their numbers"
-  undo          | "NUMBER"            | "remove a rule or a correction"
-  help          | ""                  | "this list"
-  quit          | ""                  | "hang up"
+pub data SheetRequest { project: ProjectName, days: Days, step: Step? }
+
+pub table Verb  | arguments: Str              | purpose: Str {
+  totals        | "[DAY [DAY]]"               | "time per project, away and unknown"
+  screens       | "[DAY [DAY]]"               | "how long each screen had your attention"
+  stretches     | "[DAY [DAY]]"               | "unbroken work of five minutes or more"
+  interruptions | "[DAY [DAY]]"               | "what ended each stretch, and how long you took to return"
+  timeline      | "[DAY]"                     | "each window in turn, with its project and the reason"
+  unsorted      | "[DAY [DAY]]"               | "the windows and calls that still need a rule"
+  rule          | "PROJECT TEXT"              | "a label that contains TEXT is for PROJECT"
+  shared        | "TEXT"                      | "a label that contains TEXT follows the surrounding work"
+  remote        | "SCREEN TEXT"               | "SCREEN is a remote session, shown by windows with TEXT"
+  private       | "PROJECT TEXT"              | "a label that contains TEXT is for PROJECT, and is never stored"
+  rules         | ""                          | "your rules, with their numbers"
+  fix           | "DAY FROM TO OWNER"         | "give that time to a project, away or unknown"
+  fixes         | "[DAY [DAY]]"               | "your corrections, with their numbers"
+  sheet         | "PROJECT DAY DAY [MINUTES]" | "what you'd bill, rounded to 6, 15, 30 or 60 minutes"
+  undo          | "NUMBER"                    | "remove a rule or a correction"
+  help          | ""                          | "this list"
+  quit          | ""                          | "hang up"
 }
 
 pub fn parse(line: [u8], calendar: Calendar) -> Request {
@@ -71,7 +76,8 @@ pub fn parse(line: [u8], calendar: Calendar) -> Request {
     (:fix, [day, from, to, owner]) =>
       :command(parse_fix(parse_day(day, calendar), from, to, owner, calendar))
     (:fixes, _) => :query(:fixes(parse_days(arguments, calendar, max_days_summed)))
-    (:undo, [id]) => :command(:undo(id.trim_prefix("#").parse_digits(10) else fail Rejection.args))
+    (:sheet, _) => :query(:sheet(parse_sheet(arguments, calendar)))
+    (:undo, [id]) => :command(:undo(parse_number(id.trim_prefix("#"))))
     (:help, []) => :query(:help)
     (:quit, []) => :quit
     else => fail Rejection.args
@@ -114,6 +120,19 @@ fn parse_days(words: [Str], calendar: Calendar, max_days: Int) -> Days {
   if days.count() > max_days { fail Rejection.long }
   days
 }
+
+fn parse_sheet(words: [Str], calendar: Calendar) -> SheetRequest {
+  if words.size is not 3 | 4 { fail Rejection.args }
+  SheetRequest {
+    project: parse_project(words[0]),
+    days: parse_days(words[1..3], calendar, max_days_summed),
+    step: words.get(3).map(word => parse_step(word)),
+  }
+}
+
+fn parse_step(word: Str) -> Step { Step.of(parse_number(word)) else fail Rejection.args }
+
+fn parse_number(word: Str) -> Int { word.parse_digits(10) else fail Rejection.args }
 
 fn parse_fix(day: time.Date, from: Str, to: Str, owner: Str, calendar: Calendar) -> Command {
   start = calendar.parse_time(day, from) else fail Rejection.time

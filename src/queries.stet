@@ -1,11 +1,13 @@
 // The commands that only read. Each returns a table.
 import unicode
 import ./account { Entry }
+import ./billing
 import ./calendar { Calendar, Days, Period, duration_text }
 import ./day
 import ./interruptions
 import ./labels { LabelId }
-import ./protocol { Query, Verb }
+import ./protocol { Query, SheetRequest, Verb }
+import ./sheets { Sheet, hours_text }
 import ./state { State }
 import ./stretches
 
@@ -23,6 +25,7 @@ pub fn run(state: State, query: Query, calendar: Calendar) -> Text {
     :unsorted(days) => unsorted(state, days, calendar)
     :rules => rules(state)
     :fixes(days) => fixes(state, days, calendar)
+    :sheet(request) => preview(state, request, calendar)
   }
 
   "OK {rows.size}\n{unicode.format_table(rows, [])}".trim_end()
@@ -156,4 +159,19 @@ fn fixes(state: State, days: Days, calendar: Calendar) -> List<Row> {
       duration_text(fix.to - fix.from),
       state.projects.name_of(fix.owner),
     ])
+}
+
+fn preview(state: State, request: SheetRequest, calendar: Calendar) -> List<Row> {
+  (sheet, unsorted_time) = billing.preview(state, request, calendar)
+  sheet_rows(sheet) + [["unsorted", "", duration_text(unsorted_time)]]
+}
+
+fn sheet_rows(sheet: Sheet) -> List<Row> {
+  var rows = List<Row>()
+  for line in sheet.lines {
+    rows.push(["{line.date}", "new", duration_text(line.exact), hours_text(line.rounded)])
+  }
+
+  rows.push(["total", "", duration_text(sheet.exact()), hours_text(sheet.rounded())])
+  rows
 }

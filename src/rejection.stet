@@ -7,6 +7,7 @@ pub table Rejection | advice: Str {
   order             | "its end has to come after its start"
   long              | "that's too many days for this command"
   name              | "a project is one word of at most 64 bytes, other than away and unknown"
+  project           | "no RULE, PRIVATE or FIX has named that project"
   screen            | "a screen's name is at most 32 letters, digits and underscores"
   clash             | "a rule can't contain a private text; UNDO whichever came first"
   missing           | "nothing has that number"
