@@ -1,4 +1,5 @@
-import ./desk { Desk, Part, desk_with }
+import zone
+import ./desk { Desk, Part, at, desk_with }
 
 fn desk_with_a_week() -> Desk {
   var desk = desk_with(["RULE acme acme", "RULE globex globex"])
@@ -40,7 +41,7 @@ test "a sheet counts up to the present" {
     == ["2027-02-28 new 1:00:00 1.00", "total 1:00:00 1.00", "unsorted 0:00:00"]
 }
 
-test "a sheet that's refused is told why" {
+test "a sheet or a bill that's refused is told why" {
   var desk = desk_with(["FIX yesterday 09:00 10:00 Acme"])
   expect desk.rows("SHEET ACME yesterday today")[0] == "2027-02-27 new 1:00:00 1.00"
   expect desk.rows("SHEET calls yesterday yesterday") == ["total 0:00:00 0.00", "unsorted 0:00:00"]
@@ -57,8 +58,12 @@ test "a sheet that's refused is told why" {
     ("acme today yesterday", "order"),
     ("acme 2025-01-01 2026-01-02", "long"),
   ] {
-    expect desk.ask("SHEET {arguments}") == "ERR {rejection}"
+    for verb in ["SHEET", "BILL"] { expect desk.ask("{verb} {arguments}") == "ERR {rejection}" }
   }
+
+  expect desk.ask("BILL acme {each("yesterday today", "2027-03-01 2027-03-01")}") == "ERR open"
+  expect desk.ask("BILLS {each("x", "1 2")}") == "ERR args"
+  expect desk.ask("BILLS") == "OK 0"
 }
 
 test "a project exists once a command that names it has been accepted, even if that's undone" {
@@ -66,4 +71,95 @@ test "a project exists once a command that names it has been accepted, even if t
   expect desk.ask("RULE book secret") == "ERR clash" and desk.ask("UNDO 2") == "OK"
   expect desk.ask("SHEET book today today") == "ERR project"
   expect desk.rows("SHEET {each("health", "acme")} today today").size == 2
+}
+
+test "a day can be billed from the moment that it ends" {
+  var desk = desk_with(["FIX 2027-02-27 23:00 24:00 acme"])
+  desk.now = at("00:00") - 1ms
+  expect desk.ask("BILL acme 2027-02-27 2027-02-27") == "ERR open"
+  desk.now = at("00:00")
+  expect desk.ask("BILL acme 2027-02-27 2027-02-27") == "OK #2 billed 1.00"
+}
+
+fn desk_with_two_bills() -> Desk {
+  var desk = desk_with_a_week()
+  expect desk.ask("BILL acme 2026-03-02 2026-03-06") == "OK #3 billed 2.25"
+  expect desk.ask("BILL globex 2026-03-02 2026-03-06 60") == "OK #4 billed 1.00"
+  desk
+}
+
+test "a bill records its sheet, and that time isn't billed again" {
+  var desk = desk_with_two_bills()
+  expect desk.ask("BILL acme 2026-03-02 2026-03-06") == "ERR empty"
+  expect desk.rows("SHEET acme 2026-03-02 2026-03-06") == ["total 0:00:00 0.00", "unsorted 0:30:00"]
+  expect desk.rows("BILLS")
+    == ["#3 acme 2026-03-02 2026-03-06 15 2.25", "#4 globex 2026-03-02 2026-03-06 60 1.00"]
+  expect desk.rows("BILLS 3") == first_week and desk.rows("BILLS #3") == first_week
+  expect desk.ask("BILLS 1") == "ERR missing"
+}
+
+fn desk_with_a_changed_past() -> Desk {
+  var desk = desk_with_two_bills()
+  expect desk.ask("FIX 2026-03-02 11:00 11:30 acme") == "OK #5"
+  expect desk.ask("FIX 2026-03-03 09:00 10:00 globex") == "OK #6"
+  desk.play("desktop", [Part { from: "09:00", to: "09:20", window: "acme/main.c" }], "2026-03-04")
+  desk.play("laptop", [Part { from: "09:00", to: "10:00", window: "acme/main.c" }], "2026-03-09")
+  desk
+}
+
+const second_week: List<Text> = [
+  "2026-03-02 changed 0:30:00 0.50",
+  "2026-03-03 changed -1:00:00 -1.00",
+  "2026-03-04 changed 0:20:00 0.50",
+  "2026-03-09 new 1:00:00 1.00",
+  "total 0:50:00 1.00",
+  "unsorted 0:00:00",
+]
+
+test "what changes on a billed day is on the next sheet, and the bill stays as it was" {
+  var desk = desk_with_a_changed_past()
+  expect desk.rows("SHEET acme {each("2026-03-09", "2026-03-05")} 2026-03-13") == second_week
+  expect desk.rows("SHEET globex 2026-03-09 2026-03-13")
+    == ["2026-03-03 changed 1:00:00 1.00", "total 1:00:00 1.00", "unsorted 0:00:00"]
+  expect desk.rows("BILLS 3") == first_week
+}
+
+test "a half step rounds up, also below zero" {
+  var desk = desk_with(["FIX 2026-03-02 09:00 09:07:30 acme", "FIX 2026-03-03 09:00 09:07:30 acme"])
+  expect desk.ask("BILL acme 2026-03-02 2026-03-06") == "OK #3 billed 0.25"
+  expect desk.rows("BILLS 3")
+    == ["2026-03-02 new 0:07:30 0.25", "2026-03-03 new 0:07:30 0.00", "total 0:15:00 0.25"]
+
+  expect desk.ask("UNDO 2") == "OK"
+  expect desk.rows("SHEET acme 2026-03-09 2026-03-13")
+    == ["2026-03-03 changed -0:07:30 0.00", "total -0:07:30 0.00", "unsorted 0:00:00"]
+
+  expect desk.ask("UNDO 1") == "OK"
+  expect desk.rows("SHEET acme 2026-03-09 2026-03-13") == [
+    "2026-03-02 changed -0:07:30 0.00",
+    "2026-03-03 changed -0:07:30 -0.25",
+    "total -0:15:00 -0.25",
+    "unsorted 0:00:00",
+  ]
+  expect desk.ask("BILL acme 2026-03-09 2026-03-13") == "OK #4 billed -0.25"
+}
+
+test "a sheet keeps the last bill's step, and a smaller one settles what that left over" {
+  var desk = desk_with([])
+  desk.zone = zone.parse_posix("CET-1CEST,M3.5.0,M10.5.0/3") else panic("not a zone")
+  expect desk.ask("FIX 2026-10-25 00:00 24:00 acme") == "OK #1"
+  expect desk.ask("FIX 2026-10-26 09:00 09:25 acme") == "OK #2"
+  expect desk.ask("BILL acme 2026-10-25 2026-10-26 60") == "OK #3 billed 25.00"
+  expect desk.rows("BILLS 3")
+    == ["2026-10-25 new 25:00:00 25.00", "2026-10-26 new 0:25:00 0.00", "total 25:25:00 25.00"]
+
+  expect desk.ask("FIX 2026-10-27 09:00 10:00 acme") == "OK #4"
+  expect desk.rows("SHEET acme 2026-10-27 2026-10-27")
+    == ["2026-10-27 new 1:00:00 1.00", "total 1:00:00 1.00", "unsorted 0:00:00"]
+  finer: List<Text> = ["rounding 0:00:00 0.40", "2026-10-27 new 1:00:00 1.00", "total 1:00:00 1.40"]
+  expect desk.rows("SHEET acme 2026-10-27 2026-10-27 6") == finer + ["unsorted 0:00:00"]
+  expect desk.ask("BILL acme 2026-10-28 2026-10-28 6") == "ERR empty"
+
+  expect desk.ask("BILL acme 2026-10-27 2026-10-27 6") == "OK #5 billed 1.40"
+  expect desk.rows("BILLS 5") == finer
 }

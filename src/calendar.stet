@@ -14,6 +14,8 @@ pub data Days { first: time.Date, last: time.Date }
 
 pub fn Days.count(self) -> Int { time.days_between(@first, @last) + 1 }
 
+pub fn Days.has(self, date: time.Date) -> Bool { @first <= date <= @last }
+
 pub fn Days.dates(self) -> List<time.Date> { @first.through(@last) }
 
 // Adds the day before and the day after, unless the calendar has no such whole day.
@@ -91,5 +93,6 @@ pub fn Calendar.time_text(self, second: Int) -> Text {
 }
 
 pub fn duration_text(seconds: Int) -> Text {
+  if seconds < 0 { return "-{duration_text(-seconds)}" }
   "{seconds / 3_600}:{(seconds / 60 % 60).zero_pad(2)}:{(seconds % 60).zero_pad(2)}"
 }

@@ -8,6 +8,7 @@ import server/listener
 import server/rules
 import server/saved_state
 import server/store
+import ./billing
 import ./calendar { Calendar }
 import ./commands
 import ./erasing
@@ -69,6 +70,7 @@ fn respond(line: [u8], calendar: Calendar) -> Text? {
     :query(query) =>
       store.read_state(database.state(), state => queries.run(state, query, calendar))
     :command(command) => change(command)
+    :bill(request) => bill(request, calendar)
     :quit => none
   }
 }
@@ -85,6 +87,13 @@ fn change(command: protocol.Command) -> Text {
 
   if command is :private(_, _) { erasing.finish() }
   commands.reply(database.state(), command, id)
+}
+
+fn bill(request: protocol.SheetRequest, calendar: Calendar) -> Text {
+  database.change(rules.no_caller(), (state, tx) => {
+    tx.allow_when_full()
+    billing.record(edit state, request, calendar)
+  })
 }
 
 fn random_salt() -> Salt {

@@ -1,6 +1,7 @@
 // Helpers for the tests that work on a plain State, with no network or disk.
 import time
 import zone { Zone }
+import ./billing
 import ./calendar { Calendar }
 import ./commands
 import ./fingerprints { Salt }
@@ -54,6 +55,7 @@ fn respond(edit state: State, line: Str, calendar: Calendar) -> Text {
       if command is :private(_, _) { state.labels.hide(id, 1, state.labels.count()) }
       commands.reply(state, command, id)
     }
+    :bill(request) => billing.record(edit state, request, calendar)
     :quit => "OK"
   }
 }

@@ -40,6 +40,7 @@ data ServeOptions {
 // Her day is read and corrected only on the console, and reports come in only by the collector.
 claim never uses queries.run except [console.handle_connection]
 claim never uses commands.run except [console.handle_connection]
+claim never uses state.State.add_bill except [console.handle_connection]
 claim never uses state.State.record except [collector.answer]
 
 fn serve(options: ServeOptions) {

@@ -10,7 +10,7 @@ import ./sheets { Step }
 const max_days_summed = 366
 const max_days_listed = 31
 
-pub type Request = query(Query) | command(Command) | quit
+pub type Request = query(Query) | command(Command) | bill(SheetRequest) | quit
 
 pub type Query =
   | help
@@ -23,6 +23,8 @@ pub type Query =
   | rules
   | fixes(Days)
   | sheet(SheetRequest)
+  | bills
+  | bill(id: Int)
 
 pub type Command =
   | rule(project: ProjectName, text: Text)
@@ -51,6 +53,8 @@ pub table Verb  | arguments: Str              | purpose: Str {
   fix           | "DAY FROM TO OWNER"         | "give that time to a project, away or unknown"
   fixes         | "[DAY [DAY]]"               | "your corrections, with their numbers"
   sheet         | "PROJECT DAY DAY [MINUTES]" | "what you'd bill, rounded to 6, 15, 30 or 60 minutes"
+  bill          | "PROJECT DAY DAY [MINUTES]" | "record that sheet as billed"
+  bills         | "[NUMBER]"                  | "your bills, with their numbers, or the rows of one"
   undo          | "NUMBER"                    | "remove a rule or a correction"
   help          | ""                          | "this list"
   quit          | ""                          | "hang up"
@@ -77,7 +81,10 @@ pub fn parse(line: [u8], calendar: Calendar) -> Request {
       :command(parse_fix(parse_day(day, calendar), from, to, owner, calendar))
     (:fixes, _) => :query(:fixes(parse_days(arguments, calendar, max_days_summed)))
     (:sheet, _) => :query(:sheet(parse_sheet(arguments, calendar)))
-    (:undo, [id]) => :command(:undo(parse_number(id.trim_prefix("#"))))
+    (:bill, _) => :bill(parse_sheet(arguments, calendar))
+    (:bills, []) => :query(:bills)
+    (:bills, [id]) => :query(:bill(parse_id(id)))
+    (:undo, [id]) => :command(:undo(parse_id(id)))
     (:help, []) => :query(:help)
     (:quit, []) => :quit
     else => fail Rejection.args
@@ -131,6 +138,8 @@ fn parse_sheet(words: [Str], calendar: Calendar) -> SheetRequest {
 }
 
 fn parse_step(word: Str) -> Step { Step.of(parse_number(word)) else fail Rejection.args }
+
+fn parse_id(word: Str) -> Int { parse_number(word.trim_prefix("#")) }
 
 fn parse_number(word: Str) -> Int { word.parse_digits(10) else fail Rejection.args }
 

@@ -7,6 +7,7 @@ import ./day
 import ./interruptions
 import ./labels { LabelId }
 import ./protocol { Query, SheetRequest, Verb }
+import ./rejection { Rejection }
 import ./sheets { Sheet, hours_text }
 import ./state { State }
 import ./stretches
@@ -26,6 +27,8 @@ pub fn run(state: State, query: Query, calendar: Calendar) -> Text {
     :rules => rules(state)
     :fixes(days) => fixes(state, days, calendar)
     :sheet(request) => preview(state, request, calendar)
+    :bills => bills(state)
+    :bill(id) => sheet_rows((state.bills.get(id) else fail Rejection.missing).sheet)
   }
 
   "OK {rows.size}\n{unicode.format_table(rows, [])}".trim_end()
@@ -166,10 +169,25 @@ fn preview(state: State, request: SheetRequest, calendar: Calendar) -> List<Row>
   sheet_rows(sheet) + [["unsorted", "", duration_text(unsorted_time)]]
 }
 
+fn bills(state: State) -> List<Row> {
+  state.bills.all().to_list().map(((id, bill)) => [
+    "#{id}",
+    state.projects.name_of(:project(bill.project)),
+    "{bill.days.first}",
+    "{bill.days.last}",
+    "{bill.step}",
+    hours_text(bill.sheet.rounded()),
+  ])
+}
+
 fn sheet_rows(sheet: Sheet) -> List<Row> {
   var rows = List<Row>()
+  if sheet.rounding != 0 {
+    rows.push(["rounding", "", duration_text(0), hours_text(sheet.rounding)])
+  }
+
   for line in sheet.lines {
-    rows.push(["{line.date}", "new", duration_text(line.exact), hours_text(line.rounded)])
+    rows.push(["{line.date}", line.kind.name, duration_text(line.exact), hours_text(line.rounded)])
   }
 
   rows.push(["total", "", duration_text(sheet.exact()), hours_text(sheet.rounded())])

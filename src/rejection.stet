@@ -11,5 +11,7 @@ pub table Rejection | advice: Str {
   screen            | "a screen's name is at most 32 letters, digits and underscores"
   clash             | "a rule can't contain a private text; UNDO whichever came first"
   missing           | "nothing has that number"
+  open              | "a bill has to end before today"
+  empty             | "no day has unbilled time"
   full              | "there's no room for another; UNDO one first"
 }

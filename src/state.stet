@@ -7,10 +7,12 @@ import ./labels { Labels }
 import ./projects { ProjectId, Projects }
 import ./rejection { Rejection }
 import ./reports { Report, Sample, ScreenName }
+import ./sheets { Bill }
 import ./sorting { Rule }
 
 const max_rules = 1_000
 const max_corrections = 50_000
+const max_bills = 5_000
 
 // Everything that she can undo has a number, and no number is used twice.
 pub type ItemId = Int
@@ -25,7 +27,15 @@ pub type State {
   pub readonly window_rules: store.Table<ItemId, Rule> = store.Table(max_rows: max_rules),
   pub readonly corrections: store.Table<ItemId, Correction> =
     store.Table(max_rows: max_corrections),
+  pub readonly bills: store.Table<ItemId, Bill, store.InMemory, BillIndexes> =
+    store.Table(max_rows: max_bills),
   last_id: ItemId = 0,
+}
+
+pub data BillIndexes { project: store.Index<ProjectId> }
+
+pub BillIndexes is store.Indexes<ItemId, Bill> {
+  fn add_keys(edit self, _id: ItemId, bill: Bill) { @project.add(bill.project) }
 }
 
 pub State is store.Tables
@@ -46,6 +56,10 @@ pub State is saved_state.Stored {
       after.corrections.all_changes(before.corrections, (_, was, now) => was is none or now is none)
     kept_corrections = tx.keeps_rule("a correction is never rewritten", corrections_stand)
     proved require kept_corrections
+
+    bills_stand = after.bills.all_changes(before.bills, (_, was, now) => was is none or now is none)
+    kept_bills = tx.keeps_rule("a bill is never rewritten", bills_stand)
+    proved require kept_bills
 
     nothing_private = after.labels.gained_nothing_private(before.labels)
     kept_labels = tx.keeps_rule("a private label is never stored", nothing_private)
@@ -127,6 +141,18 @@ pub fn State.add_correction(edit self, correction: Correction) -> ItemId {
   id = @new_id()
   @corrections.insert(id, correction)
   id
+}
+
+pub fn State.add_bill(edit self, take bill: Bill) -> ItemId {
+  if @bills.size() >= max_bills { fail Rejection.full }
+  id = @new_id()
+  @bills.insert(id, bill)
+  id
+}
+
+// The oldest comes first.
+pub fn State.bills_of(self, project: ProjectId) -> List<Bill> {
+  @bills.all_with_key(it => it.project, project).values()
 }
 
 pub fn State.undo(edit self, id: ItemId) {

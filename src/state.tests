@@ -121,7 +121,11 @@ test "every command answers the same for a blank call as for none" (bursts: List
 
 // Returns the name of the store's rule that refuses an edit.
 fn rule_against(change: fn(edit State)) -> Text? {
-  var before = desk_with(["FIX today 09:00 10:00 acme", "PRIVATE health clinic"]).state
+  var before = desk_with([
+    "FIX yesterday 09:00 10:00 acme",
+    "PRIVATE health clinic",
+    "BILL acme yesterday yesterday",
+  ]).state
   before.record("laptop", Report { at: Moment.from_ms(5_500), window: "notes", pulse: true })
   var after = copy before, tx = saved_state.fake_tx("", at("12:00"))
   change(edit after)
@@ -129,7 +133,7 @@ fn rule_against(change: fn(edit State)) -> Text? {
   tx.broken_rule.map(failure => "{failure.text()}")
 }
 
-test "the store refuses to lose a report, rewrite a correction or spell out a private text" {
+test "the store refuses to lose a report, rewrite a correction or a bill, or spell out a private text" {
   key: SampleKey = (5, "laptop")
   lost = "no report or pulse is lost"
   expect rule_against(state => state.samples.remove(key)) == lost
@@ -151,7 +155,11 @@ test "the store refuses to lose a report, rewrite a correction or spell out a pr
     owner: :away,
   })) == "a correction is never rewritten"
 
-  expect rule_against(state => state.window_rules.put(3, Rule {
+  expect rule_against(state => {
+    _ = state.bills.update(3, it => { it.sheet.lines[0].rounded = 0 })
+  }) == "a bill is never rewritten"
+
+  expect rule_against(state => state.window_rules.put(4, Rule {
     effect: :shared,
     text: "my clinic",
   })) == "no new rule has a private text"
