@@ -163,3 +163,28 @@ test "a sheet keeps the last bill's step, and a smaller one settles what that le
   expect desk.ask("BILL acme 2026-10-27 2026-10-27 6") == "OK #5 billed 1.40"
   expect desk.rows("BILLS 5") == finer
 }
+
+test "a project's latest bill can be withdrawn, as if she'd never made it" {
+  var desk = desk_with_a_changed_past()
+  expect desk.ask("BILL acme 2026-03-09 2026-03-13") == "OK #7 billed 1.00"
+  expect desk.ask("UNDO 3") == "ERR later"
+  expect desk.ask("UNDO 7") == "OK" and desk.rows("SHEET acme 2026-03-09 2026-03-13") == second_week
+
+  expect desk.ask("UNDO 3") == "OK"
+  expect desk.rows("BILLS") == ["#4 globex 2026-03-02 2026-03-06 60 1.00"]
+  expect desk.rows("SHEET acme 2026-03-02 2026-03-06") == [
+    "2026-03-02 new 1:37:00 1.50",
+    "2026-03-03 new 0:07:00 0.25",
+    "2026-03-04 new 0:20:00 0.25",
+    "2026-03-05 new 0:05:00 0.25",
+    "total 2:09:00 2.25",
+    "unsorted 0:00:00",
+  ]
+  expect desk.ask("{each("UNDO", "BILLS")} 3") == "ERR missing"
+}
+
+test "a withdrawn bill's step goes with it, and its number isn't used again" {
+  var desk =
+    desk_with(["FIX yesterday 09:00 09:20 acme", "BILL acme yesterday yesterday 60", "UNDO 2"])
+  expect desk.ask("BILL acme yesterday yesterday") == "OK #3 billed 0.25"
+}

@@ -55,7 +55,7 @@ pub table Verb  | arguments: Str              | purpose: Str {
   sheet         | "PROJECT DAY DAY [MINUTES]" | "what you'd bill, rounded to 6, 15, 30 or 60 minutes"
   bill          | "PROJECT DAY DAY [MINUTES]" | "record that sheet as billed"
   bills         | "[NUMBER]"                  | "your bills, with their numbers, or the rows of one"
-  undo          | "NUMBER"                    | "remove a rule or a correction"
+  undo          | "NUMBER"                    | "remove a rule, a correction or a bill"
   help          | ""                          | "this list"
   quit          | ""                          | "hang up"
 }

@@ -13,5 +13,6 @@ pub table Rejection | advice: Str {
   missing           | "nothing has that number"
   open              | "a bill has to end before today"
   empty             | "no day has unbilled time"
+  later             | "that project has a later bill; UNDO that one first"
   full              | "there's no room for another; UNDO one first"
 }

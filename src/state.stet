@@ -159,5 +159,12 @@ pub fn State.undo(edit self, id: ItemId) {
   if @window_rules.has(id) { return @window_rules.remove(id) }
   if @corrections.has(id) { return @corrections.remove(id) }
   if @labels.marks.has(id) { return @labels.remove_mark(id) }
-  fail Rejection.missing
+  bill = @bills.get(id) else fail Rejection.missing
+
+  // A later bill was worked out from this one.
+  if @bills.all_with_key(it => it.project, bill.project).after(id).count() > 0 {
+    fail Rejection.later
+  }
+
+  @bills.remove(id)
 }
