@@ -49,15 +49,74 @@ pub fn preview(state: State, request: SheetRequest, calendar: Calendar) -> (Shee
   (plan.ledger.draw_up(times, plan.step), unsorted)
 }
 
-// Returns the reply.
-pub fn record(edit state: State, request: SheetRequest, calendar: Calendar) -> Text {
-  plan = plan_for(state, request)
-  if calendar.whole_days(request.days).to > calendar.present() { fail Rejection.open }
-  times = Map.of(plan.dates, date => (date, time_on(state, plan.project, date, calendar).worked))
-  sheet = plan.ledger.draw_up(times, plan.step)
+// The days that have been worked out for one BILL, each as of its own version.
+pub type Tally { days: Map<time.Date, TalliedDay> = Map() }
+
+data TalliedDay { version: day.Version, worked: Int }
+
+pub fn Tally.new() -> Tally { Tally {} }
+
+fn version_of(state: State, date: time.Date, calendar: Calendar) -> day.Version {
+  day.version(state, calendar.whole_day(date), calendar.present())
+}
+
+// Returns the days that it lacks, or that may have changed since.
+fn Tally.stale(self, state: State, plan: Plan, calendar: Calendar) -> List<time.Date> {
+  plan.dates.filter(date => @days.get(date)?.version != version_of(state, date, calendar))
+}
+
+fn Tally.update(
+  edit self,
+  state: State,
+  project: ProjectId,
+  dates: [time.Date],
+  calendar: Calendar,
+) {
+  for date in dates {
+    worked = time_on(state, project, date, calendar).worked
+    @days[date] = TalliedDay { version: version_of(state, date, calendar), worked }
+  }
+}
+
+fn Tally.worked_on(self, date: time.Date) -> Int {
+  @days.get(date)?.worked else panic("the tally was brought up to date")
+}
+
+// Does the long part of a BILL, which only reads.
+pub fn prepare(
+  state: State,
+  request: SheetRequest,
+  calendar: Calendar,
+  take tally: Tally,
+) -> Tally {
+  plan = plan_to_bill(state, request, calendar)
+  tally.update(state, plan.project, tally.stale(state, plan, calendar), calendar)
+  tally
+}
+
+// Records the sheet as it is now, and returns the reply. Returns none, and changes nothing, if that
+// would take working out more than `max_days` that the tally doesn't have right.
+pub fn record(
+  edit state: State,
+  request: SheetRequest,
+  calendar: Calendar,
+  take tally: Tally,
+  max_days: Int,
+) -> Text? {
+  plan = plan_to_bill(state, request, calendar)
+  stale = tally.stale(state, plan, calendar)
+  if stale.size > max_days { return none }
+  tally.update(state, plan.project, stale, calendar)
+  sheet = plan.ledger.draw_up(Map.of(plan.dates, date => (date, tally.worked_on(date))), plan.step)
   if sheet.lines.is_empty() { fail Rejection.empty }
   if plan.dates.size > max_covered_days { fail Rejection.full }
   hours = sheets.hours_text(sheet.rounded())
   id = state.add_bill(Bill { project: plan.project, days: request.days, step: plan.step, sheet })
   "OK #{id} billed {hours}"
+}
+
+fn plan_to_bill(state: State, request: SheetRequest, calendar: Calendar) -> Plan {
+  plan = plan_for(state, request)
+  if calendar.whole_days(request.days).to > calendar.present() { fail Rejection.open }
+  plan
 }

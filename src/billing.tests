@@ -1,5 +1,6 @@
 import zone
 import ./desk { Desk, Part, at, desk_with }
+import ./reports { Report }
 
 fn desk_with_a_week() -> Desk {
   var desk = desk_with(["RULE acme acme", "RULE globex globex"])
@@ -187,4 +188,63 @@ test "a withdrawn bill's step goes with it, and its number isn't used again" {
   var desk =
     desk_with(["FIX yesterday 09:00 09:20 acme", "BILL acme yesterday yesterday 60", "UNDO 2"])
   expect desk.ask("BILL acme yesterday yesterday") == "OK #3 billed 0.25"
+}
+
+// Takes a BILL in its two parts, with something else in between. Returns the reply.
+fn bill_around(edit desk: Desk, line: Str, max_days: Int, meanwhile: fn(edit Desk)) -> Text? {
+  before = Calendar { zone: desk.zone, now: desk.now }
+  :bill(request) = protocol.parse(line, before) else panic("not a BILL")
+  tally = prepare(desk.state, request, before, Tally())
+  meanwhile(edit desk)
+  record(edit desk.state, request, Calendar { ..before, now: desk.now }, tally, max_days)
+}
+
+test "a bill has what she said while it was being worked out" {
+  (line, reply) = each(
+    ("RULE acme zoom", "OK #5 billed 3.80"),
+    ("UNDO 1", "OK #4 billed 1.00"),
+    ("PRIVATE acme globex audit", "OK #5 billed 4.30"),
+    ("FIX 2026-03-02 09:00 10:00 away", "OK #5 billed 2.30"),
+    ("UNDO 3", "OK #4 billed 2.30"),
+    ("BILL acme 2026-03-02 2026-03-03 6", "OK #5 billed 1.10"),
+    ("BILL acme 2026-03-01 2026-03-02 60", "OK #5 billed 2.30"),
+  )
+
+  var desk = desk_with_a_week()
+  expect desk.ask("FIX 2026-03-06 09:00 10:00 acme") == "OK #3"
+  expect bill_around(edit desk, "BILL acme 2026-03-02 2026-03-06 6", 5, it => {
+    expect it.ask(line).starts_with("OK")
+  }) == reply
+}
+
+test "a bill has a late report from the day before or after, which its own windows follow" {
+  var desk = desk_with(["RULE acme acme", "SHARED terminal"])
+  midnight = at("00:00") - 48h
+  (terminal, late) = each((midnight, midnight - 1m), (midnight + 24h - 1m, midnight + 24h))
+  desk.state.record("laptop", Report { at: terminal, window: "Terminal", pulse: true })
+  expect bill_around(edit desk, "BILL acme 2027-02-26 2027-02-26", 1, it => {
+    it.state.record("laptop", Report { at: late, window: "acme", pulse: true })
+  }) is not none
+
+  expect desk.rows("BILLS 3")[0] == "2027-02-26 new 0:01:00 0.00"
+}
+
+test "a change isn't held up for more days than it's allowed, and live reports cost it none" {
+  var desk = desk_with_a_week()
+  line = "BILL acme 2026-03-02 2026-03-06"
+  expect bill_around(edit desk, line, 4, it => { _ = it.ask("SHARED terminal") }) is none
+  expect desk.rows("BILLS") == []
+  expect bill_around(edit desk, line, 0, it => {
+    it.work("laptop", "11:00", "12:00", "acme")
+    it.now += 1m
+  }) == "OK #4 billed 2.25"
+}
+
+test "a bill for yesterday has a correction of today whose time has just come" {
+  var desk = desk_with(["SHARED terminal", "FIX today 00:00 01:00 acme"])
+  desk.play("laptop", [Part { from: "23:50", to: "23:59", window: "Terminal" }], "2027-02-27")
+  desk.state.record("laptop", Report { at: at("00:00") - 59.5s, window: "Terminal", pulse: true })
+  desk.now = at("00:00")
+  expect bill_around(edit desk, "BILL acme yesterday yesterday", 1, it => { it.now += 1s })
+    == "OK #3 billed 0.25"
 }

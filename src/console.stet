@@ -70,7 +70,7 @@ fn respond(line: [u8], calendar: Calendar) -> Text? {
     :query(query) =>
       store.read_state(database.state(), state => queries.run(state, query, calendar))
     :command(command) => change(command)
-    :bill(request) => bill(request, calendar)
+    :bill(request) => bill(request, calendar.zone)
     :quit => none
   }
 }
@@ -89,11 +89,23 @@ fn change(command: protocol.Command) -> Text {
   commands.reply(database.state(), command, id)
 }
 
-fn bill(request: protocol.SheetRequest, calendar: Calendar) -> Text {
-  database.change(rules.no_caller(), (state, tx) => {
-    tx.allow_when_full()
-    billing.record(edit state, request, calendar)
-  })
+// Reports wait for a change, so the days are worked out in a read, and again for as long as they
+// keep changing. Each try lets its change work out one more day itself, so that a steady stream of
+// reports can't put the bill off for good.
+fn bill(request: protocol.SheetRequest, zone: Zone) -> Text {
+  var tally = billing.Tally(), tries = 0
+  loop {
+    calendar = Calendar { zone: copy zone, now: Clock.now() }
+    tally =
+      store.read_state(database.state(), state => billing.prepare(state, request, calendar, tally))
+    reply = database.change(rules.no_caller(), (state, tx) => {
+      tx.allow_when_full()
+      billing.record(edit state, request, Calendar { zone, now: tx.now }, tally, tries)
+    })
+
+    if reply is some(text) { return text }
+    tries += 1
+  }
 }
 
 fn random_salt() -> Salt {

@@ -31,6 +31,18 @@ pub fn work_out(state: State, period: Period, now: Int) -> Day {
   corrected_day(state, period, state.corrections.all().values(), now)
 }
 
+// As long as a period's version is the same, so is all that `work_out` makes of it.
+pub data Version { edits: Int, erased_labels: Int, now: Int }
+
+pub fn version(state: State, period: Period, now: Int) -> Version {
+  (from, to) = (period.from - account.reach - attention.lookback, period.to + account.reach)
+  Version {
+    edits: state.edits.count(from, to),
+    erased_labels: state.labels.erased_total(),
+    now: min(now, to),
+  }
+}
+
 fn corrected_day(state: State, period: Period, said: [Correction], now: Int) -> Day {
   claim result.entries.size == period.to - period.from
 

@@ -55,7 +55,11 @@ fn respond(edit state: State, line: Str, calendar: Calendar) -> Text {
       if command is :private(_, _) { state.labels.hide(id, 1, state.labels.count()) }
       commands.reply(state, command, id)
     }
-    :bill(request) => billing.record(edit state, request, calendar)
+    :bill(request) => {
+      tally = billing.prepare(state, request, calendar, billing.Tally())
+      billing.record(edit state, request, calendar, tally, 0)
+        else panic("nothing changed meanwhile")
+    }
     :quit => "OK"
   }
 }

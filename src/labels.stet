@@ -222,6 +222,8 @@ pub fn Labels.hide(edit self, mark_id: Int, first: Int, last: Int) {
 
 pub fn Labels.erased_count(self, mark_id: Int) -> Size { @erased_counts.get(mark_id) else 0 }
 
+pub fn Labels.erased_total(self) -> Int { @erased_counts.all().values().sum() }
+
 pub fn Labels.declare_erased(edit self, mark_id: Int) {
   _ = @marks.update(mark_id, mark => { mark.is_erased = true })
 }

@@ -494,3 +494,51 @@ test "a helper outlasts days with no server, and then soon sends its backlog" {
     expect helper.wait_for_exit(1s) == 0
   })
 }
+
+const bill_february = "BILL acme 2027-02-27 2027-02-28"
+
+test "of two consoles that bill the same days at once, one is told that nothing is left" {
+  with_server(() => {
+    expect ask("PRIVATE acme merger") == "OK #1 erased 0"
+    for group in desk.reports_of([desk.Part { from: "09:00", to: "10:00", window: "Merger plan" }])
+        .chunks(100) {
+      expect send_batch("laptop", copy group) is not none
+    }
+
+    line = "BILL acme 2026-03-01 2026-03-03"
+    (one, other) =
+      simulate(only: [], () => tasks.all(() => ask(line, "one"), () => ask(line, "other")))
+    expect [one, other].sorted() == ["ERR empty no day has unbilled time", "OK #2 billed 1.00"]
+  })
+}
+
+test "a bill that's made at once with a correction has it just if it has the higher number" {
+  with_server(() => {
+    expect ask("FIX yesterday 09:00 10:00 acme") == "OK #1"
+    replies = simulate(
+      only: [],
+      () => tasks.all(
+        () => ask(bill_february, "one"),
+        () => ask("FIX yesterday 10:00 12:00 acme", "other"),
+        () => send_batch("laptop", [typing("09:00:00")]) is not none,
+      ),
+    )
+
+    expect replies == ("OK #2 billed 1.00", "OK #3", true)
+      or replies == ("OK #3 billed 3.00", "OK #2", true)
+  })
+}
+
+test "whatever fails, a confirmed bill is kept, and sending it again bills nothing twice" {
+  with_server(() => {
+    expect ask("FIX yesterday 09:00 10:00 acme") == "OK #1"
+    reply = simulate(() => ask(bill_february))
+    power_loss()
+    start([])
+    again = ask(bill_february)
+    expect again == "ERR empty no day has unbilled time"
+      or (again == "OK #2 billed 1.00" and not reply.starts_with("OK #"))
+    expect ask("BILLS") == "OK 1\n#2  acme  2027-02-27  2027-02-28  15  1.00"
+    expect ask("BILLS 2") == "OK 2\n2027-02-28  new  1:00:00  1.00\ntotal            1:00:00  1.00"
+  })
+}

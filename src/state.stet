@@ -2,6 +2,7 @@
 import server/saved_state
 import server/store
 import ./corrections { Correction }
+import ./edits { Edits }
 import ./fingerprints { Fingerprint }
 import ./labels { Labels }
 import ./projects { ProjectId, Projects }
@@ -29,6 +30,7 @@ pub type State {
     store.Table(max_rows: max_corrections),
   pub readonly bills: store.Table<ItemId, Bill, store.InMemory, BillIndexes> =
     store.Table(max_rows: max_bills),
+  pub readonly edits: Edits = Edits(),  // Whatever edits a sample, a rule or a correction notes it.
   last_id: ItemId = 0,
 }
 
@@ -106,9 +108,11 @@ pub fn State.record(edit self, screen: ScreenName, report: Report) {
 
   arrived = reports.admit(edit @labels, report)
   key: SampleKey = (arrived.at_ms.floor_div(1_000), screen)
-  stored = @samples.get(key) else return @samples.insert(key, arrived)
-  merged = reports.merge(stored, arrived)
-  if merged != stored { @samples.put(key, merged) }
+  stored = @samples.get(key)
+  merged = if stored is some(sample) { reports.merge(sample, arrived) } else { arrived }
+  if stored == merged { return }
+  @samples.put(key, merged)
+  @edits.note(key.0, key.0 + 1)
 }
 
 fn State.new_id(edit self) -> ItemId {
@@ -121,6 +125,7 @@ pub fn State.add_rule(edit self, rule: Rule) -> ItemId {
   if @labels.mark_on(rule.text) is not none { fail Rejection.clash }
   id = @new_id()
   @window_rules.insert(id, rule)
+  @edits.note_every_day()
   id
 }
 
@@ -140,6 +145,7 @@ pub fn State.add_correction(edit self, correction: Correction) -> ItemId {
   if @corrections.size() >= max_corrections { fail Rejection.full }
   id = @new_id()
   @corrections.insert(id, correction)
+  @edits.note(correction.from, correction.to)
   id
 }
 
@@ -156,8 +162,16 @@ pub fn State.bills_of(self, project: ProjectId) -> List<Bill> {
 }
 
 pub fn State.undo(edit self, id: ItemId) {
-  if @window_rules.has(id) { return @window_rules.remove(id) }
-  if @corrections.has(id) { return @corrections.remove(id) }
+  if @window_rules.has(id) {
+    @edits.note_every_day()
+    return @window_rules.remove(id)
+  }
+
+  if @corrections.get(id) is some(correction) {
+    @edits.note(correction.from, correction.to)
+    return @corrections.remove(id)
+  }
+
   if @labels.marks.has(id) { return @labels.remove_mark(id) }
   bill = @bills.get(id) else fail Rejection.missing
 
