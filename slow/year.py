@@ -50,6 +50,8 @@ if __name__ == "__main__":
             for verb in ["SCREENS", "UNSORTED", "FIXES", "TOTALS"]:
                 rows = timed(f"{verb} for a year", lambda: server.rows(f"{verb} 2026-01-01 2026-12-31"))
             assert sum(map(seconds_in, rows)) == 365 * 86400
+            timed("SHEET for a year", lambda: server.rows("SHEET project1 2026-01-01 2026-12-31"))
+            timed("BILL for a year", lambda: server.tell("BILL project1 2026-01-01 2026-12-31"))
 
         read_all()
         assert files_with("topic35")

@@ -1,5 +1,6 @@
 import zone
 import ./desk { Desk, Part, at, desk_with }
+import ./projects
 import ./reports { Report }
 
 fn desk_with_a_week() -> Desk {
@@ -247,4 +248,37 @@ test "a bill for yesterday has a correction of today whose time has just come" {
   desk.now = at("00:00")
   expect bill_around(edit desk, "BILL acme yesterday yesterday", 1, it => { it.now += 1s })
     == "OK #3 billed 0.25"
+}
+
+// Adds a bill with no rows, which no command could make.
+fn cover(edit desk: Desk, first: Str, count: Int) {
+  date = time.Date.parse(first) else panic("not a date")
+  days = Days { first: date, last: date.plus_days(count - 1) else panic("not a date") }
+  _ = desk.state.add_bill(Bill {
+    project: projects.calls,
+    days,
+    step: 15,
+    sheet: Sheet { rounding: 0, lines: [] },
+  })
+}
+
+test "a project's bills may cover 3,660 days, each counted once" {
+  var desk = desk_with(["FIX yesterday 09:00 10:00 calls", "FIX yesterday 10:00 11:00 acme"])
+  for _ in 0..2 { cover(edit desk, "2030-01-01", 3_659) }  // Days to come take no working out.
+  expect desk.ask("BILL calls 2027-02-26 yesterday") == "ERR full"
+  expect desk.rows("SHEET calls 2027-02-26 yesterday").size == 3
+  expect desk.ask("BILL calls yesterday yesterday") == "OK #5 billed 1.00"
+  expect desk.ask("BILL acme 2027-02-26 yesterday") == "OK #6 billed 1.00"
+
+  expect desk.ask("FIX yesterday 09:00 09:30 away") == "OK #7"
+  expect desk.ask("BILL calls yesterday yesterday") == "OK #8 billed -0.50"
+}
+
+test "there's room for 5,000 bills" {
+  var desk = desk_with(["FIX yesterday 09:00 10:00 acme", "FIX yesterday 10:00 11:00 book"])
+  for _ in 0..4_999 { cover(edit desk, "2026-01-01", 1) }
+  expect desk.ask("BILL acme yesterday yesterday") == "OK #5002 billed 1.00"
+  expect desk.ask("BILL book yesterday yesterday") == "ERR full"
+  expect desk.ask("UNDO 5002") == "OK"
+  expect desk.ask("BILL book yesterday yesterday") == "OK #5003 billed 1.00"
 }

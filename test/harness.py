@@ -12,21 +12,10 @@ for name in ["LAPTOP", "DESKTOP", "CLOUD"]:
     ENV[f"STET_KEY_{name}"] = f"{name}-key-0123456789abcdef"
 
 
-class Server:
-    def __init__(self, *flags, **variables):
-        self.flags, self.env = flags, dict(ENV, **variables)
-
-    def __enter__(self):
-        command = [PROGRAM, "serve", "--listen", f"127.0.0.1:{PORT}", "--console", str(PORT)]
-        self.process = subprocess.Popen([*command, *self.flags], env=self.env, stdout=subprocess.PIPE)
-        assert self.process.stdout.readline() == b"ready\n"
+class Console:
+    def __init__(self):
         self.console = socket.create_connection(("127.0.0.1", PORT), timeout=300).makefile("rwb")
         self.tell(f"AUTH {TOKEN}")
-        return self
-
-    def __exit__(self, *_):
-        self.process.kill()
-        self.process.wait()
 
     def ask(self, line):
         self.console.write(line.encode() + b"\n")
@@ -43,6 +32,22 @@ class Server:
 
     def rows(self, line):
         return [self.read() for _ in range(int(self.tell(line).split()[1]))]
+
+
+class Server(Console):
+    def __init__(self, *flags, **variables):
+        self.flags, self.env = flags, dict(ENV, **variables)
+
+    def __enter__(self):
+        command = [PROGRAM, "serve", "--listen", f"127.0.0.1:{PORT}", "--console", str(PORT)]
+        self.process = subprocess.Popen([*command, *self.flags], env=self.env, stdout=subprocess.PIPE)
+        assert self.process.stdout.readline() == b"ready\n"
+        super().__init__()
+        return self
+
+    def __exit__(self, *_):
+        self.process.kill()
+        self.process.wait()
 
 
 def report(second, **fields):

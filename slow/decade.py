@@ -1,0 +1,43 @@
+#!/usr/bin/env python3
+"""Bills the most days and makes the most bills that the limits allow, and times each command. Run
+it in an empty folder, with PROGRAM and PORT set."""
+import itertools
+import os
+import sys
+from datetime import date, timedelta
+
+sys.path.insert(0, os.path.join(os.path.dirname(os.path.abspath(__file__)), "..", "test"))
+from harness import Server
+from long_bill import NOON, while_reporting
+from year import timed
+
+DAYS = [date(2010, 1, 1) + timedelta(i) for i in range(11 * 366)]
+
+
+def year(number):
+    return f"acme {DAYS[366 * number]} {DAYS[366 * number + 365]}"
+
+
+def bill_again(server, number):
+    day = DAYS[0] - timedelta(1)
+    server.tell(f"FIX {day} 09:00 10:00 {'away' if number % 2 else 'book'}")
+    return server.ask(f"BILL book {day} {day}")
+
+
+with Server() as server:
+    for day in DAYS:
+        server.tell(f"FIX {day} 09:00 09:07 acme")
+    for number in range(10):
+        timed(f"BILL for year {number + 1}", lambda: server.tell(f"BILL {year(number)}"))
+
+    seconds = itertools.count(NOON)
+    sheet = timed("SHEET", lambda: while_reporting(lambda: server.rows(f"SHEET {year(10)}"), seconds))
+    assert len(sheet) == 368 and sheet[-2] == "total 42:42:00 42.75", sheet[-2]
+    assert server.ask(f"BILL acme {DAYS[3660]} {DAYS[3660]}").startswith("ERR full")
+
+    replies = timed("4,991 BILL", lambda: [bill_again(server, number) for number in range(4991)])
+    assert all(reply.startswith("OK") for reply in replies[:-1]) and replies[-1].startswith("ERR full")
+
+with Server() as server:
+    bills = timed("BILLS", lambda: server.rows("BILLS"))
+    assert len(bills) == 5000 and sum(float(row.split()[-1]) for row in bills) == 3660 * 7 / 60
