@@ -103,6 +103,27 @@ pub fn record(
   take tally: Tally,
   max_days: Int,
 ) -> Text? {
+  // It changes nothing that the older queries read, and no earlier bill.
+  claim identical(state.samples, (old state).samples)
+    and identical(state.labels, (old state).labels)
+  claim identical(state.window_rules, (old state).window_rules)
+    and identical(state.corrections, (old state).corrections)
+  claim identical(state.projects, (old state).projects)
+  claim every id: Int {
+    if (old state).bills.row(id) is some(bill) { state.bills.row(id) == bill }
+  }
+
+  // A BILL that's accepted is stored, for just the days that she gave.
+  claim if succeeds and result is not none {
+    any id: Int {
+      (old state).bills.row(id) is none
+        and state.bills.row(id)?.days == request.days
+        and state.bills.differs_only_at((old state).bills, id)
+    }
+  } else {
+    identical(state.bills, (old state).bills)
+  }
+
   plan = plan_to_bill(state, request, calendar)
   stale = tally.stale(state, plan, calendar)
   if stale.size > max_days { return none }

@@ -93,6 +93,6 @@ pub fn Calendar.time_text(self, second: Int) -> Text {
 }
 
 pub fn duration_text(seconds: Int) -> Text {
-  if seconds < 0 { return "-{duration_text(-seconds)}" }
-  "{seconds / 3_600}:{(seconds / 60 % 60).zero_pad(2)}:{(seconds % 60).zero_pad(2)}"
+  (sign, size) = (if seconds < 0 { "-" } else { "" }, seconds.abs())
+  "{sign}{size / 3_600}:{(size / 60 % 60).zero_pad(2)}:{(size % 60).zero_pad(2)}"
 }

@@ -94,6 +94,7 @@ fn record_batch(edit state: State, screen: ScreenName, batch: Batch, now: Moment
   }
 
   claim identical(state.corrections, (old state).corrections)
+  claim identical(state.bills, (old state).bills)
 
   var early: Size = 0
   for report in batch.reports {

@@ -16,6 +16,21 @@ pub fn run(edit state: State, command: Command, salt: Salt) -> ItemId {
     }
   }
 
+  // The same goes for a bill, and only if its project has no later one.
+  claim every id: Int {
+    state.bills.row(id) == (old state).bills.row(id)
+      or (command == :undo(id) and state.bills.row(id) is none)
+  }
+
+  claim if succeeds
+      and command is :undo(id)
+      and (old state).bills.row(id) is some(bill)
+      and state.bills.row(id) is none {
+    every later: Int {
+      later <= id or state.bills.row(later)?.project != bill.project
+    }
+  }
+
   claim identical(state.samples, (old state).samples)
 
   // A FIX that's accepted is stored for just the time that she gave.

@@ -21,6 +21,30 @@ pub fn Sheet.rounded(self) -> Int { @rounding + @lines.sum(line => line.rounded)
 
 pub data Bill { project: ProjectId, days: Days, step: Step, sheet: Sheet }
 
+spec fn exact_on(lines: [Line], date: time.Date) -> Int {
+  lines.sum(line => if line.date == date { line.exact } else { 0 })
+}
+
+spec fn billed_on(bills: [Bill], date: time.Date) -> Int {
+  bills.sum(bill => exact_on(bill.sheet.lines, date))
+}
+
+spec fn are_covering(bills: [Bill], date: time.Date) -> Bool {
+  any bill in bills { bill.days.first <= date <= bill.days.last }
+}
+
+// The exact time that rounding has left out of the hours. It's below zero if they're ahead.
+spec fn left_by_lines(lines: [Line]) -> Int {
+  lines.sum(line => line.exact) - lines.sum(line => line.rounded)
+}
+
+spec fn left_by_bills(bills: [Bill]) -> Int {
+  bills.sum(bill => left_by_lines(bill.sheet.lines) - bill.sheet.rounding)
+}
+
+// What's left after rounding to the nearest step, where a half goes up.
+spec fn is_remainder(seconds: Int, step: Step) -> Bool { -step * 60 <= 2 * seconds < step * 60 }
+
 // What one project's bills come to.
 pub type Ledger {
   covered: Set<time.Date> = Set(),
@@ -31,10 +55,19 @@ pub type Ledger {
 
 // The bills are in the order that she made them.
 pub fn Ledger.new(bills: [Bill]) -> Ledger {
+  claim every date: time.Date { result.covered.has(date) == are_covering(bills, date) }
+  claim every date: time.Date { (result.billed.get(date) else 0) == billed_on(bills, date) }
+  claim result.owed == left_by_bills(bills)
+  claim result.step == (bills.last()?.step else 15)
+
   var ledger = Ledger {}
-  for bill in bills {
+  for done, bill in bills {
+    invariant every date: time.Date {
+      (ledger.billed.get(date) else 0) == billed_on(bills[..done], date)
+    }
+
     ledger.covered.extend(bill.days.dates())
-    for line in bill.sheet.lines { ledger.billed.get_or_insert(line.date, 0) += line.exact }
+    add_up(edit ledger.billed, bill.sheet.lines)
     ledger.owed += bill.sheet.exact() - bill.sheet.rounded()
     ledger.step = bill.step
   }
@@ -42,34 +75,78 @@ pub fn Ledger.new(bills: [Bill]) -> Ledger {
   ledger
 }
 
+fn add_up(edit times: Map<time.Date, Int>, lines: [Line]) {
+  claim every date: time.Date {
+    (times.get(date) else 0) == ((old times).get(date) else 0) + exact_on(lines, date)
+  }
+
+  for line in lines { times.get_or_insert(line.date, 0) += line.exact }
+}
+
 // Returns the days that a sheet looks at, in order.
 pub fn Ledger.dates_with(self, asked: Days) -> List<time.Date> {
+  claim every date: time.Date {
+    result.has(date) == (@covered.has(date) or asked.first <= date <= asked.last)
+  }
+
   @covered.union(Set.of(asked.dates())).keys().sorted()
 }
 
 // `times` has the project's time on each day that the sheet looks at, in order.
 pub fn Ledger.draw_up(self, times: Map<time.Date, Int>, step: Step) -> Sheet {
+  // Each day gets just its unbilled time, and no other day gets any.
+  claim every date: time.Date {
+    exact_on(result.lines, date)
+      == if times.get(date) is some(seconds) { seconds - (@billed.get(date) else 0) } else { 0 }
+  }
+
+  claim every line in result.lines {
+    line.exact != 0 and (line.kind is :changed) == @covered.has(line.date)
+  }
+
+  // The hours are whole steps, and rounding hasn't piled up at any row.
+  claim result.rounding % (step * 60) == 0
+    and every line in result.lines { line.rounded % (step * 60) == 0 }
+  claim every count in 0..=result.lines.size {
+    is_remainder(@owed - result.rounding + left_by_lines(result.lines[..count]), step)
+  }
+
   rounding = round(@owed, step)
   var lines = List<Line>(), owed = @owed - rounding
   for date, seconds in times {
+    invariant owed == @owed - rounding + left_by_lines(lines)
+    invariant every count in 0..=lines.size {
+      is_remainder(@owed - rounding + left_by_lines(lines[..count]), step)
+    }
+
     exact = seconds - (@billed.get(date) else 0)
     if exact == 0 { continue }
     rounded = round(owed + exact, step)
-    lines.push(Line {
-      date,
-      kind: if @covered.has(date) { :changed } else { :new },
-      exact,
-      rounded,
-    })
-
+    kind: Kind = if @covered.has(date) { :changed } else { :new }
+    lines.push(Line { date, kind, exact, rounded })
     owed += exact - rounded
   }
 
   Sheet { rounding, lines }
 }
 
+// Whatever the earlier bills were, one more brings each of its days to just the time that it has.
+pub proof fn no_time_is_billed_twice_or_lost(
+  earlier: [Bill],
+  times: Map<time.Date, Int>,
+  bill: Bill,
+) {
+  require bill.sheet == Ledger(earlier).draw_up(times, bill.step)
+  claim every date, seconds in times { billed_on(earlier + [bill], date) == seconds }
+  claim left_by_bills(earlier + [bill]).abs() <= bill.step * 30
+}
+
 // A half goes to the greater number, also below zero.
-fn round(seconds: Int, step: Step) -> Int { (seconds + step * 30).floor_div(step * 60) * step * 60 }
+fn round(seconds: Int, step: Step) -> Int {
+  claim result % (step * 60) == 0 and is_remainder(seconds - result, step)
+
+  (seconds + step * 30).floor_div(step * 60) * step * 60
+}
 
 pub fn hours_text(rounded: Int) -> Text {
   hundredths = rounded.abs() / 36

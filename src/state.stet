@@ -102,6 +102,7 @@ pub spec fn State.holds(self, screen: ScreenName, report: Report) -> Bool {
 pub fn State.record(edit self, screen: ScreenName, report: Report) {
   // No report touches what she has said.
   claim identical(@corrections, old @corrections) and identical(@window_rules, old @window_rules)
+  claim identical(@bills, old @bills)
 
   claim @has_lost_nothing_of(old self)
   claim @holds(screen, report) and @samples.differs_only_at(old @samples, key_of(screen, report))
@@ -158,6 +159,11 @@ pub fn State.add_bill(edit self, take bill: Bill) -> ItemId {
 
 // The oldest comes first.
 pub fn State.bills_of(self, project: ProjectId) -> List<Bill> {
+  claim every bill in result { bill.project == project }
+  claim every id: Int {
+    if @bills.row(id) is some(bill) and bill.project == project { result.has(bill) }
+  }
+
   @bills.all_with_key(it => it.project, project).values()
 }
 
