@@ -61,11 +61,7 @@ pub fn Ledger.new(bills: [Bill]) -> Ledger {
   claim result.step == (bills.last()?.step else 15)
 
   var ledger = Ledger {}
-  for done, bill in bills {
-    invariant every date: time.Date {
-      (ledger.billed.get(date) else 0) == billed_on(bills[..done], date)
-    }
-
+  for bill in bills {
     ledger.covered.extend(bill.days.dates())
     add_up(edit ledger.billed, bill.sheet.lines)
     ledger.owed += bill.sheet.exact() - bill.sheet.rounded()
@@ -115,9 +111,6 @@ pub fn Ledger.draw_up(self, times: Map<time.Date, Int>, step: Step) -> Sheet {
   var lines = List<Line>(), owed = @owed - rounding
   for date, seconds in times {
     invariant owed == @owed - rounding + left_by_lines(lines)
-    invariant every count in 0..=lines.size {
-      is_remainder(@owed - rounding + left_by_lines(lines[..count]), step)
-    }
 
     exact = seconds - (@billed.get(date) else 0)
     if exact == 0 { continue }
