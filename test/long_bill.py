@@ -57,3 +57,12 @@ if __name__ == "__main__":
     with Server() as server:
         assert server.rows("BILLS")[0] == "#3 acme 2024-01-01 2024-12-31 15 1.00"
         assert server.rows("BILLS 4") == bill
+
+    # Two consoles bill the same year at the same moment.
+    with Server("--data", "other") as server, ThreadPoolExecutor() as pool:
+        server.tell("PRIVATE acme merger")
+        start = 1772442000  # 2026-03-02 at 09:00
+        hour = [report(at, window="Merger plan", pulse=True) for at in range(start, start + 3600, 5)]
+        send("laptop", hour + [report(start + 3600)])
+        replies = pool.map(lambda it: it.ask("BILL acme 2026-01-01 2026-12-31"), [Console(), Console()])
+        assert sorted(replies) == ["ERR empty no day has unbilled time", "OK #2 billed 1.00"]
