@@ -50,6 +50,7 @@ None.
 - `send` holds up to 200,000 reports, and then her script has to wait. It saves none, since it can't tell which labels are private, so its backlog doesn't survive a restart.
 - A correction lies within one day, and may end at 24:00. In the hour that comes twice, a time needs its offset, as in 02:30+01:00.
 - A bill is of the moment that it's saved, so it has whatever was reported, ruled or corrected while it was being worked out. Those days are worked out again, so BILL takes longer while a backlog for them is coming in, and starts over if a rule changes.
+- If a helper never stops sending late reports for those days, BILL ends up working out the changed ones while reports wait: one more day for each time that it has had to try again.
 - A sheet shows its `rounding` row even if it has no day's row, though that can't be billed by itself.
 - A bill keeps dates. If the server's time zone changes, the time that moves to another date shows on the next sheet like any other change.
 - A withdrawn bill's number isn't used again. Its days are no longer covered, unless another bill covers them, and the default step goes back to that of the bill before.

@@ -1,5 +1,5 @@
 # One Day Across Three Screens
-A personal server that merges window and activity reports from several computers into one account of your day. Helpers send it encrypted reports over UDP. You read project totals, unbroken stretches and interruptions on a line-based console, where you also make rules and corrections.
+A personal server that merges window and activity reports from several computers into one account of your day. Helpers send it encrypted reports over UDP. You read project totals, unbroken stretches and interruptions on a line-based console, where you also make rules and corrections, and bill your hours.
 
 ## Try it
 `stet build` writes the program to tmp/main. This is for bash, and needs jq and openssl.
@@ -57,8 +57,37 @@ A TEXT matches any label that contains it, whatever the case, the invisible char
 | `REMOTE SCREEN TEXT` | That screen is a remote session, and those windows show it |
 | `PRIVATE PROJECT TEXT` | Those labels are for that project, and are never stored. Earlier ones are erased, and TEXT isn't kept either. The reply is `OK #n erased k`, where k is how many different stored labels it hid |
 | `FIX DAY FROM TO OWNER` | That time, as in `12:00 12:45`, is for a project, `away` or `unknown` |
-| `RULES`, `FIXES [DAY [DAY]]`, `UNDO n` | List them, and remove one |
+| `RULES`, `FIXES [DAY [DAY]]` | List them |
+| `SHEET PROJECT DAY DAY [MINUTES]` | What you'd bill, up to the present. It changes nothing |
+| `BILL PROJECT DAY DAY [MINUTES]` | Records that sheet, without its `unsorted` row. The reply is `OK #n billed HOURS` |
+| `BILLS [n]` | Your bills, oldest first, as `#n PROJECT DAY DAY MINUTES HOURS`, or one bill's rows as they were recorded |
+| `UNDO n` | Removes a rule, a mark or a correction, or withdraws a bill as if you'd never made it |
 | `HELP`, `QUIT` | |
+
+## Sheets and bills
+A bill covers all the days that you asked for, even empty ones, and never changes. Late reports, rules, marks and corrections still apply to those days, and the difference goes on the project's next sheet. After a bill for the week before, `SHEET acme 2026-03-09 2026-03-13` might give:
+
+```
+2026-03-02  changed  0:30:00   0.50
+2026-03-03  changed  -1:00:00  -1.00
+2026-03-09  new      1:07:00   1.00
+total                0:37:00   0.50
+unsorted             0:00:00
+```
+
+A sheet looks at the days that you ask for, and at every day that the project's bills cover. A day's unbilled time is what TOTALS now gives the project, less that day's exact times on its bills. Each day where that isn't zero has a row, with the exact time and the rounded hours. It's `changed` if a bill covers it, and otherwise `new`. The last row is what UNSORTED adds up to for the days that you asked for.
+
+MINUTES is the step for rounding: 6, 15, 30 or 60. It defaults to that of the project's latest bill, or else 15. **Rounding never piles up.** A row's hours are what's owed at that row, rounded to the nearest step, and a half goes to the greater number. What's owed is the exact time of this row, the rows above and the project's bills, less the hours of the rows above and those bills. After a change of step, what's owed before any row may not round to zero, and then gets a first row, `rounding`.
+
+Since every covered day is worked out again, a sheet takes as long as TOTALS would for them all, which is a few seconds for each year. Reports and other consoles go on meanwhile.
+
+| Refusal | When |
+|-|-|
+| `ERR project` | No accepted RULE, PRIVATE or FIX has ever named it. `calls` always exists |
+| `ERR open` | A BILL reaches today or later |
+| `ERR empty` | A BILL has no day's row |
+| `ERR full` | A BILL would be beyond 5,000 bills, or take its project past 3,660 covered days |
+| `ERR later` | An UNDO is of a bill whose project has a later one |
 
 ## How a second is decided
 The first of these that applies wins. Rules apply to past days too.
@@ -85,6 +114,10 @@ Each point ends with where its proof stops. The proofs take Stet's store and enc
 - A stretch begins and ends with work on its project. It has no call, no glance of over 30 seconds, and no more glances than a tenth of its work so far, and it doesn't end until one of those makes it. Stretches don't overlap, and no work is left out of them all. Joining several days, picking the long ones and printing them are only tested.
 - Each interruption is the end of a stretch of five minutes or more, and has the time that you were first back, or none if you weren't within four hours. A row says `not back` only if more than four hours after it are in view, and `not yet` only until 90 seconds past them. Every such stretch that you came back to is listed. Its cause, whether one that you never came back from is listed, which days are in view, and the printing are only tested.
 
+**Sheets and bills**
+- Given a project's bills and its time on each day, a sheet has just each day's unbilled time, and says `changed` just for a covered day. With it as one more bill, each of those days is billed for exactly its time, and the hours of all the bills are within half a step of their exact times. Every row's hours are what's owed there, to the nearest step. The days to look at are just those that are covered or asked for. Getting each day's time, that it's still current when the bill is saved, the order of the rows, the `unsorted` row and the printing are only tested.
+- A BILL that's accepted stores one bill, for the days that you gave, and changes no report, label, rule, correction or other bill. No report changes a bill, and no command removes one but its own UNDO, and then only if its project has no later one. That the stored bill has the right project, step and sheet, the refusals, and that reports go on meanwhile, are only tested.
+
 **Reports**
 - A batch is saved only if its screen's key unsealed it, and confirmed only after its save has returned. Each of its reports that's at most a minute ahead is then in the store, unless its second has one that's as late or later, and its pulse is there either way. The receipt counts the others, and no other screen's reports change. Reading the clock, that a stored report has the right labels, and that the disk keeps it, are only tested.
 - Two reports for one second of a screen merge to the same result however often they come, and in either order if their times differ.
@@ -96,12 +129,13 @@ Each point ends with where its proof stops. The proofs take Stet's store and enc
 - PRIVATE is confirmed only after the erasing has returned. That goes through every waiting mark and every id up to the count of labels, hides just the labels that the mark covers, and only then has the files rewritten. That count, the one in the reply, the project that an erased label goes to, and that the rewritten files have no trace, are only tested.
 - The console runs no command until the token check has passed, and nothing else runs one. `send` writes no file. The modes of the server's files are only tested.
 
-Four rules are proved of every change to the store. They're also checked on each one, which isn't saved if one is broken:
+Five rules are proved of every change to the store. They're also checked on each one, which isn't saved if one is broken:
 1. A stored report gives way only to a later one in its second, and never loses its pulse.
 2. A correction is never rewritten.
 3. No newly stored label matches a private mark.
 4. No new rule has a private text.
+5. A bill is never rewritten.
 
-The rest is only tested. Whole periods are compared with a slow model, with their reports shuffled and repeated, and so are stretches and interruptions, from reports to printed rows. Simulated crashes and disk faults test that confirmed writes survive and that erasing resumes. The scripts in test/ run the built program, and slow/year.py loads a year of 7.9 million reports, which took 300 MB of disk and 2 to 7 seconds to total.
+The rest is only tested. Whole periods are compared with a slow model, with their reports shuffled and repeated, and so are stretches and interruptions, from reports to printed rows, and sheets and bills. Simulated crashes and disk faults test that confirmed writes survive and that erasing resumes. The scripts in test/ run the built program, and slow/year.py loads a year of 7.9 million reports, which took 300 MB of disk and 4 to 10 seconds to total or to bill. slow/decade.py bills 3,660 days and makes 5,000 bills.
 
 The encryption and the table on disk come from parts of Stet that it calls experimental.
