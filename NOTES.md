@@ -16,7 +16,7 @@ None.
 10. `not back` means that four hours passed without my return.
 11. No time is billed twice or lost. Just after a BILL, that project's bills add up exactly to what TOTALS gives it on the days that they cover, and their hours are within half that bill's step of it.
 12. A bill's days, times and hours never change, whatever is reported, ruled or corrected later.
-13. Reports go on being confirmed while a long sheet or bill is worked out.
+13. Reports go on being confirmed while a long sheet or bill is worked out. The one limit is under Other rules.
 
 ## Other rules
 - Silence isn't time away. A second is `away` only if some computer was reporting and she wasn't at it. If none was, as when they all sleep, it's `unknown`.

@@ -529,6 +529,18 @@ test "a bill that's made at once with a correction has it just if it has the hig
   })
 }
 
+test "a bill that's made while the one before is withdrawn is worked out for one order or the other" {
+  with_server(() => {
+    line = "BILL acme yesterday yesterday"
+    expect ask("FIX yesterday 09:00 10:00 acme\n{line}\nFIX yesterday 10:00 12:00 acme")
+      == "OK #1\nOK #2 billed 1.00\nOK #3"
+    (billed, undone) =
+      simulate(only: [], () => tasks.all(() => ask(line, "one"), () => ask("UNDO 2", "other")))
+    expect (billed == "OK #4 billed 3.00" and undone == "OK")
+      or (billed == "OK #4 billed 2.00" and undone.starts_with("ERR later"))
+  })
+}
+
 test "whatever fails, a confirmed bill is kept, and sending it again bills nothing twice" {
   with_server(() => {
     expect ask("FIX yesterday 09:00 10:00 acme") == "OK #1"
