@@ -17,6 +17,7 @@ None.
 11. No time is billed twice or lost. Just after a BILL, that project's bills add up exactly to what TOTALS gives it on the days that they cover, and their hours are within half that bill's step of it.
 12. A bill's days, times and hours never change, whatever is reported, ruled or corrected later.
 13. Reports go on being confirmed while a long sheet or bill is worked out. The one limit is under Other rules.
+14. A sheet's reminder always comes from time that is that project's, on that row's day.
 
 ## Other rules
 - Silence isn't time away. A second is `away` only if some computer was reporting and she wasn't at it. If none was, as when they all sleep, it's `unknown`.
@@ -52,6 +53,8 @@ None.
 - A bill is of the moment that it's saved, so it has whatever was reported, ruled or corrected while it was being worked out. Those days are worked out again, so BILL takes longer while a backlog for them is coming in, and starts over if a rule changes.
 - If a helper never stops sending late reports for those days, BILL ends up working out the changed ones while reports wait: one more day for each time that it has had to try again.
 - A sheet shows its `rounding` row even if it has no day's row, though that can't be billed by itself.
+- A bill's reminders stay as they were when she billed, with one exception, since rule 4 outranks that. If she later marks the label private, the bill shows `(private)` in its place, even after the mark is undone.
+- For a reminder, all of a project's private labels are one label, `(private)`, whichever mark hid them and when. Counting them apart would tell something of their words.
 - A bill keeps dates. If the server's time zone changes, the time that moves to another date shows on the next sheet like any other change.
 - A withdrawn bill's number isn't used again. Its days are no longer covered, unless another bill covers them, and the default step goes back to that of the bill before.
 - Of several reasons to refuse a SHEET or a BILL, one in the line itself comes first, and then `project`, `open`, `empty` and `full`, in that order. The 3,660 covered days don't limit a SHEET.
