@@ -5,19 +5,23 @@ import ./day
 import ./projects { ProjectId }
 import ./protocol { SheetRequest }
 import ./rejection { Rejection }
-import ./sheets { Bill, Ledger, Sheet, Step }
+import ./reminders
+import ./sheets { Bill, Ledger, Sheet, Step, Work }
 import ./state { State }
 
 const max_covered_days = 3_660
 
-// The seconds of one day that TOTALS gives a project, and those that UNSORTED adds up to.
-data DayTime { worked: Int = 0, unsorted: Int = 0 }
+// What TOTALS gives a project of one day, and the seconds that UNSORTED adds up to.
+data DayTime { worked: Work = Work {}, unsorted: Int = 0 }
 
 fn time_on(state: State, project: ProjectId, date: time.Date, calendar: Calendar) -> DayTime {
   [period] = calendar.elapsed(Days { first: date, last: date })[..] else return DayTime {}
   entries = day.work_out(state, period, calendar.present()).entries
   DayTime {
-    worked: entries.count(entry => entry.owner == :project(project)),
+    worked: Work {
+      seconds: entries.count(entry => entry.owner == :project(project)),
+      reminder: reminders.pick(entries, project),
+    },
     unsorted: entries.count(entry => entry.basis is :unsorted),
   }
 }
@@ -39,7 +43,7 @@ fn plan_for(state: State, request: SheetRequest) -> Plan {
 // Also returns the unsorted time of the days that she asked for.
 pub fn preview(state: State, request: SheetRequest, calendar: Calendar) -> (Sheet, Int) {
   plan = plan_for(state, request)
-  var times = Map<time.Date, Int>(), unsorted = 0
+  var times = Map<time.Date, Work>(), unsorted = 0
   for date in plan.dates {
     found = time_on(state, plan.project, date, calendar)
     times[date] = found.worked
@@ -52,7 +56,7 @@ pub fn preview(state: State, request: SheetRequest, calendar: Calendar) -> (Shee
 // The days that have been worked out for one BILL, each as of its own version.
 pub type Tally { days: Map<time.Date, TalliedDay> = Map() }
 
-data TalliedDay { version: day.Version, worked: Int }
+data TalliedDay { version: day.Version, worked: Work }
 
 pub fn Tally.new() -> Tally { Tally {} }
 
@@ -78,7 +82,7 @@ fn Tally.update(
   }
 }
 
-fn Tally.worked_on(self, date: time.Date) -> Int {
+fn Tally.worked_on(self, date: time.Date) -> Work {
   @days.get(date)?.worked else panic("the tally was brought up to date")
 }
 

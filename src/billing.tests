@@ -19,9 +19,9 @@ fn desk_with_a_week() -> Desk {
 }
 
 const first_week: List<Text> = [
-  "2026-03-02 new 1:07:00 1.00",
-  "2026-03-03 new 1:07:00 1.25",
-  "2026-03-05 new 0:05:00 0.00",
+  "2026-03-02 new 1:07:00 1.00 acme/main.c",
+  "2026-03-03 new 1:07:00 1.25 acme/main.c",
+  "2026-03-05 new 0:05:00 0.00 acme/main.c",
   "total 2:19:00 2.25",
 ]
 
@@ -29,9 +29,9 @@ test "a sheet rounds each day, and carries what's left to the next" {
   var desk = desk_with_a_week()
   expect desk.rows("SHEET acme 2026-03-02 2026-03-06") == first_week + ["unsorted 0:30:00"]
   expect desk.rows("SHEET acme 2026-03-02 2026-03-06 6") == [
-    "2026-03-02 new 1:07:00 1.10",
-    "2026-03-03 new 1:07:00 1.10",
-    "2026-03-05 new 0:05:00 0.10",
+    "2026-03-02 new 1:07:00 1.10 acme/main.c",
+    "2026-03-03 new 1:07:00 1.10 acme/main.c",
+    "2026-03-05 new 0:05:00 0.10 acme/main.c",
     "total 2:19:00 2.30",
     "unsorted 0:30:00",
   ]
@@ -110,10 +110,10 @@ fn desk_with_a_changed_past() -> Desk {
 }
 
 const second_week: List<Text> = [
-  "2026-03-02 changed 0:30:00 0.50",
-  "2026-03-03 changed -1:00:00 -1.00",
-  "2026-03-04 changed 0:20:00 0.50",
-  "2026-03-09 new 1:00:00 1.00",
+  "2026-03-02 changed 0:30:00 0.50 acme/main.c",
+  "2026-03-03 changed -1:00:00 -1.00 acme/main.c",
+  "2026-03-04 changed 0:20:00 0.50 acme/main.c",
+  "2026-03-09 new 1:00:00 1.00 acme/main.c",
   "total 0:50:00 1.00",
   "unsorted 0:00:00",
 ]
@@ -122,7 +122,7 @@ test "what changes on a billed day is on the next sheet, and the bill stays as i
   var desk = desk_with_a_changed_past()
   expect desk.rows("SHEET acme {each("2026-03-09", "2026-03-05")} 2026-03-13") == second_week
   expect desk.rows("SHEET globex 2026-03-09 2026-03-13")
-    == ["2026-03-03 changed 1:00:00 1.00", "total 1:00:00 1.00", "unsorted 0:00:00"]
+    == ["2026-03-03 changed 1:00:00 1.00 Globex audit", "total 1:00:00 1.00", "unsorted 0:00:00"]
   expect desk.rows("BILLS 3") == first_week
 }
 
@@ -175,10 +175,10 @@ test "a project's latest bill can be withdrawn, as if she'd never made it" {
   expect desk.ask("UNDO 3") == "OK"
   expect desk.rows("BILLS") == ["#4 globex 2026-03-02 2026-03-06 60 1.00"]
   expect desk.rows("SHEET acme 2026-03-02 2026-03-06") == [
-    "2026-03-02 new 1:37:00 1.50",
-    "2026-03-03 new 0:07:00 0.25",
-    "2026-03-04 new 0:20:00 0.25",
-    "2026-03-05 new 0:05:00 0.25",
+    "2026-03-02 new 1:37:00 1.50 acme/main.c",
+    "2026-03-03 new 0:07:00 0.25 acme/main.c",
+    "2026-03-04 new 0:20:00 0.25 acme/main.c",
+    "2026-03-05 new 0:05:00 0.25 acme/main.c",
     "total 2:09:00 2.25",
     "unsorted 0:00:00",
   ]

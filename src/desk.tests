@@ -113,7 +113,9 @@ pub fn reports_of(parts: [Part], date: Str = "2026-03-02") -> List<Report> {
   sent
 }
 
-fn on(date: Str, clock: Str) -> Moment { time.parse("{date}T{clock}:00Z") else panic("not a time") }
+pub fn on(date: Str, clock: Str) -> Moment {
+  time.parse("{date}T{clock}:00Z") else panic("not a time")
+}
 
 pub fn Desk.play(edit self, screen: ScreenName, parts: [Part], date: Str = "2026-03-02") {
   for report in reports_of(parts, date) { @state.record(screen, report) }

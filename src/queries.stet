@@ -28,7 +28,7 @@ pub fn run(state: State, query: Query, calendar: Calendar) -> Text {
     :fixes(days) => fixes(state, days, calendar)
     :sheet(request) => preview(state, request, calendar)
     :bills => bills(state)
-    :bill(id) => sheet_rows((state.bills.get(id) else fail Rejection.missing).sheet)
+    :bill(id) => sheet_rows(state, (state.bills.get(id) else fail Rejection.missing).sheet)
   }
 
   "OK {rows.size}\n{unicode.format_table(rows, [])}".trim_end()
@@ -166,7 +166,7 @@ fn fixes(state: State, days: Days, calendar: Calendar) -> List<Row> {
 
 fn preview(state: State, request: SheetRequest, calendar: Calendar) -> List<Row> {
   (sheet, unsorted_time) = billing.preview(state, request, calendar)
-  sheet_rows(sheet) + [["unsorted", "", duration_text(unsorted_time)]]
+  sheet_rows(state, sheet) + [["unsorted", "", duration_text(unsorted_time)]]
 }
 
 fn bills(state: State) -> List<Row> {
@@ -180,14 +180,21 @@ fn bills(state: State) -> List<Row> {
   ])
 }
 
-fn sheet_rows(sheet: Sheet) -> List<Row> {
+fn sheet_rows(state: State, sheet: Sheet) -> List<Row> {
   var rows = List<Row>()
   if sheet.rounding != 0 {
     rows.push(["rounding", "", duration_text(0), hours_text(sheet.rounding)])
   }
 
   for line in sheet.lines {
-    rows.push(["{line.date}", line.kind.name, duration_text(line.exact), hours_text(line.rounded)])
+    var row: Row = [
+      "{line.date}",
+      line.kind.name,
+      duration_text(line.exact),
+      hours_text(line.rounded),
+    ]
+    if line.reminder is some(label) { row.push(state.labels.text(label)) }
+    rows.push(row)
   }
 
   rows.push(["total", "", duration_text(sheet.exact()), hours_text(sheet.rounded())])

@@ -2,6 +2,7 @@
 // times are both in seconds.
 import time
 import ./calendar { Days }
+import ./labels { LabelId }
 import ./projects { ProjectId }
 
 // The minutes that hours are rounded to. Each is a whole number of hundredths of an hour.
@@ -9,8 +10,18 @@ pub type Step = Int where it is 6 | 15 | 30 | 60
 
 const default_step: Step = 15
 
+// All of a project's time on one day, billed or not.
+pub data Work { seconds: Int = 0, reminder: LabelId? = none }
+
 pub type Kind = new | changed
-pub data Line { date: time.Date, kind: Kind, exact: Int, rounded: Int }
+
+pub data Line {
+  date: time.Date,
+  kind: Kind,
+  exact: Int,
+  rounded: Int,
+  reminder: LabelId? = none,  // It isn't a text, so that a later mark erases it from a bill too.
+}
 
 // `rounding` settles what a bill with a larger step left over, and comes before the lines.
 pub data Sheet { rounding: Int, lines: List<Line> }
@@ -89,11 +100,11 @@ pub fn Ledger.dates_with(self, asked: Days) -> List<time.Date> {
 }
 
 // `times` has the project's time on each day that the sheet looks at, in order.
-pub fn Ledger.draw_up(self, times: Map<time.Date, Int>, step: Step) -> Sheet {
+pub fn Ledger.draw_up(self, times: Map<time.Date, Work>, step: Step) -> Sheet {
   // Each day gets just its unbilled time, and no other day gets any.
   claim every date: time.Date {
     exact_on(result.lines, date)
-      == if times.get(date) is some(seconds) { seconds - (@billed.get(date) else 0) } else { 0 }
+      == if times.get(date) is some(work) { work.seconds - (@billed.get(date) else 0) } else { 0 }
   }
 
   claim every line in result.lines {
@@ -109,14 +120,14 @@ pub fn Ledger.draw_up(self, times: Map<time.Date, Int>, step: Step) -> Sheet {
 
   rounding = round(@owed, step)
   var lines = List<Line>(), owed = @owed - rounding
-  for date, seconds in times {
+  for date, work in times {
     invariant owed == @owed - rounding + left_by_lines(lines)
 
-    exact = seconds - (@billed.get(date) else 0)
+    exact = work.seconds - (@billed.get(date) else 0)
     if exact == 0 { continue }
     rounded = round(owed + exact, step)
     kind: Kind = if @covered.has(date) { :changed } else { :new }
-    lines.push(Line { date, kind, exact, rounded })
+    lines.push(Line { date, kind, exact, rounded, reminder: work.reminder })
     owed += exact - rounded
   }
 
@@ -126,11 +137,11 @@ pub fn Ledger.draw_up(self, times: Map<time.Date, Int>, step: Step) -> Sheet {
 // Whatever the earlier bills were, one more brings each of its days to just the time that it has.
 pub proof fn no_time_is_billed_twice_or_lost(
   earlier: [Bill],
-  times: Map<time.Date, Int>,
+  times: Map<time.Date, Work>,
   bill: Bill,
 ) {
   require bill.sheet == Ledger(earlier).draw_up(times, bill.step)
-  claim every date, seconds in times { billed_on(earlier + [bill], date) == seconds }
+  claim every date, work in times { billed_on(earlier + [bill], date) == work.seconds }
   claim left_by_bills(earlier + [bill]).abs() <= bill.step * 30
 }
 

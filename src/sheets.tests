@@ -1,5 +1,6 @@
 // Compares sheets and bills with a slow model, which is written from README.md's words. It takes
-// each day's time from TOTALS and UNSORTED, and calls none of the billing code.
+// each day's time from TOTALS and UNSORTED, and its reminder from TIMELINE, and calls none of the
+// billing code.
 import ./desk { Desk, at, desk_with }
 import ./reports { Label, Report }
 
@@ -48,10 +49,33 @@ fn date_of(day: Int) -> Text { "2027-02-0{day}" }
 
 // Adds up the rows of a listing that end with a text.
 fn Model.seconds(edit self, line: Str, ending: Str) -> Int {
-  @desk.rows(line).filter(row => row.ends_with(ending)).sum(row => {
-    parts = row.cut(' ').0.split(':').map(part => part.to_int() else panic("not a number"))
-    parts[0] * 3_600 + parts[1] * 60 + parts[2]
+  @desk.rows(line).filter(row => row.ends_with(ending)).sum(row => seconds_in(row.cut(' ').0))
+}
+
+fn seconds_in(duration: Str) -> Int {
+  parts = duration.split(':').map(part => part.to_int() else panic("not a number"))
+  parts[0] * 3_600 + parts[1] * 60 + parts[2]
+}
+
+// Returns what a day's row has after its hours.
+fn model_reminder(timeline: [Text], project: Str) -> Text {
+  counted: List<(Text, Int)> = timeline.filter_map(row => {
+    words = row.words().list()
+    [_, _, duration, owner, reason, _, kind, ..] = words[..] else return none
+    if owner != project or (kind != "call" and reason != "rule") { return none }
+    (words[7..].join(" "), seconds_in(duration))
   })
+
+  var ending = "", most = 0
+  for (label, _) in counted {
+    seconds = counted.filter(it => it.0 == label).sum(it => it.1)
+    if seconds > most {
+      ending = " {label}"
+      most = seconds
+    }
+  }
+
+  ending
 }
 
 fn model_time(seconds: Int) -> Text {
@@ -117,7 +141,13 @@ fn Model.bill(edit self, client: Client, first: Int, last: Int, asked_step: Int?
     }
 
     rows.push(ModelRow { day, exact, hundredths })
-    shown.push("{name} {model_time(exact)} {model_hours(hundredths)}")
+    reminder = if day == 0 {
+      ""
+    } else {
+      model_reminder(@desk.rows("TIMELINE {date_of(day)}"), client.name)
+    }
+
+    shown.push("{name} {model_time(exact)} {model_hours(hundredths)}{reminder}")
   }
 
   hours = model_hours(rows.sum(row => row.hundredths))

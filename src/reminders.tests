@@ -1,0 +1,108 @@
+import ./desk { Desk, Part, desk_with, on }
+import ./reports { Report }
+
+const sheet = "SHEET acme 2026-03-02 2026-03-06"
+const bill = "BILL acme 2026-03-02 2026-03-06"
+
+fn day_rows(edit desk: Desk, line: Str = sheet) -> List<Text> {
+  desk.rows(line).filter(row => row.starts_with("2026"))
+}
+
+test "a row has the label with the most of its day, and a bill keeps the one that it had" {
+  var desk = desk_with(["RULE acme acme", "RULE globex globex"])
+  desk.play("laptop", [
+    Part { from: "09:00", to: "09:30", window: "acme/db.c" },
+    Part { from: "09:30", to: "09:50", window: "acme/main.c" },
+  ])
+  desk.play("laptop", [Part { from: "10:00", to: "12:00", window: "Globex audit" }])
+  desk.play("desktop", [Part { from: "13:00", to: "13:15", window: "acme/main.c" }])
+  billed: List<Text> = ["2026-03-02 new 1:05:00 1.00 acme/main.c", "total 1:05:00 1.00"]
+  expect desk.rows(sheet) == billed + ["unsorted 0:00:00"]
+  expect desk.ask(bill) == "OK #3 billed 1.00"
+
+  desk.play("desktop", [Part { from: "14:00", to: "14:10", window: "acme/db.c" }])
+  expect day_rows(edit desk) == ["2026-03-02 changed 0:10:00 0.25 acme/db.c"]
+  expect desk.rows("BILLS 3") == billed
+
+  expect desk.ask("FIX 2026-03-02 00:00 24:00 away") == "OK #4"
+  expect day_rows(edit desk) == ["2026-03-02 changed -1:05:00 -1.00"]
+  expect desk.rows("BILLS 3") == billed
+}
+
+test "the earliest label wins a tie, and a day gets no row for a new reminder alone" {
+  var desk = desk_with(["RULE acme acme"])
+  desk.play("laptop", [
+    Part { from: "09:00", to: "09:15", window: "acme/z.c" },
+    Part { from: "09:15", to: "09:30", window: "acme/a.c" },
+  ])
+  expect desk.ask(bill) == "OK #2 billed 0.50"
+  billed: List<Text> = ["2026-03-02 new 0:30:00 0.50 acme/z.c", "total 0:30:00 0.50"]
+  expect desk.rows("BILLS 2") == billed
+
+  desk.play("desktop", [Part { from: "09:00", to: "09:15", window: "acme/a.c" }])
+  expect day_rows(edit desk) == [] and desk.ask(bill) == "ERR empty"
+  expect desk.rows("BILLS 2") == billed
+}
+
+test "a second that doesn't count breaks no tie" {
+  var desk = desk_with(["RULE acme acme", "FIX 2026-03-02 09:00 09:10 acme"])
+  desk.play("laptop", [
+    Part { from: "09:00", to: "09:10", window: "acme/a.c" },
+    Part { from: "09:10", to: "09:20", window: "acme/z.c" },
+    Part { from: "09:20", to: "09:30", window: "acme/a.c" },
+  ])
+  expect day_rows(edit desk) == ["2026-03-02 new 0:30:00 0.50 acme/z.c"]
+}
+
+test "neither a window that follows the surrounding work nor a viewer is a reminder" {
+  var desk = desk_with(["RULE acme acme", "SHARED terminal", "REMOTE cloud remote desktop"])
+  desk.play("laptop", [
+    Part { from: "09:00", to: "09:05", window: "acme/main.c" },
+    Part { from: "09:05", to: "09:15", window: "Terminal" },
+  ])
+  viewer = Part { from: "09:00", to: "09:30", window: "acme - Remote Desktop" }
+  desk.play("laptop", [viewer], "2026-03-03")
+  desk.play("cloud", [Part { ..viewer, window: "acme/api.c" }], "2026-03-03")
+  expect day_rows(edit desk)
+    == ["2026-03-02 new 0:15:00 0.25 acme/main.c", "2026-03-03 new 0:30:00 0.50 acme/api.c"]
+}
+
+test "a call counts even in corrected time, and a window there doesn't" {
+  var desk = desk_with(["RULE acme acme"])
+  news = Part { from: "09:00", to: "10:00", window: "News" }
+  desk.play("laptop", [
+    news,
+    Part { from: "10:00", to: "10:30", window: "Zoom", call: "Zoom Meeting" },
+  ])
+  desk.play("laptop", [news], "2026-03-03")
+  expect day_rows(edit desk, "SHEET calls 2026-03-02 2026-03-06")
+    == ["2026-03-02 new 0:30:00 0.50 Zoom Meeting"]
+
+  expect desk.ask("FIX 2026-03-02 09:00 10:30 acme") == "OK #2"
+  expect desk.ask("FIX 2026-03-03 09:00 10:00 acme") == "OK #3"
+  expect day_rows(edit desk)
+    == ["2026-03-02 new 1:30:00 1.50 Zoom Meeting", "2026-03-03 new 1:00:00 1.00"]
+}
+
+test "a label's time ends at midnight, and it's written as it was reported" {
+  var desk = desk_with(["RULE acme acme"])
+  evening = on("2026-03-02", "23:00")
+  for second in 0..3_600 by 5 {
+    desk.state.record("laptop", Report {
+      at: evening + 1s * second,
+      window: "acme/main.c",
+      pulse: true,
+    })
+  }
+
+  desk.play(
+    "laptop",
+    [
+      Part { from: "00:00", to: "00:10", window: "acme/main.c" },
+      Part { from: "00:10", to: "00:30", window: "ACME Müller’s plan" },
+    ],
+    "2026-03-03",
+  )
+  expect day_rows(edit desk)
+    == ["2026-03-02 new 1:00:00 1.00 acme/main.c", "2026-03-03 new 0:30:00 0.50 ACME Müller’s plan"]
+}
