@@ -20,7 +20,7 @@ fn time_on(state: State, project: ProjectId, date: time.Date, calendar: Calendar
   DayTime {
     worked: Work {
       seconds: entries.count(entry => entry.owner == :project(project)),
-      reminder: reminders.pick(entries, project),
+      reminder: reminders.pick(entries, project, state.labels),
     },
     unsorted: entries.count(entry => entry.basis is :unsorted),
   }

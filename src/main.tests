@@ -554,3 +554,40 @@ test "whatever fails, a confirmed bill is kept, and sending it again bills nothi
     expect ask("BILLS 2") == "OK 2\n2027-02-28  new  1:00:00  1.00\ntotal            1:00:00  1.00"
   })
 }
+
+test "a bill's reminder survives a power failure, and a later mark erases it from the disk" {
+  with_server(() => {
+    report_results()
+    line = "BILL health yesterday yesterday"
+    expect ask("RULE health results\n{line}") == "OK #1\nOK #2 billed 0.00"
+    expect ask("FIX yesterday 00:00 24:00 away") == "OK #3"
+    power_loss()
+    start([])
+    expect ask("BILLS 2")
+      == "OK 2\n2027-02-28  new  0:01:00  0.00  Oncology results\ntotal            0:01:00  0.00"
+
+    expect ask("PRIVATE health oncology") == "OK #4 erased 1"
+    expect count_files_containing("ncology") == 0
+    power_loss()
+    start([])
+    expect ask("BILLS 2")
+      == "OK 2\n2027-02-28  new  0:01:00  0.00  (private)\ntotal            0:01:00  0.00"
+  })
+}
+
+test "a label that's billed while it's being marked is left neither on the bill nor on the disk" {
+  with_server(() => {
+    report_results()
+    expect ask("RULE health results") == "OK #1"
+    (billed, _) = simulate(
+      only: [],
+      () => tasks.all(
+        () => ask("BILL health yesterday yesterday", "one"),
+        () => ask("PRIVATE health oncology", "other"),
+      ),
+    )
+
+    expect ask("BILLS {billed.words().list()[1]}").contains("0.00  (private)\n")
+    expect count_files_containing("ncology") == 0
+  })
+}

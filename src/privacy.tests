@@ -39,6 +39,7 @@ fn report_all(edit desk: Desk, bursts: [Burst], is_wordy: Bool) {
 fn answers(edit desk: Desk) -> List<Text> {
   var replies = List<Text>()
   for verb in Verb.all { replies.push(desk.ask(verb.name)) }
+  for project in ["acme", "health"] { replies.push(desk.ask("SHEET {project} today today")) }
 
   replies
 }

@@ -106,3 +106,36 @@ test "a label's time ends at midnight, and it's written as it was reported" {
   expect day_rows(edit desk)
     == ["2026-03-02 new 1:00:00 1.00 acme/main.c", "2026-03-03 new 0:30:00 0.50 ACME Müller’s plan"]
 }
+
+test "a mark hides the reminder of a bill that came before it, for good" {
+  var desk = desk_with(["RULE acme acme"])
+  desk.play("laptop", [Part { from: "09:00", to: "10:00", window: "Acme merger plan" }])
+  expect desk.ask(bill) == "OK #2 billed 1.00"
+  expect desk.ask("PRIVATE {each("acme", "secret")} merger") == "OK #3 erased 1"
+  hidden: List<Text> = ["2026-03-02 new 1:00:00 1.00 (private)", "total 1:00:00 1.00"]
+  expect desk.rows("BILLS 2") == hidden
+
+  expect desk.ask("UNDO 3") == "OK"
+  desk.play("laptop", [Part { from: "10:01", to: "11:00", window: "Acme merger plan" }])
+  expect desk.rows("BILLS 2") == hidden
+}
+
+test "a project's private labels add up as one, whichever mark hid them and when" {
+  marks: List<Str> = ["PRIVATE acme merger", "PRIVATE acme layoffs", "PRIVATE health clinic"]
+  early = each(0..=3)
+  var desk = desk_with(["RULE acme acme"])
+  for mark in marks[..early] { expect desk.ask(mark).starts_with("OK") }
+
+  // Another project's private time neither adds to it nor breaks a tie.
+  (end, reminder) = each(("10:29", "acme/main.c"), ("10:30", "acme/main.c"), ("10:31", "(private)"))
+  desk.play("laptop", [
+    Part { from: "09:00", to: "09:30", window: "Clinic" },
+    Part { from: "09:30", to: "10:00", window: "acme/main.c" },
+    Part { from: "10:00", to: "10:10", window: "Merger plan" },
+    Part { from: "10:10", to: "10:20", window: "Merger terms" },
+    Part { from: "10:20", to: end, window: "Zoom", call: "Layoffs" },
+  ])
+  for mark in marks[early..] { expect desk.ask(mark).starts_with("OK") }
+
+  expect day_rows(edit desk)[0].ends_with(" 1.00 {reminder}")
+}
