@@ -230,6 +230,18 @@ test "a bill has a late report from the day before or after, which its own windo
   expect desk.rows("BILLS 3")[0] == "2027-02-26 new 0:01:00 0.00"
 }
 
+test "a bill has the reminder of the moment that it's saved, though the day's time is the same" {
+  var desk = desk_with_a_week()
+  (is_marked, reminder) = each((false, "acme/db.c"), (true, "(private)"))
+  expect bill_around(edit desk, "BILL acme 2026-03-02 2026-03-02", 1, it => {
+    it.play("desktop", [Part { from: "09:00", to: "10:00", window: "acme/db.c" }])
+    if is_marked { expect it.ask("PRIVATE acme db.c").starts_with("OK") }
+  }) is not none
+
+  expect desk.rows("BILLS {if is_marked { 4 } else { 3 }}")[0]
+    == "2026-03-02 new 1:07:00 1.00 {reminder}"
+}
+
 test "a change isn't held up for more days than it's allowed, and live reports cost it none" {
   var desk = desk_with_a_week()
   line = "BILL acme 2026-03-02 2026-03-06"
@@ -248,6 +260,26 @@ test "a bill for yesterday has a correction of today whose time has just come" {
   desk.now = at("00:00")
   expect bill_around(edit desk, "BILL acme yesterday yesterday", 1, it => { it.now += 1s })
     == "OK #3 billed 0.25"
+}
+
+test "a bill from an earlier version has no reminders, and its day's next row has one" {
+  var desk = desk_with(["RULE acme acme"])
+  desk.play("laptop", [Part { from: "09:00", to: "10:00", window: "acme/main.c" }])
+  date = time.Date.parse("2026-03-02") else panic("not a date")
+  _ = desk.state.add_bill(Bill {
+    project: desk.state.projects.id_of("acme"),
+    days: Days { first: date, last: date.plus_days(4) else panic("not a date") },
+    step: 15,
+    sheet: Sheet {
+      rounding: 0,
+      lines: [sheets.Line { date, kind: :new, exact: 3_600, rounded: 3_600 }],
+    },
+  })
+
+  desk.play("desktop", [Part { from: "14:00", to: "14:30", window: "acme/db.c" }])
+  expect desk.rows("BILLS 2") == ["2026-03-02 new 1:00:00 1.00", "total 1:00:00 1.00"]
+  expect desk.rows("SHEET acme 2026-03-02 2026-03-06")[0]
+    == "2026-03-02 changed 0:30:00 0.50 acme/main.c"
 }
 
 // Adds a bill with no rows, which no command could make.

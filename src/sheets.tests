@@ -181,3 +181,56 @@ test "sheets and bills are as the model says, however the past moves" (rounds: L
     for bill in copy model.bills { expect model.desk.rows("BILLS {bill.id}") == bill.shown }
   }
 }
+
+type Title =
+  | acme_code
+  | acme_plan
+  | acme_book
+  | book
+  | terminal
+  | news
+  | merger_one
+  | merger_two
+  | clinic
+
+type Few = Int where 1 <= it <= 3
+
+// A few minutes on one screen, just after the visit before.
+data Visit { minutes: Few, is_laptop: Bool, window: Title, call: Title?, fix: Client?, rarity: Few }
+
+test "a reminder is as the model says, on both sides of midnight" (
+  visits: List<Visit>,
+  before: Few,
+) {
+  var desk = desk_with(["RULE acme acme", "RULE book book", "SHARED terminal"])
+  var next = at("00:00") - 4m * before
+  for visit in visits.first_items(20) {
+    for _ in 0..visit.minutes {
+      desk.state.record(if visit.is_laptop { "laptop" } else { "desktop" }, Report {
+        at: next,
+        window: Label(visit.window.name),
+        call: if visit.rarity == 1 { visit.call.map(it => Label(it.name)) } else { none },
+        pulse: true,
+      })
+
+      if visit.fix is some(client) and visit.minutes == 2 {
+        (date, clock) = ("{next}"[..10], "{next}"[11..16])
+        expect desk.ask("FIX {date} {clock} {clock}:45 {client.name}").starts_with("OK")
+      }
+
+      next += 1m
+    }
+  }
+
+  for mark in ["acme merger", "book clinic"] { expect desk.ask("PRIVATE {mark}").starts_with("OK") }
+
+  for date in ["2027-02-27", "2027-02-28"] {
+    timeline = desk.rows("TIMELINE {date}")
+    for project in ["acme", "book", "calls"] {
+      rows = desk.rows("SHEET {project} 2027-02-27 2027-02-28")
+      words = (rows.first_where(row => row.starts_with(date)) else "").words().list()
+      ending = words[min(words.size, 4)..].map(word => " {word}").join("")
+      expect ending == model_reminder(timeline, project)
+    }
+  }
+}
