@@ -1,6 +1,6 @@
 // Gives each second its one owner, and adds them up.
 import ./attention { Focus, Sight }
-import ./labels { LabelId, Labels }
+import ./labels { LabelId }
 import ./projects { Owner, ProjectId }
 import ./sorting { Meaning }
 
@@ -242,18 +242,4 @@ pub fn add_up_unsorted(edit times: Map<LabelId, Int>, entries: [Entry]) {
     sight = entry.focus.sight() else panic("only a window or a call is unsorted")
     times.get_or_insert(sight.label, 0) += 1
   }
-}
-
-// Each erased label keeps its own id, which mustn't show when she moved from one to another.
-pub fn with_private_labels_alike(known: Labels, take entries: List<Entry>) -> List<Entry> {
-  var private = Set.of(entries.filter_map(entry => entry.focus.sight()?.label))
-  private.retain(id => known.row(id) is :hidden(_))
-  common = private.keys().first() else return entries
-  for edit entry in entries {
-    if edit entry.focus is :window(sight) | :call(sight) and private.has(sight.label) {
-      sight.label = common
-    }
-  }
-
-  entries
 }

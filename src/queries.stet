@@ -1,6 +1,6 @@
 // The commands that only read. Each returns a table.
 import unicode
-import ./account
+import ./account { Entry }
 import ./billing
 import ./calendar { Calendar, Days, Period, duration_text }
 import ./day
@@ -93,8 +93,7 @@ fn interrupted_work(state: State, days: Days, calendar: Calendar) -> List<Row> {
 fn timeline(state: State, period: Period, calendar: Calendar) -> List<Row> {
   worked = day.work_out(state, period, calendar.present())
   var rows = List<Row>(), start = period.from
-  for run in account.with_private_labels_alike(state.labels, worked.entries)
-      .chunks_by(entry => entry) {
+  for run in with_private_labels_alike(state, worked.entries).chunks_by(entry => entry) {
     entry = run[0]
     var row: Row = [
       calendar.time_text(start),
@@ -112,6 +111,20 @@ fn timeline(state: State, period: Period, calendar: Calendar) -> List<Row> {
   }
 
   rows
+}
+
+// Each erased label keeps its own id, which mustn't show when she moved from one to another.
+fn with_private_labels_alike(state: State, take entries: List<Entry>) -> List<Entry> {
+  var private = Set.of(entries.filter_map(entry => entry.focus.sight()?.label))
+  private.retain(id => state.labels.row(id) is :hidden(_))
+  common = private.keys().first() else return entries
+  for edit entry in entries {
+    if edit entry.focus is :window(sight) | :call(sight) and private.has(sight.label) {
+      sight.label = common
+    }
+  }
+
+  entries
 }
 
 fn unsorted(state: State, days: Days, calendar: Calendar) -> List<Row> {

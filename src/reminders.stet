@@ -5,20 +5,25 @@ import ./projects { ProjectId }
 
 // The entries are one day's.
 pub fn pick(entries: [Entry], project: ProjectId, known: Labels) -> LabelId? {
-  counted = entries.filter(entry => counts_for(project, entry))
-  alike = account.with_private_labels_alike(known, counted)
-  most_frequent(alike.filter_map(entry => entry.focus.sight()?.label))
+  var times = Map<LabelId, Int>()
+  for entry in entries {
+    if counted_label(entry, project) is some(label) { times.increment(label) }
+  }
+
+  // Each erased label keeps its own id, but which of them she was in mustn't show.
+  private = times.filter((label, _) => known.row(label) is :hidden(_))
+  private_time = private.values().sum()
+
+  // The keys are in the order of their first seconds, and the first wins a tie.
+  times.keys().max_by(label => if private.has(label) { private_time } else { times[label] })
 }
 
 // A window that her rules didn't give to the project may have had nothing to do with it.
-fn counts_for(project: ProjectId, entry: Entry) -> Bool {
-  entry.owner == :project(project) and (entry.focus is :call(_) or entry.basis is :rule)
-}
-
-// The one that comes first wins a tie.
-fn most_frequent(ids: [LabelId]) -> LabelId? {
-  var counts = Map<LabelId, Int>()
-  for id in ids { counts.increment(id) }
-
-  counts.keys().max_by(id => counts[id])
+fn counted_label(entry: Entry, project: ProjectId) -> LabelId? {
+  if entry.owner != :project(project) { return none }
+  match entry.focus {
+    :call(sight) => sight.label
+    :window(sight) if entry.basis is :rule => sight.label
+    else => none
+  }
 }
