@@ -7,11 +7,12 @@ import sys
 from datetime import date, timedelta
 
 sys.path.insert(0, os.path.join(os.path.dirname(os.path.abspath(__file__)), "..", "test"))
-from harness import Server
+from harness import Server, report, send
 from long_bill import NOON, while_reporting
 from year import timed
 
 DAYS = [date(2010, 1, 1) + timedelta(i) for i in range(11 * 366)]
+FIRST_CALL = 1262336400  # 2010-01-01 at 09:00
 
 
 def year(number):
@@ -27,6 +28,8 @@ def bill_again(server, number):
 with Server() as server:
     for day in DAYS:
         server.tell(f"FIX {day} 09:00 09:07 acme")
+    calls = [f"{day}".ljust(1000, "x") for day in DAYS]
+    send("laptop", [report(FIRST_CALL + 86400 * i, call=it) for i, it in enumerate(calls)])
     for number in range(10):
         timed(f"BILL for year {number + 1}", lambda: server.tell(f"BILL {year(number)}"))
 
@@ -34,6 +37,15 @@ with Server() as server:
     sheet = timed("SHEET", lambda: while_reporting(lambda: server.rows(f"SHEET {year(10)}"), seconds))
     assert len(sheet) == 368 and sheet[-2] == "total 42:42:00 42.75", sheet[-2]
     assert server.ask(f"BILL acme {DAYS[3660]} {DAYS[3660]}").startswith("ERR full")
+
+    # Every day changes, so the sheet and the bill have the most rows, with the longest reminders.
+    for day in DAYS:
+        server.tell(f"FIX {day} 09:07 09:08 acme")
+    sheet = timed("the longest SHEET", lambda: server.rows(f"SHEET {year(10)}"))
+    assert [row.split()[4] for row in sheet[:-2]] == calls
+    number = timed("the longest BILL", lambda: server.tell(f"BILL {year(0)}")).split()[1]
+    assert server.rows(f"BILLS {number}")[:-1] == sheet[:3660]
+    server.tell(f"UNDO {number}")
 
     replies = timed("4,991 BILL", lambda: [bill_again(server, number) for number in range(4991)])
     assert all(reply.startswith("OK") for reply in replies[:-1]) and replies[-1].startswith("ERR full")
