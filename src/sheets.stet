@@ -111,6 +111,11 @@ pub fn Ledger.draw_up(self, times: Map<time.Date, Work>, step: Step) -> Sheet {
     line.exact != 0 and (line.kind is :changed) == @covered.has(line.date)
   }
 
+  // A row has its own day's reminder.
+  claim every line in result.lines {
+    times.get(line.date) is some(work) and line.reminder == work.reminder
+  }
+
   // The hours are whole steps, and rounding hasn't piled up at any row.
   claim result.rounding % (step * 60) == 0
     and every line in result.lines { line.rounded % (step * 60) == 0 }
