@@ -65,17 +65,21 @@ A TEXT matches any label that contains it, whatever the case, the invisible char
 | `HELP`, `QUIT` | |
 
 ## Sheets and bills
-A bill covers all the days that you asked for, even empty ones, and never changes. Late reports, rules, marks and corrections still apply to those days, and the difference goes on the project's next sheet. After a bill for the week before, `SHEET acme 2026-03-09 2026-03-13` might give:
+A bill covers all the days that you asked for, even empty ones, and its days, times and hours never change. Late reports, rules, marks and corrections still apply to those days, and the difference goes on the project's next sheet. After a bill for the week before, `SHEET acme 2026-03-09 2026-03-13` might give:
 
 ```
-2026-03-02  changed  0:30:00   0.50
+2026-03-02  changed  0:30:00   0.50   acme/db.c
 2026-03-03  changed  -1:00:00  -1.00
-2026-03-09  new      1:07:00   1.00
+2026-03-09  new      1:07:00   1.00   acme/main.c - Editor
 total                0:37:00   0.50
 unsorted             0:00:00
 ```
 
 A sheet looks at the days that you ask for, and at every day that the project's bills cover. A day's unbilled time is what TOTALS now gives the project, less that day's exact times on its bills. Each day where that isn't zero has a row, with the exact time and the rounded hours. It's `changed` if a bill covers it, and otherwise `new`. The last row is what UNSORTED adds up to for the days that you asked for.
+
+A day's row ends with a **reminder** of the work: the label that has the most of the project's seconds that day, in full, as TIMELINE writes it. Only calls count, and windows whose reason in TIMELINE is `rule`. So a window doesn't count where it just follows the surrounding work, or in corrected time, but a call that you corrected to the project does. A label's seconds add up across screens, windows and calls, and a tie goes to the one with the earliest counted second. Private labels add up as one, `(private)`. If no second counts, the row ends at its hours. A `changed` row's reminder is for the whole day, and a day gets no row for a new reminder alone.
+
+`BILLS n` shows the reminders as they were when you billed, with one exception: **a label that you mark private later is erased from your bills too,** and they show `(private)` for it. A bill from a version before reminders has none.
 
 MINUTES is the step for rounding: 6, 15, 30 or 60. It defaults to that of the project's latest bill, or else 15. **Rounding never piles up.** A row's hours are what's owed at that row, rounded to the nearest step, and a half goes to the greater number. What's owed is the exact time of this row, the rows above and the project's bills, less the hours of the rows above and those bills. After a change of step, what's owed before any row may not round to zero, and then gets a first row, `rounding`.
 
@@ -116,6 +120,7 @@ Each point ends with where its proof stops. The proofs take Stet's store and enc
 
 **Sheets and bills**
 - Given a project's bills and its time on each day, a sheet has just each day's unbilled time, and says `changed` just for a covered day. With it as one more bill, each of those days is billed for exactly its time, and the hours of all the bills are within half a step of their exact times. Every row's hours are what's owed there, to the nearest step. The days to look at are just those that are covered or asked for. Getting each day's time, that it's still current when the bill is saved, the order of the rows, the `unsorted` row and the printing are only tested.
+- Given a worked-out day, its reminder is the label of a second that is that project's, in a call or in a window whose reason is `rule`, and there's one if any second is. Unless it's private, no label has more such seconds. Given each day's reminder, a sheet puts it on that day's row. Handing over the right day and project, ties, adding up private labels, that a bill saves the current reminder and a later mark hides it, and the printing are only tested.
 - A BILL that's accepted stores one bill, for the days that you gave, and changes no report, label, rule, correction or other bill. No report changes a bill, and no command removes one but its own UNDO, and then only if its project has no later one. That the stored bill has the right project, step and sheet, the refusals, and that reports go on meanwhile, are only tested.
 
 **Reports**
@@ -136,6 +141,6 @@ Five rules are proved of every change to the store. They're also checked on each
 4. No new rule has a private text.
 5. A bill is never rewritten.
 
-The rest is only tested. Whole periods are compared with a slow model, with their reports shuffled and repeated, and so are stretches and interruptions, from reports to printed rows, and sheets and bills. Simulated crashes and disk faults test that confirmed writes survive and that erasing resumes. The scripts in test/ run the built program, and slow/year.py loads a year of 7.9 million reports, which took 300 MB of disk and 4 to 10 seconds to total or to bill. slow/decade.py bills 3,660 days and makes 5,000 bills.
+The rest is only tested. Whole periods are compared with a slow model, with their reports shuffled and repeated, and so are stretches and interruptions, from reports to printed rows, and sheets, bills and their reminders. Simulated crashes and disk faults test that confirmed writes survive and that erasing resumes. The scripts in test/ run the built program, and slow/year.py loads a year of 7.9 million reports, which took 300 MB of disk and 5 to 13 seconds to total or to bill. slow/decade.py bills 3,660 days and makes 5,000 bills.
 
 The encryption and the table on disk come from parts of Stet that it calls experimental.
