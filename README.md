@@ -105,34 +105,36 @@ The first of these that applies wins. Rules apply to past days too.
 4. **`away`** if you locked that screen, or some computer is reporting and you've touched none. **`unknown`** if that screen, or every computer, has been silent for a minute.
 
 ## What's proved
-Each point ends with where its proof stops. The proofs take Stet's store and encryption on trust.
+Each point ends with where its proof stops. For all of them, reading your commands and printing the answers are only tested, and Stet's store and encryption are taken on trust.
 
 **Your time**
-- A period's totals add up to exactly its length, whatever was reported, so no second is dropped or counted twice. Finding the bounds of a local day and printing the totals are only tested.
-- Any screen's current call takes the second: the one on the screen that you touched last, or else the first. Outside a call, the window on the screen that you touched last has to count, and the second is `away` or `unknown` just when step 4 says so. A remote session's window counts only while that screen shows it, and then in place of its viewer. These are about the choice for one second. Feeding it the reports, and recognizing viewers, are only tested.
-- A window whose rules name one project goes to that, and the surrounding work never picks a project other than those that they name. A call goes to its rule's project or to `calls`, and an absence to none. The surrounding work only gives a window the project of clear work within 15 minutes. In time that you corrected, that's only ever the project that you gave, outside a call and once that time has passed. Matching the rules, feeding in the corrections and the present, and that the nearest work is used and no call or absence is crossed, are only tested.
-- In adding up a worked-out day for UNSORTED, each second whose reason is `unsorted` is counted under its own label, and no other second is. That each such second has a label is checked on every call. Giving a second its reason, and printing UNSORTED and TIMELINE, are only tested.
-- A correction is stored for the time that you gave, no report changes it, and no command removes it but its own UNDO. In a worked-out day, each corrected second has the owner that its highest-numbered correction gave it. Reading the FIX line, storing its owner and numbering it are only tested.
+- A period's totals add up to exactly its length, whatever was reported, so no second is dropped or counted twice. Finding where a local day begins and ends is only tested.
+- A call on any screen takes the second. Of several calls, it's the one on the screen that you touched last, or else the first by screen name. Outside a call, the window on the screen that you touched last counts, and the second is `away` or `unknown` just when step 4 says so. A remote session's window counts only while that screen shows it, and then in place of the window that shows it. Getting each screen's latest report and touch, and recognizing the windows that show a session, are only tested.
+- A window whose rules name one project goes to that project, and one whose rules name several goes to one of those. A call goes to its rule's project or to `calls`, and an absence goes to no project. Finding the rules that match a label is only tested.
+- A window that follows the surrounding work gets the project of clear work within 15 minutes. Time that you corrected is clear work only on the project that you gave, outside a call, and once that time has passed. That the nearest work is used, that no call or absence is crossed, and that this step gets the right corrections and the present time, are only tested.
+- UNSORTED counts each second whose reason is `unsorted` under that second's label, and counts no other. That each such second has a label is checked on every call. Giving a second its reason is only tested.
+- A correction is stored for the time that you gave, no report changes it, and no command removes it but its own UNDO. Each corrected second goes to the owner in its highest-numbered correction. Storing its owner and numbering it are only tested.
 
 **Stretches and interruptions**
-- A stretch begins and ends with work on its project. It has no call, no glance of over 30 seconds, and no more glances than a tenth of its work so far, and it doesn't end until one of those makes it. Stretches don't overlap, and no work is left out of them all. Joining several days, picking the long ones and printing them are only tested.
-- Each interruption is the end of a stretch of five minutes or more, and has the time that you were first back, or none if you weren't within four hours. A row says `not back` only if more than four hours after it are in view, and `not yet` only until 90 seconds past them. Every such stretch that you came back to is listed. Its cause, whether one that you never came back from is listed, which days are in view, and the printing are only tested.
+- A stretch begins and ends with work on its project. It has no call, no glance elsewhere of over 30 seconds, and its glances never total more than a tenth of its work so far. It goes on for as long as those limits allow. Stretches don't overlap, and all work outside a call is within one. Joining several days, and picking the stretches that are long enough to list, are only tested.
+- Each interruption is the end of a stretch of five minutes or more, and has the time that you were first back, if that was within four hours. Every such stretch that you came back to gets one. It says `not back` only once the four hours are over, and `not yet` for at most 90 seconds after that. Its cause, whether one that you never came back from is listed, looking at the days around those that you asked for, and picking your days' rows, are only tested.
 
 **Sheets and bills**
-- Given a project's bills and its time on each day, a sheet has just each day's unbilled time, and says `changed` just for a covered day. With it as one more bill, each of those days is billed for exactly its time, and the hours of all the bills are within half a step of their exact times. Every row's hours are what's owed there, to the nearest step. The days to look at are just those that are covered or asked for. Getting each day's time, that it's still current when the bill is saved, the order of the rows, the `unsorted` row and the printing are only tested.
-- Given a worked-out day, its reminder is the label of a second that is that project's, in a call or in a window whose reason is `rule`, and there's one if any second is. Unless it's private, no label has more such seconds. Given each day's reminder, a sheet puts it on that day's row. Handing over the right day and project, ties, adding up private labels, that a bill saves the current reminder and a later mark hides it, and the printing are only tested.
-- A BILL that's accepted stores one bill, for the days that you gave, and changes no report, label, rule, correction or other bill. No report changes a bill, and no command removes one but its own UNDO, and then only if its project has no later one. That the stored bill has the right project, step and sheet, the refusals, and that reports go on meanwhile, are only tested.
+- A sheet looks at just the days that you asked for and those that its project's bills cover. It has exactly each day's unbilled time, and says `changed` just for a covered day. Every row's hours are what's owed there, to the nearest step. Once it's billed, each of those days has been billed for exactly its time, and the project's billed hours in all are within half a step of its exact time. Handing the sheet the right bills, step and time for each day, the order of the rows, and the `unsorted` row are only tested.
+- A day's reminder comes from that project's calls, or its windows whose reason is `rule`, and there's one if it had any. Unless it's private, no label has more of that time. A sheet puts each day's reminder on that day's row. Handing over the right day and project, ties, adding up private labels, and that a later mark hides a bill's reminder, are only tested.
+- A BILL that's accepted stores one bill, for the days that you gave, and changes no report, label, rule, correction or other bill. No report changes a bill, and no command removes one but its own UNDO, and then only if its project has no later one. That the bill has the right project, step and sheet as of the moment that it's saved, the refusals, and that reports go on meanwhile, are only tested.
 
 **Reports**
-- A batch is saved only if its screen's key unsealed it, and confirmed only after its save has returned. Each of its reports that's at most a minute ahead is then in the store, unless its second has one that's as late or later, and its pulse is there either way. The receipt counts the others, and no other screen's reports change. Reading the clock, that a stored report has the right labels, and that the disk keeps it, are only tested.
+- A batch of reports is saved only if the key that was looked up for its screen opens it, and it changes no other screen's reports. That the key is that screen's own, so that one computer can't report as another, is only tested.
+- A batch is confirmed only after it's saved. Each of its reports that's at most a minute ahead is then stored, unless its second already has one that's as late or later, and its pulse is kept either way. The receipt counts those that were too far ahead. Reading the clock, that a stored report has the right labels, and that the disk keeps it, are only tested.
 - Two reports for one second of a screen merge to the same result however often they come, and in either order if their times differ.
-- `send` loses no report in packing them into batches, skips no batch, and moves on from one only once it has unsealed a receipt with that batch's id. Getting the lines as far as the packing, that it keeps trying until it's stopped, and that no two batches have the same id, are only tested.
+- `send` loses no report in packing them into batches, and it moves on from a batch only once it has the server's receipt with that batch's id. That every line gets to the packing, that every packed batch is sent with all its reports, that it keeps trying until it's stopped, and that no two batches have the same id, are only tested.
 - A blank call in a new report is stored as no call. Telling which calls are blank, and dropping those that an earlier version stored, are only tested.
 
 **Privacy**
-- A mark's text is found wherever it is in a label. What's kept of a report is the same for any two labels whose oldest mark is the same, unless one is a blank call. Making a mark from your line, folding case and punctuation, dropping invisible characters, picking the oldest mark, and that no refusal or log line quotes a private text, are only tested.
-- PRIVATE is confirmed only after the erasing has returned. That goes through every waiting mark and every id up to the count of labels, hides just the labels that the mark covers, and only then has the files rewritten. That count, the one in the reply, the project that an erased label goes to, and that the rewritten files have no trace, are only tested.
-- The console runs no command until the token check has passed, and nothing else runs one. `send` writes no file. The modes of the server's files are only tested.
+- A mark's text is found wherever it is in a label. What's kept of a report doesn't depend on a private label's words, but only on the oldest mark that covers it, and on whether it's a blank call. Making and storing a mark from your line, forgiving case, punctuation and invisible characters, picking the oldest mark, and that no refusal or log line quotes a private text, are only tested.
+- PRIVATE is confirmed only after the erasing is over. Erasing goes through the stored labels for every mark that's waiting, hides just those that the mark covers, and only then has the files rewritten. That a new mark is put among those waiting, counting the labels to go through, the count in the reply, the project that an erased label goes to, and that the rewritten files have no trace, are only tested.
+- The console runs no command until the token check has passed, and nothing else runs one. `send` writes no file. That other users can't read the server's files is only tested.
 
 Five rules are proved of every change to the store. They're also checked on each one, which isn't saved if one is broken:
 1. A stored report gives way only to a later one in its second, and never loses its pulse.
