@@ -128,3 +128,21 @@ test "the marks of an earlier version erase what they missed, and go on matching
   expect desk.rows("TIMELINE")[1..]
     == ["2027-02-28 11:00:00 1:00:00 diary rule laptop window (private)"]
 }
+
+test "a mark that lacks its project is refused, and none of it is kept" {
+  var desk = desk_with([])
+  for line in [
+    `PRIVATE "Dr Lee"`,
+    "PRIVATE 'Dr Lee'",
+    "PRIVATE “my health” oncology",
+    `RULE "big client" widget`,
+    "RULE „acme“ acme",
+    `FIX 2026-03-02 12:00 13:00 "acme"`,
+  ] {
+    expect desk.ask(line) == "ERR name"
+  }
+
+  expect desk.ask("RULES") == "OK 0"
+  expect desk.ask(`PRIVATE health "Dr Lee"`) == "OK #1 erased 0"
+  expect desk.ask("RULE o'brien obrien") == "OK #2"
+}
