@@ -43,6 +43,7 @@ None.
 - Labels are compared without invisible characters, and with each run of blanks as one space. Accents count, but i, ı, I and İ are one letter, so that Turkish matches in either case.
 - Every character that Unicode calls default-ignorable is invisible, such as an emoji's selector. A text with nothing else is refused, in quotes or not.
 - The quotes around a text may be of different forms, as in „this“, and blanks just inside them are dropped too. A text that has to begin and end with a quote needs a second pair, which RULES doesn't show.
+- A project that begins with a quote gets `ERR name` whatever else is wrong with the line, even if an earlier version made that project. Invisible characters before the quote make no difference.
 - A rule or a mark from an earlier version, whose own text has ı, İ or a character such as that selector, matches only labels that have the same one. Making it again mends that.
 - A mark from an earlier version matches every form of its apostrophes, its quotes or its dashes if it has all of that kind plain, and erases those labels at the first start. An earlier rule matches every form, whichever it has.
 - An earlier rule stays, and RULES shows it, even if it has a private text with other punctuation. The mark beats it.

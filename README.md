@@ -42,6 +42,8 @@ Begin with `AUTH` and your token. A reply is `OK`, `OK #n` for something that yo
 
 A TEXT matches any label that contains it, whatever the case, the invisible characters and the number of blanks in a row. `'`, `‘`, `’` and `ʼ` count as one character. So do `"`, `“`, `”` and `„`, and so do `-`, U+2010 to U+2015, and U+2212. One pair of single or double quotes around a whole TEXT is dropped.
 
+**The first word after RULE or PRIVATE is always the project,** so `PRIVATE Dr Lee` marks only "Lee", and keeps `dr` as a project's name. Write `PRIVATE health Dr Lee`. A PROJECT is one word without quotes, and RULE, PRIVATE and FIX refuse one that begins with a quote of any of those forms, with `ERR name`. If an earlier version took such a name, it goes on working, and SHEET and BILL still take it.
+
 **Matching forgives nothing further,** and a label that a mark misses is stored. `O'Brien` misses "OBrien" and "O´Brien", `Müller` misses "Muller", and any text misses a label whose letters your script has spoiled. Two kinds of mark from an earlier version need making again. One that has a curly quote or a long dash matches only that same form. And one that you put in quotes, as in `"Dr Lee"`, matches only labels that have the quotes too, as does such a rule.
 
 | Command | What it does |

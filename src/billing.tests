@@ -1,4 +1,6 @@
 import zone
+import ./commands
+import ./fingerprints
 import ./desk { Desk, Part, at, desk_with }
 import ./projects
 import ./reports { Report }
@@ -280,6 +282,18 @@ test "a bill from an earlier version has no reminders, and its day's next row ha
   expect desk.rows("BILLS 2") == ["2026-03-02 new 1:00:00 1.00", "total 1:00:00 1.00"]
   expect desk.rows("SHEET acme 2026-03-02 2026-03-06")[0]
     == "2026-03-02 changed 0:30:00 0.50 acme/main.c"
+}
+
+test "a project that an earlier version let begin with a quote is still billed" {
+  var desk = desk_with([])
+  _ = commands.run(edit desk.state, :rule(`"acme"`, "acme"), fingerprints.Salt { bytes: [0; 16] })
+  desk.play("laptop", [Part { from: "09:00", to: "10:00", window: "acme/main.c" }])
+  days = `"acme" 2026-03-02 2026-03-02`
+  expect desk.ask("BILL {days}") == "OK #2 billed 1.00"
+
+  desk.play("desktop", [Part { from: "14:00", to: "14:30", window: "acme/db.c" }])
+  expect desk.rows("SHEET {days}")[0] == "2026-03-02 changed 0:30:00 0.50 acme/main.c"
+  expect desk.ask("BILL {days}") == "OK #3 billed 0.50"
 }
 
 // Adds a bill with no rows, which no command could make.

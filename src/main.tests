@@ -206,6 +206,18 @@ test "no reply, refusal or line of the log depends on what the private text is" 
   })
 }
 
+test "a mark that lacks its project gets advice, and leaves no trace" {
+  with_server(() => {
+    since = checkpoint()
+    reply = ask(each(`PRIVATE "Dr Lee"`, "PRIVATE “my health” oncology"))
+    expect reply.starts_with("ERR name the project comes first, as one word without quotes")
+    for text in [`"dr`, "Lee", "“my", "oncology"] {
+      expect not reply.contains(text) and not since.was_logged(text)
+      expect count_writes_containing(text) == 0
+    }
+  })
+}
+
 fn report_results() {
   report = Report { at: at("09:00:00"), window: "Oncology results", pulse: true }
   expect send_batch("laptop", [report]) is not none

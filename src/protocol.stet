@@ -72,6 +72,11 @@ pub fn parse(line: [u8], calendar: Calendar) -> Request {
     (:interruptions, _) => :query(:interruptions(parse_days(arguments, calendar, max_days_listed)))
     (:timeline, _) => :query(:timeline(parse_days(arguments, calendar, 1)))
     (:unsorted, _) => :query(:unsorted(parse_days(arguments, calendar, max_days_summed)))
+
+    // She has left the project out, or put it in quotes. SHEET and BILL take such a name, since an
+    // earlier version did.
+    (:rule | :private, [name, ..]) | (:fix, [_, _, _, name, ..]) if begins_with_quote(name) =>
+      fail Rejection.name
     (:rule, [name, _, ..]) => :command(:rule(parse_project(name), parse_text(arguments[1..])))
     (:shared, [_, ..]) => :command(:shared(parse_text(arguments)))
     (:remote, [name, _, ..]) => :command(:remote(parse_screen(name), parse_text(arguments[1..])))
@@ -93,6 +98,10 @@ pub fn parse(line: [u8], calendar: Calendar) -> Request {
 
 fn parse_project(word: Str) -> ProjectName {
   ProjectName.of(labels.folded(word)) else fail Rejection.name
+}
+
+fn begins_with_quote(word: Str) -> Bool {
+  labels.key_of(word).chars.first() is some(c) and labels.plain_form(c) is '\'' | '"'
 }
 
 fn parse_screen(word: Str) -> ScreenName {

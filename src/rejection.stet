@@ -6,7 +6,7 @@ pub table Rejection | advice: Str {
   time              | "a time is HH:MM or HH:MM:SS, with an offset such as +01:00 if the clocks showed it twice"
   order             | "its end has to come after its start"
   long              | "that's too many days for this command"
-  name              | "a project is one word of at most 64 bytes, other than away and unknown"
+  name              | "the project comes first, as one word without quotes; it has at most 64 bytes, and isn't away or unknown"
   project           | "no RULE, PRIVATE or FIX has named that project"
   screen            | "a screen's name is at most 32 letters, digits and underscores"
   clash             | "a rule can't contain a private text; UNDO whichever came first"
