@@ -54,10 +54,10 @@ def report(second, **fields):
     return json.dumps({"at": datetime.fromtimestamp(second, timezone.utc).isoformat(), **fields})
 
 
-def send(screen, lines, port=PORT):
+def send(screen, lines, port=PORT, timeout=600):
     """Returns once the server has confirmed every line."""
     command = [PROGRAM, "send", "--to", f"127.0.0.1:{port}", "--screen", screen]
-    subprocess.run(command, env=ENV, input="\n".join(lines).encode(), check=True, timeout=600)
+    subprocess.run(command, env=ENV, input="\n".join(lines).encode(), check=True, timeout=timeout)
 
 
 def files_with(text):
