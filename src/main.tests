@@ -7,7 +7,7 @@ import server/scenarios {
   write_bytes,
 }
 import ./desk
-import ./reports { Report }
+import ./reports { Report, ScreenName }
 import ./scene { ask, at, channel, send_batch, send_datagram, with_server }
 import ./wire { Batch, Receipt }
 
@@ -422,12 +422,13 @@ test "a private label that a script wrote in another encoding isn't stored" {
   })
 }
 
-// Plays the server to a helper. Returns the next batch that it sends.
-fn next_batch() -> Batch {
-  datagram = write_bytes("server", "", 1m).bytes()
-  (_, sealed) = wire.split(datagram) else panic("the helper sent nothing")
-  json.decode<Batch>(channel("laptop").unseal(:batch, sealed) else panic("it isn't a batch"))
+fn batch_in(datagram: [u8]) -> Batch {
+  (screen, sealed) = wire.split(datagram) else panic("the helper sent nothing")
+  json.decode<Batch>(channel(screen).unseal(:batch, sealed) else panic("it isn't a batch"))
 }
+
+// Plays the server to a helper. Returns the next batch that it sends.
+fn next_batch() -> Batch { batch_in(write_bytes("server", "", 1m).bytes()) }
 
 fn receipt_for(id: Int) -> Text { json.encode(Receipt { id, early: 0 }) }
 
@@ -601,5 +602,47 @@ test "a label that's billed while it's being marked is left neither on the bill 
 
     expect ask("BILLS {billed.words().list()[1]}").contains("0.00  (private)\n")
     expect count_files_containing("ncology") == 0
+  })
+}
+
+type Repeats = Int where 0 <= it <= 1_100
+
+data Title { text: Text, filler: Char, repeats: Repeats }
+data Look { window: Title?, call: Title?, pulse: Bool }
+
+fn line_for(look: Look, moment: Moment) -> Text {
+  var line = json.object().put("at", "{moment}").put("pulse", look.pulse)
+  for (field, drawn) in [("window", look.window), ("call", look.call)] {
+    if drawn is some(title) {
+      line = line.put(field, title.text + "{title.filler}".repeat(title.repeats))
+    }
+  }
+
+  line.finish()
+}
+
+test "whatever the labels, every report arrives in datagrams of at most 1,200 bytes" (
+  looks: List<Look>,
+) {
+  screen = ScreenName(each("laptop", scene.longest_name))
+  with_server(() => {
+    udp_listen_at("server", 8092)
+    times = List.filled_by(looks.size, i => at("09:00:00") + 1.000001s * i)
+    lines = List.filled_by(looks.size, i => line_for(looks[i], times[i])).join("\n")
+    helper = start_command("send --to 127.0.0.1:8092 --screen {screen}", piped_input: lines.bytes)
+    helper.close_input()
+
+    var arrived = List<Report>()
+    while arrived.size < looks.size {
+      datagram = write_bytes("server", "", 1m).bytes()
+      receipt = send_datagram(screen, datagram)
+      expect datagram.size <= 1_200 and receipt.size <= 1_200
+      arrived.extend(batch_in(datagram).reports)
+      _ = write_bytes("server", receipt, 0s)
+    }
+
+    expect helper.wait_for_exit(1s) == 0
+    expect arrived.map(it => it.at) == times
+    expect arrived.map(it => it.pulse) == looks.map(it => it.pulse)
   })
 }

@@ -8,6 +8,7 @@ import ./reports { Report, ScreenName }
 import ./wire { Batch, Channel, Receipt }
 
 pub const token = "her-token-0123456789abcdef"
+pub const longest_name = "the_screen_with_the_longest_name"
 
 // The server starts on 2027-03-01 at 09:00 UTC, so the tests report on the day before.
 pub fn with_server(scene: fn()) {
@@ -24,6 +25,7 @@ pub fn fake_keys() -> FakeKeys {
     ("STET_KEY_TWIN", "laptop-key-0123456789abcdef".bytes),
     ("STET_KEY_DESKTOP", "desktop-key-0123456789abcdef".bytes),
     ("STET_KEY_CLOUD", "cloud-key-0123456789abcdef".bytes),
+    ("STET_KEY_{longest_name.upper_ascii()}", "another-key-0123456789abcdef".bytes),
     ("STET_KEY_WEAK", "short".bytes),
   ])
 }
