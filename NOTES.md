@@ -18,6 +18,7 @@ None.
 12. A bill's days, times and hours never change, whatever is reported, ruled or corrected later.
 13. Reports go on being confirmed while a long sheet or bill is worked out. The one limit is under Other rules.
 14. A sheet's reminder always comes from time that is that project's, on that row's day.
+15. No label holds up another report.
 
 ## Other rules
 - Silence isn't time away. A second is `away` only if some computer was reporting and she wasn't at it. If none was, as when they all sleep, it's `unknown`.
@@ -48,7 +49,8 @@ None.
 - A mark from an earlier version matches every form of its apostrophes, its quotes or its dashes if it has all of that kind plain, and erases those labels at the first start. An earlier rule matches every form, whichever it has.
 - An earlier rule stays, and RULES shows it, even if it has a private text with other punctuation. The mark beats it.
 - If an earlier version took a mark with nothing to see, and hid a blank call under it, that still counts as a call. Only a correction gives that time to another owner.
-- `send` replaces a label of over 1,000 bytes with "(too long)", and one in another encoding with "(not UTF-8)". It skips a malformed line, and then exits with 1 at the end, as it does if a report was refused. If its input fails, it first sends all that it had read.
+- Of two labels that don't fit in a datagram, the longer is the one that takes more bytes in JSON, once its invisible characters and extra blanks are dropped. The server still takes labels of 1,000 bytes from an earlier `send`.
+- `send` replaces a label in another encoding with "(not UTF-8)". It skips a malformed line, and then exits with 1 at the end, as it does if a report was refused. If its input fails, it first sends all that it had read.
 - `send` holds up to 200,000 reports, and then her script has to wait. It saves none, since it can't tell which labels are private, so its backlog doesn't survive a restart.
 - A correction lies within one day, and may end at 24:00. In the hour that comes twice, a time needs its offset, as in 02:30+01:00.
 - A bill is of the moment that it's saved, so it has whatever was reported, ruled or corrected while it was being worked out. Those days are worked out again, so BILL takes longer while a backlog for them is coming in, and starts over if a rule changes.

@@ -35,6 +35,8 @@ A helper is a script of yours that looks at the desktop, piped into `send`. It w
 | `pulse` | `true` if you've used the keyboard or mouse since the last line |
 | `call` | The label of the call that you're in, if any. One that's empty, or has only blanks and invisible characters, means no call |
 
+No datagram has more than 1,200 bytes, since some networks drop larger ones. **A report's labels always arrive whole if together they take at most 700 bytes,** as JSON writes them, so a quote or a backslash counts twice. Up to about 50 more may fit, depending on the screen's name. If a report wouldn't fit, `send` replaces its longer label with "(too long)", and then the other if need be. On a tie, the window goes first. The report keeps its time and its pulse, and a call is still a call.
+
 `send` repeats each batch until the server has it on disk, so a laptop can be offline for days. That backlog is only in memory, and is lost if `send` is stopped. A report that's over a minute ahead of the server's clock is refused as early, and is lost too, even if it's the server's clock that's wrong. src/wire.stet describes the datagrams.
 
 ## The console

@@ -7,7 +7,7 @@ import sys
 from datetime import date, timedelta
 
 sys.path.insert(0, os.path.join(os.path.dirname(os.path.abspath(__file__)), "..", "test"))
-from harness import Server, report, send
+from harness import LONGEST_LABEL, Server, report, send
 from long_bill import NOON, while_reporting
 from year import timed
 
@@ -28,7 +28,7 @@ def bill_again(server, number):
 with Server() as server:
     for day in DAYS:
         server.tell(f"FIX {day} 09:00 09:07 acme")
-    calls = [f"{day}".ljust(1000, "x") for day in DAYS]
+    calls = [f"{day}".ljust(LONGEST_LABEL, "x") for day in DAYS]
     send("laptop", [report(FIRST_CALL + 86400 * i, call=it) for i, it in enumerate(calls)])
     for number in range(10):
         timed(f"BILL for year {number + 1}", lambda: server.tell(f"BILL {year(number)}"))

@@ -27,7 +27,7 @@ pub fn serve(socket: net.Socket) {
 
 fn next_datagram(socket: net.Socket) -> tasks.Next<Datagram> {
   var bytes = List<u8>()
-  match Udp.receive(socket, edit bytes, wire.max_datagram_size) {
+  match Udp.receive(socket, edit bytes, wire.max_received_size) {
     :ok(_, sender) => :ok(Datagram { sender, bytes })
     :refused | :timed_out => :not_yet
     :closed | :canceled | :malformed => :done

@@ -15,10 +15,13 @@ import ./wire { Batch, Channel, Receipt }
 // That's 11 days at a report every 5 seconds. After that, the script that writes them has to wait.
 const max_backlog = 200_000
 
-// This much JSON, once it's sealed, crosses most networks in one packet.
-const batch_size = 800
+const max_batch_id = (1 << 50) - 1
 const receipt_timeout = 5s
 const max_retry_delay = 30s
+
+// This takes the place of a whole label, since cutting one short could cut off just the words that
+// make it private.
+const too_long: Label = "(too long)"
 
 // A report as her script writes it, with labels of any length.
 data Line is Json { at: Moment, window: Text? = none, call: Text? = none, pulse: Bool = false }
@@ -77,17 +80,49 @@ fn intact(label: Str, is_line_utf8: Bool) -> Str {
   if is_line_utf8 or not label.contains("\u{FFFD}") { label } else { "(not UTF-8)" }
 }
 
-// Cutting a label short could cut off just the words that make it private.
-fn fitted(label: Str) -> Label { Label.of(labels.tidy(label)) else "(too long)" }
+fn fitted(label: Str) -> Label { Label.of(labels.tidy(label)) else too_long }
+
+// How many bytes of JSON a batch's reports may take, with the commas between them.
+fn room_in(channel: Channel) -> Int {
+  channel.capacity() - json.encode(Batch { id: max_batch_id, reports: [] }).size
+}
+
+// Withholds the longer label if the report wouldn't fit, and then the other if need be.
+fn shortened(take report: Report, room: Int) -> Report {
+  claim result.at == (old report).at and result.pulse == (old report).pulse
+  claim result.window == (old report).window
+    or ((old report).window is not none and result.window == too_long)
+  claim result.call == (old report).call
+    or ((old report).call is not none and result.call == too_long)
+
+  for _ in 0..2 {
+    if json.encode(report).size <= room { break }
+    edit longer = if json_size(report.window) >= json_size(report.call) {
+      report.window
+    } else {
+      report.call
+    }
+
+    if longer is not none { longer = too_long }
+  }
+
+  report
+}
+
+fn json_size(label: Label?) -> Int {
+  if label is some(text) { json.encode(text).size } else { 0 }
+}
 
 fn send_reports(
   backlog: fn(take queue.Request<Report>) -> queue.Response<Report>,
   server: settings.Peer,
   channel: Channel,
 ) -> Bool {
+  room = room_in(channel)
   var is_accepted = true
   while queue.pop_many(backlog, 1_000) is :ok(waiting) {
-    if not deliver_all(pack(waiting), server, channel) { is_accepted = false }
+    groups = pack(waiting.map(report => shortened(report, room)), room)
+    if not deliver_all(groups, server, channel) { is_accepted = false }
   }
 
   is_accepted
@@ -105,7 +140,7 @@ fn deliver_all(groups: [List<Report>], server: settings.Peer, channel: Channel) 
 
   var is_accepted = true
   for group in groups {
-    receipt = deliver(Batch { id: Random.below(1 << 50), reports: group }, server, channel)
+    receipt = deliver(Batch { id: Random.below(max_batch_id + 1), reports: group }, server, channel)
     if receipt.early > 0 {
       Log.line("the server refused {receipt.early} reports from the future, so check the clocks")
       is_accepted = false
@@ -115,22 +150,22 @@ fn deliver_all(groups: [List<Report>], server: settings.Peer, channel: Channel) 
   is_accepted
 }
 
-// A report that's larger than a batch goes by itself.
-fn pack(waiting: [Report]) -> List<List<Report>> {
+// Each report has to fit in `room` by itself.
+fn pack(waiting: [Report], room: Int) -> List<List<Report>> {
   claim result.flat_map(group => group) == waiting
 
-  var groups = List<List<Report>>(), room = 0
+  var groups = List<List<Report>>(), left = 0
   for done, report in waiting {
     invariant groups.flat_map(group => group) == waiting[..done]
 
     size = json.encode(report).size + 1
-    if size > room {
+    if size > left {
       groups.push([])
-      room = batch_size
+      left = room + 1  // The first needs no comma.
     }
 
     groups[groups.size - 1].push(report)
-    room -= size
+    left -= size
   }
 
   groups
@@ -169,7 +204,7 @@ fn try_once(batch: Batch, server: settings.Peer, channel: Channel) -> Receipt? {
   var reply = List<u8>()
   arrival = tasks.limit_waits(
     receipt_timeout,
-    () => Udp.receive(socket, edit reply, wire.max_datagram_size),
+    () => Udp.receive(socket, edit reply, wire.max_received_size),
   )
   if arrival is not :ok(_, _) { return none }
   (_, sealed) = try wire.split(reply)

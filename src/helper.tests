@@ -1,3 +1,8 @@
+import keys
+import ./scene
+
+with keys.Keys, keys.KeyChecks = scene.fake_keys()
+
 test "a line is a report only if it has a time and no stray field" {
   report = parse_report(`{"at":"2027-02-28T10:00:00.250+01:00","window":"a\tb","pulse":true}`)
   expect report?.window == "a b" and report?.at.ms() == 1_803_805_200_250
@@ -61,8 +66,57 @@ test "a label that's too long is withheld whole" {
   expect fitted("a".repeat(1_001)) == "(too long)"
 }
 
-test "packing keeps every report in order, in batches that fit" (waiting: List<Report>) {
-  groups = pack(waiting)
+test "packing keeps every report in order, in batches that fit" (drawn: List<Report>) {
+  waiting = drawn.map(report => shortened(report, 800))
+  groups = pack(waiting, 800)
   expect groups.flat_map(group => group) == waiting
-  expect groups.all(group => group.size == 1 or json.encode(group).size <= batch_size + 1)
+  expect groups.all(group => json.encode(group).size <= 800 + "[]".size)
+}
+
+// No other time or pulse takes more room.
+fn report_of(window: Str?, call: Str?) -> Report {
+  Report {
+    at: Moment.from_ms(0) + 1us,
+    window: window.map(text => Label(text)),
+    call: call.map(text => Label(text)),
+  }
+}
+
+fn least_room() -> Int { room_in(scene.channel(scene.longest_name)) }
+
+test "a report that wouldn't fit loses its longer label, and then the other if need be" {
+  (x, y, slashes) = ("x".repeat(400), "y".repeat(400), `\`.repeat(300))
+  for (written, sent) in [
+    (report_of(x + "x", y), report_of("(too long)", y)),
+    (report_of(x, y + "y"), report_of(x, "(too long)")),
+    (report_of(x, y), report_of("(too long)", y)),
+    (report_of(x, slashes), report_of(x, "(too long)")),
+    (report_of(x + x, y + y), report_of("(too long)", "(too long)")),
+    (report_of(x + x, none), report_of("(too long)", none)),
+    (report_of(none, y + y), report_of(none, "(too long)")),
+    (report_of("", y + y), report_of("", "(too long)")),
+  ] {
+    expect shortened(written, least_room()) == sent
+  }
+}
+
+test "labels that together take 700 bytes of JSON are sent whole" {
+  size = each(0, 1, 350, 700)
+  (window, call) = each(("x", "y"), (`"`, "y"), ("é", "/"))
+  count = size / (json.encode(window).size - 2)
+  report = report_of(window.repeat(count), call.repeat(700 - size))
+  expect shortened(report, least_room()) == report
+}
+
+test "a batch has all the room that 1,200 bytes leave" {
+  channel = scene.channel(each("twin", "cloud", "laptop", "desktop", scene.longest_name))
+  expect channel.seal(:batch, "x".repeat(channel.capacity())).size <= 1_200
+  expect channel.seal(:batch, "x".repeat(channel.capacity() + 1)).size > 1_200
+}
+
+test "JSON takes two bytes for a quote or a backslash, and no more than UTF-8 for the rest" (
+  text: Text,
+) {
+  label = fitted(text + "<>&'/é\u{2028}\u{7F}\u{85}😀")
+  expect json_size(label) == label.size + label.count(`"`) + label.count(`\`) + `""`.size
 }

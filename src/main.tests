@@ -94,6 +94,15 @@ test "a datagram can't be passed off as another screen's, even one with the same
   })
 }
 
+test "the server takes the largest datagram that an earlier `send` made" {
+  with_server(() => {
+    label = reports.Label(`"`.repeat(1_000))
+    report = Report { ..typing("09:00:00"), window: label, call: label }
+    expect send_batch(scene.longest_name, [report]) == Receipt { id: 7, early: 0 }
+    expect ask("UNSORTED yesterday") == "OK 1\n0:01:00  {label}"
+  })
+}
+
 test "SIGTERM ends the server cleanly" {
   with_server(() => {
     since = checkpoint()

@@ -5,7 +5,15 @@ import json { Json }
 import keys { Key, Keys }
 import ./reports { Report, ScreenName }
 
-pub const max_datagram_size = 16_384
+// Some networks drop a datagram that takes more than one packet, so none that's sent is larger.
+const max_sent_size = 1_200
+
+// An earlier `send` made larger ones.
+pub const max_received_size = 16_384
+
+// Sealing adds this many bytes, and then writes four characters for every three.
+const seal_size = 41
+
 const min_key_size = 16
 
 // The helper chooses the id, to tell which batch a receipt is for.
@@ -40,6 +48,9 @@ pub fn Channel.seal(self, kind: Kind, contents: Str) -> Text {
     Keys.seal(@key, @context(kind), contents) else fail error.other("can't seal a datagram")
   "OD1 {@screen} {sealed}"
 }
+
+// The most bytes that may be sealed in one datagram.
+pub fn Channel.capacity(self) -> Int { (max_sent_size - "OD1 {@screen} ".size) * 3 / 4 - seal_size }
 
 // Returns none unless it was sealed with this screen's key, and as this kind.
 pub fn Channel.unseal(self, kind: Kind, sealed: Str) -> Text? {

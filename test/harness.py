@@ -7,6 +7,7 @@ from datetime import datetime, timezone
 
 PROGRAM, PORT = os.environ["PROGRAM"], int(os.environ["PORT"])
 TOKEN = "her-token-0123456789abcdef"
+LONGEST_LABEL = 756  # What `send` can fit in a report from the laptop that has no other label.
 ENV = dict(os.environ, TZ="UTC", CONSOLE_TOKEN=TOKEN)
 for name in ["LAPTOP", "DESKTOP", "CLOUD"]:
     ENV[f"STET_KEY_{name}"] = f"{name}-key-0123456789abcdef"
