@@ -1,8 +1,9 @@
 // These tests run the real main on a simulated network, disk and clock.
 import json
 import keys
+import shlex
 import server/scenarios {
-  HostProcess, checkpoint, count_files_containing, count_writes_containing, kill, move_clock,
+  HostProcess, checkpoint, close, count_files_containing, count_writes_containing, kill, move_clock,
   power_loss, run_command, send_sigterm, set_disk_fault, start, start_command, udp_listen_at, wait,
   write_bytes,
 }
@@ -653,5 +654,47 @@ test "whatever the labels, every report arrives in datagrams of at most 1,200 by
     expect helper.wait_for_exit(1s) == 0
     expect arrived.map(it => it.at) == times
     expect arrived.map(it => it.pulse) == looks.map(it => it.pulse)
+  })
+}
+
+fn start_with_token(token: Str) -> HostProcess {
+  serve = "serve --listen 127.0.0.1:8091 --console 8090"
+  server = start_command("CONSOLE_TOKEN={shlex.quote(token)} {serve}")
+  _ = server.wait_for_exit(1s)
+  server
+}
+
+fn reply_to_first(line: [u8]) -> Text {
+  reply = write_bytes("first", concat([line, "\n"]), 1s).bytes().utf8_lossy()
+  close("first")
+  reply
+}
+
+const wrong_token = "ERR auth begin with AUTH and your token\n"
+
+test "a token with blanks signs her in, and they count exactly" {
+  scenarios.run(main, autostart: false, () => {
+    _ = start_with_token("correct horse battery staple")
+    expect reply_to_first("AUTH correct horse battery staple") == "OK\n"
+    expect reply_to_first(" auth \t correct horse battery staple \r") == "OK\n"
+    for wrong in ["correct", "correct horse", "correct  horse battery staple"] {
+      expect reply_to_first("AUTH {wrong}") == wrong_token
+    }
+
+    expect reply_to_first("AUTHcorrect horse battery staple") == wrong_token
+  })
+}
+
+test "the server starts just if its token fits on a line" {
+  scenarios.run(main, autostart: false, () => {
+    (size, fits) = each((2_000, true), (2_043, true), (2_044, false), (3_000, false))
+    token = "x".repeat(size)
+    server = start_with_token(token)
+    if fits {
+      expect reply_to_first("AUTH {token}{each("", "\r")}") == "OK\n"
+    } else {
+      expect server.wait_for_exit(1s) == 2 and server.stdout().is_empty()
+      expect server.stderr().contains("CONSOLE_TOKEN") and not server.stderr().contains("xxx")
+    }
   })
 }
