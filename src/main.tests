@@ -698,3 +698,46 @@ test "the server starts just if its token fits on a line" {
     }
   })
 }
+
+type TokenPart = text(Text) | blank | tab | padding(Repeats) | like_http | replacement
+
+fn token_of(parts: [TokenPart]) -> Text {
+  pieces: List<Text> = parts.map(part => match part {
+    :text(text) => text.replace("\0", "")  // No variable can hold one.
+    :blank => " "
+    :tab => "\t"
+    :padding(size) => "x".repeat(size)
+    :like_http => "/ HTTP/1.1"
+    :replacement => "\u{FFFD}"
+  })
+
+  pieces.join("")
+}
+
+test "if the server starts, its token signs her in, and nothing near it does" (
+  parts: List<TokenPart>,
+) {
+  token = token_of(parts)
+  scenarios.run(main, autostart: false, () => {
+    server = start_with_token(token)
+    if server.stdout().is_empty() {
+      expect server.wait_for_exit(1s) == 2 and server.stderr().contains("CONSOLE_TOKEN")
+      return
+    }
+
+    expect reply_to_first("AUTH {token}") == "OK\n"
+    not_utf8: List<u8> = [0xFF]
+    for near in [
+      copy token.bytes[1..],
+      copy token.bytes[..token.size - 1],
+      concat([token, " x"]),
+      concat([token, "\u{A0}"]),
+      token.bytes.replace(" ", "  "),
+      token.bytes.replace(" ", "\t"),
+      token.bytes.replace("\u{FFFD}", not_utf8),
+      token.bytes.upper_ascii(),
+    ] {
+      expect near == token.bytes or not reply_to_first(concat(["AUTH ", near])).starts_with("OK")
+    }
+  })
+}
