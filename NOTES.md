@@ -19,6 +19,7 @@ None.
 13. Reports go on being confirmed while a long sheet or bill is worked out. The one limit is under Other rules.
 14. A sheet's reminder always comes from time that is that project's, on that row's day.
 15. No label holds up another report.
+16. If the server starts, its token signs me in, and nothing else does.
 
 ## Other rules
 - Silence isn't time away. A second is `away` only if some computer was reporting and she wasn't at it. If none was, as when they all sleep, it's `unknown`.
@@ -61,5 +62,6 @@ None.
 - A bill keeps dates. If the server's time zone changes, the time that moves to another date shows on the next sheet like any other change.
 - A withdrawn bill's number isn't used again. Its days are no longer covered, unless another bill covers them, and the default step goes back to that of the bill before.
 - Of several reasons to refuse a SHEET or a BILL, one in the line itself comes first, and then `project`, `open`, `empty` and `full`, in that order. The 3,660 covered days don't limit a SHEET.
+- Only ASCII blanks are dropped from around a token, so a no-break space there is part of it. They count toward the line's 2,048 bytes.
 - There's room for 1,000 rules, 1,000 marks, 50,000 corrections and 5,000 bills, and a project's bills may cover 3,660 days. A request covers up to 366 days, or 31 for STRETCHES and INTERRUPTIONS. A console line has up to 2,048 bytes.
 - Every different label is kept in memory for good. A title with a clock in it made 2.6 million in a year, which took 400 MB. Once memory is full, reports wait in `send`, and the console still works.

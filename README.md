@@ -40,7 +40,9 @@ No datagram has more than 1,200 bytes, since some networks drop larger ones. **A
 `send` repeats each batch until the server has it on disk, so a laptop can be offline for days. That backlog is only in memory, and is lost if `send` is stopped. A report that's over a minute ahead of the server's clock is refused as early, and is lost too, even if it's the server's clock that's wrong. src/wire.stet describes the datagrams.
 
 ## The console
-Begin with `AUTH` and your token. A reply is `OK`, `OK #n` for something that you can undo, `OK n` followed by n lines, or `ERR word advice`. A DAY is `YYYY-MM-DD`, `today` (the default) or `yesterday`, and two make a range.
+Begin with `AUTH` and your token, which is the rest of that line, without the blanks around it. Blanks inside it count exactly. The server refuses to start, and exits with 2, if CONSOLE_TOKEN is over 2,043 bytes, isn't UTF-8, begins or ends with a space, or has a control character such as a tab.
+
+A reply is `OK`, `OK #n` for something that you can undo, `OK n` followed by n lines, or `ERR word advice`. A DAY is `YYYY-MM-DD`, `today` (the default) or `yesterday`, and two make a range.
 
 A TEXT matches any label that contains it, whatever the case, the invisible characters and the number of blanks in a row. `'`, `‘`, `’` and `ʼ` count as one character. So do `"`, `“`, `”` and `„`, and so do `-`, U+2010 to U+2015, and U+2212. One pair of single or double quotes around a whole TEXT is dropped.
 

@@ -1,6 +1,7 @@
 // Handles one connection from her: a token, and then a line for each request.
 import error
 import net
+import settings
 import zone { Zone }
 import server/auth_throttle
 import server/config
@@ -19,12 +20,25 @@ import ./rejection { Rejection }
 import ./state { database }
 
 const max_line_size = 2_048
+const max_token_size = max_line_size - "AUTH ".size
 
 pub const options: listener.Options = listener.Options {
   max_connections: 32,
   idle_timeout: 30m,
   request_read_timeout: 30s,
   shutdown_timeout: 4s,
+  http: true,  // Her token may make a line look like HTTP. A browser is turned away for lacking it.
+}
+
+// Fails unless she could give the token after AUTH. The library refuses one that isn't UTF-8, or
+// has a control character, or has blanks around it.
+pub fn read_token() -> config.Tokens {
+  tokens = config.token_from_env("CONSOLE_TOKEN", "owner")
+  if settings.secret("CONSOLE_TOKEN") is some(token) and token.expose().size > max_token_size {
+    fail config.invalid("CONSOLE_TOKEN", "it can have at most {max_token_size} bytes")
+  }
+
+  tokens
 }
 
 pub fn handle_connection(edit connection: listener.Connection, tokens: config.Tokens, zone: Zone) {
@@ -58,8 +72,10 @@ pub fn handle_connection(edit connection: listener.Connection, tokens: config.To
 fn signs_in(edit connection: listener.Connection, tokens: config.Tokens) -> Bool {
   claim if succeeds and result { auth_throttle.verify_token_text returned :valid(_) }
 
-  line = connection.read_line(max_line_size).utf8_lossy()
-  [verb, token] = line.words().list()[..] else return false
+  bytes = connection.read_line(max_line_size)
+  line = bytes.trim().utf8() else return false
+  verb = line.words().first() else return false
+  token = line[verb.size..].trim()
   verb.equals_no_case_ascii("AUTH")
     and auth_throttle.verify_token_text(connection.socket, token, tokens) is :valid(_)
 }

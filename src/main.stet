@@ -6,7 +6,6 @@ import settings
 import system
 import tasks
 import zone
-import server/config
 import server/listener
 import server/saved_state
 import server/saved_state_disk
@@ -45,7 +44,7 @@ claim never uses state.State.record except [collector.answer]
 
 fn serve(options: ServeOptions) {
   system.private_file_modes()  // so that this machine's other users can't read what it saves
-  tokens = config.token_from_env("CONSOLE_TOKEN", "owner")
+  tokens = console.read_token()
   her_zone = zone.local(system.time_zone())
   data: Path = options.data?.path() else "data"
   with saved_state.Store = saved_state_disk.open_in(database, data) {
