@@ -20,6 +20,7 @@ None.
 14. A sheet's reminder always comes from time that is that project's, on that row's day.
 15. No label holds up another report.
 16. If the server starts, its token signs me in, and nothing else does.
+17. A signed-in request never fails just because reports have filled the memory, unless it says `ERR memory`. It has then changed nothing.
 
 ## Other rules
 - Silence isn't time away. A second is `away` only if some computer was reporting and she wasn't at it. If none was, as when they all sleep, it's `unknown`.
@@ -64,4 +65,5 @@ None.
 - Of several reasons to refuse a SHEET or a BILL, one in the line itself comes first, and then `project`, `open`, `empty` and `full`, in that order. The 3,660 covered days don't limit a SHEET.
 - Only ASCII blanks are dropped from around a token, so a no-break space there is part of it. They count toward the line's 2,048 bytes.
 - There's room for 1,000 rules, 1,000 marks, 50,000 corrections and 5,000 bills, and a project's bills may cover 3,660 days. A request covers up to 366 days, or 31 for STRETCHES and INTERRUPTIONS. A console line has up to 2,048 bytes.
-- Every different label is kept in memory for good. A title with a clock in it made 2.6 million in a year, which took 400 MB. Once memory is full, reports wait in `send`, and the console still works.
+- Every different label is kept in memory for good. A title with a clock in it made 2.6 million in a year, which took 400 MB. Once memory is full, all reports wait in `send`, even those whose labels are stored already.
+- Memory that other requests are using counts against a request, so one that got `ERR memory` may work when asked alone. A mark that was saved never gets it: its erasing waits for memory instead.

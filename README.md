@@ -70,6 +70,11 @@ A TEXT matches any label that contains it, whatever the case, the invisible char
 | `UNDO n` | Removes a rule, a mark or a correction, or withdraws a bill as if you'd never made it |
 | `HELP`, `QUIT` | |
 
+## Memory
+Every different label stays in memory. The limit is `STET_MEMORY`, as in `512M`, or else the container's or the machine's. Reports wait in `send` once what's stored takes 70% of that less 128 MB, or half of it if that's more. The rest is kept so that you can still read and bill any one day. With 512M, that holds even for a day on which three screens reported every second.
+
+A request that needs more than there is gets `ERR memory`, and changes nothing. That can be UNSORTED for many days, or any request if an earlier version filled the memory. Ask for fewer days, or restart the server with a larger limit, which also lets reports in again.
+
 ## Sheets and bills
 A bill covers all the days that you asked for, even empty ones, and its days, times and hours never change. Late reports, rules, marks and corrections still apply to those days, and the difference goes on the project's next sheet. After a bill for the week before, `SHEET acme 2026-03-09 2026-03-13` might give:
 

@@ -5,6 +5,7 @@ import net
 import tasks
 import server/rules
 import server/saved_state
+import ./memory
 import ./reports { Report, ScreenName }
 import ./state { database, SampleKey, State }
 import ./wire { Batch, Receipt }
@@ -60,6 +61,7 @@ fn answer(socket: net.Socket, datagram: Datagram) {
 
   // The reason isn't logged, because it might quote a label.
   batch = json.try_decode<Batch>(contents) else return Log.line("{screen} sent a malformed batch")
+  if not memory.has_room_for_reports() { return Log.line("can't save a batch: memory is full") }
   receipt = save(screen, batch)
   _ = Udp.reply(socket, datagram.sender, channel.seal(:receipt, json.encode(receipt)))
 }

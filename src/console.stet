@@ -14,13 +14,18 @@ import ./calendar { Calendar }
 import ./commands
 import ./erasing
 import ./fingerprints { Salt }
+import ./labels { Labels }
+import ./memory
 import ./protocol
 import ./queries
 import ./rejection { Rejection }
-import ./state { database }
+import ./replies { Line }
+import ./state { database, State }
 
 const max_line_size = 2_048
 const max_token_size = max_line_size - "AUTH ".size
+const lines_per_send = 16
+const down = "ERR down the store failed, and a change may or may not have been saved"
 
 pub const options: listener.Options = listener.Options {
   max_connections: 32,
@@ -55,17 +60,29 @@ pub fn handle_connection(edit connection: listener.Connection, tokens: config.To
     connection.mark_idle()  // A shutdown doesn't wait for a connection that is between requests.
     line = connection.read_line(max_line_size)
     reply = respond(line, Calendar { zone: copy zone, now: Clock.now() }) catch e {
-      match e {
-        Rejection(reason) => "ERR {reason.name} {reason.advice}"
+      :line(match e {
+        Rejection(reason) => refusal(reason)
+        memory.Shortage(shortage) => if shortage.had_effect { down } else { refusal(:memory) }
         error.Error(failure) => {
           Log.line("a request failed: {failure}")
-          "ERR down the store failed, and a change may or may not have been saved"
+          down
         }
-      }
+      })
     }
 
-    text = reply else return connection.send("OK\n")
-    connection.send("{text}\n")
+    match reply {
+      :line(text) => connection.send("{text}\n")
+      :listing(lines, state) => send_listing(edit connection, lines, state.labels)
+      :goodbye => return connection.send("OK\n")
+    }
+  }
+}
+
+fn refusal(reason: Rejection) -> Text { "ERR {reason.name} {reason.advice}" }
+
+fn send_listing(edit connection: listener.Connection, lines: [Line], known: Labels) {
+  for group in lines.chunks(lines_per_send) {
+    connection.send(group.map(line => "{line.text(known)}\n").join(""))
   }
 }
 
@@ -80,15 +97,23 @@ fn signs_in(edit connection: listener.Connection, tokens: config.Tokens) -> Bool
     and auth_throttle.verify_token_text(connection.socket, token, tokens) is :valid(_)
 }
 
-// Returns none if she asked to hang up.
-fn respond(line: [u8], calendar: Calendar) -> Text? {
+// A listing comes with the state that it was read from, which has its labels.
+type Reply = line(Text) | listing(List<Line>, Frozen<State>) | goodbye
+
+fn respond(line: [u8], calendar: Calendar) -> Reply {
   match protocol.parse(line, calendar) {
-    :query(query) =>
-      store.read_state(database.state(), state => queries.run(state, query, calendar))
-    :command(command) => change(command)
-    :bill(request) => bill(request, calendar.zone)
-    :quit => none
+    :query(query) => read(query, calendar)
+    :command(command) => :line(change(command))
+    :bill(request) => :line(bill(request, calendar.zone))
+    :quit => :goodbye
   }
+}
+
+fn read(query: protocol.Query, calendar: Calendar) -> Reply {
+  snapshot = database.state()
+  lines =
+    memory.contain(() => store.read_state(snapshot, state => queries.run(state, query, calendar)))
+  :listing(lines, snapshot)
 }
 
 // Returns the reply once the change is on disk.
@@ -96,10 +121,10 @@ fn change(command: protocol.Command) -> Text {
   claim if succeeds and command is :private(_, _) { erasing.finish returned _ }
 
   salt = random_salt()
-  id = database.change(rules.no_caller(), (state, tx) => {
+  id = memory.contain(() => database.change(rules.no_caller(), (state, tx) => {
     tx.allow_when_full()  // Reports that have filled the store mustn't lock her out.
     commands.run(edit state, command, salt)
-  })
+  }))
 
   if command is :private(_, _) { erasing.finish() }
   commands.reply(database.state(), command, id)
@@ -112,12 +137,16 @@ fn bill(request: protocol.SheetRequest, zone: Zone) -> Text {
   var tally = billing.Tally(), tries = 0
   loop {
     calendar = Calendar { zone: copy zone, now: Clock.now() }
-    tally =
-      store.read_state(database.state(), state => billing.prepare(state, request, calendar, tally))
-    reply = database.change(rules.no_caller(), (state, tx) => {
+    tally = memory.contain(
+      () => store.read_state(
+        database.state(),
+        state => billing.prepare(state, request, calendar, tally),
+      )
+    )
+    reply = memory.contain(() => database.change(rules.no_caller(), (state, tx) => {
       tx.allow_when_full()
       billing.record(edit state, request, Calendar { zone, now: tx.now }, tally, tries)
-    })
+    }))
 
     if reply is some(text) { return text }
     tries += 1

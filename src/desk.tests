@@ -49,7 +49,7 @@ pub fn Desk.rows(edit self, line: Str) -> List<Text> {
 
 fn respond(edit state: State, line: Str, calendar: Calendar) -> Text {
   match protocol.parse(line, calendar) {
-    :query(query) => queries.run(state, query, calendar)
+    :query(query) => queries.run(state, query, calendar).map(it => it.text(state.labels)).join("\n")
     :command(command) => {
       id = commands.run(edit state, command, Salt { bytes: [7; 16] })
       if command is :private(_, _) { state.labels.hide(id, 1, state.labels.count()) }

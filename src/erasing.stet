@@ -1,27 +1,46 @@
 // Erases the labels that were stored before she marked them private. A mark says on disk whether
 // that's finished, so it goes on after a crash.
+import error
 import tasks
 import server/rules
 import server/saved_state
 import ./labels
+import ./memory
 import ./state { database }
 
 const labels_per_change = 5_000
+const min_labels_per_change = 20
+const memory_wait = 250ms
 const retry_interval = 1m
 
 // Once this returns, no file of the store has a label that an existing mark covers.
 pub fn finish() {
   claim if succeeds {
     any pending_marks() returned ids {
-      every id in ids { erase(id) returned _ }
+      every id in ids { erase(id, _) returned _ }
     }
   }
 
   pending = pending_marks()
   for done, id in pending {
-    invariant every earlier in pending[..done] { erase(earlier) returned _ }
+    invariant every earlier in pending[..done] { erase(earlier, _) returned _ }
 
-    erase(id)
+    erase_in_what_memory_there_is(id)
+  }
+}
+
+// The mark is saved by now, so it's too late to refuse it. Other requests soon give their memory
+// back, and smaller groups need less.
+fn erase_in_what_memory_there_is(mark_id: Int) {
+  claim if succeeds { erase(mark_id, _) returned _ }
+
+  var group_size = labels_per_change
+  loop {
+    return memory.contain(() => erase(mark_id, group_size)) catch memory.Shortage(_) {
+      if tasks.sleep(memory_wait) is not :woke { fail error.stopped("the erasing isn't over") }
+      group_size = max(group_size / 2, min_labels_per_change)
+      continue
+    }
   }
 }
 
@@ -37,7 +56,7 @@ spec fn has_gone_through(mark_id: Int, count: Int) -> Bool {
 }
 
 // Goes through the labels in groups, so that reports can be saved in between.
-fn erase(mark_id: Int) {
+fn erase(mark_id: Int, group_size: Int) {
   // No label is skipped before the files are rewritten.
   claim before saved_state.Database.erase_removed_data(_) {
     any label_count() returned count { has_gone_through(mark_id, count) }
@@ -55,7 +74,7 @@ fn erase(mark_id: Int) {
   while done < count {
     invariant has_gone_through(mark_id, done)
 
-    last = min(done + labels_per_change, count)
+    last = min(done + group_size, count)
     hide_group(mark_id, done + 1, last)
     done = last
   }

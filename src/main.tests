@@ -1,6 +1,7 @@
 // These tests run the real main on a simulated network, disk and clock.
 import json
 import keys
+import runtime
 import shlex
 import server/scenarios {
   HostProcess, checkpoint, close, count_files_containing, count_writes_containing, kill, move_clock,
@@ -34,6 +35,21 @@ test "a batch that can't be saved gets no receipt" {
   with_server(() => {
     set_disk_fault(:full)
     expect send_batch("laptop", [typing("09:00:00")]) is none
+  })
+}
+
+// This is fuller than reports can now make it.
+test "with no memory to save it, a report waits, and a command is refused and changes nothing" {
+  with_server(() => {
+    expect ask("FIX yesterday 10:00 11:00 book") == "OK #1"
+    line = each("FIX today 01:00 02:00 book", "BILL book yesterday yesterday", "PRIVATE a secret")
+    runtime.simulate_memory_shortage(true)
+    expect send_batch("laptop", [typing("09:00:00")]) is none
+    expect ask(line).starts_with("ERR memory there isn't enough memory")
+
+    runtime.simulate_memory_shortage(false)
+    expect send_batch("laptop", [typing("09:00:00")]) is not none
+    expect ask(line).starts_with("OK #2")
   })
 }
 

@@ -15,4 +15,5 @@ pub table Rejection | advice: Str {
   empty             | "no day has unbilled time"
   later             | "that project has a later bill; UNDO that one first"
   full              | "there's no room for another; UNDO one first"
+  memory            | "there isn't enough memory, and nothing was changed; ask for fewer days, or restart the server with a larger STET_MEMORY"
 }
