@@ -21,6 +21,7 @@ import ./queries
 import ./rejection { Rejection }
 import ./replies { Line }
 import ./state { database, State }
+import ./turns
 
 const max_line_size = 2_048
 const max_token_size = max_line_size - "AUTH ".size
@@ -102,7 +103,7 @@ type Reply = line(Text) | listing(List<Line>, Frozen<State>) | goodbye
 
 fn respond(line: [u8], calendar: Calendar) -> Reply {
   match protocol.parse(line, calendar) {
-    :query(query) => read(query, calendar)
+    :query(query) => turns.keep_trying(() => some(read(query, calendar)))
     :command(command) => :line(change(command))
     :bill(request) => :line(bill(request, calendar.zone))
     :quit => :goodbye
@@ -135,7 +136,7 @@ fn change(command: protocol.Command) -> Text {
 // reports can't put the bill off for good.
 fn bill(request: protocol.SheetRequest, zone: Zone) -> Text {
   var tally = billing.Tally(), tries = 0
-  loop {
+  turns.keep_trying(() => {
     calendar = Calendar { zone: copy zone, now: Clock.now() }
     tally = memory.contain(
       () => store.read_state(
@@ -148,9 +149,9 @@ fn bill(request: protocol.SheetRequest, zone: Zone) -> Text {
       billing.record(edit state, request, Calendar { zone, now: tx.now }, tally, tries)
     }))
 
-    if reply is some(text) { return text }
     tries += 1
-  }
+    reply
+  })
 }
 
 fn random_salt() -> Salt {

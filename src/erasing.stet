@@ -7,6 +7,7 @@ import server/saved_state
 import ./labels
 import ./memory
 import ./state { database }
+import ./turns
 
 const labels_per_change = 5_000
 const min_labels_per_change = 20
@@ -79,8 +80,15 @@ fn erase(mark_id: Int, group_size: Int) {
     done = last
   }
 
-  database.erase_removed_data()
+  rewrite_files()
   declare_erased(mark_id)
+}
+
+fn rewrite_files() {
+  claim if succeeds { saved_state.Database.erase_removed_data returned _ }
+
+  _turn = turns.wait_to_rewrite()
+  database.erase_removed_data()
 }
 
 fn hide_group(mark_id: Int, first: Int, last: Int) {
