@@ -140,12 +140,13 @@ Each point ends with where its proof stops. For all of them, reading your comman
 - A batch is confirmed only after it's saved. Each of its reports that's at most a minute ahead is then stored, unless its second already has one that's as late or later, and its pulse is kept either way. The receipt counts those that were too far ahead. Reading the clock, that a stored report has the right labels, and that the disk keeps it, are only tested.
 - Two reports for one second of a screen merge to the same result however often they come, and in either order if their times differ.
 - `send` loses no report in packing them into batches, and it moves on from a batch only once it has the server's receipt with that batch's id. That every line gets to the packing, that every packed batch is sent with all its reports, that it keeps trying until it's stopped, and that no two batches have the same id, are only tested.
+- A report that's shortened to fit keeps its time and its pulse, and each of its labels is either whole or "(too long)", so no call is added or lost. Which labels are withheld, and that no datagram is over 1,200 bytes, are only tested.
 - A blank call in a new report is stored as no call. Telling which calls are blank, and dropping those that an earlier version stored, are only tested.
 
 **Privacy**
 - A mark's text is found wherever it is in a label. What's kept of a report doesn't depend on a private label's words, but only on the oldest mark that covers it, and on whether it's a blank call. Making and storing a mark from your line, forgiving case, punctuation and invisible characters, picking the oldest mark, and that no refusal or log line quotes a private text, are only tested.
 - PRIVATE is confirmed only after the erasing is over. Erasing goes through the stored labels for every mark that's waiting, hides just those that the mark covers, and only then has the files rewritten. That a new mark is put among those waiting, counting the labels to go through, the count in the reply, the project that an erased label goes to, and that the rewritten files have no trace, are only tested.
-- The console runs no command until the token check has passed, and nothing else runs one. `send` writes no file. That other users can't read the server's files is only tested.
+- The console runs no command until the token check has passed, and nothing else runs one. `send` writes no file. Reading the token from your line, and that other users can't read the server's files, are only tested.
 
 Five rules are proved of every change to the store. They're also checked on each one, which isn't saved if one is broken:
 1. A stored report gives way only to a later one in its second, and never loses its pulse.
@@ -154,6 +155,6 @@ Five rules are proved of every change to the store. They're also checked on each
 4. No new rule has a private text.
 5. A bill is never rewritten.
 
-The rest is only tested. Whole periods are compared with a slow model, with their reports shuffled and repeated, and so are stretches and interruptions, from reports to printed rows, and sheets, bills and their reminders. Simulated crashes and disk faults test that confirmed writes survive and that erasing resumes. The scripts in test/ run the built program, and slow/year.py loads a year of 7.9 million reports, which took 300 MB of disk and 5 to 13 seconds to total or to bill. slow/decade.py bills 3,660 days and makes 5,000 bills.
+The rest is only tested. Whole periods are compared with a slow model, with their reports shuffled and repeated, and so are stretches and interruptions, from reports to printed rows, and sheets, bills and their reminders. Simulated crashes and disk faults test that confirmed writes survive and that erasing resumes. The scripts in test/ run the built program, which is the only test of reading a day with memory full, and of long requests while you make marks. slow/busiest_day.py and slow/marked_sheet.py do those at full size. slow/year.py loads a year of 7.9 million reports, which took 300 MB of disk and 5 to 13 seconds to total or to bill. slow/decade.py bills 3,660 days and makes 5,000 bills.
 
 The encryption and the table on disk come from parts of Stet that it calls experimental.

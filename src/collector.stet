@@ -47,6 +47,7 @@ fn answer(socket: net.Socket, datagram: Datagram) {
     }
   }
 
+  claim before save(_, _) { memory.has_room_for_reports returned true }
   claim never uses saved_state.Store except [save]
 
   // Nothing is confirmed until it's saved, and the receipt is the one that saving gave.

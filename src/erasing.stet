@@ -84,7 +84,8 @@ fn erase(mark_id: Int, group_size: Int) {
   declare_erased(mark_id)
 }
 
-fn rewrite_files() {
+pub fn rewrite_files() {
+  claim before saved_state.Database.erase_removed_data(_) { turns.wait_to_rewrite returned _ }
   claim if succeeds { saved_state.Database.erase_removed_data returned _ }
 
   _turn = turns.wait_to_rewrite()

@@ -42,6 +42,9 @@ claim never uses commands.run except [console.handle_connection]
 claim never uses state.State.add_bill except [console.handle_connection]
 claim never uses state.State.record except [collector.answer]
 
+// The files are rewritten only in their turn.
+claim never uses saved_state.Database.erase_removed_data except [erasing.rewrite_files]
+
 fn serve(options: ServeOptions) {
   system.private_file_modes()  // so that this machine's other users can't read what it saves
   tokens = console.read_token()
