@@ -56,7 +56,7 @@ None.
 - `send` holds up to 200,000 reports, and then her script has to wait. It saves none, since it can't tell which labels are private, so its backlog doesn't survive a restart.
 - A correction lies within one day, and may end at 24:00. In the hour that comes twice, a time needs its offset, as in 02:30+01:00.
 - A bill is of the moment that it's saved, so it has whatever was reported, ruled or corrected while it was being worked out. Those days are worked out again, so BILL takes longer while a backlog for them is coming in, and starts over if a rule changes.
-- If erasing cuts a long request short, the request starts again, and answers as of then. Marks aren't confirmed until it has ended, and nor are they during a BILL that has had to try again. A request whose reads fail five times, as on a bad disk, gets `ERR down`.
+- If erasing cuts a long request short, the request starts again, and answers as of then. Later marks aren't confirmed until it has ended, and nor are marks during a BILL that has had to try again. A request whose reads fail five times, as on a bad disk, gets `ERR down`.
 - If a helper never stops sending late reports for those days, BILL ends up working out the changed ones while reports wait: one more day for each time that it has had to try again.
 - A sheet shows its `rounding` row even if it has no day's row, though that can't be billed by itself.
 - A bill's reminders stay as they were when she billed, with one exception, since rule 4 outranks that. If she later marks the label private, the bill shows `(private)` in its place, even after the mark is undone.

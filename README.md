@@ -94,7 +94,7 @@ A day's row ends with a **reminder** of the work: the label that has the most of
 
 MINUTES is the step for rounding: 6, 15, 30 or 60. It defaults to that of the project's latest bill, or else 15. **Rounding never piles up.** A row's hours are what's owed at that row, rounded to the nearest step, and a half goes to the greater number. What's owed is the exact time of this row, the rows above and the project's bills, less the hours of the rows above and those bills. After a change of step, what's owed before any row may not round to zero, and then gets a first row, `rounding`.
 
-Since every covered day is worked out again, a sheet takes a little longer than TOTALS would for them all, which is a few seconds for each year. Reports and other consoles go on meanwhile. Making marks during any long request can make it start again, once, and a further mark then isn't confirmed until it has ended.
+Since every covered day is worked out again, a sheet takes a little longer than TOTALS would for them all, which is a few seconds for each year. Reports and other consoles go on meanwhile. Making marks during any long request can make it start again, and a further mark then isn't confirmed until it has ended.
 
 | Refusal | When |
 |-|-|
