@@ -70,6 +70,14 @@ test "a sheet or a bill that's refused is told why" {
   expect desk.ask("BILLS") == "OK 0"
 }
 
+test "of several reasons to refuse a bill, the line's comes first, then `project`, `open` and `empty`" {
+  var desk = desk_with(["FIX 2026-03-02 09:00 10:00 acme"])
+  expect desk.ask("BILL acne today today 10") == "ERR args"
+  expect desk.ask("BILL acne today today") == "ERR project"
+  expect desk.ask("BILL acme today today") == "ERR open"
+  expect desk.ask("BILL acme 2026-03-03 2026-03-03") == "ERR empty"
+}
+
 test "a project exists once a command that names it has been accepted, even if that's undone" {
   var desk = desk_with(["PRIVATE health clinic", "RULE acme acme", "UNDO 1", "PRIVATE a secret"])
   expect desk.ask("RULE book secret") == "ERR clash" and desk.ask("UNDO 2") == "OK"

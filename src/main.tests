@@ -137,9 +137,33 @@ test "two screens that both claim the morning share it" {
   })
 }
 
+test "the row of a window with no title doesn't end with a blank" {
+  with_server(() => {
+    for group in desk.reports_of([desk.Part { from: "09:00", to: "09:10", window: "" }])
+        .chunks(100) {
+      expect send_batch("laptop", copy group) is not none
+    }
+
+    expect ask("TIMELINE 2026-03-02").lines()[2]
+      == "2026-03-02 09:00:00  0:10:00   unknown  unsorted  laptop  window"
+    expect ask("UNSORTED 2026-03-02") == "OK 1\n0:10:00"
+  })
+}
+
+test "a line that isn't UTF-8 is no command, and the connection goes on" {
+  with_server(() => {
+    latin_1: List<u8> = [0xE9]
+    expect write_bytes("her", "AUTH {scene.token}\n", 1s).bytes() == "OK\n"
+    expect write_bytes("her", concat(["RULE acme caf", latin_1, "\n"]), 1s).bytes()
+      == "ERR unknown there's no such command; try HELP\n"
+    expect write_bytes("her", "RULES\n", 1s).bytes() == "OK 0\n"
+  })
+}
+
 test "the console hangs up on anyone who doesn't begin with her token" {
   with_server(() => {
-    reply = write_bytes("stranger", "{each("AUTH wrong", "AUTH", "HELP", "")}\nHELP\n", 1s)
+    first = each("AUTH wrong", "AUTH", "HELP", "", "GET / HTTP/1.1")
+    reply = write_bytes("stranger", "{first}\nHELP\n", 1s)
     expect reply.bytes() == "ERR auth begin with AUTH and your token\n"
     expect reply.is_closed()
   })
@@ -417,6 +441,19 @@ test "a helper says what it couldn't send, and sends the rest" {
     expect ask("SCREENS yesterday") == "OK 1\n0:01:00  laptop"
 
     expect run_command("send --to 127.0.0.1:8091 --screen {each("weak", "tablet")}").exit_code == 2
+  })
+}
+
+test "a title with half an emoji makes its line no report, and the first of two at one time stays" {
+  with_server(() => {
+    lines = [
+      `{"at":"2026-03-02T09:00:00Z","window":"notes","pulse":true}`,
+      `{"at":"2026-03-02T09:00:00Z","window":"mail"}`,
+      `{"at":"2026-03-02T09:00:30Z","window":"\ud83d"}`,
+    ]
+    result = run_command(send_laptop, "{lines.join("\n")}\n")
+    expect result.exit_code == 1 and result.stderr.contains("line 3 isn't a report")
+    expect ask("UNSORTED 2026-03-02") == "OK 1\n0:01:00  notes"
   })
 }
 

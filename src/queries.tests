@@ -111,3 +111,28 @@ test "UNSORTED has just the time that TIMELINE calls unsorted, label by label" (
 
   expect listed == expected
 }
+
+test "rows with the same time are in the order of their bytes, and not of their first seconds" {
+  var desk = desk_with(["RULE zeta zeta", "RULE acme acme"])
+  desk.play("laptop", [
+    Part { from: "09:00", to: "09:10", window: "zeta plan" },
+    Part { from: "09:10", to: "09:20", window: "news" },
+    Part { from: "09:20", to: "09:30", window: "Weather" },
+  ])
+  desk.play("desktop", [
+    Part { from: "10:00", to: "10:10", window: "acme/main.c" },
+    Part { from: "10:10", to: "10:20", window: "apple" },
+    Part { from: "10:20", to: "10:30", window: "Zoo" },
+  ])
+  expect desk.rows("TOTALS 2026-03-02")
+    == ["23:38:00 unknown", "0:10:00 acme", "0:10:00 zeta", "0:02:00 away"]
+  expect desk.rows("SCREENS 2026-03-02") == ["0:30:00 desktop", "0:30:00 laptop"]
+  expect desk.rows("UNSORTED 2026-03-02")
+    == ["0:10:00 Weather", "0:10:00 Zoo", "0:10:00 apple", "0:10:00 news"]
+}
+
+test "RULES lists the marks after the rules, even one that's older" {
+  var desk = desk_with(["PRIVATE health clinic", "RULE acme acme", "SHARED terminal"])
+  expect desk.rows("RULES")
+    == ["#2 RULE acme acme", "#3 SHARED terminal", "#1 PRIVATE health (private)"]
+}
