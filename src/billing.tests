@@ -1,7 +1,7 @@
 import zone
 import ./commands
-import ./fingerprints
 import ./desk { Desk, Part, at, desk_with }
+import ./fingerprints
 import ./projects
 import ./reports { Report }
 

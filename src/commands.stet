@@ -1,11 +1,11 @@
 // The commands that write. Each edits a draft of the State, which is discarded if it's rejected.
 import ./corrections { Correction }
-import ./fingerprints { Fingerprint, Salt }
-import ./labels
+import ./fingerprints { Salt }
 import ./projects { Owner }
 import ./protocol { Command }
 import ./sorting { Rule }
 import ./state { ItemId, State }
+import ./texts { Pattern }
 
 // Returns the number of what it made or undid. `salt` is random, and a private mark uses it.
 pub fn run(edit state: State, command: Command, salt: Salt) -> ItemId {
@@ -52,7 +52,7 @@ pub fn run(edit state: State, command: Command, salt: Salt) -> ItemId {
     :remote(screen, text) => state.add_rule(Rule { effect: :remote(screen), text })
     :private(name, text) => {
       project = state.projects.id_of(name)
-      state.add_mark(Fingerprint(labels.with_plain_punctuation(text), salt), project)
+      state.add_mark(Pattern(text), salt, project)
     }
     :fix(from, to, named) => {
       owner: Owner = match named {

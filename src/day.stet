@@ -10,6 +10,7 @@ import ./reports { Sample, ScreenName }
 import ./sorting { Meaning }
 import ./state { SampleKey, State }
 import ./stretches { Span }
+import ./texts
 
 pub data Day {
   screens: List<ScreenName>,  // In order of name. A Focus has a position in this list.
@@ -68,7 +69,7 @@ fn reported_day(state: State, period: Period, words: [Owner?], now: Int) -> Day 
   rows = samples_between(state, from - attention.lookback, to)
   stored_rules = state.window_rules.all().values()
   rules = sorting.Rules(stored_rules)
-  remotes = stored_rules.filter_map(rule => rule.remote_screen())
+  remotes = stored_rules.filter_map(rule => rule.effect.remote_screen())
   screens = Set.of(rows.map(((key, _)) => key.1) + remotes).keys().sorted()
   events = rows.map((((second, name), sample)) => Event {
     second,
@@ -100,7 +101,7 @@ fn reported_day(state: State, period: Period, words: [Owner?], now: Int) -> Day 
 fn samples_between(state: State, from: Int, to: Int) -> List<(SampleKey, Sample)> {
   var rows = state.samples.all().from(from).before(to).to_list()
   var calls = Set.of(rows.filter_map(((_, sample)) => sample.call))
-  calls.retain(id => not labels.is_blank(state.labels.text(id)))
+  calls.retain(id => not texts.is_blank(state.labels.text(id)))
   for edit row in rows {
     if row.1.call is some(id) and not calls.has(id) { row.1.call = none }
   }

@@ -8,8 +8,8 @@ import net
 import queue { Queue }
 import settings
 import tasks
-import ./labels
 import ./reports { Label, Report }
+import ./texts
 import ./wire { Batch, Channel, Receipt }
 
 // That's 11 days at a report every 5 seconds. After that, the script that writes them has to wait.
@@ -66,7 +66,7 @@ fn parse_report(bytes: [u8]) -> Report? {
   is_utf8 = bytes.utf8() is not none
 
   // A blank call is no call, so nothing may stand in for it.
-  call = if line.call is some(label) and labels.is_blank(label) { none } else { line.call }
+  call = if line.call is some(label) and texts.is_blank(label) { none } else { line.call }
   Report {
     at: line.at,
     window: line.window.map(label => fitted(intact(label, is_utf8))),
@@ -80,7 +80,7 @@ fn intact(label: Str, is_line_utf8: Bool) -> Str {
   if is_line_utf8 or not label.contains("\u{FFFD}") { label } else { "(not UTF-8)" }
 }
 
-fn fitted(label: Str) -> Label { Label.of(labels.tidy(label)) else too_long }
+fn fitted(label: Str) -> Label { Label.of(texts.tidy(label)) else too_long }
 
 // How many bytes of JSON a batch's reports may take, with the commas between them.
 fn room_in(channel: Channel) -> Int {

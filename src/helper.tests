@@ -1,5 +1,6 @@
 import keys
 import ./scene
+import ./texts
 
 with keys.Keys, keys.KeyChecks = scene.fake_keys()
 
@@ -13,9 +14,9 @@ test "a line is a report only if it has a time and no stray field" {
 test "a line's report says just what the line did" (report: Report) {
   expect parse_report(json.encode(report)) == Report {
     ..report,
-    window: report.window.map(label => Label(labels.tidy(label))),
-    call: if report.call is some(label) and not labels.is_blank(label) {
-      Label(labels.tidy(label))
+    window: report.window.map(label => Label(texts.tidy(label))),
+    call: if report.call is some(label) and not texts.is_blank(label) {
+      Label(texts.tidy(label))
     } else {
       none
     },
@@ -37,7 +38,7 @@ fn label_of(pieces: [Piece]) -> List<u8> {
 // A mark can only be found in a label that's as she saw it.
 test "whatever bytes a label has, it's sent as it was written or not at all" (pieces: List<Piece>) {
   written = label_of(pieces)
-  expected = match written.utf8().map(text => labels.tidy(text)) {
+  expected = match written.utf8().map(text => texts.tidy(text)) {
     some(text) => Label.of(text) else "(too long)"
     none => "(not UTF-8)"
   }
@@ -58,7 +59,7 @@ test "she's in a call just if the line says so, however long its label" (
 ) {
   call = each("", " ", "\u{200B}", "\u{FE0F} ", "\u{E0020}").repeat(repeats) + text
   report = parse_report(json.encode(Line { at: Moment.from_ms(0), call })) else panic("it's valid")
-  expect (report.call is some(sent) and not labels.is_blank(sent)) == not labels.is_blank(call)
+  expect (report.call is some(sent) and not texts.is_blank(sent)) == not texts.is_blank(call)
 }
 
 test "a label that's too long is withheld whole" {

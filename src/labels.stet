@@ -1,13 +1,11 @@
 // The labels of windows and calls. Each is stored once, and samples refer to it by its id. Only
 // this module can store one, and it stores none that she has marked private.
-import unicode
 import server/store
 import ./fingerprints { Fingerprint }
 import ./projects { ProjectId }
+import ./texts
 
 pub const max_marks = 1_000
-
-const plain_punctuation = `'"-`
 
 // Ids count from 1, and no row is ever removed.
 pub type LabelId = distinct Int
@@ -35,9 +33,9 @@ pub data Mark {
 // The form that a mark's text was hashed in. It can't be made again without its text, so a mark
 // from an earlier version keeps that version's.
 pub type TextForm =
-  | folded  // As `folded` gives it.
-  | key     // As `key_of` gives it.
-  | plain   // A key, with plain punctuation.
+  | folded  // As `texts.caseless` gives it.
+  | key     // As `texts.canonical` gives it.
+  | plain   // As in a `texts.Pattern`.
 
 pub Mark is store.Row {
   version = 3
@@ -88,24 +86,27 @@ pub MarkV1 is store.Row
 
 pub spec fn Mark.covers(self, label: Str) -> Bool {
   match @form {
-    :plain => @fingerprint.is_in(with_plain_punctuation(key_of(label)))
-    :key => @is_in_a_spelling_of(key_of(label))
-    :folded => @is_in_a_spelling_of(key_of(label)) or @is_in_a_spelling_of(folded(label))
+    :plain => @fingerprint.is_in(texts.with_plain_punctuation(texts.canonical(label)))
+    :key => @is_in_a_spelling_of(texts.canonical(label))
+    :folded =>
+      @is_in_a_spelling_of(texts.canonical(label)) or @is_in_a_spelling_of(texts.caseless(label))
   }
 }
 
-fn Mark.is_in(self, label: Forms) -> Bool {
+fn Mark.is_in(self, label: texts.Searchable) -> Bool {
   if @form is :plain { return @fingerprint.is_in(label.plain) }
-  @is_in_a_spelling_of(label.key)
-    or (@form is :folded and label.folded != label.key and @is_in_a_spelling_of(label.folded))
+  @is_in_a_spelling_of(label.canonical)
+    or (@form is :folded
+      and label.caseless != label.canonical
+      and @is_in_a_spelling_of(label.caseless))
 }
 
 // An earlier mark has its punctuation as she gave it, so each kind may or may not be plain.
 fn Mark.is_in_a_spelling_of(self, text: Str) -> Bool {
   if text.is_ascii() { return @fingerprint.is_in(text) }
   var spellings: List<Text> = [text]
-  for kind in plain_punctuation.chars {
-    for spelling in copy spellings { spellings.push_unique(with_plain("{kind}", spelling)) }
+  for kind in texts.plain_punctuation.chars {
+    for spelling in copy spellings { spellings.push_unique(texts.with_plain("{kind}", spelling)) }
   }
 
   spellings.any(spelling => @fingerprint.is_in(spelling))
@@ -127,13 +128,13 @@ pub fn Labels.new() -> Labels { Labels {} }
 // Returns the label's id, and stores it if it's new and isn't private.
 pub fn Labels.admit(edit self, label: Str) -> LabelId {
   claim identical(@marks, old @marks)
-  claim if (old self).mark_on(tidy(label)) is some(mark) {
+  claim if (old self).mark_on(texts.tidy(label)) is some(mark) {
     identical(@rows, old @rows) and result == mark.stand_in
   } else {
-    @rows.row(result) is some(:shown(text)) and text == tidy(label)
+    @rows.row(result) is some(:shown(text)) and text == texts.tidy(label)
   }
 
-  text = tidy(label)
+  text = texts.tidy(label)
   if @mark_on(text) is some(mark) { return mark.stand_in }
   if @rows.find(it => it.text, text) is some((id, _)) { return id }
   @add_row(:shown(text))
@@ -172,7 +173,7 @@ fn Labels.numbered_mark_on(self, label: Str) -> (Int, Mark)? {
     }
   }
 
-  forms = Forms(label)
+  forms = texts.Searchable(label)
   for row in @marks.all() {
     if row.value().is_in(forms) { return (row.key(), row.value()) }
   }
@@ -213,7 +214,7 @@ pub fn Labels.hide(edit self, mark_id: Int, first: Int, last: Int) {
   mark = @marks.get(mark_id) else return
   for id in first..=last {
     :shown(text) = @row(LabelId(id)) else continue
-    if not mark.is_in(Forms(text)) { continue }
+    if not mark.is_in(texts.Searchable(text)) { continue }
     (oldest_id, oldest) = @numbered_mark_on(text) else panic("this mark covers it")
     @rows.put(LabelId(id), :hidden(oldest.project))
     @erased_counts.put(oldest_id, @erased_count(oldest_id) + 1)
@@ -237,96 +238,4 @@ pub fn Labels.gained_nothing_private(self, before: Labels) -> Bool {
     some(:shown(text)) => @mark_on(text) is none
     some(:hidden(_)) | none => true
   })
-}
-
-// Titles often have characters that she can't see, and so wouldn't type in a rule. This drops the
-// invisible ones, and turns each run of blanks and controls into one space.
-pub fn tidy(label: Str) -> Text {
-  var text = "", needs_space = false
-  for c in label.chars {
-    if is_invisible(c) { continue }
-    if c.is_space() or c.is_unsafe_to_print() {
-      needs_space = not text.is_empty()
-      continue
-    }
-
-    if needs_space { text.push(' ') }
-    needs_space = false
-    text.push_char(c)
-  }
-
-  text
-}
-
-// These are the soft hyphen, zero-width characters, and marks of direction.
-fn is_invisible(c: Char) -> Bool {
-  Int(c) is 0xAD | 0x61C | 0x200B..=0x200F | 0x202A..=0x202E | 0x2060..=0x2069 | 0xFEFF
-}
-
-// Whether a label has only blanks and invisible characters. That includes those that `tidy` keeps,
-// such as an emoji's selector.
-pub fn is_blank(label: Str) -> Bool {
-  tidy(label).chars.all(c => c == ' ' or unicode.is_default_ignorable(c))
-}
-
-// Returns a text tidied, and in one case.
-pub fn folded(text: Str) -> Text { unicode.name_key(tidy(text)) }
-
-// The form in which a rule's text is kept. Texts that read the same have one key, but for their
-// punctuation, which is left as it is so that an earlier mark can still be found in it.
-pub fn key_of(text: Str) -> Text { key_of_folded(folded(text)) }
-
-fn key_of_folded(text: Str) -> Text {
-  if text.is_ascii() { return text }
-  var visible = ""
-  for c in text.chars {
-    if not unicode.is_default_ignorable(c) { visible.push_char(c) }
-  }
-
-  // Turkish pairs I with ı and İ with i, where others pair I with i, so all four are one letter.
-  unicode.nfc(unicode.nfd(tidy(visible)).replace("ı", "i").replace("i\u{307}", "i"))
-}
-
-// Programs write curly quotes and long dashes where she would type a plain one.
-pub table plain_form(c: Char) -> Char {
-  '‘' or '’' or 'ʼ'                     => '\''
-  '“' or '”' or '„'                     => '"'
-  '\u{2010}'..='\u{2015}' or '\u{2212}' => '-'
-  else                                  => c
-}
-
-pub fn with_plain_punctuation(text: Str) -> Text { with_plain(plain_punctuation, text) }
-
-// Replaces the other forms of each character in `kinds`.
-fn with_plain(kinds: Str, text: Str) -> Text {
-  if text.is_ascii() { return text }
-  var replaced = ""
-  for c in text.chars {
-    plain = plain_form(c)
-    replaced.push_char(if plain != c and kinds.chars.has(plain) { plain } else { c })
-  }
-
-  replaced
-}
-
-// A label, ready to be searched for the texts of her rules and marks, in each TextForm.
-pub type Forms {
-  folded: Text,
-  key: Text,
-  plain: Text,
-  plain_folded: Text?,  // None if that's the same as `plain`.
-}
-
-pub fn Forms.new(label: Str) -> Forms {
-  text = folded(label)
-  key = key_of_folded(text)
-  plain_folded = if text != key { some(with_plain_punctuation(text)) } else { none }
-  Forms { folded: text, key, plain: with_plain_punctuation(key), plain_folded }
-}
-
-// Takes a rule's text, with plain punctuation. If that isn't a key, an earlier version kept it only
-// folded.
-pub fn Forms.has(self, text: Str) -> Bool {
-  @plain.contains(text)
-    or (@plain_folded is some(label) and label.contains(text) and key_of(text) != text)
 }

@@ -1,15 +1,12 @@
+import unicode
+import ./texts
+
 test "a label is stored once" {
   var labels = Labels()
   first = labels.admit("plan.md - Editor")
   expect labels.admit("Inbox") != first
   expect labels.admit(" plan.md  - Editor") == first
   expect labels.text(first) == "plan.md - Editor"
-}
-
-test "a label is compared as she would type it" {
-  expect key_of("Microsoft\u{200B} Edge") == key_of("microsoft edge")
-  expect key_of("Dr\u{A0}MÜLLER\n") == key_of("dr mu\u{308}ller")
-  expect tidy("a\u{1B}[2J\r\nb") == "a [2J b"
 }
 
 test "no invisible character gets a label past its mark" {
@@ -29,15 +26,6 @@ test "a mark waits to be erased until that's declared done" {
 
   labels.declare_erased(1)
   expect labels.marks_to_erase() == [2]
-}
-
-test "a label with anything to see isn't blank" {
-  expect not is_blank(each("0", " - ", "\u{200B}Sam", "\u{260E}\u{FE0F}", "\u{FFFD}"))
-}
-
-test "tidying makes a label no longer, and twice is the same as once" (label: Text) {
-  expect tidy(label).size <= label.size
-  expect tidy(tidy(label)) == tidy(label)
 }
 
 test "the store's rule refuses a private label that gets past `admit`" {
@@ -80,13 +68,6 @@ test "a label is counted once, however often it's gone through, and though its m
   expect labels.erased_count(1) == 2
 }
 
-test "a text that isn't blank has a key, so that no rule or mark matches every label" {
-  for code in 0..0x10000 {
-    text = "{Char.of(u32(code)) else continue}"
-    expect key_of(text).is_empty() == is_blank(text)
-  }
-}
-
 // Adds a mark as an earlier version saved it, once it had done its erasing.
 pub fn add_mark_as_before(
   edit labels: Labels,
@@ -95,7 +76,7 @@ pub fn add_mark_as_before(
   project: ProjectId,
   version: Int = 1,
 ) {
-  kept = if version == 1 { unicode.name_key(text) } else { key_of(text) }
+  kept = if version == 1 { unicode.name_key(text) } else { texts.canonical(text) }
   fingerprint = Fingerprint(kept, fingerprints.Salt { bytes: [0; 16] })
   stand_in = labels.add_row(:hidden(project))
   saved = if version == 1 {

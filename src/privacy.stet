@@ -2,10 +2,11 @@
 // is worked out from what's kept, so none can give them away. Nothing calls this code.
 import ./labels { Labels }
 import ./reports { Label, Report, Sample }
+import ./texts
 
 fn are_under_one_mark(known: Labels, first: Label, second: Label) -> Bool {
-  known.mark_on(labels.tidy(first)) is some(mark)
-    and known.mark_on(labels.tidy(second))?.stand_in == mark.stand_in
+  known.mark_on(texts.tidy(first)) is some(mark)
+    and known.mark_on(texts.tidy(second))?.stand_in == mark.stand_in
 }
 
 fn kept_of(take known: Labels, report: Report) -> (Sample, Labels) {
@@ -36,7 +37,7 @@ pub fn a_call_leaves_no_trace(
   claim result
 
   if not are_under_one_mark(known, first, second) { return proof_only(true) }
-  if labels.is_blank(first) or labels.is_blank(second) { return proof_only(true) }
+  if texts.is_blank(first) or texts.is_blank(second) { return proof_only(true) }
   one = kept_of(copy known, Report { ..report, call: first })
   other = kept_of(copy known, Report { ..report, call: second })
   proof_only(identical(one, other))

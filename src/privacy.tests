@@ -1,6 +1,6 @@
 import ./desk { Desk, at, desk_with, reports_of_doctors }
-import ./protocol { Verb }
 import ./projects
+import ./protocol { Verb }
 
 type ScreenId = cloud | desktop | laptop
 type Minute = Int where 0 <= it <= 15

@@ -1,11 +1,11 @@
 // Parses a line from her console into a request.
 import time
 import ./calendar { Calendar, Days }
-import ./labels
 import ./projects { ProjectName }
 import ./rejection { Rejection }
 import ./reports { ScreenName }
 import ./sheets { Step }
+import ./texts
 
 const max_days_summed = 366
 const max_days_listed = 31
@@ -61,7 +61,7 @@ pub table Verb  | arguments: Str              | purpose: Str {
 }
 
 pub fn parse(line: [u8], calendar: Calendar) -> Request {
-  text = labels.tidy(line.utf8() else fail Rejection.unknown)
+  text = texts.tidy(line.utf8() else fail Rejection.unknown)
   words = text.split(' ').list()
   verb = Verb.from_name(words[0].lower_ascii()) else fail Rejection.unknown
   arguments = words[1..]
@@ -97,11 +97,11 @@ pub fn parse(line: [u8], calendar: Calendar) -> Request {
 }
 
 fn parse_project(word: Str) -> ProjectName {
-  ProjectName.of(labels.folded(word)) else fail Rejection.name
+  ProjectName.of(texts.caseless(word)) else fail Rejection.name
 }
 
 fn begins_with_quote(word: Str) -> Bool {
-  labels.key_of(word).chars.first() is some(c) and labels.plain_form(c) is '\'' | '"'
+  texts.canonical(word).chars.first() is some(c) and texts.plain_char(c) is '\'' | '"'
 }
 
 fn parse_screen(word: Str) -> ScreenName {
@@ -109,7 +109,7 @@ fn parse_screen(word: Str) -> ScreenName {
 }
 
 fn parse_text(words: [Str]) -> Text {
-  text = without_quotes(labels.key_of(words.join(" ")))
+  text = without_quotes(texts.canonical(words.join(" ")))
   if text.is_empty() { fail Rejection.args }  // It would match every label.
   text
 }
@@ -117,7 +117,7 @@ fn parse_text(words: [Str]) -> Text {
 // Drops one pair of quotes from around the whole text, and any blanks just inside them.
 fn without_quotes(text: Str) -> Text {
   [first, .., last] = text.char_list()[..] else return text
-  match (labels.plain_form(first), labels.plain_form(last)) {
+  match (texts.plain_char(first), texts.plain_char(last)) {
     ('\'', '\'') | ('"', '"') => text[first.utf8_size()..text.size - last.utf8_size()].trim()
     else => text
   }
@@ -160,7 +160,7 @@ fn parse_fix(day: time.Date, from: Str, to: Str, owner: Str, calendar: Calendar)
 }
 
 fn parse_owner(word: Str) -> NamedOwner {
-  match labels.folded(word) {
+  match texts.caseless(word) {
     "away" => :away
     "unknown" => :unknown
     else => :project(parse_project(word))

@@ -1,6 +1,7 @@
 // What a helper says about its screen, and what's kept of it.
 import json { Json }
 import ./labels { LabelId, Labels }
+import ./texts
 
 pub const max_label_size = 1_000
 
@@ -34,10 +35,10 @@ pub fn admit(edit known: Labels, report: Report) -> Sample {
   claim (result.window is none) == (report.window is none)
 
   // A blank call is no call, and any other is one.
-  claim (result.call is not none) == (report.call is some(label) and not labels.is_blank(label))
+  claim (result.call is not none) == (report.call is some(label) and not texts.is_blank(label))
 
   window = if report.window is some(label) { known.admit(label) } else { none }
-  call = if report.call is some(label) and not labels.is_blank(label) {
+  call = if report.call is some(label) and not texts.is_blank(label) {
     known.admit(label)
   } else {
     none

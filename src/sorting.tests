@@ -2,6 +2,7 @@
 // alike.
 import unicode
 import ./desk { desk_with }
+import ./labels
 
 fn rules_from(line: Str) -> Rules { Rules(desk_with([line]).state.window_rules.all().values()) }
 
@@ -164,6 +165,11 @@ test "a rule and a mark that read the same are never both kept" (text: List<Glyp
 
 test "an accent counts, though an invisible character parts it from its letter" {
   expect matches("e", "e\u{34F}\u{301}") == (false, false)
+}
+
+test "a second dot on an i counts, so the text doesn't match every label that has an i" {
+  text = "i\u{307}\u{307}"
+  expect matches(text, text) == (true, true) and matches(text, "Inbox") == (false, false)
 }
 
 test "a rule that an earlier version kept goes on matching its text, and not every label" {

@@ -3,13 +3,14 @@ import server/saved_state
 import server/store
 import ./corrections { Correction }
 import ./edits { Edits }
-import ./fingerprints { Fingerprint }
+import ./fingerprints { Fingerprint, Salt }
 import ./labels { Labels }
 import ./projects { ProjectId, Projects }
 import ./rejection { Rejection }
 import ./reports { Report, Sample, ScreenName }
 import ./sheets { Bill }
 import ./sorting { Rule }
+import ./texts { Pattern, Searchable }
 
 const max_rules = 1_000
 const max_corrections = 50_000
@@ -130,11 +131,11 @@ pub fn State.add_rule(edit self, rule: Rule) -> ItemId {
   id
 }
 
-pub fn State.add_mark(edit self, fingerprint: Fingerprint, project: ProjectId) -> ItemId {
+pub fn State.add_mark(edit self, pattern: Pattern, salt: Salt, project: ProjectId) -> ItemId {
   if @labels.marks.size() >= labels.max_marks { fail Rejection.full }
+  fingerprint = Fingerprint(pattern.plain, salt)
   for rule in @window_rules.all().values() {
-    text = labels.with_plain_punctuation(labels.key_of(rule.text))
-    if fingerprint.is_in(text) { fail Rejection.clash }
+    if fingerprint.is_in(Searchable(rule.text).plain) { fail Rejection.clash }
   }
 
   id = @new_id()
