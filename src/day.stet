@@ -5,12 +5,12 @@ import ./attention { Event }
 import ./calendar { Period }
 import ./corrections { Correction }
 import ./labels { LabelId }
+import ./old_data
 import ./projects { Owner }
 import ./reports { Sample, ScreenName }
 import ./sorting { Meaning }
 import ./state { SampleKey, State }
 import ./stretches { Span }
-import ./texts
 
 pub data Day {
   screens: List<ScreenName>,  // In order of name. A Focus has a position in this list.
@@ -97,15 +97,9 @@ fn reported_day(state: State, period: Period, words: [Owner?], now: Int) -> Day 
   Day { screens, entries: account.assign(focuses, meanings, words, now - from) }
 }
 
-// Earlier versions stored a blank call like any other, so those are dropped as they're read.
 fn samples_between(state: State, from: Int, to: Int) -> List<(SampleKey, Sample)> {
   var rows = state.samples.all().from(from).before(to).to_list()
-  var calls = Set.of(rows.filter_map(((_, sample)) => sample.call))
-  calls.retain(id => not texts.is_blank(state.labels.text(id)))
-  for edit row in rows {
-    if row.1.call is some(id) and not calls.has(id) { row.1.call = none }
-  }
-
+  old_data.drop_blank_calls(edit rows, state.labels)
   rows
 }
 

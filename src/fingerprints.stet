@@ -9,7 +9,7 @@ pub type Fingerprint { size: Size, salt: Salt, hash: u64 }
 
 pub Fingerprint is store.Row
 
-// Here and below, texts are in one of the forms that `labels.TextForm` lists.
+// Here and below, texts are in one of the forms that `marks.TextForm` lists.
 pub fn Fingerprint.new(text: Str, salt: Salt) -> Fingerprint {
   Fingerprint { size: text.size, salt, hash: siphash.siphash(salt.bytes, text) }
 }

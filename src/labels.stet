@@ -2,8 +2,9 @@
 // this module can store one, and it stores none that she has marked private.
 import server/store
 import ./fingerprints { Fingerprint }
+import ./marks { Mark }
 import ./projects { ProjectId }
-import ./texts
+import ./texts { Searchable, tidy }
 
 pub const max_marks = 1_000
 
@@ -19,97 +20,6 @@ RowIndexes is store.Indexes<LabelId, Row> {
   fn add_keys(edit self, _id: LabelId, row: Row) {
     if row is :shown(text) { @text.add_unique(text) }
   }
-}
-
-// Every label that contains the fingerprint's text is private.
-pub data Mark {
-  fingerprint: Fingerprint,
-  project: ProjectId,
-  stand_in: LabelId,        // The hidden row that samples refer to in place of such a label.
-  is_erased: Bool = false,  // Whether the labels that were stored before it are gone from the disk.
-  form: TextForm = :plain,
-}
-
-// The form that a mark's text was hashed in. It can't be made again without its text, so a mark
-// from an earlier version keeps that version's.
-pub type TextForm =
-  | folded  // As `texts.caseless` gives it.
-  | key     // As `texts.canonical` gives it.
-  | plain   // As in a `texts.Pattern`.
-
-pub Mark is store.Row {
-  version = 3
-
-  fn upgrade(take old: MarkV2) -> Mark {
-    _ = old.is_erased  // It covers more punctuation than it was erased for.
-    Mark {
-      fingerprint: old.fingerprint,
-      project: old.project,
-      stand_in: old.stand_in,
-      is_erased: false,
-      form: if old.is_from_v1 { :folded } else { :key },
-    }
-  }
-}
-
-data MarkV2 {
-  fingerprint: Fingerprint,
-  project: ProjectId,
-  stand_in: LabelId,
-  is_erased: Bool = false,
-  is_from_v1: Bool = false,
-}
-
-pub MarkV2 is store.Row {
-  version = 2
-
-  fn upgrade(take old: MarkV1) -> MarkV2 {
-    _ = old.is_erased  // It covers more spellings than it was erased for.
-    MarkV2 {
-      fingerprint: old.fingerprint,
-      project: old.project,
-      stand_in: old.stand_in,
-      is_erased: false,
-      is_from_v1: true,
-    }
-  }
-}
-
-data MarkV1 {
-  fingerprint: Fingerprint,
-  project: ProjectId,
-  stand_in: LabelId,
-  is_erased: Bool = false,
-}
-
-pub MarkV1 is store.Row
-
-pub spec fn Mark.covers(self, label: Str) -> Bool {
-  match @form {
-    :plain => @fingerprint.is_in(texts.with_plain_punctuation(texts.canonical(label)))
-    :key => @is_in_a_spelling_of(texts.canonical(label))
-    :folded =>
-      @is_in_a_spelling_of(texts.canonical(label)) or @is_in_a_spelling_of(texts.caseless(label))
-  }
-}
-
-fn Mark.is_in(self, label: texts.Searchable) -> Bool {
-  if @form is :plain { return @fingerprint.is_in(label.plain) }
-  @is_in_a_spelling_of(label.canonical)
-    or (@form is :folded
-      and label.caseless != label.canonical
-      and @is_in_a_spelling_of(label.caseless))
-}
-
-// An earlier mark has its punctuation as she gave it, so each kind may or may not be plain.
-fn Mark.is_in_a_spelling_of(self, text: Str) -> Bool {
-  if text.is_ascii() { return @fingerprint.is_in(text) }
-  var spellings: List<Text> = [text]
-  for kind in texts.plain_punctuation.chars {
-    for spelling in copy spellings { spellings.push_unique(texts.with_plain("{kind}", spelling)) }
-  }
-
-  spellings.any(spelling => @fingerprint.is_in(spelling))
 }
 
 pub type Labels {
@@ -128,13 +38,13 @@ pub fn Labels.new() -> Labels { Labels {} }
 // Returns the label's id, and stores it if it's new and isn't private.
 pub fn Labels.admit(edit self, label: Str) -> LabelId {
   claim identical(@marks, old @marks)
-  claim if (old self).mark_on(texts.tidy(label)) is some(mark) {
+  claim if (old self).mark_on(tidy(label)) is some(mark) {
     identical(@rows, old @rows) and result == mark.stand_in
   } else {
-    @rows.row(result) is some(:shown(text)) and text == texts.tidy(label)
+    @rows.row(result) is some(:shown(text)) and text == tidy(label)
   }
 
-  text = texts.tidy(label)
+  text = tidy(label)
   if @mark_on(text) is some(mark) { return mark.stand_in }
   if @rows.find(it => it.text, text) is some((id, _)) { return id }
   @add_row(:shown(text))
@@ -173,9 +83,9 @@ fn Labels.numbered_mark_on(self, label: Str) -> (Int, Mark)? {
     }
   }
 
-  forms = texts.Searchable(label)
+  searchable = Searchable(label)
   for row in @marks.all() {
-    if row.value().is_in(forms) { return (row.key(), row.value()) }
+    if row.value().is_in(searchable) { return (row.key(), row.value()) }
   }
 
   none
@@ -214,7 +124,7 @@ pub fn Labels.hide(edit self, mark_id: Int, first: Int, last: Int) {
   mark = @marks.get(mark_id) else return
   for id in first..=last {
     :shown(text) = @row(LabelId(id)) else continue
-    if not mark.is_in(texts.Searchable(text)) { continue }
+    if not mark.is_in(Searchable(text)) { continue }
     (oldest_id, oldest) = @numbered_mark_on(text) else panic("this mark covers it")
     @rows.put(LabelId(id), :hidden(oldest.project))
     @erased_counts.put(oldest_id, @erased_count(oldest_id) + 1)

@@ -1,4 +1,5 @@
 import unicode
+import ./old_data
 import ./texts
 
 test "a label is stored once" {
@@ -80,12 +81,12 @@ pub fn add_mark_as_before(
   fingerprint = Fingerprint(kept, fingerprints.Salt { bytes: [0; 16] })
   stand_in = labels.add_row(:hidden(project))
   saved = if version == 1 {
-    MarkV2.upgrade(MarkV1 { fingerprint, project, stand_in, is_erased: true })
+    old_data.MarkV2.upgrade(old_data.MarkV1 { fingerprint, project, stand_in, is_erased: true })
   } else {
-    MarkV2 { fingerprint, project, stand_in }
+    old_data.MarkV2 { fingerprint, project, stand_in }
   }
 
-  labels.marks.insert(id, Mark.upgrade(MarkV2 { ..saved, is_erased: true }))
+  labels.marks.insert(id, Mark.upgrade(old_data.MarkV2 { ..saved, is_erased: true }))
 }
 
 test "a mark from an earlier version goes on covering its text, and not every label" {

@@ -5,6 +5,7 @@
 //   canonical  has no differences that she can't see. Rules' texts are stored and shown like this.
 //   plain      has plain punctuation. It's only for matching, in a Pattern and a Searchable.
 import unicode
+import ./old_data { OldForms }
 
 pub const plain_punctuation = `'"-`
 
@@ -84,31 +85,15 @@ pub type Pattern { pub readonly plain: Text }
 pub fn Pattern.new(text: Str) -> Pattern { Pattern { plain: with_plain_punctuation(text) } }
 
 // A label, ready to be searched for many patterns.
-pub type Searchable {
-  pub readonly plain: Text,
-  pub readonly canonical: Text,
-  pub readonly caseless: Text,
-  plain_caseless: Text?,  // None if that's the same as `plain`.
-}
+pub type Searchable { pub readonly plain: Text, pub readonly old_forms: OldForms }
 
 pub fn Searchable.new(label: Str) -> Searchable {
   caseless_form = caseless(label)
   canonical_form = without_fine_differences(caseless_form)
-  Searchable {
-    plain: with_plain_punctuation(canonical_form),
-    plain_caseless: if caseless_form != canonical_form {
-      some(with_plain_punctuation(caseless_form))
-    } else {
-      none
-    },
-    canonical: canonical_form,
-    caseless: caseless_form,
-  }
+  plain = with_plain_punctuation(canonical_form)
+  Searchable { plain, old_forms: OldForms(caseless_form, canonical_form) }
 }
 
-// If a rule's text isn't canonical, an earlier version kept it only caseless.
 pub fn Searchable.has(self, pattern: Pattern) -> Bool {
-  text = pattern.plain
-  @plain.contains(text)
-    or (@plain_caseless is some(label) and label.contains(text) and canonical(text) != text)
+  @plain.contains(pattern.plain) or @old_forms.has_rule(pattern)
 }
