@@ -47,7 +47,7 @@ fn answer(socket: net.Socket, datagram: Datagram) {
     }
   }
 
-  claim before save(_, _) { memory.has_room_for_reports returned true }
+  claim before save(_, _) { memory.adjust_intake returned :open }
   claim never uses saved_state.Store except [save]
 
   // Nothing is confirmed until it's saved, and the receipt is the one that saving gave.
@@ -62,7 +62,7 @@ fn answer(socket: net.Socket, datagram: Datagram) {
 
   // The reason isn't logged, because it might quote a label.
   batch = json.try_decode<Batch>(contents) else return Log.line("{screen} sent a malformed batch")
-  if not memory.has_room_for_reports() { return Log.line("can't save a batch: memory is full") }
+  if memory.adjust_intake() is :shut { return Log.line("can't save a batch: memory is full") }
   receipt = save(screen, batch)
   _ = Udp.reply(socket, datagram.sender, channel.seal(:receipt, json.encode(receipt)))
 }

@@ -26,7 +26,6 @@ import ./turns
 const max_line_size = 2_048
 const max_token_size = max_line_size - "AUTH ".size
 const lines_per_send = 16
-const down = "ERR down the store failed, and a change may or may not have been saved"
 
 pub const options: listener.Options = listener.Options {
   max_connections: 32,
@@ -52,23 +51,23 @@ pub fn handle_connection(edit connection: listener.Connection, tokens: config.To
   claim before respond(_, _) { signs_in returned true }
   claim never uses saved_state.Store except [respond]
 
-  if not signs_in(edit connection, tokens) {
-    return connection.send("ERR auth begin with AUTH and your token\n")
-  }
+  if not signs_in(edit connection, tokens) { return connection.send("{Rejection.auth.reply()}\n") }
 
   connection.send("OK\n")
   loop {
     connection.mark_idle()  // A shutdown doesn't wait for a connection that is between requests.
     line = connection.read_line(max_line_size)
     reply = respond(line, Calendar { zone: copy zone, now: Clock.now() }) catch e {
-      :line(match e {
-        Rejection(reason) => refusal(reason)
-        memory.Shortage(shortage) => if shortage.had_effect { down } else { refusal(:memory) }
+      rejection: Rejection = match e {
+        Rejection(reason) => reason
+        memory.Shortage(shortage) => if shortage.had_effect { :down } else { :memory }
         error.Error(failure) => {
           Log.line("a request failed: {failure}")
-          down
+          :down
         }
-      })
+      }
+
+      :line(rejection.reply())
     }
 
     match reply {
@@ -78,8 +77,6 @@ pub fn handle_connection(edit connection: listener.Connection, tokens: config.To
     }
   }
 }
-
-fn refusal(reason: Rejection) -> Text { "ERR {reason.name} {reason.advice}" }
 
 fn send_listing(edit connection: listener.Connection, lines: [Line], known: Labels) {
   for group in lines.chunks(lines_per_send) {
@@ -163,7 +160,7 @@ fn random_salt() -> Salt {
 
 pub fn send_goodbye(socket: net.Conn, reason: listener.EndReason) {
   match reason {
-    :too_long => _ = Net.write(socket, "ERR line that line is too long\n")
+    :too_long => _ = Net.write(socket, "{Rejection.line.reply()}\n")
     :full | :draining | :idle | :stopped(_) | :closed | :aborted => {}
   }
 }

@@ -150,6 +150,13 @@ test "the row of a window with no title doesn't end with a blank" {
   })
 }
 
+test "a line that's too long is told so, and ends its connection" {
+  with_server(() => {
+    reply = write_bytes("her", "AUTH {scene.token}\nSHARED {"x".repeat(2_048)}\n", 1s)
+    expect reply.bytes() == "OK\nERR line that line is too long\n" and reply.is_closed()
+  })
+}
+
 test "a line that isn't UTF-8 is no command, and the connection goes on" {
   with_server(() => {
     latin_1: List<u8> = [0xE9]
@@ -307,7 +314,8 @@ test "an erasing that the disk cuts short is finished later, with no restart" {
     report_results()
     since = checkpoint()
     set_disk_fault(:error_after(1))
-    expect ask("PRIVATE health oncology").starts_with("ERR down")
+    expect ask("PRIVATE health oncology")
+      == "ERR down the store failed, and a change may or may not have been saved"
     wait(2m)
     expect since.was_logged("can't erase") and not since.was_logged("ncology")
     expect count_files_containing("ncology") > 0

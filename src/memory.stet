@@ -8,24 +8,28 @@ import ./rejection { Rejection }
 // This is enough to work out a day on which three screens reported every second.
 const kept_for_requests = 128 << 20
 
-shared port Intake = Valve { is_shut, set_shut }
+// Whether reports are being taken in.
+pub type Flow = open | shut
+
+shared port Intake = Valve { flow, set }
 default Intake = Valve {}
 
-type Valve { shut: Bool = false }
+type Valve { setting: Flow = :open }
 
-fn Valve.is_shut(self) -> Bool { @shut }
+fn Valve.flow(self) -> Flow { @setting }
 
-fn Valve.set_shut(edit self, shut: Bool) { @shut = shut }
+fn Valve.set(edit self, flow: Flow) { @setting = flow }
 
-pub fn has_room_for_reports() -> Bool {
-  limit = runtime.read(:memory_limit) else return true
+// Opens or shuts the intake of reports by how much memory is left, and returns which it did.
+pub fn adjust_intake() -> Flow {
+  limit = runtime.read(:memory_limit) else return :open
   kept = min(kept_for_requests, limit / 5)  // A small machine still stores up to half its limit.
 
   // What's in use wavers. Without a margin, reports would trickle in, and `send` would say nothing.
-  margin = if Intake.is_shut() { limit / 32 } else { 0 }
-  has_room = config.has_memory_for_growth(kept + margin)
-  Intake.set_shut(not has_room)
-  has_room
+  margin = if Intake.flow() is :shut { limit / 32 } else { 0 }
+  flow: Flow = if config.has_memory_for_growth(kept + margin) { :open } else { :shut }
+  Intake.set(flow)
+  flow
 }
 
 pub data Shortage { had_effect: Bool }

@@ -1,5 +1,7 @@
-// Why a request was rejected. The reply is ERR, the case's name and its advice.
+// Every reply that begins with ERR. After any of them but `down`, nothing has changed.
 pub table Rejection | advice: Str {
+  auth              | "begin with AUTH and your token"
+  line              | "that line is too long"
   unknown           | "there's no such command; try HELP"
   args              | "those aren't the command's arguments; try HELP"
   date              | "a day is YYYY-MM-DD, today or yesterday"
@@ -16,4 +18,7 @@ pub table Rejection | advice: Str {
   later             | "that project has a later bill; UNDO that one first"
   full              | "there's no room for another; UNDO one first"
   memory            | "there isn't enough memory, and nothing was changed; ask for fewer days, or restart the server with a larger STET_MEMORY"
+  down              | "the store failed, and a change may or may not have been saved"
 }
+
+pub fn Rejection.reply(self) -> Text { "ERR {@name} {@advice}" }
