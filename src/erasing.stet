@@ -2,11 +2,10 @@
 // that's finished, so it goes on after a crash.
 import error
 import tasks
-import server/rules
 import server/saved_state
 import ./labels
 import ./memory
-import ./state { database }
+import ./state { change_even_if_full, database }
 import ./turns
 
 const labels_per_change = 5_000
@@ -95,17 +94,11 @@ pub fn rewrite_files() {
 fn hide_group(mark_id: Int, first: Int, last: Int) {
   claim if succeeds { labels.Labels.hide(_, mark_id, first, last) returned _ }
 
-  database.change(rules.no_caller(), (state, tx) => {
-    tx.allow_when_full()
-    state.labels.hide(mark_id, first, last)
-  })
+  change_even_if_full((state, _) => state.labels.hide(mark_id, first, last))
 }
 
 fn declare_erased(id: Int) {
-  database.change(rules.no_caller(), (state, tx) => {
-    tx.allow_when_full()
-    state.labels.declare_erased(id)
-  })
+  change_even_if_full((state, _) => state.labels.declare_erased(id))
 }
 
 // Picks up what a crash or a bad disk left unfinished. Runs until it's canceled.

@@ -1,4 +1,5 @@
 // The stored data, and the rules that every change to it has to follow.
+import server/rules
 import server/saved_state
 import server/store
 import ./corrections { Correction }
@@ -44,6 +45,16 @@ pub BillIndexes is store.Indexes<ItemId, Bill> {
 pub State is store.Tables
 
 pub const database = saved_state.Database<State>.new()
+
+// Makes a change that she asked for. Reports that have filled the store mustn't lock her out.
+pub fn change_even_if_full<T: Copy + Owned, E: Copy + Owned>(
+  change: saved_state.Edit<State, T, E>,
+) -> T {
+  database.change(rules.no_caller(), (state, tx) => {
+    tx.allow_when_full()
+    change(edit state, edit tx)
+  })
+}
 
 pub fn State.new() -> State { State {} }
 

@@ -7,6 +7,9 @@ import tasks
 // The store also ends a read for a large merge of its own, and a bad disk looks the same.
 const max_failed_tries = 5
 
+// The store gives this status, in HTTP's numbers, to a read that it ended.
+const service_unavailable = 503
+
 const turn_ended = tasks.Notify.new()
 
 shared port Turns = Roster { join_requests, join_rewrites, is_rewriting, leave }
@@ -51,18 +54,28 @@ fn hold_off_rewrites() -> Turn {
 
 fn stopped() -> error.Error { error.stopped("it was waiting for its turn") }
 
-// Calls `attempt` until it has an answer. It's also called again if the store ended its read.
-pub fn keep_trying<T: Owned, E>(attempt: fn() -> T? fails E | error.Error) -> T {
-  var turn: Turn? = none, failures = 0
-  loop {
-    answer = attempt() catch error.Error(e) {
-      failures += 1
-      may_retry = e.status == 503 and e.had_no_effect() and not tasks.is_canceled()
-      if not may_retry or failures == max_failed_tries { fail e }
-      none
-    }
+// One request's tries. Once it has had to start again, rewriting waits for as long as this is kept.
+pub type Tries { turn: Turn? = none, failures: Int = 0 }
 
-    if take answer is some(it) { return it }
-    if turn is none { turn = hold_off_rewrites() }
+pub fn Tries.new() -> Tries { Tries {} }
+
+pub fn Tries.start_again(edit self) {
+  if @turn is none { @turn = hold_off_rewrites() }
+}
+
+// Calls `attempt`, and again if the store ended its read.
+pub fn Tries.run<T: Owned, E>(edit self, attempt: fn() -> T fails E | error.Error) -> T {
+  loop {
+    return attempt() catch error.Error(failure) {
+      @failures += 1
+      if not may_be_an_ended_read(failure) or @failures == max_failed_tries { fail failure }
+      @start_again()
+      continue
+    }
   }
+}
+
+// This leaves out a full store, which `error.is_unavailable` counts, since no try would mend that.
+fn may_be_an_ended_read(failure: error.Error) -> Bool {
+  failure.status == service_unavailable and failure.had_no_effect() and not tasks.is_canceled()
 }

@@ -16,13 +16,13 @@ fn erase(time: Duration) {
 
 // Any rewrite meanwhile ends it. Returns how many tries it took.
 fn request(time: Duration) -> Int {
-  var tries = 0
-  keep_trying(() => {
-    tries += 1
+  var tries = Tries(), count = 0
+  tries.run(() => {
+    count += 1
     version = Files.version()
     _ = tasks.sleep(time)
     if Files.version() != version { fail error.unavailable("the read was ended") }
-    some(tries)
+    count
   })
 }
 
@@ -61,13 +61,31 @@ test "a request gives up on a bad disk, and holds up no mark afterwards" {
     (error.outcome_unknown("it may have been saved", :unknown, :store), 1),
   )
 
-  var tries = 0
-  expect keep_trying(() => {
-    tries += 1
-    if tries < 99 { fail copy failure }
-    some(tries)
-  }) fails _
+  var count = 0
+  {
+    var tries = Tries()
+    expect tries.run(() => {
+      count += 1
+      if count < 99 { fail copy failure }
+    }) fails _
+  }
 
-  expect tries == expected
+  expect count == expected
   erase(1s)
+}
+
+test "a mark waits for a request that has started again by itself, as a bill does" {
+  start = Clock.monotonic()
+  _ = tasks.all(
+    () => {
+      var tries = Tries()
+      tries.start_again()
+      tries.run(() => { _ = tasks.sleep(1m) })
+    },
+    () => {
+      _ = tasks.sleep(1s)
+      erase(1s)
+      expect Clock.monotonic() - start > 1m
+    },
+  )
 }
