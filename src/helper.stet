@@ -3,13 +3,13 @@
 // machine's disk.
 import backoff
 import io
-import json { Json }
+import json
 import net
 import queue { Queue }
 import settings
 import tasks
-import ./reports { Label, Report }
-import ./texts
+import ./outgoing
+import ./reports { Report }
 import ./wire { Batch, Channel, Receipt }
 
 // That's 11 days at a report every 5 seconds. After that, the script that writes them has to wait.
@@ -19,25 +19,24 @@ const max_batch_id = (1 << 50) - 1
 const receipt_timeout = 5s
 const max_retry_delay = 30s
 
-// This takes the place of a whole label, since cutting one short could cut off just the words that
-// make it private.
-const too_long: Label = "(too long)"
-
-// A report as her script writes it, with labels of any length.
-data Line is Json { at: Moment, window: Text? = none, call: Text? = none, pulse: Bool = false }
-
 // Returns false if its input failed, or some report was malformed or was refused. A failure in
 // either task would lose the backlog, so the only one allowed is for being stopped.
 pub fn run(server: settings.Peer, channel: Channel) -> Bool fails NoAnswer {
+  room = room_in(channel)
   Queue<Report>.new(max_backlog).with_handle(backlog => {
-    (is_well_formed, is_accepted) =
-      tasks.all(() => read_reports(backlog), () => send_reports(backlog, server, channel))
+    (is_well_formed, is_accepted) = tasks.all(
+      () => read_reports(backlog, room),
+      () => send_reports(backlog, room, server, channel),
+    )
 
     is_well_formed and is_accepted
   })
 }
 
-fn read_reports(backlog: fn(take queue.Request<Report>) -> queue.Response<Report>) -> Bool {
+fn read_reports(
+  backlog: fn(take queue.Request<Report>) -> queue.Response<Report>,
+  room: Int,
+) -> Bool {
   var input = io.stdin(), number = 0, is_well_formed = true
   loop {
     next = input.read_line() catch e {
@@ -49,7 +48,7 @@ fn read_reports(backlog: fn(take queue.Request<Report>) -> queue.Response<Report
     line = next else break
     number += 1
     if line.trim().is_empty() { continue }
-    if parse_report(line) is some(report) {
+    if outgoing.report_from(line, room) is some(report) {
       if not queue.put(backlog, report) { fail NoAnswer {} }
     } else {
       Log.line("line {number} isn't a report")
@@ -61,68 +60,20 @@ fn read_reports(backlog: fn(take queue.Request<Report>) -> queue.Response<Report
   is_well_formed
 }
 
-fn parse_report(bytes: [u8]) -> Report? {
-  line = json.decode_strict<Line>(bytes.utf8_lossy()) catch _ { return none }
-  is_utf8 = bytes.utf8() is not none
-
-  // A blank call is no call, so nothing may stand in for it.
-  call = if line.call is some(label) and texts.is_blank(label) { none } else { line.call }
-  Report {
-    at: line.at,
-    window: line.window.map(label => fitted(intact(label, is_utf8))),
-    call: call.map(label => fitted(intact(label, is_utf8))),
-    pulse: line.pulse,
-  }
-}
-
-// Decoding puts U+FFFD for what isn't UTF-8, which could be a letter of a private text.
-fn intact(label: Str, is_line_utf8: Bool) -> Str {
-  if is_line_utf8 or not label.contains("\u{FFFD}") { label } else { "(not UTF-8)" }
-}
-
-fn fitted(label: Str) -> Label { Label.of(texts.tidy(label)) else too_long }
-
 // How many bytes of JSON a batch's reports may take, with the commas between them.
 fn room_in(channel: Channel) -> Int {
   channel.capacity() - json.encode(Batch { id: max_batch_id, reports: [] }).size
 }
 
-// Withholds the longer label if the report wouldn't fit, and then the other if need be.
-fn shortened(take report: Report, room: Int) -> Report {
-  claim result.at == (old report).at and result.pulse == (old report).pulse
-  claim result.window == (old report).window
-    or ((old report).window is not none and result.window == too_long)
-  claim result.call == (old report).call
-    or ((old report).call is not none and result.call == too_long)
-
-  for _ in 0..2 {
-    if json.encode(report).size <= room { break }
-    edit longer = if json_size(report.window) >= json_size(report.call) {
-      report.window
-    } else {
-      report.call
-    }
-
-    if longer is not none { longer = too_long }
-  }
-
-  report
-}
-
-fn json_size(label: Label?) -> Int {
-  if label is some(text) { json.encode(text).size } else { 0 }
-}
-
 fn send_reports(
   backlog: fn(take queue.Request<Report>) -> queue.Response<Report>,
+  room: Int,
   server: settings.Peer,
   channel: Channel,
 ) -> Bool {
-  room = room_in(channel)
   var is_accepted = true
   while queue.pop_many(backlog, 1_000) is :ok(waiting) {
-    groups = pack(waiting.map(report => shortened(report, room)), room)
-    if not deliver_all(groups, server, channel) { is_accepted = false }
+    if not deliver_all(pack(waiting, room), server, channel) { is_accepted = false }
   }
 
   is_accepted

@@ -1,123 +1,20 @@
 import keys
 import ./scene
-import ./texts
 
 with keys.Keys, keys.KeyChecks = scene.fake_keys()
 
-test "a line is a report only if it has a time and no stray field" {
-  report = parse_report(`{"at":"2027-02-28T10:00:00.250+01:00","window":"a\tb","pulse":true}`)
-  expect report?.window == "a b" and report?.at.ms() == 1_803_805_200_250
-  expect parse_report(each(`{"window":"a"}`, `{"at":"2027-02-28T09:00:00Z","title":"a"}`, "a"))
-    is none
-}
-
-test "a line's report says just what the line did" (report: Report) {
-  expect parse_report(json.encode(report)) == Report {
-    ..report,
-    window: report.window.map(label => Label(texts.tidy(label))),
-    call: if report.call is some(label) and not texts.is_blank(label) {
-      Label(texts.tidy(label))
-    } else {
-      none
-    },
-  }
-}
-
-type Piece = byte(u8) | text(Text)
-
-// Returns a label that isn't blank, and needs no escapes in JSON.
-fn label_of(pieces: [Piece]) -> List<u8> {
-  all = pieces.flat_map(piece => match piece {
-    :byte(byte) => List.filled(1, byte)
-    :text(text) => copy text.bytes
-  })
-
-  concat(["x", all.filter(byte => byte >= ' ' and byte is not '"' | '\\')])
-}
-
-// A mark can only be found in a label that's as she saw it.
-test "whatever bytes a label has, it's sent as it was written or not at all" (pieces: List<Piece>) {
-  written = label_of(pieces)
-  expected = match written.utf8().map(text => texts.tidy(text)) {
-    some(text) => Label.of(text) else "(too long)"
-    none => "(not UTF-8)"
-  }
-
-  start = `{"at":"1970-01-01T00:00:00Z","pulse":true,`
-  plain = Report { at: Moment.from_ms(0), window: "Zoë", call: "Zoë", pulse: true }
-  expect parse_report(concat([start, `"call":"Zoë","window":"`, written, `"}`]))
-    == Report { ..plain, window: expected }
-  expect parse_report(concat([start, `"window":"Zoë","call":"`, written, `"}`]))
-    == Report { ..plain, call: expected }
-}
-
-type Repeats = Int where 0 <= it <= 2_000
-
-test "she's in a call just if the line says so, however long its label" (
-  text: Text,
-  repeats: Repeats,
-) {
-  call = each("", " ", "\u{200B}", "\u{FE0F} ", "\u{E0020}").repeat(repeats) + text
-  report = parse_report(json.encode(Line { at: Moment.from_ms(0), call })) else panic("it's valid")
-  expect (report.call is some(sent) and not texts.is_blank(sent)) == not texts.is_blank(call)
-}
-
-test "a label that's too long is withheld whole" {
-  expect fitted("a".repeat(1_000)).size == 1_000
-  expect fitted("a".repeat(1_001)) == "(too long)"
-}
+// This is what the screen with the longest name has for its reports.
+pub fn least_room() -> Int { room_in(scene.channel(scene.longest_name)) }
 
 test "packing keeps every report in order, in batches that fit" (drawn: List<Report>) {
-  waiting = drawn.map(report => shortened(report, 800))
+  waiting = drawn.map(report => outgoing.shortened(report, 800))
   groups = pack(waiting, 800)
   expect groups.flat_map(group => group) == waiting
   expect groups.all(group => json.encode(group).size <= 800 + "[]".size)
-}
-
-// No other time or pulse takes more room.
-fn report_of(window: Str?, call: Str?) -> Report {
-  Report {
-    at: Moment.from_ms(0) + 1us,
-    window: window.map(text => Label(text)),
-    call: call.map(text => Label(text)),
-  }
-}
-
-fn least_room() -> Int { room_in(scene.channel(scene.longest_name)) }
-
-test "a report that wouldn't fit loses its longer label, and then the other if need be" {
-  (x, y, slashes) = ("x".repeat(400), "y".repeat(400), `\`.repeat(300))
-  for (written, sent) in [
-    (report_of(x + "x", y), report_of("(too long)", y)),
-    (report_of(x, y + "y"), report_of(x, "(too long)")),
-    (report_of(x, y), report_of("(too long)", y)),
-    (report_of(x, slashes), report_of(x, "(too long)")),
-    (report_of(x + x, y + y), report_of("(too long)", "(too long)")),
-    (report_of(x + x, none), report_of("(too long)", none)),
-    (report_of(none, y + y), report_of(none, "(too long)")),
-    (report_of("", y + y), report_of("", "(too long)")),
-  ] {
-    expect shortened(written, least_room()) == sent
-  }
-}
-
-test "labels that together take 700 bytes of JSON are sent whole" {
-  size = each(0, 1, 350, 700)
-  (window, call) = each(("x", "y"), (`"`, "y"), ("é", "/"))
-  count = size / (json.encode(window).size - 2)
-  report = report_of(window.repeat(count), call.repeat(700 - size))
-  expect shortened(report, least_room()) == report
 }
 
 test "a batch has all the room that 1,200 bytes leave" {
   channel = scene.channel(each("twin", "cloud", "laptop", "desktop", scene.longest_name))
   expect channel.seal(:batch, "x".repeat(channel.capacity())).size <= 1_200
   expect channel.seal(:batch, "x".repeat(channel.capacity() + 1)).size > 1_200
-}
-
-test "JSON takes two bytes for a quote or a backslash, and no more than UTF-8 for the rest" (
-  text: Text,
-) {
-  label = fitted(text + "<>&'/é\u{2028}\u{7F}\u{85}😀")
-  expect json_size(label) == label.size + label.count(`"`) + label.count(`\`) + `""`.size
 }

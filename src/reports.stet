@@ -3,6 +3,8 @@ import json { Json }
 import ./labels { LabelId, Labels }
 import ./texts
 
+// An earlier `send` sent labels of up to this size, so the server takes them. Today's withholds one
+// that wouldn't fit in a datagram, which is sooner, as src/outgoing.stet tells.
 pub const max_label_size = 1_000
 
 // A screen's name is also part of its key's name, which is an environment variable.
