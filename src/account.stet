@@ -54,10 +54,10 @@ spec fn is_clear_work(
   project: ProjectId,
   focus: Focus,
   meanings: Map<LabelId, Meaning>,
-  said: Owner?,
+  corrected_owner: Owner?,
   is_past: Bool,
 ) -> Bool {
-  if said is some(owner) {
+  if corrected_owner is some(owner) {
     return is_past and owner == :project(project) and focus is not :call(_)
   }
 
@@ -77,16 +77,16 @@ spec fn is_near_work(entry: Entry, clues: [Clue], index: Int) -> Bool {
     and any j, clue in clues { index - 900 <= j <= index + 900 and clue == :work(project) }
 }
 
-// `meanings` has every label that's in a focus. `said` has her correction of each second, which is
-// used here only to steer the others, and the first `passed` seconds are in the past. The entries
-// within `reach` of either end lack some of their surroundings.
+// `meanings` has every label that's in a focus. `corrected_owners` has an item for each second,
+// which is used here only to steer the others, and the first `passed` seconds are in the past. The
+// entries within `reach` of either end lack some of their surroundings.
 pub fn assign(
   focuses: [Focus],
   meanings: Map<LabelId, Meaning>,
-  said: [Owner?],
+  corrected_owners: [Owner?],
   passed: Int,
 ) -> List<Entry> {
-  require said.size == focuses.size
+  require corrected_owners.size == focuses.size
   claim result.size == focuses.size
   claim every i, entry in result {
     entry.focus == focuses[i] and follows_her_rules(entry, meanings)
@@ -96,12 +96,16 @@ pub fn assign(
   claim every i, entry in result {
     if entry.basis is :context {
       entry.owner is :project(project) and any j, focus in focuses {
-        i - 900 <= j <= i + 900 and is_clear_work(project, focus, meanings, said[j], j < passed)
+        i - 900 <= j <= i + 900
+          and is_clear_work(project, focus, meanings, corrected_owners[j], j < passed)
       }
     }
   }
 
-  clues = List.filled_by(focuses.size, i => clue_from(focuses[i], meanings, said[i], i < passed))
+  clues = List.filled_by(
+    focuses.size,
+    i => clue_from(focuses[i], meanings, corrected_owners[i], i < passed),
+  )
   var afters = List<Neighbor?>(), after: Neighbor? = none
   for index, clue in reverse clues {
     invariant afters.size == clues.size - index and is_real(after, clues, index - 1, 1)
@@ -142,19 +146,30 @@ fn meaning_of(sight: Sight, meanings: Map<LabelId, Meaning>) -> read Meaning {
   meanings.get(sight.label) else panic("every label has a meaning")
 }
 
-fn clue_from(focus: Focus, meanings: Map<LabelId, Meaning>, said: Owner?, is_past: Bool) -> Clue {
-  claim if result is :work(project) { is_clear_work(project, focus, meanings, said, is_past) }
+fn clue_from(
+  focus: Focus,
+  meanings: Map<LabelId, Meaning>,
+  corrected_owner: Owner?,
+  is_past: Bool,
+) -> Clue {
+  claim if result is :work(project) {
+    is_clear_work(project, focus, meanings, corrected_owner, is_past)
+  }
 
   // A correction says whose time it was, and doesn't deny that there was a call.
   if focus is :call(_) { return :gap }
-  if said is some(owner) and is_past {
+  if corrected_owner is some(owner) and is_past {
     return if owner is :project(id) { :work(id) } else { :gap }
   }
 
   :window(sight) = focus else return :gap
 
   // A report can reach a little into the future, where her correction doesn't steer yet.
-  if said is none and meaning_of(sight, meanings) is :clear(id) { :work(id) } else { :nothing }
+  if corrected_owner is none and meaning_of(sight, meanings) is :clear(id) {
+    :work(id)
+  } else {
+    :nothing
+  }
 }
 
 // Given one second's neighbor, returns that of the second beyond it.

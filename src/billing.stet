@@ -107,7 +107,7 @@ pub fn record(
   take tally: Tally,
   max_days: Int,
 ) -> Text? {
-  // It changes nothing that the older queries read, and no earlier bill.
+  // It changes nothing that a day is worked out from, and no earlier bill.
   claim identical(state.samples, (old state).samples)
     and identical(state.labels, (old state).labels)
   claim identical(state.window_rules, (old state).window_rules)

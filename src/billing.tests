@@ -282,7 +282,7 @@ test "a bill from an earlier version has no reminders, and its day's next row ha
     step: 15,
     sheet: Sheet {
       rounding: 0,
-      lines: [sheets.Line { date, kind: :new, exact: 3_600, rounded: 3_600 }],
+      lines: [sheets.SheetLine { date, kind: :new, exact: 3_600, rounded: 3_600 }],
     },
   })
 

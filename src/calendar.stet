@@ -7,8 +7,6 @@ const offset_signs = ascii_set("+-")
 // It includes `from`, and not `to`.
 pub data Period { from: Int, to: Int } where from <= to
 
-pub fn Period.seconds(self) -> Int { @to - @from }
-
 // Both days are included.
 pub data Days { first: time.Date, last: time.Date }
 

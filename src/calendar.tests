@@ -10,7 +10,7 @@ fn day(word: Str) -> time.Date { berlin().parse_day(word) else panic("not a day"
 
 fn lengths(first: Str, last: Str) -> List<Text> {
   periods = berlin().elapsed(Days { first: day(first), last: day(last) })
-  periods.map(period => duration_text(period.seconds()))
+  periods.map(period => duration_text(period.to - period.from))
 }
 
 expect day("Today") == day("2027-11-02") and day("yesterday") == day("2027-11-01")

@@ -11,8 +11,8 @@ import ./texts { Pattern }
 pub fn run(edit state: State, command: Command, salt: Salt) -> ItemId {
   // Only its own UNDO takes a correction away, and no command touches a report.
   claim every id: Int {
-    if (old state).corrections.row(id) is some(said) and command != :undo(id) {
-      state.corrections.row(id) == said
+    if (old state).corrections.row(id) is some(correction) and command != :undo(id) {
+      state.corrections.row(id) == correction
     }
   }
 
@@ -37,9 +37,9 @@ pub fn run(edit state: State, command: Command, salt: Salt) -> ItemId {
   claim if succeeds and command is :fix(from, to, _) {
     any id: Int {
       (old state).corrections.row(id) is none
-        and state.corrections.row(id) is some(said)
-        and said.from == from
-        and said.to == to
+        and state.corrections.row(id) is some(correction)
+        and correction.from == from
+        and correction.to == to
     }
   }
 

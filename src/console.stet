@@ -9,7 +9,7 @@ import server/saved_state
 import ./calendar { Calendar }
 import ./labels { Labels }
 import ./rejection { Rejection }
-import ./replies { Line }
+import ./replies { ReplyLine }
 import ./requests { respond }
 
 const max_line_size = 2_048
@@ -54,7 +54,7 @@ pub fn handle_connection(edit connection: listener.Connection, tokens: config.To
   }
 }
 
-fn send_listing(edit connection: listener.Connection, lines: [Line], known: Labels) {
+fn send_listing(edit connection: listener.Connection, lines: [ReplyLine], known: Labels) {
   for group in lines.chunks(lines_per_send) {
     connection.send(group.map(line => "{line.text(known)}\n").join(""))
   }

@@ -23,7 +23,7 @@ pub fn work_out(state: State, period: Period, now: Int) -> Day {
 
   // Every stored correction is applied, in the order that she made them.
   claim every i, entry in result.entries {
-    if corrections.last_word(state.corrections.entries().map(row => row.1), period.from + i)
+    if corrections.latest_owner(state.corrections.entries().map(row => row.1), period.from + i)
         is some(owner) {
       entry.owner == owner
     }
@@ -44,25 +44,27 @@ pub fn version(state: State, period: Period, now: Int) -> Version {
   }
 }
 
-fn corrected_day(state: State, period: Period, said: [Correction], now: Int) -> Day {
+fn corrected_day(state: State, period: Period, all_corrections: [Correction], now: Int) -> Day {
   claim result.entries.size == period.to - period.from
 
   // What she corrected is as she said, whatever has been reported.
   claim every i, entry in result.entries {
-    if corrections.last_word(said, period.from + i) is some(owner) { entry.owner == owner }
+    if corrections.latest_owner(all_corrections, period.from + i) is some(owner) {
+      entry.owner == owner
+    }
   }
 
   // The margins make a second's owner the same whichever period it's asked about in.
   wider = Period { from: period.from - account.reach, to: period.to + account.reach }
-  words = corrections.last_words(said, wider.from, wider.to)
-  var day = reported_day(state, wider, words, now)
-  corrections.apply(edit day.entries, words)
+  corrected_owners = corrections.latest_owners(all_corrections, wider.from, wider.to)
+  var day = reported_day(state, wider, corrected_owners, now)
+  corrections.apply(edit day.entries, corrected_owners)
   day.entries = copy day.entries[account.reach..day.entries.size - account.reach]
   day
 }
 
-// Her corrections, which are in `words`, steer the seconds around them but aren't applied yet.
-fn reported_day(state: State, period: Period, words: [Owner?], now: Int) -> Day {
+// Her corrections steer the seconds around them but aren't applied yet.
+fn reported_day(state: State, period: Period, corrected_owners: [Owner?], now: Int) -> Day {
   claim result.entries.size == period.to - period.from
 
   (from, to) = (period.from, period.to)
@@ -94,7 +96,7 @@ fn reported_day(state: State, period: Period, words: [Owner?], now: Int) -> Day 
 
   is_remote = screens.map(name => remotes.has(name))
   focuses = attention.follow(events, is_remote, viewers, from, to)
-  Day { screens, entries: account.assign(focuses, meanings, words, now - from) }
+  Day { screens, entries: account.assign(focuses, meanings, corrected_owners, now - from) }
 }
 
 fn samples_between(state: State, from: Int, to: Int) -> List<(SampleKey, Sample)> {

@@ -12,18 +12,18 @@ pub const max_marks = 1_000
 pub type LabelId = distinct Int
 
 // Of a private label, only its project is kept.
-pub type Row = shown(Text) | hidden(ProjectId)
+pub type StoredLabel = shown(Text) | hidden(ProjectId)
 
-data RowIndexes { text: store.Index<Text> }
+data LabelIndexes { text: store.Index<Text> }
 
-RowIndexes is store.Indexes<LabelId, Row> {
-  fn add_keys(edit self, _id: LabelId, row: Row) {
+LabelIndexes is store.Indexes<LabelId, StoredLabel> {
+  fn add_keys(edit self, _id: LabelId, row: StoredLabel) {
     if row is :shown(text) { @text.add_unique(text) }
   }
 }
 
 pub type Labels {
-  rows: store.Table<LabelId, Row, store.InMemory, RowIndexes> = store.Table(),
+  rows: store.Table<LabelId, StoredLabel, store.InMemory, LabelIndexes> = store.Table(),
   pub readonly marks: store.Table<Int, Mark> = store.Table(max_rows: max_marks),
 
   // How many stored labels went to each mark. That's kept here because any task may do a mark's
@@ -50,13 +50,13 @@ pub fn Labels.admit(edit self, label: Str) -> LabelId {
   @add_row(:shown(text))
 }
 
-fn Labels.add_row(edit self, take row: Row) -> LabelId {
+fn Labels.add_row(edit self, take row: StoredLabel) -> LabelId {
   id = LabelId(@rows.size() + 1)
   @rows.insert(id, row)
   id
 }
 
-pub fn Labels.row(self, id: LabelId) -> Row {
+pub fn Labels.row(self, id: LabelId) -> StoredLabel {
   @rows.get(id) else panic("a label's row is never removed")
 }
 

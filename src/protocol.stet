@@ -10,6 +10,7 @@ import ./texts
 const max_days_summed = 366
 const max_days_listed = 31
 
+// BILL is neither a query nor a command, since it reads for long and then writes.
 pub type Request = query(Query) | command(Command) | bill(SheetRequest) | quit
 
 pub type Query =
@@ -23,8 +24,8 @@ pub type Query =
   | rules
   | fixes(Days)
   | sheet(SheetRequest)
-  | bills
-  | bill(id: Int)
+  | bills                  // BILLS
+  | rows_of_bill(id: Int)  // BILLS n
 
 pub type Command =
   | rule(project: ProjectName, text: Text)
@@ -88,7 +89,7 @@ pub fn parse(line: [u8], calendar: Calendar) -> Request {
     (:sheet, _) => :query(:sheet(parse_sheet(arguments, calendar)))
     (:bill, _) => :bill(parse_sheet(arguments, calendar))
     (:bills, []) => :query(:bills)
-    (:bills, [id]) => :query(:bill(parse_id(id)))
+    (:bills, [id]) => :query(:rows_of_bill(parse_id(id)))
     (:undo, [id]) => :command(:undo(parse_id(id)))
     (:help, []) => :query(:help)
     (:quit, []) => :quit

@@ -7,13 +7,13 @@ import ./interruptions
 import ./labels { LabelId }
 import ./protocol { Query, SheetRequest, Verb }
 import ./rejection { Rejection }
-import ./replies { Line, Row }
+import ./replies { ReplyLine, Row }
 import ./sheets { Sheet, hours_text }
 import ./state { State }
 import ./stretches
 
 // Returns the reply, which is OK and a count of the lines that follow.
-pub fn run(state: State, query: Query, calendar: Calendar) -> List<Line> {
+pub fn run(state: State, query: Query, calendar: Calendar) -> List<ReplyLine> {
   rows = match query {
     :help => help()
     :totals(days) => totals(state, days, calendar)
@@ -26,7 +26,7 @@ pub fn run(state: State, query: Query, calendar: Calendar) -> List<Line> {
     :fixes(days) => fixes(state, days, calendar)
     :sheet(request) => preview(state, request, calendar)
     :bills => bills(state)
-    :bill(id) => sheet_rows((state.bills.get(id) else fail Rejection.missing).sheet)
+    :rows_of_bill(id) => sheet_rows((state.bills.get(id) else fail Rejection.missing).sheet)
   }
 
   replies.listing(rows)

@@ -6,15 +6,15 @@ import ./labels { LabelId, Labels }
 // A label is always a row's last column.
 pub data Row { cells: List<Text>, label: LabelId? = none }
 
-pub data Line { start: Text, label: LabelId? = none }
+pub data ReplyLine { start: Text, label: LabelId? = none }
 
-pub fn Line.text(self, known: Labels) -> Text {
+pub fn ReplyLine.text(self, known: Labels) -> Text {
   label = @label else return @start
   "{@start}{known.text(label)}".trim_end()  // A window may have no title.
 }
 
 // Returns OK and a count, and then the rows with their columns lined up.
-pub fn listing(take rows: List<Row>) -> List<Line> {
+pub fn listing(take rows: List<Row>) -> List<ReplyLine> {
   // A label's column is laid out with this in it, so that the one before is padded.
   stand_in = "?"
   ends = rows.map(row => row.label)
@@ -23,10 +23,13 @@ pub fn listing(take rows: List<Row>) -> List<Line> {
     cells.push(if row.label is none { take row.cells } else { take row.cells + [stand_in] })
   }
 
-  var lines: List<Line> = [Line { start: "OK {ends.size}" }]
+  var lines: List<ReplyLine> = [ReplyLine { start: "OK {ends.size}" }]
   for index, text in unicode.format_table(cells, []).lines() {
     label = ends[index]
-    lines.push(Line { start: if label is none { text } else { text.trim_suffix(stand_in) }, label })
+    lines.push(ReplyLine {
+      start: if label is none { text } else { text.trim_suffix(stand_in) },
+      label,
+    })
   }
 
   lines

@@ -13,12 +13,12 @@ import ./memory
 import ./protocol { Command, Query, SheetRequest }
 import ./queries
 import ./rejection { Rejection }
-import ./replies { Line }
+import ./replies { ReplyLine }
 import ./state { change_even_if_full, database, State }
 import ./turns { Tries }
 
 // A listing comes with the state that it was read from, which has its labels.
-pub type Reply = line(Text) | listing(List<Line>, Frozen<State>) | goodbye
+pub type Reply = line(Text) | listing(List<ReplyLine>, Frozen<State>) | goodbye
 
 pub fn respond(line: [u8], calendar: Calendar) -> Reply {
   run(line, calendar) catch e {

@@ -15,7 +15,7 @@ pub data Work { seconds: Int = 0, reminder: LabelId? = none }
 
 pub type Kind = new | changed
 
-pub data Line {
+pub data SheetLine {
   date: time.Date,
   kind: Kind,
   exact: Int,
@@ -24,7 +24,7 @@ pub data Line {
 }
 
 // `rounding` settles what a bill with a larger step left over, and comes before the lines.
-pub data Sheet { rounding: Int, lines: List<Line> }
+pub data Sheet { rounding: Int, lines: List<SheetLine> }
 
 pub fn Sheet.exact(self) -> Int { @lines.sum(line => line.exact) }
 
@@ -32,7 +32,7 @@ pub fn Sheet.rounded(self) -> Int { @rounding + @lines.sum(line => line.rounded)
 
 pub data Bill { project: ProjectId, days: Days, step: Step, sheet: Sheet }
 
-spec fn exact_on(lines: [Line], date: time.Date) -> Int {
+spec fn exact_on(lines: [SheetLine], date: time.Date) -> Int {
   lines.sum(line => if line.date == date { line.exact } else { 0 })
 }
 
@@ -45,7 +45,7 @@ spec fn are_covering(bills: [Bill], date: time.Date) -> Bool {
 }
 
 // The exact time that rounding has left out of the hours. It's below zero if they're ahead.
-spec fn left_by_lines(lines: [Line]) -> Int {
+spec fn left_by_lines(lines: [SheetLine]) -> Int {
   lines.sum(line => line.exact) - lines.sum(line => line.rounded)
 }
 
@@ -82,7 +82,7 @@ pub fn Ledger.new(bills: [Bill]) -> Ledger {
   ledger
 }
 
-fn add_up(edit times: Map<time.Date, Int>, lines: [Line]) {
+fn add_up(edit times: Map<time.Date, Int>, lines: [SheetLine]) {
   claim every date: time.Date {
     (times.get(date) else 0) == ((old times).get(date) else 0) + exact_on(lines, date)
   }
@@ -124,7 +124,7 @@ pub fn Ledger.draw_up(self, times: Map<time.Date, Work>, step: Step) -> Sheet {
   }
 
   rounding = round(@owed, step)
-  var lines = List<Line>(), owed = @owed - rounding
+  var lines = List<SheetLine>(), owed = @owed - rounding
   for date, work in times {
     invariant owed == @owed - rounding + left_by_lines(lines)
 
@@ -132,7 +132,7 @@ pub fn Ledger.draw_up(self, times: Map<time.Date, Work>, step: Step) -> Sheet {
     if exact == 0 { continue }
     rounded = round(owed + exact, step)
     kind: Kind = if @covered.has(date) { :changed } else { :new }
-    lines.push(Line { date, kind, exact, rounded, reminder: work.reminder })
+    lines.push(SheetLine { date, kind, exact, rounded, reminder: work.reminder })
     owed += exact - rounded
   }
 

@@ -100,13 +100,13 @@ pub spec fn State.has_lost_nothing_of(self, before: State) -> Bool {
   every key: SampleKey { stays(before.samples.row(key), @samples.row(key)) }
 }
 
-pub spec fn key_of(screen: ScreenName, report: Report) -> SampleKey {
+pub spec fn sample_key(screen: ScreenName, report: Report) -> SampleKey {
   (report.at.ms().floor_div(1_000), screen)
 }
 
 // Whether its second has this report or a later one, and its pulse in either case.
 pub spec fn State.holds(self, screen: ScreenName, report: Report) -> Bool {
-  @samples.row(key_of(screen, report)) is some(sample)
+  @samples.row(sample_key(screen, report)) is some(sample)
     and sample.at_ms >= report.at.ms()
     and (sample.has_pulse or not report.pulse)
 }
@@ -117,7 +117,8 @@ pub fn State.record(edit self, screen: ScreenName, report: Report) {
   claim identical(@bills, old @bills)
 
   claim @has_lost_nothing_of(old self)
-  claim @holds(screen, report) and @samples.differs_only_at(old @samples, key_of(screen, report))
+  claim @holds(screen, report)
+    and @samples.differs_only_at(old @samples, sample_key(screen, report))
 
   arrived = reports.admit(edit @labels, report)
   key: SampleKey = (arrived.at_ms.floor_div(1_000), screen)
