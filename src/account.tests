@@ -1,27 +1,26 @@
 import ./desk { desk_with }
+import ./times { at, clock }
 
 // She works through these windows from 10:00, each for some minutes. Returns the totals of the
 // projects.
 fn totals_after(windows: [(Str, Int)]) -> List<Text> {
   var desk =
     desk_with(["RULE acme acme", "RULE book chapter", "RULE chat slack", "SHARED terminal"])
-  var minute = 600
+  var start = at("10:00")
   for (window, minutes) in windows {
-    (from, to) = (clock(minute), clock(minute + minutes))
+    (from, to) = (clock(start), clock(start + 1m * minutes))
     match window {
       "(locked)" => desk.lock("laptop", from, to)
       "(call)" => desk.call("laptop", from, to, "Sam")
       else => desk.work("laptop", from, to, window)
     }
 
-    minute += minutes
+    start += 1m * minutes
   }
 
-  desk.lock("laptop", clock(minute), "12:00")
+  desk.lock("laptop", clock(start), "12:00")
   desk.rows("TOTALS").filter(row => not row.ends_with("away") and not row.ends_with("unknown"))
 }
-
-fn clock(minute: Int) -> Text { "{(minute / 60).zero_pad(2)}:{(minute % 60).zero_pad(2)}" }
 
 test "a shared window goes with the work before it, or else the work after it" {
   expect totals_after([("acme", 9), ("terminal", 5), ("chapter", 1)])

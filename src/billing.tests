@@ -1,9 +1,10 @@
 import zone
 import ./commands
-import ./desk { Desk, Part, at, desk_with }
+import ./desk { Desk, Part, desk_with }
 import ./fingerprints
 import ./projects
 import ./reports { Report }
+import ./times { at }
 
 fn desk_with_a_week() -> Desk {
   var desk = desk_with(["RULE acme acme", "RULE globex globex"])

@@ -1,17 +1,18 @@
 // Compares a worked-out period with a slow model, which is written from README.md's words and calls
 // none of the program's code.
 import random
-import ./desk { Desk, at, desk_with }
+import ./desk { Desk, desk_with }
+import ./generated { ScreenId }
 import ./reports { Report }
+import ./times { at, clock }
 
-type ScreenId = cloud | desktop | laptop
 type Window = acme | book | acme_book | terminal | news | viewer | clinic | standup | blank
 type Said = acme | book | calls | away | unknown
 type Slot = Int where 0 <= it <= 40
 type Count = Int where 1 <= it <= 25
 
 // A report every 45 seconds, beginning in one of the period's slots of 40 seconds.
-data Burst {
+data Series {
   screen: ScreenId,
   slot: Slot,
   count: Count,
@@ -29,14 +30,20 @@ type Seen = window(Window) | call(Window) | away | unknown
 const period_seconds = 2_000
 const margin = 1_000
 
-// Each burst has a millisecond of its own, so no two looks at a screen contradict each other.
-fn looks_of(bursts: [Burst]) -> List<Look> {
+// Each series has a millisecond of its own, so no two looks at a screen contradict each other.
+fn looks_of(drawn: [Series]) -> List<Look> {
   var looks = List<Look>()
-  for index, burst in bursts.first_items(12) {
-    call = if burst.rarity % 4 == 0 { burst.call } else { none }  // Calls hide all else.
-    for i in 0..burst.count {
-      ms = (burst.slot * 40 + i * 45) * 1_000 + index
-      looks.push(Look { screen: burst.screen, ms, window: burst.window, call, pulse: burst.pulse })
+  for index, series in drawn.first_items(12) {
+    call = if series.rarity % 4 == 0 { series.call } else { none }  // Calls hide all else.
+    for i in 0..series.count {
+      ms = (series.slot * 40 + i * 45) * 1_000 + index
+      looks.push(Look {
+        screen: series.screen,
+        ms,
+        window: series.window,
+        call,
+        pulse: series.pulse,
+      })
     }
   }
 
@@ -143,8 +150,10 @@ fn model_is_unsorted(seen: [Seen], said: [Said?], index: Int) -> Bool {
   }
 }
 
-fn clock(slot: Int) -> Text {
-  "10:{(slot * 40 / 60).zero_pad(2)}:{(slot * 40 % 60).zero_pad(2)}"
+fn start_of(slot: Int) -> Moment { at("10:00") + 40s * slot }
+
+fn fix_line(from_slot: Int, to_slot: Int, said: Said) -> Text {
+  "FIX today {clock(start_of(from_slot))} {clock(start_of(to_slot))} {said.name}"
 }
 
 // Returns each second's owner, and whether it's unsorted.
@@ -156,7 +165,7 @@ fn owners(state: State, from: Int, to: Int) -> List<(Text, Bool)> {
 }
 
 test "a period agrees with the model, in whatever order and however often reports arrive" (
-  bursts: List<Burst>,
+  drawn: List<Series>,
   fixes: List<Fix>,
   seed: u64,
   cut: Slot,
@@ -169,12 +178,12 @@ test "a period agrees with the model, in whatever order and however often report
     "PRIVATE health clinic",
     "RULE calls standup",
   ])
-  looks = looks_of(bursts)
+  looks = looks_of(drawn)
   seen = List.filled_by(period_seconds + 2 * margin, i => model_seen(looks, i - margin))
   var said = List.filled<Said?>(seen.size, none)
   for fix in fixes.first_items(3) {
     end = min(fix.slot + fix.count, 50)
-    expect desk.ask("FIX today {clock(fix.slot)} {clock(end)} {fix.said.name}").starts_with("OK")
+    expect desk.ask(fix_line(fix.slot, end, fix.said)).starts_with("OK")
     for second in fix.slot * 40..end * 40 { said[second + margin] = fix.said }
   }
 
@@ -215,7 +224,7 @@ test "no total depends on which window was in front in time that she corrected" 
   var other = copy one
   for slot, visit in slots {
     if visit.said is some(said) {
-      line = "FIX today {clock(slot)} {clock(slot + 1)} {said.name}"
+      line = fix_line(slot, slot + 1, said)
       expect one.ask(line).starts_with("OK") and other.ask(line).starts_with("OK")
     }
 

@@ -1,5 +1,4 @@
 // Helpers for the tests that work on a plain State, with no network or disk.
-import time
 import zone { Zone }
 import ./billing
 import ./calendar { Calendar }
@@ -9,15 +8,12 @@ import ./protocol
 import ./queries
 import ./reports { Label, Report, ScreenName }
 import ./state { State }
+import ./times { at }
 
 pub type Desk {
   pub state: State = State(),
   pub zone: Zone = Zone.new_utc(),
   pub now: Moment = at("12:00"),
-}
-
-pub fn at(clock: Str) -> Moment {
-  time.parse("2027-02-28T{clock}:00Z") else panic("not a time")
 }
 
 // Runs her commands, each of which has to succeed.
@@ -97,24 +93,20 @@ pub fn reports_of(parts: [Part], date: Str = "2026-03-02") -> List<Report> {
   var sent = List<Report>()
   for part in parts {
     var next = Report {
-      at: on(date, part.from),
+      at: at(part.from, date),
       window: part.window,
       call: part.call,
       pulse: part.pulse,
     }
 
-    while next.at < on(date, part.to) {
+    while next.at < at(part.to, date) {
       sent.push(next)
       next.at += 5s
     }
   }
 
-  if parts.last() is some(last) { sent.push(Report { at: on(date, last.to) }) }
+  if parts.last() is some(last) { sent.push(Report { at: at(last.to, date) }) }
   sent
-}
-
-pub fn on(date: Str, clock: Str) -> Moment {
-  time.parse("{date}T{clock}:00Z") else panic("not a time")
 }
 
 pub fn Desk.play(edit self, screen: ScreenName, parts: [Part], date: Str = "2026-03-02") {

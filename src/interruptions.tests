@@ -1,5 +1,6 @@
-import ./desk { Desk, at, desk_with }
+import ./desk { Desk, desk_with }
 import ./reports { Label, Report }
+import ./times { at, clock, date_of, duration_of }
 import ./stretches {
   acme, Activity, ModelStretch, Turn, model_stretches, parts_of, seconds_of, spans_of,
 }
@@ -119,17 +120,10 @@ test "work that began at the end of the four hours is waited for just while it c
   }
 }
 
-fn clock(second: Int) -> Text {
-  "{second / 3_600}:{(second / 60 % 60).zero_pad(2)}:{(second % 60).zero_pad(2)}"
-}
-
 // Second 0 is ten minutes before midnight.
 fn moment(second: Int) -> Text {
-  if second < 600 {
-    "2027-02-27 {clock(85_800 + second)}"
-  } else {
-    "2027-02-28 0{clock(second - 600)}"
-  }
+  it = at("00:00") + 1s * (second - 600)
+  "{date_of(it)} {clock(it)}"
 }
 
 test "STRETCHES and INTERRUPTIONS print the model's answers, across screens and midnight" (
@@ -156,7 +150,7 @@ test "STRETCHES and INTERRUPTIONS print the model's answers, across screens and 
   expect desk.rows("STRETCHES yesterday today")
     == model_stretches(seconds)
       .filter(it => it.to - it.from >= 300)
-      .map(it => "{moment(it.from)} {clock(it.to - it.from)} {it.work.name}")
+      .map(it => "{moment(it.from)} {duration_of(it.to - it.from)} {it.work.name}")
 
   // She may ask at any time, and about either day or both.
   past = seconds[..asked_after.map(it => Int(it) % (drawn.size + 60)) else seconds.size]
@@ -164,11 +158,11 @@ test "STRETCHES and INTERRUPTIONS print the model's answers, across screens and 
   rows = model_interruptions(past).map(it => {
     cause = if it.cause.work is :acme_call { "a call (acme)" } else { "{it.cause.work.name}" }
     end = match it.returned_at {
-      some(second) => "back after {clock(second - it.ended.to)}"
+      some(second) => "back after {duration_of(second - it.ended.to)}"
       none => if model_is_too_late(past, it.ended) { "not back" } else { "not yet" }
     }
 
-    "{moment(it.ended.to)} {it.ended.work.name} by {cause} for {clock(it.cause.to - it.cause.from)} {end}"
+    "{moment(it.ended.to)} {it.ended.work.name} by {cause} for {duration_of(it.cause.to - it.cause.from)} {end}"
   })
 
   expect desk.rows("INTERRUPTIONS 2027-02-27 2027-02-28") == rows
@@ -228,7 +222,7 @@ test "\"not back\" is never taken back, though she returns at the last moment" {
     end = if back > 0 {
       if now > 0 { "not back" } else { "not yet" }
     } else {
-      if now >= back + 60 { "back after {clock(14_400 + back)}" } else { "not yet" }
+      if now >= back + 60 { "back after {duration_of(14_400 + back)}" } else { "not yet" }
     }
 
     expect desk.rows("INTERRUPTIONS 2027-02-27")

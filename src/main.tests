@@ -9,14 +9,16 @@ import server/scenarios {
   write_bytes,
 }
 import ./desk
+import ./generated { Repeats }
 import ./reports { Report, ScreenName }
-import ./scene { ask, at, channel, send_batch, send_datagram, with_server }
+import ./scene { ask, channel, send_batch, send_datagram, with_server }
+import ./times { at }
 import ./wire { Batch, Receipt }
 
 with scenarios
 with Keys, keys.KeyChecks = scene.fake_keys()
 
-fn typing(clock: Str) -> Report { Report { at: at(clock), window: "notes", pulse: true } }
+fn typing(time: Str) -> Report { Report { at: at(time), window: "notes", pulse: true } }
 
 test "a confirmed batch survives a power failure, and a repeat adds nothing" {
   with_server(() => {
@@ -675,8 +677,6 @@ test "a label that's billed while it's being marked is left neither on the bill 
     expect count_files_containing("ncology") == 0
   })
 }
-
-type Repeats = Int where 0 <= it <= 1_100
 
 data Title { text: Text, filler: Char, repeats: Repeats }
 data Look { window: Title?, call: Title?, pulse: Bool }

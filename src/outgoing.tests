@@ -1,4 +1,5 @@
 import keys
+import ./generated { Repeats }
 import ./helper { least_room }
 import ./scene
 
@@ -58,8 +59,6 @@ test "whatever bytes a label has, it's sent as it was written or not at all" (pi
   expect parse(concat([start, `"window":"Zoë","call":"`, written, `"}`]))
     == Draft { ..plain, call: expected }
 }
-
-type Repeats = Int where 0 <= it <= 2_000
 
 test "she's in a call just if the line says so, however long its label" (
   text: Text,

@@ -1,13 +1,12 @@
-import ./desk { Desk, at, desk_with, reports_of_doctors }
+import ./desk { Desk, desk_with, reports_of_doctors }
+import ./generated { Burst }
 import ./projects
 import ./protocol { Verb }
+import ./times { at }
 
-type ScreenId = cloud | desktop | laptop
-type Minute = Int where 0 <= it <= 15
 type Title = acme | terminal | viewer | private(Text)
 
-// A report every minute.
-data Burst { screen: ScreenId, start: Minute, minutes: Minute, window: Title?, call: Title? }
+data Visit { burst: Burst, window: Title?, call: Title? }
 
 const rules: List<Text> = ["RULE acme acme", "SHARED terminal", "REMOTE cloud viewer"]
 const mark = "PRIVATE health clinic"
@@ -23,15 +22,17 @@ fn label_of(title: Title, is_wordy: Bool) -> Label {
   }
 }
 
-fn report_all(edit desk: Desk, bursts: [Burst], is_wordy: Bool) {
-  for burst in bursts {
-    for minute in burst.start..=burst.start + burst.minutes {
-      desk.state.record(burst.screen.name, Report {
-        at: at("10:00") + 1m * minute,
-        window: burst.window.map(title => label_of(title, is_wordy)),
-        call: burst.call.map(title => label_of(title, is_wordy)),
-        pulse: true,
-      })
+fn report_all(edit desk: Desk, visits: [Visit], is_wordy: Bool) {
+  for visit in visits {
+    first = Report {
+      at: at("10:00"),
+      window: visit.window.map(title => label_of(title, is_wordy)),
+      call: visit.call.map(title => label_of(title, is_wordy)),
+      pulse: true,
+    }
+
+    for report in visit.burst.copies_of(first) {
+      desk.state.record(visit.burst.screen.name, report)
     }
   }
 }
@@ -44,10 +45,10 @@ fn answers(edit desk: Desk) -> List<Text> {
   replies
 }
 
-test "no answer depends on a private label's words" (bursts: List<Burst>) {
+test "no answer depends on a private label's words" (visits: List<Visit>) {
   var wordy = desk_with(rules + [mark]), plain = desk_with(rules + [mark])
-  report_all(edit wordy, bursts, true)
-  report_all(edit plain, bursts, false)
+  report_all(edit wordy, visits, true)
+  report_all(edit plain, visits, false)
   expect answers(edit wordy) == answers(edit plain)
 }
 
@@ -69,8 +70,8 @@ test "the timeline doesn't show when she moved between two labels that were eras
 }
 
 test "no answer depends on whether a report came before its mark or after" (
-  earlier: List<Burst>,
-  later: List<Burst>,
+  earlier: List<Visit>,
+  later: List<Visit>,
 ) {
   var erased = desk_with(rules), withheld = desk_with(rules + [mark])
   report_all(edit erased, earlier, true)

@@ -1,5 +1,7 @@
-import ./desk { Desk, Part, at, desk_with }
+import ./desk { Desk, Part, desk_with }
+import ./generated { Burst, Minute }
 import ./reports { Label, Report }
+import ./times { at, seconds_in }
 
 test "what a rule gave to calls isn't unsorted, until the rule is undone" {
   var desk = desk_with(["RULE calls standup", "RULE calls zoom meetings"])
@@ -42,13 +44,11 @@ test "what the surrounding work gave to calls isn't unsorted" {
   expect desk.rows("UNSORTED 2026-03-02") == ["0:05:00 Notes"]
 }
 
-type ScreenId = cloud | desktop | laptop
 type Title = standup | notes | notes_standup | viewer
 type Project = acme | calls
-type Minute = Int where 0 <= it <= 15
 
 type Step =
-  | report(screen: ScreenId, start: Minute, minutes: Minute, window: Title?, call: Title?)
+  | report(burst: Burst, window: Title?, call: Title?)
   | rule(Project, Title)
   | shared(Title)
   | remote
@@ -59,15 +59,15 @@ type Step =
 // Reports begin five minutes before midnight. A command may be refused, as an UNDO of nothing is.
 fn take_step(edit desk: Desk, step: Step) {
   line = match step {
-    :report(screen, start, minutes, window, call) => {
-      for minute in start..=start + minutes {
-        desk.state.record(screen.name, Report {
-          at: at("00:00") + 1m * (minute - 5),
-          window: window.map(it => Label(it.name)),
-          call: call.map(it => Label(it.name)),
-          pulse: true,
-        })
+    :report(burst, window, call) => {
+      first = Report {
+        at: at("00:00") - 5m,
+        window: window.map(it => Label(it.name)),
+        call: call.map(it => Label(it.name)),
+        pulse: true,
       }
+
+      for report in burst.copies_of(first) { desk.state.record(burst.screen.name, report) }
 
       return
     }
@@ -83,15 +83,6 @@ fn take_step(edit desk: Desk, step: Step) {
   }
 
   _ = desk.ask(line)
-}
-
-fn seconds_in(duration: Str) -> Int {
-  var seconds = 0
-  for part in duration.split(':') {
-    seconds = seconds * 60 + (part.to_int() else panic("not a number"))
-  }
-
-  seconds
 }
 
 test "UNSORTED has just the time that TIMELINE calls unsorted, label by label" (steps: List<Step>) {

@@ -1,5 +1,6 @@
-import ./desk { Desk, Part, desk_with, on }
+import ./desk { Desk, Part, desk_with }
 import ./reports { Report }
+import ./times { at }
 
 const sheet = "SHEET acme 2026-03-02 2026-03-06"
 const bill = "BILL acme 2026-03-02 2026-03-06"
@@ -86,7 +87,7 @@ test "a call counts even in corrected time, and a window there doesn't" {
 
 test "a label's time ends at midnight, and it's written as it was reported" {
   var desk = desk_with(["RULE acme acme"])
-  evening = on("2026-03-02", "23:00")
+  evening = at("23:00", "2026-03-02")
   for second in 0..3_600 by 5 {
     desk.state.record("laptop", Report {
       at: evening + 1s * second,

@@ -1,7 +1,6 @@
 // Helpers for the tests that run the real main on a simulated network, disk and clock.
 import json
 import keys { FakeKeys }
-import time
 import server/scenarios { close, udp_connect_to, write_bytes, write_bytes_until }
 import ./main
 import ./reports { Report, ScreenName }
@@ -29,8 +28,6 @@ pub fn fake_keys() -> FakeKeys {
     ("STET_KEY_WEAK", "short".bytes),
   ])
 }
-
-pub fn at(clock: Str) -> Moment { time.parse("2027-02-28T{clock}Z") else panic("not a time") }
 
 pub fn channel(screen: ScreenName) -> Channel {
   wire.channel_of(screen) else panic("the screen has no key")

@@ -1,8 +1,9 @@
 // Compares sheets and bills with a slow model, which is written from README.md's words. It takes
 // each day's time from TOTALS and UNSORTED, and its reminder from TIMELINE, and calls none of the
 // billing code.
-import ./desk { Desk, at, desk_with }
+import ./desk { Desk, desk_with }
 import ./reports { Label, Report }
+import ./times { at, clock, date_of, duration_of, seconds_in }
 
 expect [449, 450, -450, -451].map(seconds => round(seconds, 15)) == [0, 900, 0, -900]
 
@@ -45,16 +46,11 @@ data ModelBill {
 
 type Model { desk: Desk, bills: List<ModelBill> = [], last_id: Int = 2 }
 
-fn date_of(day: Int) -> Text { "2027-02-0{day}" }
+fn february(day: Int) -> Text { "2027-02-0{day}" }
 
 // Adds up the rows of a listing that end with a text.
 fn Model.seconds(edit self, line: Str, ending: Str) -> Int {
   @desk.rows(line).filter(row => row.ends_with(ending)).sum(row => seconds_in(row.cut(' ').0))
-}
-
-fn seconds_in(duration: Str) -> Int {
-  parts = duration.split(':').map(part => part.to_int() else panic("not a number"))
-  parts[0] * 3_600 + parts[1] * 60 + parts[2]
 }
 
 // Returns what a day's row has after its hours.
@@ -78,11 +74,6 @@ fn model_reminder(timeline: [Text], project: Str) -> Text {
   ending
 }
 
-fn model_time(seconds: Int) -> Text {
-  clock = Moment.from_seconds(seconds.abs())
-  "{if seconds < 0 { "-" } else { "" }}{seconds.abs() / 3_600}{"{clock}"[13..19]}"
-}
-
 fn model_hours(hundredths: Int) -> Text { (F64(hundredths) / 100.0).to_fixed(2) }
 
 fn model_rounded(rows: [ModelRow], exact: Int, step: Int) -> Int {
@@ -95,7 +86,7 @@ fn Model.make(edit self, change: Edit) {
   line = match change {
     :fix(day, length, client) => {
       end = "00:{(length / 2).zero_pad(2)}:{length % 2 * 3}0"
-      "FIX {date_of(day)} 00:00 {end} {client?.name else "away"}"
+      "FIX {february(day)} 00:00 {end} {client?.name else "away"}"
     }
     :report(day, window) => {
       moment = at("01:00") - 24h * (28 - day) + 1h * Int(window)
@@ -129,7 +120,7 @@ fn Model.bill(edit self, client: Client, first: Int, last: Int, asked_step: Int?
   for day in 0..=4 {
     is_covered = earlier.any(bill => bill.first <= day <= bill.last)
     is_in_view = is_covered or first <= day <= last
-    seconds = if is_in_view { @seconds("TOTALS {date_of(day)}", client.name) } else { 0 }
+    seconds = if is_in_view { @seconds("TOTALS {february(day)}", client.name) } else { 0 }
     worked += seconds
     exact = seconds - billed.filter(row => row.day == day).sum(row => row.exact)
     hundredths = model_rounded(billed + rows, exact, step)
@@ -137,24 +128,24 @@ fn Model.bill(edit self, client: Client, first: Int, last: Int, asked_step: Int?
     name = if day == 0 {
       "rounding"
     } else {
-      "{date_of(day)} {if is_covered { "changed" } else { "new" }}"
+      "{february(day)} {if is_covered { "changed" } else { "new" }}"
     }
 
     rows.push(ModelRow { day, exact, hundredths })
     reminder = if day == 0 {
       ""
     } else {
-      model_reminder(@desk.rows("TIMELINE {date_of(day)}"), client.name)
+      model_reminder(@desk.rows("TIMELINE {february(day)}"), client.name)
     }
 
-    shown.push("{name} {model_time(exact)} {model_hours(hundredths)}{reminder}")
+    shown.push("{name} {duration_of(exact)} {model_hours(hundredths)}{reminder}")
   }
 
   hours = model_hours(rows.sum(row => row.hundredths))
-  shown.push("total {model_time(rows.sum(row => row.exact))} {hours}")
-  days = "{date_of(first)} {date_of(last)}"
+  shown.push("total {duration_of(rows.sum(row => row.exact))} {hours}")
+  days = "{february(first)} {february(last)}"
   arguments = "{client.name} {days} {asked_step.map(it => "{it}") else ""}"
-  unsorted = "unsorted {model_time(@seconds("UNSORTED {days}", ""))}"
+  unsorted = "unsorted {duration_of(@seconds("UNSORTED {days}", ""))}"
   expect @desk.rows("SHEET {arguments}") == shown + [unsorted]
 
   reply = @desk.ask("BILL {arguments}")
@@ -214,8 +205,8 @@ test "a reminder is as the model says, on both sides of midnight" (
       })
 
       if visit.fix is some(client) and visit.minutes == 2 {
-        (date, clock) = ("{next}"[..10], "{next}"[11..16])
-        expect desk.ask("FIX {date} {clock} {clock}:45 {client.name}").starts_with("OK")
+        times = "{date_of(next)} {clock(next)} {clock(next + 45s)}"
+        expect desk.ask("FIX {times} {client.name}").starts_with("OK")
       }
 
       next += 1m

@@ -1,6 +1,8 @@
-import ./desk { Part, at, desk_with, reports_of }
+import ./desk { Part, desk_with, reports_of }
+import ./generated { Burst }
 import ./protocol { Verb }
 import ./reports { Label }
+import ./times { at }
 
 // Earlier versions stored a call's label even if it was blank, and her data still has those.
 fn State.record_as_before(edit self, screen: ScreenName, report: Report) {
@@ -59,9 +61,6 @@ test "a window with no title isn't a locked screen" {
   expect desk.rows("TOTALS 2026-03-02") == ["23:59:00 unknown", "0:01:00 away"]
 }
 
-type ScreenId = cloud | desktop | laptop
-type Minute = Int where 0 <= it <= 15
-
 table Title | label: Str {
   acme      | "acme.c"
   sam       | "Call with Sam"
@@ -86,33 +85,24 @@ table Unseen       | code: Str {
 
 type Call = real(Title) | blank(List<Unseen>)
 
-// A report every minute.
-data Burst {
-  screen: ScreenId,
-  start: Minute,
-  minutes: Minute,
-  window: Title?,
-  call: Call,
-  pulse: Bool,
-  is_old_version: Bool,
-}
+data Visit { burst: Burst, window: Title?, call: Call, pulse: Bool, is_old_version: Bool }
 
-test "every command answers the same for a blank call as for none" (bursts: List<Burst>) {
+test "every command answers the same for a blank call as for none" (visits: List<Visit>) {
   var blanked = desk_with(["RULE acme acme", "REMOTE cloud viewer", "PRIVATE health clinic"])
   var plain = copy blanked
-  for burst in bursts {
-    written: Label = match burst.call {
+  for visit in visits {
+    written: Label = match visit.call {
       :real(title) => title.label
       :blank(unseen) => unseen.first_items(200).map(it => it.code).join("")
     }
 
-    meant = if burst.call is :blank(_) | :real(:untitled) { none } else { some(written) }
-    window = burst.window.map(title => Label(title.label))
-    for minute in burst.start..=burst.start + burst.minutes {
-      report = Report { at: at("10:00") + 1m * minute, window, call: meant, pulse: burst.pulse }
-      plain.state.record(burst.screen.name, report)
-      with_blank = Report { ..report, call: written }
-      blanked.state.record_by(burst.is_old_version, burst.screen.name, with_blank)
+    meant = if visit.call is :blank(_) | :real(:untitled) { none } else { some(written) }
+    window = visit.window.map(title => Label(title.label))
+    first = Report { at: at("10:00"), window, call: meant, pulse: visit.pulse }
+    screen = visit.burst.screen.name
+    for report in visit.burst.copies_of(first) {
+      plain.state.record(screen, report)
+      blanked.state.record_by(visit.is_old_version, screen, Report { ..report, call: written })
     }
   }
 
