@@ -1,24 +1,25 @@
-import ./desk { desk_with }
-import ./times { at, clock }
+import ./desk { Part, desk_with }
+import ./reports { Label }
+import ./times { at, clock, test_day }
 
 // She works through these windows from 10:00, each for some minutes. Returns the totals of the
 // projects.
 fn totals_after(windows: [(Str, Int)]) -> List<Text> {
   var desk =
     desk_with(["RULE acme acme", "RULE book chapter", "RULE chat slack", "SHARED terminal"])
-  var start = at("10:00")
+  var parts = List<Part>(), start = at("10:00")
   for (window, minutes) in windows {
     (from, to) = (clock(start), clock(start + 1m * minutes))
-    match window {
-      "(locked)" => desk.lock("laptop", from, to)
-      "(call)" => desk.call("laptop", from, to, "Sam")
-      else => desk.work("laptop", from, to, window)
-    }
+    parts.push(match window {
+      "(locked)" => Part { from, to, window: none, pulse: false }
+      "(call)" => Part { from, to, window: "Sam", call: "Sam", pulse: false }
+      else => Part { from, to, window: Label(window) }
+    })
 
     start += 1m * minutes
   }
 
-  desk.lock("laptop", clock(start), "12:00")
+  desk.play("laptop", test_day, parts)
   desk.rows("TOTALS").filter(row => not row.ends_with("away") and not row.ends_with("unknown"))
 }
 

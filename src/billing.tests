@@ -4,7 +4,7 @@ import ./desk { Desk, Part, desk_with }
 import ./fingerprints
 import ./projects
 import ./reports { Report }
-import ./times { at }
+import ./times { at, test_day }
 
 fn desk_with_a_week() -> Desk {
   var desk = desk_with(["RULE acme acme", "RULE globex globex"])
@@ -15,7 +15,7 @@ fn desk_with_a_week() -> Desk {
     ("2026-03-03", Part { from: "14:00", to: "15:00", window: "Globex audit" }),
     ("2026-03-05", Part { from: "09:00", to: "09:05", window: "acme/main.c" }),
   ] {
-    desk.play("laptop", [part], date)
+    desk.play("laptop", date, [part])
   }
 
   desk
@@ -115,8 +115,8 @@ fn desk_with_a_changed_past() -> Desk {
   var desk = desk_with_two_bills()
   expect desk.ask("FIX 2026-03-02 11:00 11:30 acme") == "OK #5"
   expect desk.ask("FIX 2026-03-03 09:00 10:00 globex") == "OK #6"
-  desk.play("desktop", [Part { from: "09:00", to: "09:20", window: "acme/main.c" }], "2026-03-04")
-  desk.play("laptop", [Part { from: "09:00", to: "10:00", window: "acme/main.c" }], "2026-03-09")
+  desk.play("desktop", "2026-03-04", [Part { from: "09:00", to: "09:20", window: "acme/main.c" }])
+  desk.play("laptop", "2026-03-09", [Part { from: "09:00", to: "10:00", window: "acme/main.c" }])
   desk
 }
 
@@ -245,7 +245,7 @@ test "a bill has the reminder of the moment that it's saved, though the day's ti
   var desk = desk_with_a_week()
   (is_marked, reminder) = each((false, "acme/db.c"), (true, "(private)"))
   expect bill_around(edit desk, "BILL acme 2026-03-02 2026-03-02", 1, it => {
-    it.play("desktop", [Part { from: "09:00", to: "10:00", window: "acme/db.c" }])
+    it.play("desktop", "2026-03-02", [Part { from: "09:00", to: "10:00", window: "acme/db.c" }])
     if is_marked { expect it.ask("PRIVATE acme db.c").starts_with("OK") }
   }) is not none
 
@@ -259,14 +259,14 @@ test "a change isn't held up for more days than it's allowed, and live reports c
   expect bill_around(edit desk, line, 4, it => { _ = it.ask("SHARED terminal") }) is none
   expect desk.rows("BILLS") == []
   expect bill_around(edit desk, line, 0, it => {
-    it.work("laptop", "11:00", "12:00", "acme")
+    it.play("laptop", test_day, [Part { from: "11:00", to: "12:00", window: "acme" }])
     it.now += 1m
   }) == "OK #4 billed 2.25"
 }
 
 test "a bill for yesterday has a correction of today whose time has just come" {
   var desk = desk_with(["SHARED terminal", "FIX today 00:00 01:00 acme"])
-  desk.play("laptop", [Part { from: "23:50", to: "23:59", window: "Terminal" }], "2027-02-27")
+  desk.play("laptop", "2027-02-27", [Part { from: "23:50", to: "23:59", window: "Terminal" }])
   desk.state.record("laptop", Report { at: at("00:00") - 59.5s, window: "Terminal", pulse: true })
   desk.now = at("00:00")
   expect bill_around(edit desk, "BILL acme yesterday yesterday", 1, it => { it.now += 1s })
@@ -275,7 +275,7 @@ test "a bill for yesterday has a correction of today whose time has just come" {
 
 test "a bill from an earlier version has no reminders, and its day's next row has one" {
   var desk = desk_with(["RULE acme acme"])
-  desk.play("laptop", [Part { from: "09:00", to: "10:00", window: "acme/main.c" }])
+  desk.play("laptop", "2026-03-02", [Part { from: "09:00", to: "10:00", window: "acme/main.c" }])
   date = time.Date.parse("2026-03-02") else panic("not a date")
   _ = desk.state.add_bill(Bill {
     project: desk.state.projects.id_of("acme"),
@@ -287,7 +287,7 @@ test "a bill from an earlier version has no reminders, and its day's next row ha
     },
   })
 
-  desk.play("desktop", [Part { from: "14:00", to: "14:30", window: "acme/db.c" }])
+  desk.play("desktop", "2026-03-02", [Part { from: "14:00", to: "14:30", window: "acme/db.c" }])
   expect desk.rows("BILLS 2") == ["2026-03-02 new 1:00:00 1.00", "total 1:00:00 1.00"]
   expect desk.rows("SHEET acme 2026-03-02 2026-03-06")[0]
     == "2026-03-02 changed 0:30:00 0.50 acme/main.c"
@@ -296,11 +296,11 @@ test "a bill from an earlier version has no reminders, and its day's next row ha
 test "a project that an earlier version let begin with a quote is still billed" {
   var desk = desk_with([])
   _ = commands.run(edit desk.state, :rule(`"acme"`, "acme"), fingerprints.Salt { bytes: [0; 16] })
-  desk.play("laptop", [Part { from: "09:00", to: "10:00", window: "acme/main.c" }])
+  desk.play("laptop", "2026-03-02", [Part { from: "09:00", to: "10:00", window: "acme/main.c" }])
   days = `"acme" 2026-03-02 2026-03-02`
   expect desk.ask("BILL {days}") == "OK #2 billed 1.00"
 
-  desk.play("desktop", [Part { from: "14:00", to: "14:30", window: "acme/db.c" }])
+  desk.play("desktop", "2026-03-02", [Part { from: "14:00", to: "14:30", window: "acme/db.c" }])
   expect desk.rows("SHEET {days}")[0] == "2026-03-02 changed 0:30:00 0.50 acme/main.c"
   expect desk.ask("BILL {days}") == "OK #3 billed 0.50"
 }

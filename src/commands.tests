@@ -1,7 +1,8 @@
 import time
 import zone
-import ./desk { Part, desk_with }
+import ./desk { Part, desk_with, reports_of }
 import ./reports { Report }
+import ./times { at, test_day }
 
 test "a request that's rejected is told why" {
   var desk = desk_with([])
@@ -41,18 +42,22 @@ test "HELP says what UNSORTED lists" {
 
 test "two screens that each claim the whole morning add up to one" {
   var desk = desk_with(["RULE acme acme", "RULE Book chapter"])
-  desk.work("laptop", "09:00", "10:00", "ACME/main.c - Editor")
-  desk.idle("laptop", "10:00", "11:00", "ACME/main.c - Editor")
-  desk.idle("desktop", "09:00", "10:00", "Chapter 3")
-  desk.work("desktop", "10:00", "10:40", "Chapter 3")
-  desk.lock("desktop", "10:40", "11:00")
-  expect desk.rows("TOTALS") == ["9:59:30 unknown", "1:00:00 acme", "0:40:00 book", "0:20:30 away"]
+  desk.play("laptop", test_day, [
+    Part { from: "09:00", to: "10:00", window: "ACME/main.c - Editor" },
+    Part { from: "10:00", to: "11:00", window: "ACME/main.c - Editor", pulse: false },
+  ])
+  desk.play("desktop", test_day, [
+    Part { from: "09:00", to: "10:00", window: "Chapter 3", pulse: false },
+    Part { from: "10:00", to: "10:40", window: "Chapter 3" },
+    Part { from: "10:40", to: "11:00", window: none, pulse: false },
+  ])
+  expect desk.rows("TOTALS") == ["9:59:00 unknown", "1:00:00 acme", "0:40:00 book", "0:21:00 away"]
   expect desk.rows("SCREENS") == ["1:00:00 laptop", "0:40:00 desktop"]
 }
 
 test "a rule applies to earlier days too, until it's undone" {
   var desk = desk_with([])
-  desk.work("laptop", "11:00", "12:00", "Chapter 3")
+  desk.play("laptop", test_day, [Part { from: "11:00", to: "12:00", window: "Chapter 3" }])
   expect desk.rows("UNSORTED") == ["1:00:00 Chapter 3"]
 
   expect desk.ask("RULE book  CHAPTER 3") == "OK #1"
@@ -67,9 +72,13 @@ test "a rule applies to earlier days too, until it's undone" {
 
 test "a remote session and its viewer count once, and only while she's looking" {
   var desk = desk_with(["REMOTE cloud build-box", "RULE acme acme", "RULE book chapter"])
-  desk.work("cloud", "00:00", "12:00", "me@build-box: ~/acme")
-  desk.work("laptop", "10:00", "11:00", "build-box - Remote Desktop")
-  desk.work("laptop", "11:00", "12:00", "Chapter 3")
+  desk.play("cloud", test_day, [
+    Part { from: "00:00", to: "12:00", window: "me@build-box: ~/acme" },
+  ])
+  desk.play("laptop", test_day, [
+    Part { from: "10:00", to: "11:00", window: "build-box - Remote Desktop" },
+    Part { from: "11:00", to: "12:00", window: "Chapter 3" },
+  ])
   expect desk.rows("TOTALS") == ["10:00:00 unknown", "1:00:00 acme", "1:00:00 book"]
   expect desk.rows("SCREENS") == ["1:00:00 cloud", "1:00:00 laptop"]
   expect desk.rows("RULES")[0] == "#1 REMOTE cloud build-box"
@@ -77,10 +86,12 @@ test "a remote session and its viewer count once, and only while she's looking" 
 
 test "a call goes to its own project, or else to calls, and not to what she types meanwhile" {
   var desk = desk_with(["RULE acme acme", "RULE book chapter"])
-  desk.work("desktop", "10:00", "12:00", "Chapter 3")
-  desk.call("laptop", "10:30", "11:00", "Acme standup")
-  desk.call("laptop", "11:00", "11:10", "Call with Sam")
-  desk.idle("laptop", "11:10", "12:00", "Inbox")
+  desk.play("desktop", test_day, [Part { from: "10:00", to: "12:00", window: "Chapter 3" }])
+  desk.play("laptop", test_day, [
+    Part { from: "10:30", to: "11:00", window: "Acme standup", call: "Acme standup", pulse: false },
+    Part { from: "11:00", to: "11:10", window: "Zoom", call: "Call with Sam", pulse: false },
+    Part { from: "11:10", to: "12:00", window: "Inbox", pulse: false },
+  ])
   expect desk.rows("TOTALS")
     == ["10:00:00 unknown", "1:20:00 book", "0:30:00 acme", "0:10:00 calls"]
   expect desk.rows("SCREENS") == ["1:20:00 desktop", "0:40:00 laptop"]
@@ -89,11 +100,15 @@ test "a call goes to its own project, or else to calls, and not to what she type
 
 test "the timeline says why each part of the day has its owner" {
   var desk = desk_with(["RULE acme acme", "SHARED terminal"])
-  desk.work("laptop", "11:00", "11:10", "acme.c")
-  desk.work("desktop", "11:10", "11:20", "Terminal")
-  desk.call("laptop", "11:20", "11:30", "Sam")
-  desk.lock("desktop", "11:20", "12:00")
-  desk.lock("laptop", "11:30", "12:00")
+  desk.play("laptop", test_day, [
+    Part { from: "11:00", to: "11:10", window: "acme.c" },
+    Part { from: "11:20", to: "11:30", window: "Sam", call: "Sam", pulse: false },
+    Part { from: "11:30", to: "12:00", window: none, pulse: false },
+  ])
+  desk.play("desktop", test_day, [
+    Part { from: "11:10", to: "11:20", window: "Terminal" },
+    Part { from: "11:20", to: "12:00", window: none, pulse: false },
+  ])
   expect desk.rows("TIMELINE") == [
     "2027-02-28 00:00:00 11:00:00 unknown",
     "2027-02-28 11:00:00 0:10:00 acme rule laptop window acme.c",
@@ -106,8 +121,10 @@ test "the timeline says why each part of the day has its owner" {
 
 test "a correction outlasts late reports and new rules" {
   var desk = desk_with(["FIX today 11:00 11:30 book", "FIX today 11:30 11:40 Away"])
-  desk.work("laptop", "11:00", "12:00", "acme.c")
-  desk.call("desktop", "11:20", "11:35", "Sam")
+  desk.play("laptop", test_day, [Part { from: "11:00", to: "12:00", window: "acme.c" }])
+  desk.play("desktop", test_day, [
+    Part { from: "11:20", to: "11:35", window: "Sam", call: "Sam", pulse: false },
+  ])
   expect desk.ask("RULE acme acme") == "OK #3"
   expect desk.rows("TOTALS") == ["11:00:00 unknown", "0:30:00 book", "0:20:00 acme", "0:10:00 away"]
   expect desk.rows("SCREENS") == ["0:40:00 laptop", "0:10:00 desktop"]
@@ -115,7 +132,9 @@ test "a correction outlasts late reports and new rules" {
 
 test "time that she says wasn't work is on no screen, and isn't a call" {
   var desk = desk_with(["FIX today 11:00 11:20 {each("away", "unknown")}"])
-  desk.call("laptop", "11:00", "12:00", "Sam")
+  desk.play("laptop", test_day, [
+    Part { from: "11:00", to: "12:00", window: "Sam", call: "Sam", pulse: false },
+  ])
   expect desk.rows("SCREENS") == ["0:40:00 laptop"]
 }
 
@@ -132,8 +151,10 @@ test "the later correction wins, and undoing it brings back the earlier" {
 
 test "a private label's time goes to its mark's project, whatever the rules say" {
   var desk = desk_with(["RULE web browser", "PRIVATE health Dr Müller", "PRIVATE other müller"])
-  desk.work("laptop", "11:00", "11:30", "Results from DR\u{A0}MÜLLER - Browser")
-  desk.call("laptop", "11:30", "12:00", "dr müller")
+  desk.play("laptop", test_day, [
+    Part { from: "11:00", to: "11:30", window: "Results from DR\u{A0}MÜLLER - Browser" },
+    Part { from: "11:30", to: "12:00", window: "dr müller", call: "dr müller", pulse: false },
+  ])
   expect desk.rows("TIMELINE")[1..] == [
     "2027-02-28 11:00:00 0:30:00 health rule laptop window (private)",
     "2027-02-28 11:30:00 0:30:00 health rule laptop call (private)",
@@ -147,9 +168,10 @@ test "a private label's time goes to its mark's project, whatever the rules say"
 
 test "undoing a mark brings no label back, and later ones are stored" {
   var desk = desk_with(["PRIVATE health clinic"])
-  desk.work("laptop", "11:00", "11:30", "Clinic")
+  sent = reports_of(test_day, [Part { from: "11:00", to: "12:00", window: "Clinic" }])
+  desk.receive("laptop", sent.filter(it => it.at < at("11:30")))
   expect desk.ask("UNDO 1") == "OK" and desk.rows("RULES") == []
-  desk.work("laptop", "11:30", "12:00", "Clinic")
+  desk.receive("laptop", sent.filter(it => it.at >= at("11:30")))
   expect desk.rows("TIMELINE")[1..] == [
     "2027-02-28 11:00:00 0:30:00 health rule laptop window (private)",
     "2027-02-28 11:30:00 0:30:00 unknown unsorted laptop window Clinic",
@@ -170,20 +192,24 @@ test "no rule spells out a private text" {
 
 test "a stretch goes on across screens and past midnight, and a short one isn't listed" {
   var desk = desk_with(["RULE acme acme", "RULE book chapter", "FIX yesterday 23:30 24:00 acme"])
-  desk.work("laptop", "00:00", "00:20", "acme.c")
-  desk.work("desktop", "00:20", "00:45", "Acme wiki")
-  desk.work("desktop", "00:45", "00:48", "Chapter 3")
+  desk.play("laptop", test_day, [Part { from: "00:00", to: "00:20", window: "acme.c" }])
+  desk.play("desktop", test_day, [
+    Part { from: "00:20", to: "00:45", window: "Acme wiki" },
+    Part { from: "00:45", to: "00:48", window: "Chapter 3" },
+  ])
   expect desk.rows("STRETCHES yesterday today") == ["2027-02-27 23:30:00 1:15:00 acme"]
   expect desk.rows("STRETCHES") == ["2027-02-28 00:00:00 0:45:00 acme"]
 }
 
 test "an interruption says what it was, and how long she took to return" {
   var desk = desk_with(["RULE acme acme", "RULE book chapter"])
-  desk.work("laptop", "10:00", "10:30", "acme.c")
-  desk.call("laptop", "10:30", "10:40", "Sam")
-  desk.work("laptop", "10:40", "10:47", "News")
-  desk.work("laptop", "10:47", "11:30", "acme.c")
-  desk.work("laptop", "11:30", "12:00", "Chapter 3")
+  desk.play("laptop", test_day, [
+    Part { from: "10:00", to: "10:30", window: "acme.c" },
+    Part { from: "10:30", to: "10:40", window: "Sam", call: "Sam", pulse: false },
+    Part { from: "10:40", to: "10:47", window: "News" },
+    Part { from: "10:47", to: "11:30", window: "acme.c" },
+    Part { from: "11:30", to: "12:00", window: "Chapter 3" },
+  ])
   expect desk.rows("INTERRUPTIONS") == [
     "2027-02-28 10:30:00 acme by a call (calls) for 0:10:00 back after 0:17:00",
     "2027-02-28 11:30:00 acme by book for 0:30:00 not yet",
@@ -220,7 +246,9 @@ test "any line gets a reply" (verb: protocol.Verb, words: List<Word>) {
 
 test "a rule matches other punctuation, and the label is shown with its own" {
   var desk = desk_with(["RULE acme “Ann’s plan - Docs”"])
-  desk.play("laptop", [Part { from: "09:00", to: "09:30", window: "Ann's plan — Docs" }])
+  desk.play("laptop", "2026-03-02", [
+    Part { from: "09:00", to: "09:30", window: "Ann's plan — Docs" },
+  ])
   expect desk.rows("TOTALS 2026-03-02") == ["23:29:00 unknown", "0:30:00 acme", "0:01:00 away"]
   expect desk.rows("TIMELINE 2026-03-02")[1]
     == "2026-03-02 09:00:00 0:30:00 acme rule laptop window Ann's plan — Docs"
@@ -228,7 +256,7 @@ test "a rule matches other punctuation, and the label is shown with its own" {
 
 test "the windows after a correction follow it, until it's undone" {
   var desk = desk_with(["RULE acme acme", "SHARED terminal"])
-  desk.play("laptop", [
+  desk.play("laptop", "2026-03-02", [
     Part { from: "09:00", to: "10:00", window: "acme/main.c" },
     Part { from: "10:00", to: "10:20", window: "Terminal" },
   ])
@@ -253,13 +281,13 @@ test "the windows after a correction follow it, until it's undone" {
 
 test "a window follows a correction across midnight, though nothing was reported for it" {
   var desk = desk_with(["SHARED terminal", "FIX 2026-03-01 23:00 24:00 book"])
-  desk.play("laptop", [Part { from: "00:00", to: "00:10", window: "Terminal" }])
+  desk.play("laptop", "2026-03-02", [Part { from: "00:00", to: "00:10", window: "Terminal" }])
   expect desk.rows("TOTALS 2026-03-02") == ["23:49:00 unknown", "0:10:00 book", "0:01:00 away"]
 }
 
 test "no window follows a call that she corrected" {
   var desk = desk_with(["SHARED terminal", "FIX 2026-03-02 09:00 09:30 acme"])
-  desk.play("laptop", [
+  desk.play("laptop", "2026-03-02", [
     Part { from: "09:00", to: "09:30", window: "Zoom", call: "Call with Sam" },
     Part { from: "09:30", to: "09:40", window: "Terminal" },
   ])
@@ -270,7 +298,7 @@ test "no window follows a call that she corrected" {
 
 test "a correction for the future steers nothing until its time has come" {
   var desk = desk_with(["SHARED terminal", "FIX today 12:00 13:00 book"])
-  desk.work("laptop", "11:50", "12:00", "Terminal")
+  desk.play("laptop", test_day, [Part { from: "11:50", to: "12:00", window: "Terminal" }])
   expect desk.rows("TOTALS") == ["12:00:00 unknown"]
   desk.now += 1s
   expect desk.rows("TOTALS") == ["11:50:00 unknown", "0:10:01 book"]
@@ -278,8 +306,10 @@ test "a correction for the future steers nothing until its time has come" {
 
 test "nor does a correction for the future come between windows, if a helper's clock is ahead" {
   var desk = desk_with(["RULE acme acme", "SHARED terminal", "FIX today 12:00 12:00:10 away"])
-  desk.work("laptop", "11:50", "12:00", "Terminal")
-  desk.state.record("laptop", Report { at: desk.now + 20s, window: "acme", pulse: true })
+  desk.play("laptop", test_day, [
+    Part { from: "11:50", to: "12:00:20", window: "Terminal" },
+    Part { from: "12:00:20", to: "12:00:25", window: "acme" },
+  ])
   expect desk.rows("TOTALS") == ["11:50:00 unknown", "0:10:00 acme"]
   desk.now += 1s
   expect desk.rows("TOTALS") == ["12:00:00 unknown", "0:00:01 away"]
@@ -287,7 +317,7 @@ test "nor does a correction for the future come between windows, if a helper's c
 
 test "yesterday's last windows follow a correction of today, just when its time has come" {
   var desk = desk_with(["SHARED terminal", "FIX 2026-03-03 00:00 01:00 book"])
-  desk.play("laptop", [Part { from: "23:40", to: "23:59", window: "Terminal" }])
+  desk.play("laptop", "2026-03-02", [Part { from: "23:40", to: "23:59", window: "Terminal" }])
   midnight = time.parse("2026-03-03T00:00:00Z") else panic("not a time")
   desk.state.record("laptop", Report { at: midnight - 59.5s, window: "Terminal", pulse: true })
   desk.now = midnight

@@ -24,7 +24,7 @@ pub fn desk_with(lines: [Str]) -> Desk {
   desk
 }
 
-// It's noon on 2027-02-28 in UTC, unless a test sets `now`. The reply's columns are one space
+// It's noon on `test_day` in UTC, unless a test sets `now`. The reply's columns are one space
 // apart.
 pub fn Desk.ask(edit self, line: Str) -> Text {
   var draft = copy @state
@@ -60,36 +60,11 @@ fn respond(edit state: State, line: Str, calendar: Calendar) -> Text {
   }
 }
 
-// Sends a copy of the report every 30 seconds, from its own time until `to`.
-pub fn Desk.repeat(edit self, screen: ScreenName, report: Report, to: Str) {
-  var next = copy report
-  while next.at < at(to) {
-    @state.record(screen, next)
-    next.at += 30s
-  }
-}
-
-pub fn Desk.work(edit self, screen: ScreenName, from: Str, to: Str, window: Label) {
-  @repeat(screen, Report { at: at(from), window, pulse: true }, to)
-}
-
-pub fn Desk.idle(edit self, screen: ScreenName, from: Str, to: Str, window: Label) {
-  @repeat(screen, Report { at: at(from), window }, to)
-}
-
-pub fn Desk.lock(edit self, screen: ScreenName, from: Str, to: Str) {
-  @repeat(screen, Report { at: at(from) }, to)
-}
-
-pub fn Desk.call(edit self, screen: ScreenName, from: Str, to: Str, call: Label) {
-  @repeat(screen, Report { at: at(from), window: call, call }, to)
-}
-
 // A screen says the same from one time up to another.
 pub data Part { from: Text, to: Text, window: Label?, call: Label? = none, pulse: Bool = true }
 
 // Returns a report for every 5 seconds of the parts, and then one of a locked screen.
-pub fn reports_of(parts: [Part], date: Str = "2026-03-02") -> List<Report> {
+pub fn reports_of(date: Str, parts: [Part]) -> List<Report> {
   var sent = List<Report>()
   for part in parts {
     var next = Report {
@@ -109,12 +84,18 @@ pub fn reports_of(parts: [Part], date: Str = "2026-03-02") -> List<Report> {
   sent
 }
 
-pub fn Desk.play(edit self, screen: ScreenName, parts: [Part], date: Str = "2026-03-02") {
-  for report in reports_of(parts, date) { @state.record(screen, report) }
+pub fn Desk.receive(edit self, screen: ScreenName, sent: [Report]) {
+  for report in sent { @state.record(screen, report) }
+}
+
+// This ends by locking the screen, so to do something in the middle of a day, `receive` its reports
+// in two parts.
+pub fn Desk.play(edit self, screen: ScreenName, date: Str, parts: [Part]) {
+  @receive(screen, reports_of(date, parts))
 }
 
 pub fn reports_of_doctors() -> List<Report> {
-  reports_of([
+  reports_of("2026-03-02", [
     Part { from: "09:00", to: "09:10", window: "Dr O’Brien: biopsy" },
     Part { from: "09:10", to: "09:20", window: "Dr O'Brien: bill" },
     Part { from: "09:20", to: "09:30", window: "Dr Lee: scan" },

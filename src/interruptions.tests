@@ -1,6 +1,6 @@
-import ./desk { Desk, desk_with }
+import ./desk { Desk, Part, desk_with }
 import ./reports { Label, Report }
-import ./times { at, clock, date_of, duration_of }
+import ./times { at, clock, date_of, duration_of, test_day }
 import ./stretches {
   acme, Activity, ModelStretch, Turn, model_stretches, parts_of, seconds_of, spans_of,
 }
@@ -241,7 +241,7 @@ test "time away is listed only once she's back, even on the next day" {
   var desk = desk_with_chat(-60, -10, -10, -10)
   desk.now = at("00:30")
   expect desk.rows("INTERRUPTIONS yesterday") == []
-  desk.work("laptop", "00:29", "00:30", "acme/main.c")
+  desk.play("laptop", test_day, [Part { from: "00:29", to: "00:30", window: "acme/main.c" }])
   expect desk.rows("INTERRUPTIONS yesterday")
     == ["2027-02-27 23:50:00 acme by away for 0:01:00 back after 0:39:00"]
 }

@@ -141,8 +141,9 @@ test "two screens that both claim the morning share it" {
 
 test "the row of a window with no title doesn't end with a blank" {
   with_server(() => {
-    for group in desk.reports_of([desk.Part { from: "09:00", to: "09:10", window: "" }])
-        .chunks(100) {
+    for group in desk.reports_of("2026-03-02", [
+      desk.Part { from: "09:00", to: "09:10", window: "" },
+    ]).chunks(100) {
       expect send_batch("laptop", copy group) is not none
     }
 
@@ -586,8 +587,9 @@ const bill_february = "BILL acme 2027-02-27 2027-02-28"
 test "of two consoles that bill the same days at once, one is told that nothing is left" {
   with_server(() => {
     expect ask("PRIVATE acme merger") == "OK #1 erased 0"
-    for group in desk.reports_of([desk.Part { from: "09:00", to: "10:00", window: "Merger plan" }])
-        .chunks(100) {
+    for group in desk.reports_of("2026-03-02", [
+      desk.Part { from: "09:00", to: "10:00", window: "Merger plan" },
+    ]).chunks(100) {
       expect send_batch("laptop", copy group) is not none
     }
 

@@ -1,8 +1,8 @@
-import ./desk { Desk, desk_with, reports_of_doctors }
+import ./desk { Desk, Part, desk_with, reports_of, reports_of_doctors }
 import ./generated { Burst }
 import ./projects
 import ./protocol { Verb }
-import ./times { at }
+import ./times { at, test_day }
 
 type Title = acme | terminal | viewer | private(Text)
 
@@ -31,9 +31,7 @@ fn report_all(edit desk: Desk, visits: [Visit], is_wordy: Bool) {
       pulse: true,
     }
 
-    for report in visit.burst.copies_of(first) {
-      desk.state.record(visit.burst.screen.name, report)
-    }
+    desk.receive(visit.burst.screen.name, visit.burst.copies_of(first))
   }
 }
 
@@ -61,10 +59,13 @@ fn mark_and_erase(edit desk: Desk) {
 
 test "the timeline doesn't show when she moved between two labels that were erased" {
   var desk = desk_with(rules)
-  desk.work("laptop", "11:00", "11:20", "Clinic results")
-  desk.work("laptop", "11:20", "11:40", "Clinic bill")
+  sent = reports_of(test_day, [
+    Part { from: "11:00", to: "11:20", window: "Clinic results" },
+    Part { from: "11:20", to: "12:00", window: "Clinic bill" },
+  ])
+  desk.receive("laptop", sent.filter(it => it.at < at("11:40")))
   mark_and_erase(edit desk)
-  desk.work("laptop", "11:40", "12:00", "Clinic bill")
+  desk.receive("laptop", sent.filter(it => it.at >= at("11:40")))
   expect desk.rows("TIMELINE")[1..]
     == ["2027-02-28 11:00:00 1:00:00 health rule laptop window (private)"]
 }
@@ -91,7 +92,7 @@ test "a label that reads the same as its mark isn't stored" {
   )
 
   var desk = desk_with(["PRIVATE health {text}"])
-  desk.work("laptop", "11:00", "12:00", Label(label))
+  desk.play("laptop", test_day, [Part { from: "11:00", to: "12:00", window: Label(label) }])
   expect desk.rows("TIMELINE")[1..]
     == ["2027-02-28 11:00:00 1:00:00 health rule laptop window (private)"]
 }
@@ -99,21 +100,21 @@ test "a label that reads the same as its mark isn't stored" {
 test "a label isn't stored for having a curly apostrophe or a long dash" {
   (text, label) = each(("O'Brien", "Dr O’Brien: biopsy"), ("Smith-Jones", "Dr Smith–Jones: bloods"))
   var desk = desk_with(["PRIVATE health {text}"])
-  desk.work("laptop", "11:00", "12:00", Label(label))
+  desk.play("laptop", test_day, [Part { from: "11:00", to: "12:00", window: Label(label) }])
   expect desk.rows("TIMELINE")[1..]
     == ["2027-02-28 11:00:00 1:00:00 health rule laptop window (private)"]
 }
 
 test "a label isn't stored for lacking the quotes that she put around its mark" {
   var desk = desk_with([`PRIVATE health "Dr Lee"`])
-  desk.work("laptop", "11:00", "12:00", "Dr Lee: scan")
+  desk.play("laptop", test_day, [Part { from: "11:00", to: "12:00", window: "Dr Lee: scan" }])
   expect desk.rows("TIMELINE")[1..]
     == ["2027-02-28 11:00:00 1:00:00 health rule laptop window (private)"]
 }
 
 test "the marks of an earlier version erase what they missed, and go on matching" {
   var desk = desk_with([])
-  for report in reports_of_doctors() { desk.state.record("laptop", report) }
+  desk.receive("laptop", reports_of_doctors())
   for id, (name, text) in [("health", "O'Brien"), ("diary", "Ann’s")] {
     project = desk.state.projects.id_of(projects.ProjectName(name))
     labels.add_mark_as_before(edit desk.state.labels, id, text, project, version: 2)
@@ -125,7 +126,7 @@ test "the marks of an earlier version erase what they missed, and go on matching
 
   expect not desk.ask("TIMELINE 2026-03-02").contains("biopsy")
   expect desk.rows("TOTALS 2026-03-02") == ["23:29:00 unknown", "0:30:00 health", "0:01:00 away"]
-  desk.work("laptop", "11:00", "12:00", "Ann’s secrets")
+  desk.play("laptop", test_day, [Part { from: "11:00", to: "12:00", window: "Ann’s secrets" }])
   expect desk.rows("TIMELINE")[1..]
     == ["2027-02-28 11:00:00 1:00:00 diary rule laptop window (private)"]
 }

@@ -5,7 +5,7 @@ import ./times { at, seconds_in }
 
 test "what a rule gave to calls isn't unsorted, until the rule is undone" {
   var desk = desk_with(["RULE calls standup", "RULE calls zoom meetings"])
-  desk.play("laptop", [
+  desk.play("laptop", "2026-03-02", [
     Part { from: "09:00", to: "09:30", window: "Zoom", call: "Daily standup" },
     Part { from: "09:30", to: "09:40", window: "Zoom Meetings home" },
     Part { from: "09:40", to: "10:00", window: "Zoom", call: "Call with Sam" },
@@ -19,7 +19,7 @@ test "what a rule gave to calls isn't unsorted, until the rule is undone" {
 
 test "what a correction gave to calls isn't unsorted" {
   var desk = desk_with(["RULE acme acme"])
-  desk.play("laptop", [Part { from: "09:00", to: "10:00", window: "acme/main.c" }])
+  desk.play("laptop", "2026-03-02", [Part { from: "09:00", to: "10:00", window: "acme/main.c" }])
   expect desk.ask("FIX 2026-03-02 09:10 09:30 calls") == "OK #2"
   expect desk.ask("UNSORTED 2026-03-02") == "OK 0"
   expect desk.rows("TOTALS 2026-03-02")
@@ -28,7 +28,7 @@ test "what a correction gave to calls isn't unsorted" {
 
 test "what a private mark gave to calls isn't unsorted, and nor is the corrected part of a call" {
   var desk = desk_with(["PRIVATE calls therapist", "FIX 2026-03-02 10:30 10:35 calls"])
-  desk.play("laptop", [
+  desk.play("laptop", "2026-03-02", [
     Part { from: "10:00", to: "10:30", window: "Zoom", call: "My therapist" },
     Part { from: "10:30", to: "10:50", window: "Zoom", call: "Call with Sam" },
   ])
@@ -37,7 +37,7 @@ test "what a private mark gave to calls isn't unsorted, and nor is the corrected
 
 test "what the surrounding work gave to calls isn't unsorted" {
   var desk = desk_with(["RULE calls zoom", "SHARED notes"])
-  desk.play("laptop", [
+  desk.play("laptop", "2026-03-02", [
     Part { from: "09:00", to: "09:10", window: "Zoom" },
     Part { from: "09:10", to: "09:30", window: "Notes" },
   ])
@@ -67,9 +67,7 @@ fn take_step(edit desk: Desk, step: Step) {
         pulse: true,
       }
 
-      for report in burst.copies_of(first) { desk.state.record(burst.screen.name, report) }
-
-      return
+      return desk.receive(burst.screen.name, burst.copies_of(first))
     }
     :rule(project, title) => "RULE {project.name} {title.name}"
     :shared(title) => "SHARED {title.name}"
@@ -105,12 +103,12 @@ test "UNSORTED has just the time that TIMELINE calls unsorted, label by label" (
 
 test "rows with the same time are in the order of their bytes, and not of their first seconds" {
   var desk = desk_with(["RULE zeta zeta", "RULE acme acme"])
-  desk.play("laptop", [
+  desk.play("laptop", "2026-03-02", [
     Part { from: "09:00", to: "09:10", window: "zeta plan" },
     Part { from: "09:10", to: "09:20", window: "news" },
     Part { from: "09:20", to: "09:30", window: "Weather" },
   ])
-  desk.play("desktop", [
+  desk.play("desktop", "2026-03-02", [
     Part { from: "10:00", to: "10:10", window: "acme/main.c" },
     Part { from: "10:10", to: "10:20", window: "apple" },
     Part { from: "10:20", to: "10:30", window: "Zoo" },

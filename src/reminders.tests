@@ -11,17 +11,17 @@ fn day_rows(edit desk: Desk, line: Str = sheet) -> List<Text> {
 
 test "a row has the label with the most of its day, and a bill keeps the one that it had" {
   var desk = desk_with(["RULE acme acme", "RULE globex globex"])
-  desk.play("laptop", [
+  desk.play("laptop", "2026-03-02", [
     Part { from: "09:00", to: "09:30", window: "acme/db.c" },
     Part { from: "09:30", to: "09:50", window: "acme/main.c" },
   ])
-  desk.play("laptop", [Part { from: "10:00", to: "12:00", window: "Globex audit" }])
-  desk.play("desktop", [Part { from: "13:00", to: "13:15", window: "acme/main.c" }])
+  desk.play("laptop", "2026-03-02", [Part { from: "10:00", to: "12:00", window: "Globex audit" }])
+  desk.play("desktop", "2026-03-02", [Part { from: "13:00", to: "13:15", window: "acme/main.c" }])
   billed: List<Text> = ["2026-03-02 new 1:05:00 1.00 acme/main.c", "total 1:05:00 1.00"]
   expect desk.rows(sheet) == billed + ["unsorted 0:00:00"]
   expect desk.ask(bill) == "OK #3 billed 1.00"
 
-  desk.play("desktop", [Part { from: "14:00", to: "14:10", window: "acme/db.c" }])
+  desk.play("desktop", "2026-03-02", [Part { from: "14:00", to: "14:10", window: "acme/db.c" }])
   expect day_rows(edit desk) == ["2026-03-02 changed 0:10:00 0.25 acme/db.c"]
   expect desk.rows("BILLS 3") == billed
 
@@ -32,7 +32,7 @@ test "a row has the label with the most of its day, and a bill keeps the one tha
 
 test "the earliest label wins a tie, and a day gets no row for a new reminder alone" {
   var desk = desk_with(["RULE acme acme"])
-  desk.play("laptop", [
+  desk.play("laptop", "2026-03-02", [
     Part { from: "09:00", to: "09:15", window: "acme/z.c" },
     Part { from: "09:15", to: "09:30", window: "acme/a.c" },
   ])
@@ -40,14 +40,14 @@ test "the earliest label wins a tie, and a day gets no row for a new reminder al
   billed: List<Text> = ["2026-03-02 new 0:30:00 0.50 acme/z.c", "total 0:30:00 0.50"]
   expect desk.rows("BILLS 2") == billed
 
-  desk.play("desktop", [Part { from: "09:00", to: "09:15", window: "acme/a.c" }])
+  desk.play("desktop", "2026-03-02", [Part { from: "09:00", to: "09:15", window: "acme/a.c" }])
   expect day_rows(edit desk) == [] and desk.ask(bill) == "ERR empty"
   expect desk.rows("BILLS 2") == billed
 }
 
 test "a second that doesn't count breaks no tie" {
   var desk = desk_with(["RULE acme acme", "FIX 2026-03-02 09:00 09:10 acme"])
-  desk.play("laptop", [
+  desk.play("laptop", "2026-03-02", [
     Part { from: "09:00", to: "09:10", window: "acme/a.c" },
     Part { from: "09:10", to: "09:20", window: "acme/z.c" },
     Part { from: "09:20", to: "09:30", window: "acme/a.c" },
@@ -57,13 +57,13 @@ test "a second that doesn't count breaks no tie" {
 
 test "neither a window that follows the surrounding work nor a viewer is a reminder" {
   var desk = desk_with(["RULE acme acme", "SHARED terminal", "REMOTE cloud remote desktop"])
-  desk.play("laptop", [
+  desk.play("laptop", "2026-03-02", [
     Part { from: "09:00", to: "09:05", window: "acme/main.c" },
     Part { from: "09:05", to: "09:15", window: "Terminal" },
   ])
   viewer = Part { from: "09:00", to: "09:30", window: "acme - Remote Desktop" }
-  desk.play("laptop", [viewer], "2026-03-03")
-  desk.play("cloud", [Part { ..viewer, window: "acme/api.c" }], "2026-03-03")
+  desk.play("laptop", "2026-03-03", [viewer])
+  desk.play("cloud", "2026-03-03", [Part { ..viewer, window: "acme/api.c" }])
   expect day_rows(edit desk)
     == ["2026-03-02 new 0:15:00 0.25 acme/main.c", "2026-03-03 new 0:30:00 0.50 acme/api.c"]
 }
@@ -71,11 +71,11 @@ test "neither a window that follows the surrounding work nor a viewer is a remin
 test "a call counts even in corrected time, and a window there doesn't" {
   var desk = desk_with(["RULE acme acme"])
   news = Part { from: "09:00", to: "10:00", window: "News" }
-  desk.play("laptop", [
+  desk.play("laptop", "2026-03-02", [
     news,
     Part { from: "10:00", to: "10:30", window: "Zoom", call: "Zoom Meeting" },
   ])
-  desk.play("laptop", [news], "2026-03-03")
+  desk.play("laptop", "2026-03-03", [news])
   expect day_rows(edit desk, "SHEET calls 2026-03-02 2026-03-06")
     == ["2026-03-02 new 0:30:00 0.50 Zoom Meeting"]
 
@@ -96,28 +96,28 @@ test "a label's time ends at midnight, and it's written as it was reported" {
     })
   }
 
-  desk.play(
-    "laptop",
-    [
-      Part { from: "00:00", to: "00:10", window: "acme/main.c" },
-      Part { from: "00:10", to: "00:30", window: "ACME Müller’s plan" },
-    ],
-    "2026-03-03",
-  )
+  desk.play("laptop", "2026-03-03", [
+    Part { from: "00:00", to: "00:10", window: "acme/main.c" },
+    Part { from: "00:10", to: "00:30", window: "ACME Müller’s plan" },
+  ])
   expect day_rows(edit desk)
     == ["2026-03-02 new 1:00:00 1.00 acme/main.c", "2026-03-03 new 0:30:00 0.50 ACME Müller’s plan"]
 }
 
 test "a mark hides the reminder of a bill that came before it, for good" {
   var desk = desk_with(["RULE acme acme"])
-  desk.play("laptop", [Part { from: "09:00", to: "10:00", window: "Acme merger plan" }])
+  desk.play("laptop", "2026-03-02", [
+    Part { from: "09:00", to: "10:00", window: "Acme merger plan" },
+  ])
   expect desk.ask(bill) == "OK #2 billed 1.00"
   expect desk.ask("PRIVATE {each("acme", "secret")} merger") == "OK #3 erased 1"
   hidden: List<Text> = ["2026-03-02 new 1:00:00 1.00 (private)", "total 1:00:00 1.00"]
   expect desk.rows("BILLS 2") == hidden
 
   expect desk.ask("UNDO 3") == "OK"
-  desk.play("laptop", [Part { from: "10:01", to: "11:00", window: "Acme merger plan" }])
+  desk.play("laptop", "2026-03-02", [
+    Part { from: "10:01", to: "11:00", window: "Acme merger plan" },
+  ])
   expect desk.rows("BILLS 2") == hidden
 }
 
@@ -129,7 +129,7 @@ test "a project's private labels add up as one, whichever mark hid them and when
 
   // Another project's private time neither adds to it nor breaks a tie.
   (end, reminder) = each(("10:29", "acme/main.c"), ("10:30", "acme/main.c"), ("10:31", "(private)"))
-  desk.play("laptop", [
+  desk.play("laptop", "2026-03-02", [
     Part { from: "09:00", to: "09:30", window: "Clinic" },
     Part { from: "09:30", to: "10:00", window: "acme/main.c" },
     Part { from: "10:00", to: "10:10", window: "Merger plan" },

@@ -26,7 +26,9 @@ test "a blank call is no call, even if an earlier version stored it" {
     ("desktop", Part { from: "09:00", to: "17:00", window: none, call, pulse: false }),
     ("laptop", Part { from: "16:00", to: "17:00", window: "acme/main.c", call }),
   ] {
-    for report in reports_of([part]) { desk.state.record_by(is_old_version, screen, report) }
+    for report in reports_of("2026-03-02", [part]) {
+      desk.state.record_by(is_old_version, screen, report)
+    }
   }
 
   expect desk.rows("TOTALS 2026-03-02") == ["15:59:00 unknown", "7:01:00 away", "1:00:00 acme"]
@@ -36,8 +38,10 @@ test "a blank call is no call, even if an earlier version stored it" {
 
 test "a blank call doesn't hide a real one on another screen" {
   var desk = desk_with(["RULE acme acme"])
-  desk.play("laptop", [Part { from: "09:00", to: "10:00", window: "acme/main.c", call: "" }])
-  desk.play("desktop", [
+  desk.play("laptop", "2026-03-02", [
+    Part { from: "09:00", to: "10:00", window: "acme/main.c", call: "" },
+  ])
+  desk.play("desktop", "2026-03-02", [
     Part { from: "09:20", to: "09:30", window: "Zoom", call: "Call with Sam", pulse: false },
   ])
   expect desk.rows("TOTALS 2026-03-02")
@@ -50,13 +54,15 @@ test "a private mark doesn't make a call of a blank one" {
   // Earlier versions took a mark that has nothing to see.
   var desk = desk_with([])
   labels.add_mark_as_before(edit desk.state.labels, 1, "\u{FE0F}", projects.calls)
-  desk.play("laptop", [Part { from: "09:00", to: "09:10", window: none, call: "\u{FE0F}" }])
+  desk.play("laptop", "2026-03-02", [
+    Part { from: "09:00", to: "09:10", window: none, call: "\u{FE0F}" },
+  ])
   expect desk.rows("TOTALS 2026-03-02") == ["23:49:00 unknown", "0:11:00 away"]
 }
 
 test "a window with no title isn't a locked screen" {
   var desk = desk_with([])
-  desk.play("laptop", [Part { from: "09:00", to: "09:10", window: "" }])
+  desk.play("laptop", "2026-03-02", [Part { from: "09:00", to: "09:10", window: "" }])
   expect desk.rows("SCREENS 2026-03-02") == ["0:10:00 laptop"]
   expect desk.rows("TOTALS 2026-03-02") == ["23:59:00 unknown", "0:01:00 away"]
 }
