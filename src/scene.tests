@@ -4,6 +4,7 @@ import keys { FakeKeys }
 import server/scenarios { close, udp_connect_to, write_bytes, write_bytes_until }
 import ./main
 import ./reports { Report, ScreenName }
+import ./times { at }
 import ./wire { Batch, Channel, Receipt }
 
 pub const token = "her-token-0123456789abcdef"
@@ -50,4 +51,16 @@ pub fn ask(line: Str, connection: Str = "console") -> Text {
   reply = write_bytes_until(connection, "AUTH {token}\n{line}\nQUIT\n", 1m, it => it.is_closed())
   close(connection)
   reply.bytes().utf8_lossy().trim_prefix("OK\n").trim_suffix("\nOK\n")
+}
+
+// Expects each report to be confirmed.
+pub fn send_all(screen: ScreenName, reports: [Report]) {
+  for group in reports.chunks(100) { expect send_batch(screen, copy group) is not none }
+}
+
+pub fn typing(time: Str) -> Report { Report { at: at(time), window: "notes", pulse: true } }
+
+pub fn report_results() {
+  report = Report { at: at("09:00:00"), window: "Oncology results", pulse: true }
+  expect send_batch("laptop", [report]) is not none
 }
