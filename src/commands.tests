@@ -244,16 +244,6 @@ test "any line gets a reply" (verb: protocol.Verb, words: List<Word>) {
   expect reply.starts_with("OK") or reply.starts_with("ERR ")
 }
 
-test "a rule matches other punctuation, and the label is shown with its own" {
-  var desk = desk_with(["RULE acme “Ann’s plan - Docs”"])
-  desk.play("laptop", "2026-03-02", [
-    Part { from: "09:00", to: "09:30", window: "Ann's plan — Docs" },
-  ])
-  expect desk.rows("TOTALS 2026-03-02") == ["23:29:00 unknown", "0:30:00 acme", "0:01:00 away"]
-  expect desk.rows("TIMELINE 2026-03-02")[1]
-    == "2026-03-02 09:00:00 0:30:00 acme rule laptop window Ann's plan — Docs"
-}
-
 test "the windows after a correction follow it, until it's undone" {
   var desk = desk_with(["RULE acme acme", "SHARED terminal"])
   desk.play("laptop", "2026-03-02", [

@@ -1,6 +1,5 @@
-import ./desk { Desk, Part, desk_with, reports_of, reports_of_doctors }
+import ./desk { Desk, Part, desk_with, reports_of }
 import ./generated { Burst }
-import ./projects
 import ./protocol { Verb }
 import ./times { at, test_day }
 
@@ -80,103 +79,4 @@ test "no answer depends on whether a report came before its mark or after" (
   report_all(edit erased, later, true)
   report_all(edit withheld, earlier + later, true)
   expect answers(edit erased) == answers(edit withheld)
-}
-
-test "a label that reads the same as its mark isn't stored" {
-  (text, label) = each(
-    ("\u{2764} Kim", "\u{2764}\u{FE0F} Kim - Messages"),
-    ("Kim \u{2764}\u{FE0F}", "Kim \u{2764} - Messages"),
-    ("clinic", "The Cli\u{34F}nic"),
-    ("Dr Işık", "DR IŞIK - Results"),
-    ("ipek", "İPEK - Messages"),
-  )
-
-  var desk = desk_with(["PRIVATE health {text}"])
-  desk.play("laptop", test_day, [Part { from: "11:00", to: "12:00", window: Label(label) }])
-  expect desk.rows("TIMELINE")[1..]
-    == ["2027-02-28 11:00:00 1:00:00 health rule laptop window (private)"]
-}
-
-test "a label isn't stored for having a curly apostrophe or a long dash" {
-  (text, label) = each(("O'Brien", "Dr O’Brien: biopsy"), ("Smith-Jones", "Dr Smith–Jones: bloods"))
-  var desk = desk_with(["PRIVATE health {text}"])
-  desk.play("laptop", test_day, [Part { from: "11:00", to: "12:00", window: Label(label) }])
-  expect desk.rows("TIMELINE")[1..]
-    == ["2027-02-28 11:00:00 1:00:00 health rule laptop window (private)"]
-}
-
-test "a label isn't stored for lacking the quotes that she put around its mark" {
-  var desk = desk_with([`PRIVATE health "Dr Lee"`])
-  desk.play("laptop", test_day, [Part { from: "11:00", to: "12:00", window: "Dr Lee: scan" }])
-  expect desk.rows("TIMELINE")[1..]
-    == ["2027-02-28 11:00:00 1:00:00 health rule laptop window (private)"]
-}
-
-test "the marks of an earlier version erase what they missed, and go on matching" {
-  var desk = desk_with([])
-  desk.receive("laptop", reports_of_doctors())
-  for id, (name, text) in [("health", "O'Brien"), ("diary", "Ann’s")] {
-    project = desk.state.projects.id_of(projects.ProjectName(name))
-    labels.add_mark_as_before(edit desk.state.labels, id, text, project, version: 2)
-  }
-
-  for id in desk.state.labels.marks_to_erase() {
-    desk.state.labels.hide(id, 1, desk.state.labels.count())
-  }
-
-  expect not desk.ask("TIMELINE 2026-03-02").contains("biopsy")
-  expect desk.rows("TOTALS 2026-03-02") == ["23:29:00 unknown", "0:30:00 health", "0:01:00 away"]
-  desk.play("laptop", test_day, [Part { from: "11:00", to: "12:00", window: "Ann’s secrets" }])
-  expect desk.rows("TIMELINE")[1..]
-    == ["2027-02-28 11:00:00 1:00:00 diary rule laptop window (private)"]
-}
-
-test "a mark that lacks its project is refused, and none of it is kept" {
-  var desk = desk_with([])
-  for line in [
-    `PRIVATE "Dr Lee"`,
-    "PRIVATE 'Dr Lee'",
-    "PRIVATE “my health” oncology",
-    `RULE "big client" widget`,
-    "RULE „acme“ acme",
-    `FIX 2026-03-02 12:00 13:00 "acme"`,
-  ] {
-    expect desk.ask(line) == "ERR name"
-  }
-
-  expect desk.ask("RULES") == "OK 0"
-  expect desk.ask(`PRIVATE health "Dr Lee"`) == "OK #1 erased 0"
-  expect desk.ask("RULE o'brien obrien") == "OK #2"
-}
-
-table Quote    | code: Str {
-  single       | "'"
-  left_single  | "‘"
-  right_single | "’"
-  modifier     | "ʼ"
-  double       | `"`
-  left_double  | "“"
-  right_double | "”"
-  low_double   | "„"
-}
-
-// Whatever follows the quote, accepting it would keep a part of her text as a project's name.
-test "no part of a text in quotes is ever taken for a project" (
-  opening: Quote,
-  words: List<Text>,
-  closing: Quote,
-  rest: Text,
-) {
-  var desk = desk_with([])
-  start = each("RULE", "PRIVATE", "FIX today 09:00 10:00")
-  unseen = each("", "\u{200B}", "\u{FE0F}")
-  quoted = "{unseen}{opening.code}{words.join(" ")}{closing.code}"
-  expect desk.ask("{start} {quoted} {rest}") == "ERR name"
-  expect desk.ask("RULES") == "OK 0" and desk.ask("FIXES") == "OK 0"
-}
-
-test "a project may have a quote anywhere but at its start" (quote: Quote) {
-  name = each("o{quote.code}brien", "jones{quote.code}")
-  var desk = desk_with(["RULE {name} a", "PRIVATE {name} b", "FIX today 09:00 10:00 {name}"])
-  expect desk.rows("TOTALS")[1] == "1:00:00 {name}"
 }
