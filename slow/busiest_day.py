@@ -6,8 +6,8 @@ import sys
 from concurrent.futures import ThreadPoolExecutor
 
 sys.path.insert(0, os.path.join(os.path.dirname(os.path.abspath(__file__)), "..", "test"))
-from full_memory import DAY, fill, fill_and_bill
 from harness import LONGEST_LABEL, Server, report, send
+from harness_memory import DAY, fill, fill_and_bill
 
 
 def send_part(part):

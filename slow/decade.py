@@ -7,12 +7,10 @@ import sys
 from datetime import date, timedelta
 
 sys.path.insert(0, os.path.join(os.path.dirname(os.path.abspath(__file__)), "..", "test"))
-from harness import LONGEST_LABEL, Server, report, send
-from long_bill import NOON, while_reporting
-from year import timed
+from harness import LONGEST_LABEL, Server, report, second_at, send, timed, while_reporting
 
 DAYS = [date(2010, 1, 1) + timedelta(i) for i in range(11 * 366)]
-FIRST_CALL = 1262336400  # 2010-01-01 at 09:00
+FIRST_CALL = second_at("2010-01-01 09:00")
 
 
 def year(number):
@@ -33,7 +31,7 @@ with Server() as server:
     for number in range(10):
         timed(f"BILL for year {number + 1}", lambda: server.tell(f"BILL {year(number)}"))
 
-    seconds = itertools.count(NOON)
+    seconds = itertools.count(second_at("2025-01-01 12:00"))
     sheet = timed("SHEET", lambda: while_reporting(lambda: server.rows(f"SHEET {year(10)}"), seconds))
     assert len(sheet) == 368 and sheet[-2] == "total 42:42:00 42.75", sheet[-2]
     assert server.ask(f"BILL acme {DAYS[3660]} {DAYS[3660]}").startswith("ERR full")

@@ -8,9 +8,9 @@ import time
 from concurrent.futures import ProcessPoolExecutor, ThreadPoolExecutor
 
 sys.path.insert(0, os.path.join(os.path.dirname(os.path.abspath(__file__)), "..", "test"))
-from harness import Console, Server, report, send
-from year import NEW_YEAR, timed
+from harness import Console, Server, report, second_at, send, timed
 
+NEW_YEAR = second_at("2026-01-01")
 YEAR = "acme 2026-01-01 2026-12-31"
 clinics = itertools.count(1)
 

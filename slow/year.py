@@ -8,9 +8,9 @@ from concurrent.futures import ProcessPoolExecutor
 from datetime import date, timedelta
 
 sys.path.insert(0, os.path.join(os.path.dirname(os.path.abspath(__file__)), "..", "test"))
-from harness import Server, files_with, report, send
+from harness import Server, files_with, report, second_at, seconds_in, send, timed
 
-NEW_YEAR = 1767225600  # 2026-01-01
+NEW_YEAR = second_at("2026-01-01")
 DAYS = int(os.environ.get("DAYS", 365))
 
 
@@ -21,18 +21,6 @@ def send_day(day):
             report(at, window=f"topic{at // 600 % 40} page {at // 120}", pulse=at // 1800 % 3 == offset)
             for at in range(start, start + 10 * 3600, 5)
         ))
-
-
-def timed(name, work):
-    began = time.monotonic()
-    result = work()
-    print(f"{time.monotonic() - began:7.1f} s  {name}", flush=True)
-    return result
-
-
-def seconds_in(row):
-    hours, minutes, seconds = map(int, row.split()[0].split(":"))
-    return hours * 3600 + minutes * 60 + seconds
 
 
 if __name__ == "__main__":
@@ -49,7 +37,7 @@ if __name__ == "__main__":
                 timed(f"{verb} for a month", lambda: server.rows(f"{verb} 2026-01-01 2026-01-31"))
             for verb in ["SCREENS", "UNSORTED", "FIXES", "TOTALS"]:
                 rows = timed(f"{verb} for a year", lambda: server.rows(f"{verb} 2026-01-01 2026-12-31"))
-            assert sum(map(seconds_in, rows)) == 365 * 86400
+            assert sum(seconds_in(row.split()[0]) for row in rows) == 365 * 86400
             timed("SHEET for a year", lambda: server.rows("SHEET project1 2026-01-01 2026-12-31"))
             timed("BILL for a year", lambda: server.tell("BILL project1 2026-01-01 2026-12-31"))
 

@@ -4,13 +4,11 @@ import os
 import select
 import subprocess
 
-from harness import ENV, PORT, PROGRAM, Server, report
+from harness import MIDNIGHT, Server, report, start_helper
 
-MIDNIGHT = 1772409600  # 2026-03-02
 LINES = [report(MIDNIGHT + i, window="notes", pulse=True).encode() + b"\n" for i in range(216_000)]
 
-command = [PROGRAM, "send", "--to", f"127.0.0.1:{PORT}", "--screen", "laptop"]
-helper = subprocess.Popen(command, env=ENV, stdin=subprocess.PIPE)
+helper = start_helper(stdin=subprocess.PIPE)
 try:
     # Before the backlog is full, a pause only means that the machine is busy.
     written = 0

@@ -5,17 +5,14 @@ import pty
 import subprocess
 import tty
 
-from harness import ENV, PORT, PROGRAM, Server, report
-
-MIDNIGHT = 1772409600  # 2026-03-02
+from harness import MIDNIGHT, Server, report, start_helper
 
 script, terminal = pty.openpty()
 tty.setraw(terminal)
 lines = [report(MIDNIGHT + 60 * i, window="notes", pulse=True) + "\n" for i in range(30)]
 os.write(script, "".join(lines).encode())
 
-command = [PROGRAM, "send", "--to", f"127.0.0.1:{PORT}", "--screen", "laptop"]
-helper = subprocess.Popen(command, env=ENV, stdin=terminal, stderr=subprocess.PIPE)
+helper = start_helper(stdin=terminal, stderr=subprocess.PIPE)
 try:
     assert b"no receipt yet" in helper.stderr.readline()
     os.close(script)

@@ -3,8 +3,8 @@
 memory and changes nothing. The data is stored with plenty, as if by an earlier version."""
 import shutil
 
-from full_memory import DAY, offer_day
 from harness import Server, files_with
+from harness_memory import DAY, offer_day
 
 READS = [
     *(f"{verb} 2026-01-02" for verb in ["TOTALS", "SCREENS", "STRETCHES", "INTERRUPTIONS", "TIMELINE", "UNSORTED"]),

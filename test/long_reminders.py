@@ -1,8 +1,8 @@
 #!/usr/bin/env python3
 """Each of the most days that she can bill at once has one of the longest reminders."""
-from harness import LONGEST_LABEL, Server, files_with, report, send
+from harness import LONGEST_LABEL, Server, files_with, report, second_at, send
 
-NOON = 1735732800  # 2025-01-01
+NOON = second_at("2025-01-01 12:00")
 YEAR = "acme 2025-01-01 2026-01-01"
 labels = [f"acme day {i:03} ".ljust(LONGEST_LABEL, "x") for i in range(366)]
 

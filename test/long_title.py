@@ -1,36 +1,24 @@
 #!/usr/bin/env python3
 """On a network that drops large datagrams, a long title holds up no other report."""
-import socket
-import threading
+from harness import ENV, Server, report, second_at, send, start_relay
 
-from harness import ENV, PORT, Server, report, send
-
-NINE = 1772442000  # 2026-03-02 at 09:00
+NINE = second_at("2026-03-02 09:00")
 LONGEST_NAME = "s" * 32
 ENV[f"STET_KEY_{LONGEST_NAME.upper()}"] = "another-key-0123456789abcdef"
 
 
-def relay(outside):
-    while True:
-        datagram, helper = outside.recvfrom(65536)
-        with socket.socket(type=socket.SOCK_DGRAM) as inside:
-            inside.settimeout(30)
-            if len(datagram) <= 1200:
-                inside.sendto(datagram, ("127.0.0.1", PORT))
-                receipt = inside.recv(65536)
-                assert len(receipt) <= 1200
-                outside.sendto(receipt, helper)
+def lets_back(receipt):
+    assert len(receipt) <= 1200
+    return True
 
 
 def work(screen, labels):
     """Reports each window and call for 5 seconds, from 09:00."""
     lines = [report(NINE + 5 * i, window=window, call=call, pulse=True) for i, (window, call) in enumerate(labels)]
-    send(screen, lines + [report(NINE + 5 * len(labels))], outside.getsockname()[1], timeout=60)
+    send(screen, lines + [report(NINE + 5 * len(labels))], port, timeout=60)
 
 
-outside = socket.socket(type=socket.SOCK_DGRAM)
-outside.bind(("127.0.0.1", 0))
-threading.Thread(target=relay, args=(outside,), daemon=True).start()
+port = start_relay(lambda datagram: 1 if len(datagram) <= 1200 else 0, lets_back)
 
 for folder, title in [("letters", "acme " + "x" * 895), ("backslashes", "\\" * 500)]:
     with Server("--data", folder) as server:

@@ -4,10 +4,9 @@ import itertools
 import time
 from concurrent.futures import ThreadPoolExecutor
 
-from harness import Console, Server, files_with, report, send
-from long_bill import while_reporting
+from harness import Console, Server, files_with, report, second_at, seconds_in, send, while_reporting
 
-NEW_YEAR = 1767225600  # 2026-01-01
+NEW_YEAR = second_at("2026-01-01")
 YEAR = "2026-01-01 2026-12-31"
 TITLES = 24  # Each has one minute of every day, which is acme's until the title is marked.
 
@@ -18,8 +17,7 @@ def send_title(number):
 
 
 def minutes(duration):
-    hours, rest, _ = map(int, duration.split(":"))
-    return 60 * hours + rest
+    return seconds_in(duration) // 60
 
 
 # Each of these returns how many titles were acme's in its answer.

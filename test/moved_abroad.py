@@ -1,8 +1,8 @@
 #!/usr/bin/env python3
 """A bill keeps its dates in another time zone, and the time that moves is on the next sheet."""
-from harness import Server, report, send
+from harness import Server, report, second_at, send
 
-START = 1772490600  # 2026-03-02 at 22:30
+START = second_at("2026-03-02 22:30")
 
 with Server() as server:
     server.tell("RULE acme acme")

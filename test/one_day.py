@@ -1,12 +1,9 @@
 #!/usr/bin/env python3
 """Three real helpers each claim a working day, over a network that loses and repeats datagrams."""
-import socket
-import threading
 from concurrent.futures import ThreadPoolExecutor
 
-from harness import PORT, Server, files_with, report, send
+from harness import MIDNIGHT, Server, files_with, report, send, start_relay
 
-MIDNIGHT = 1772409600  # 2026-03-02
 VIEWER, RESULTS = "build-box - Remote Desktop", "Oncology results - Browser"
 
 # From this minute after 09:00, she's at this screen and window, or in this call.
@@ -35,32 +32,20 @@ def lines_of(screen):
         yield report(at, window=window, pulse=hers == screen, call=call if screen == "laptop" else None)
 
 
-def relay(outside, seen):
-    """Passes on each datagram twice, and loses one request and one receipt altogether."""
-    while True:
-        datagram, helper = outside.recvfrom(65536)
-        seen.append(datagram)
-        if len(seen) == 10:
-            continue
-        with socket.socket(type=socket.SOCK_DGRAM) as inside:
-            inside.settimeout(30)
-            for _ in range(2):
-                inside.sendto(datagram, ("127.0.0.1", PORT))
-            receipt = inside.recv(65536)
-        if len(seen) != 11:
-            outside.sendto(receipt, helper)
+def copies_of(datagram):
+    seen.append(datagram)
+    return 0 if len(seen) == 10 else 2
 
 
-outside, seen = socket.socket(type=socket.SOCK_DGRAM), []
-outside.bind(("127.0.0.1", 0))
-threading.Thread(target=relay, args=(outside, seen), daemon=True).start()
+# Each datagram arrives twice, but one of them and one receipt are lost altogether.
+seen = []
+port = start_relay(copies_of, lambda _: len(seen) != 11)
 
 with Server() as server:
     for line in ["RULE acme acme", "RULE book chapter", "SHARED terminal", "REMOTE cloud build-box"]:
         server.tell(line)
     server.tell("FIX 2026-03-02 16:00 16:30 away")
     with ThreadPoolExecutor() as pool:
-        port = outside.getsockname()[1]
         list(pool.map(lambda name: send(name, lines_of(name), port), ["laptop", "desktop", "cloud"]))
 
     assert not any(b"Oncology" in datagram for datagram in seen)

@@ -4,9 +4,7 @@ import os
 import socket
 import stat
 
-from harness import PORT, Server, files_with, report, send
-
-MIDNIGHT = 1772409600  # 2026-03-02
+from harness import MIDNIGHT, PORT, Server, files_with, report, send
 
 
 def assert_files_are_private():
