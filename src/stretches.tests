@@ -79,8 +79,8 @@ pub fn seconds_of(parts: [(Activity, Int)]) -> List<Activity> {
 
 pub data ModelStretch { work: Activity, from: Int, to: Int }
 
-// A slow model that goes a second at a time. It's written from NOTES.md's words, and calls none of
-// the program's code.
+// A slow model that goes a second at a time. It's written from README.md's words, and calls none
+// of the program's code.
 pub fn model_stretches(seconds: [Activity]) -> List<ModelStretch> {
   var found = List<ModelStretch>(), from = 0
   while from < seconds.size {
