@@ -225,7 +225,7 @@ These need nothing from you:
 - A project whose name begins with a quote goes on working, and SHEET and BILL still take it.
 - A bill from before there were reminders has none.
 
-If an earlier version filled the memory, any request may get `ERR memory` until you raise the limit.
+If an earlier version filled the memory, any request may get `ERR memory` until you raise the limit. NOTES.md has the finer points of earlier marks and rules.
 
 ## What's proved and what's only tested
 Stet's prover has shown that each sentence on the left holds for every input. The right has where that proof stops. Reading your commands and printing the answers are only tested throughout. Stet's store and encryption are taken on trust, and Stet calls the encryption and the table on disk experimental.
