@@ -92,7 +92,7 @@ A helper is a script of yours that looks at the desktop, piped into `send`. It w
 | `pulse` | `true` if you've used the keyboard or mouse since the last line. |
 | `call` | The label of the call that you're in, if any. One that's empty, or has only blanks and invisible characters, means no call. |
 
-`send` repeats each batch of reports until the server has it on disk, so a laptop can be offline for days. That backlog is only in memory, and is lost if `send` is stopped.
+`send` repeats each batch of reports until the server has it on disk, so a laptop can be offline for days. That backlog is only in memory, and is lost if `send` is stopped. src/wire.stet describes the datagrams.
 
 Keep the computers' clocks in step. A report that's over a minute ahead of the server's clock is refused and lost, even if it's the server's clock that's wrong.
 

@@ -1,5 +1,6 @@
-// Runs one of her requests on the store. All of its work goes through `read` or `change`, so that a
-// lack of memory ends just the request. One that reads is tried again if the store ends its read.
+// Runs one of her requests on the store. Its work goes through `read` or `change`, so that a lack
+// of memory ends just the request, and one that reads is tried again if the store ends its read.
+// Only erasing has its own way, since it can't be refused.
 import error
 import zone { Zone }
 import server/saved_state
